@@ -1,0 +1,3 @@
+# seismap
+
+Lays out a seismic survey around obstacles, and maps its coverage. See SPEC.md.

@@ -1,0 +1,19 @@
+// What the imaging group asks for.
+import ./geometry { Rectangle, Spacing }
+
+pub table Kind | noun: Str | letter: Str {
+  sensor       | "sensor"  | "R"  // R is for receiver, as on any seismic crew.
+  source       | "source"  | "S"
+}
+
+// How the stations of one kind are laid out.
+pub data Lines { line_spacing: Spacing, station_spacing: Spacing }
+
+pub data Plan { name: Text, bounds: Rectangle, sensors: Lines, sources: Lines }
+
+pub fn Plan.lines(self, kind: Kind) -> Lines {
+  match kind {
+    :sensor => @sensors
+    :source => @sources
+  }
+}

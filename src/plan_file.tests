@@ -1,0 +1,37 @@
+const example = `
+  {
+    "bounds": {"west": 352000, "south": 7420000, "east": 352400.5, "north": 7420300},
+    "sensors": {"line_spacing": 100, "station_spacing": 12.5},
+    "sources": {"line_spacing": 200, "station_spacing": 50}
+  }
+  `
+
+// Returns why the example is refused once `part` is replaced.
+fn refusal(part: Str, replacement: Str) -> Text {
+  _ = read(example.replace(part, replacement)) catch e { return "{e}" }
+  "accepted"
+}
+
+test "metres become exact centimetres" {
+  plan = read(example)
+  expect plan.bounds
+    == Rectangle { west: 35_200_000, south: 742_000_000, east: 35_240_050, north: 742_030_000 }
+  expect plan.sensors == Lines { line_spacing: 10_000, station_spacing: 1250 }
+}
+
+test "a mistake is refused, with its place" {
+  expect refusal("12.5", "0") == `"sensors.station_spacing": must be 0.01 to 10000000`
+  expect refusal("12.5", "12.505")
+    == `"sensors.station_spacing": must have at most 2 digits after the point`
+  expect refusal("352400.5", "352000") == `"bounds": must have west less than east`
+  expect refusal("7420300", "74203000") == `"bounds.north": must be -10000000 to 10000000`
+  expect refusal(`"bounds"`, `"nmae": "x", "bounds"`)
+    == "line 2: nmae isn't allowed here. Did you mean name?"
+}
+
+test "a damaged plan is read or refused, and never panics" (position: u16, new_byte: u8?) {
+  var contents = copy example.bytes
+  index = Int(position) % contents.size
+  if new_byte is some(byte) { contents[index] = byte } else { contents.truncate(index) }
+  _ = read(contents) catch _ { return }
+}
