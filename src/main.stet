@@ -1,14 +1,46 @@
-// seismap PLAN
+// seismap PLAN --out FOLDER
+//
+// Reads the plan, designs the survey and saves its files. This is the only module that uses ports.
 import cli
 import io
 import system
-import ./geometry { metres }
+import ./layout
 import ./plan_file
+import ./tables
 
-// Lays out a seismic survey.
-data Options { plan: cli.File }
+// Lays out a seismic survey, and saves stations.csv.
+data Options {
+  plan: cli.File,  // the survey's plan, in JSON
+  out: cli.File,   // the folder to save in, which is made if it's missing
+}
 
-Options is cli.Cli { plan as "PLAN" }
+Options is cli.Cli { plan as "PLAN", out as "-o --out FOLDER" }
+
+// The ways that a run can fail. Each one holds the message for the user.
+type Failure = invalid_plan(Text) | read_failed(Text) | write_failed(Text)
+
+fn run(options: Options) {
+  contents = io.read(options.plan.path()) catch e { fail Failure.read_failed("{e}") }
+  plan = plan_file.read(contents) catch e { fail Failure.invalid_plan("{e}") }
+  stations = layout.lay_out(plan) catch e {
+    fail Failure.invalid_plan("the bounds have no room for a {e.kind.name} at these spacings")
+  }
+
+  files: List<(Str, Text)> = [("stations.csv", tables.staking_list(stations))]
+  save_all(options, files) catch io.Error(e) { fail Failure.write_failed("{e}") }
+}
+
+fn save_all(options: Options, files: [(Str, Text)]) {
+  folder = options.out.path()
+  io.make_folders(folder)
+  for (name, _) in files {
+    if io.is_same_file(options.plan.path(), "{folder}/{name}") {
+      fail Failure.write_failed("saving {name} would overwrite the plan")
+    }
+  }
+
+  for (name, contents) in files { io.save("{folder}/{name}", contents) }
+}
 
 // Prints the message on standard error, with any control characters escaped, and returns the code.
 fn report_error(exit_code: u8, message: Str) -> u8 {
@@ -17,8 +49,13 @@ fn report_error(exit_code: u8, message: Str) -> u8 {
 
 fn main() -> u8 {
   options = cli.read<Options>("seismap") catch e { return cli.report(e) }
-  contents = io.read(options.plan.path()) catch e { return report_error(2, "{e}") }
-  plan = plan_file.read(contents) catch e { return report_error(1, "invalid plan: {e}") }
-  Console.print("{metres(plan.bounds.width())} m by {metres(plan.bounds.height())} m")
+  run(options) catch failure {
+    return match failure {
+      :invalid_plan(message) => report_error(1, "invalid plan: {message}")
+      :read_failed(message) => report_error(2, message)
+      :write_failed(message) => report_error(3, message)
+    }
+  }
+
   0
 }

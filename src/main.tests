@@ -1,5 +1,5 @@
 // These tests run the real main on a simulated machine.
-import server/scenarios { CommandResult, run_command }
+import server/scenarios { CommandResult, read_file, run_command, write_file }
 
 const small_plan = `
   {
@@ -13,17 +13,48 @@ fn with_plan(plan: Str, scene: fn()) {
   scenarios.run(main, autostart: false, files: [("plan.json", plan)], scene)
 }
 
-test "a plan is read" with scenarios {
+test "the staking list has every station" with scenarios {
   with_plan(small_plan, () => {
-    expect run_command("plan.json") == CommandResult { stdout: "200.00 m by 100.00 m\n" }
+    expect run_command("plan.json --out new/folder") == CommandResult {}
+    expect read_file("new/folder/stations.csv") == """
+      id,kind,line,station,easting,northing
+      R1-1,sensor,1,1,1025.00,5050.00
+      R1-2,sensor,1,2,1075.00,5050.00
+      R1-3,sensor,1,3,1125.00,5050.00
+      R1-4,sensor,1,4,1175.00,5050.00
+      S1-1,source,1,1,1100.00,5025.00
+      S1-2,source,1,2,1100.00,5075.00
+
+      """
   })
 }
 
 test "a wrong plan exits with 1, and a missing one with 2" with scenarios {
   with_plan("\{}", () => {
-    expect run_command("plan.json")
+    expect run_command("plan.json -o out")
       == CommandResult { exit_code: 1, stderr: "seismap: invalid plan: \"bounds\": is needed\n" }
-    expect run_command("x")
+    expect run_command("x -o out")
       == CommandResult { exit_code: 2, stderr: "seismap: \"x\": no such file or folder\n" }
+  })
+}
+
+test "a survey that's too small for its spacings is refused" with scenarios {
+  with_plan(small_plan.replace("1200", "1099"), () => {
+    expect run_command("plan.json -o out") == CommandResult {
+      exit_code: 1,
+      stderr: "seismap: invalid plan: the bounds have no room for a source at these spacings\n",
+    }
+  })
+}
+
+test "the plan is never overwritten" with scenarios {
+  with_plan(small_plan, () => {
+    write_file("stations.csv", small_plan)
+    expect run_command("stations.csv -o .") == CommandResult {
+      exit_code: 3,
+      stderr: "seismap: saving stations.csv would overwrite the plan\n",
+    }
+
+    expect read_file("stations.csv") == small_plan
   })
 }

@@ -1,9 +1,9 @@
 // What the imaging group asks for.
 import ./geometry { Rectangle, Spacing }
 
-pub table Kind | noun: Str | letter: Str {
-  sensor       | "sensor"  | "R"  // R is for receiver, as on any seismic crew.
-  source       | "source"  | "S"
+pub table Kind | letter: Str {
+  sensor       | "R"  // R is for receiver, as on any seismic crew.
+  source       | "S"
 }
 
 // How the stations of one kind are laid out.
@@ -15,5 +15,12 @@ pub fn Plan.lines(self, kind: Kind) -> Lines {
   match kind {
     :sensor => @sensors
     :source => @sources
+  }
+}
+
+pub fn Kind.other(self) -> Kind {
+  match self {
+    :sensor => :source
+    :source => :sensor
   }
 }

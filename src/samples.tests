@@ -1,0 +1,55 @@
+// Plans and places for the tests of every module.
+import ./geometry { Point, Rectangle }
+import ./plan { Lines, Plan }
+
+pub fn at(x: Int, y: Int) -> Point { Point { x, y } }
+
+// A field of 800 by 600, with 3 lines of 20 sensors and 4 lines of 15 sources.
+pub fn open_field() -> Plan {
+  Plan {
+    name: "Open field",
+    bounds: Rectangle { west: 0, south: 0, east: 800, north: 600 },
+    sensors: Lines { line_spacing: 200, station_spacing: 40 },
+    sources: Lines { line_spacing: 200, station_spacing: 40 },
+  }
+}
+
+// Generated plans are a few metres across, so that ties and exact hits are common.
+pub type Small = Int where 0 <= it <= 60
+pub type Step = Int where 6 <= it <= 30
+
+pub data SmallLines { line_spacing: Step, station_spacing: Step }
+
+pub data SmallPlan {
+  corner: Corner,
+  extra_width: Small,
+  extra_height: Small,
+  sensors: SmallLines,
+  sources: SmallLines,
+}
+
+// Where a generated plan lies: around the origin, or at either end of the coordinates' range.
+pub table Corner | offset: Int {
+  origin         | -20
+  lowest         | -1_000_000_000
+  highest        | 999_999_920
+}
+
+fn SmallLines.lines(self) -> Lines {
+  Lines { line_spacing: @line_spacing, station_spacing: @station_spacing }
+}
+
+pub fn SmallPlan.plan(self) -> Plan {
+  low = @corner.offset
+  Plan {
+    name: "Generated",
+    bounds: Rectangle {
+      west: low,
+      south: low,
+      east: low + 20 + @extra_width,
+      north: low + 20 + @extra_height,
+    },
+    sensors: @sensors.lines(),
+    sources: @sources.lines(),
+  }
+}
