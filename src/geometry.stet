@@ -11,6 +11,16 @@ pub type Spacing = Int where 1 <= it <= max_centimetres
 // x grows to the east, and y to the north.
 pub data Point { x: Coordinate, y: Coordinate }
 
+pub fn squared_distance(a: Point, b: Point) -> Int {
+  (a.x - b.x) * (a.x - b.x) + (a.y - b.y) * (a.y - b.y)
+}
+
+pub fn is_within(a: Point, b: Point, distance: Length) -> Bool {
+  claim result == (Int(a.x - b.x).power(2) + Int(a.y - b.y).power(2) <= distance * distance)
+
+  squared_distance(a, b) <= distance * distance
+}
+
 // Includes its edges.
 pub data Rectangle { west: Coordinate, south: Coordinate, east: Coordinate, north: Coordinate }
   where west <= east and south <= north

@@ -21,6 +21,10 @@ pub fn lay_out(plan: Plan) -> List<Station> {
   lay_out_kind(plan, :sensor) + lay_out_kind(plan, :source)
 }
 
+pub fn planned_points(stations: [Station], kind: Kind) -> List<Point> {
+  stations.filter(station => station.number.kind == kind).map(station => station.planned)
+}
+
 // Stations begin half a spacing from the edge, and lines begin a whole number of the other kind's
 // station spacings from it. So a line crosses the others halfway between two of their stations,
 // and midpoints land in the middle of their cells.

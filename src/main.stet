@@ -4,11 +4,12 @@
 import cli
 import io
 import system
+import ./coverage
 import ./layout
 import ./plan_file
 import ./tables
 
-// Lays out a seismic survey, and saves stations.csv.
+// Lays out a seismic survey, and saves stations.csv and coverage.csv.
 data Options {
   plan: cli.File,  // the survey's plan, in JSON
   out: cli.File,   // the folder to save in, which is made if it's missing
@@ -26,7 +27,13 @@ fn run(options: Options) {
     fail Failure.invalid_plan("the bounds have no room for a {e.kind.name} at these spacings")
   }
 
-  files: List<(Str, Text)> = [("stations.csv", tables.staking_list(stations))]
+  sources = layout.planned_points(stations, :source)
+  sensors = layout.planned_points(stations, :sensor)
+  counts = coverage.count_midpoints(plan.grid(), plan.range, sources, sensors)
+  files: List<(Str, Text)> = [
+    ("stations.csv", tables.staking_list(stations)),
+    ("coverage.csv", tables.cell_counts(plan.grid(), counts)),
+  ]
   save_all(options, files) catch io.Error(e) { fail Failure.write_failed("{e}") }
 }
 

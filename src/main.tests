@@ -5,7 +5,8 @@ const small_plan = `
   {
     "bounds": {"west": 1000, "south": 5000, "east": 1200, "north": 5100},
     "sensors": {"line_spacing": 100, "station_spacing": 50},
-    "sources": {"line_spacing": 200, "station_spacing": 50}
+    "sources": {"line_spacing": 200, "station_spacing": 50},
+    "range": 50
   }
   `
 
@@ -24,6 +25,25 @@ test "the staking list has every station" with scenarios {
       R1-4,sensor,1,4,1175.00,5050.00
       S1-1,source,1,1,1100.00,5025.00
       S1-2,source,1,2,1100.00,5075.00
+
+      """
+  })
+}
+
+// Each source reaches the two sensors beside it, and not the two that are 79 m away.
+test "the coverage table has the count of every cell" with scenarios {
+  with_plan(small_plan.replace(`"range"`, `"cell_width": 50, "cell_height": 50, "range"`), () => {
+    expect run_command("plan.json -o out").exit_code == 0
+    expect read_file("out/coverage.csv") == """
+      column,row,easting,northing,count
+      1,1,1025.00,5025.00,0
+      2,1,1075.00,5025.00,1
+      3,1,1125.00,5025.00,1
+      4,1,1175.00,5025.00,0
+      1,2,1025.00,5075.00,0
+      2,2,1075.00,5075.00,1
+      3,2,1125.00,5075.00,1
+      4,2,1175.00,5075.00,0
 
       """
   })

@@ -1,5 +1,6 @@
 // What the imaging group asks for.
-import ./geometry { Rectangle, Spacing }
+import ./geometry { Length, Rectangle, Spacing }
+import ./grid { Grid }
 
 pub table Kind | letter: Str {
   sensor       | "R"  // R is for receiver, as on any seismic crew.
@@ -9,7 +10,19 @@ pub table Kind | letter: Str {
 // How the stations of one kind are laid out.
 pub data Lines { line_spacing: Spacing, station_spacing: Spacing }
 
-pub data Plan { name: Text, bounds: Rectangle, sensors: Lines, sources: Lines }
+pub data Plan {
+  name: Text,
+  bounds: Rectangle,
+  sensors: Lines,
+  sources: Lines,
+  range: Length,  // A sensor hears every source that's no farther away than this.
+  cell_width: Spacing,
+  cell_height: Spacing,
+}
+
+pub fn Plan.grid(self) -> Grid {
+  Grid { bounds: @bounds, cell_width: @cell_width, cell_height: @cell_height }
+}
 
 pub fn Plan.lines(self, kind: Kind) -> Lines {
   match kind {

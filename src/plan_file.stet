@@ -11,6 +11,9 @@ data PlanFile {
   bounds: BoundsFile,
   sensors: LinesFile,
   sources: LinesFile,
+  range: PositiveDistance,
+  cell_width: PositiveDistance?,
+  cell_height: PositiveDistance?,
 }
 
 data BoundsFile { west: Position, south: Position, east: Position, north: Position }
@@ -29,8 +32,14 @@ pub fn read(contents: [u8]) -> Plan {
     bounds: file.bounds.rectangle(),
     sensors: file.sensors.lines(),
     sources: file.sources.lines(),
+    range: file.range.units,
+    cell_width: file.cell_width?.units else file.sensors.midpoint_spacing(),
+    cell_height: file.cell_height?.units else file.sources.midpoint_spacing(),
   }
 }
+
+// Midpoints lie half as far apart as stations do, which makes that the natural size for a cell.
+fn LinesFile.midpoint_spacing(self) -> Int { @station_spacing.units.ceil_div(2) }
 
 fn BoundsFile.rectangle(self) -> Rectangle {
   Rectangle { west: @west.units, south: @south.units, east: @east.units, north: @north.units }

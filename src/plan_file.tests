@@ -2,7 +2,8 @@ const example = `
   {
     "bounds": {"west": 352000, "south": 7420000, "east": 352400.5, "north": 7420300},
     "sensors": {"line_spacing": 100, "station_spacing": 12.5},
-    "sources": {"line_spacing": 200, "station_spacing": 50}
+    "sources": {"line_spacing": 200, "station_spacing": 50},
+    "range": 250
   }
   `
 
@@ -17,6 +18,12 @@ test "metres become exact centimetres" {
   expect plan.bounds
     == Rectangle { west: 35_200_000, south: 742_000_000, east: 35_240_050, north: 742_030_000 }
   expect plan.sensors == Lines { line_spacing: 10_000, station_spacing: 1250 }
+}
+
+test "a cell is half the station spacings, unless the plan gives its size" {
+  expect read(example).cell_width == 625 and read(example).cell_height == 2500
+  plan = read(example.replace(`"range"`, `"cell_width": 10, "cell_height": 20, "range"`))
+  expect plan.cell_width == 1000 and plan.cell_height == 2000
 }
 
 test "a mistake is refused, with its place" {

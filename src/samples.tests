@@ -11,6 +11,9 @@ pub fn open_field() -> Plan {
     bounds: Rectangle { west: 0, south: 0, east: 800, north: 600 },
     sensors: Lines { line_spacing: 200, station_spacing: 40 },
     sources: Lines { line_spacing: 200, station_spacing: 40 },
+    range: 300,
+    cell_width: 20,
+    cell_height: 20,
   }
 }
 
@@ -26,6 +29,9 @@ pub data SmallPlan {
   extra_height: Small,
   sensors: SmallLines,
   sources: SmallLines,
+  range: Small,
+  cell_width: Step,
+  cell_height: Step,
 }
 
 // Where a generated plan lies: around the origin, or at either end of the coordinates' range.
@@ -51,5 +57,8 @@ pub fn SmallPlan.plan(self) -> Plan {
     },
     sensors: @sensors.lines(),
     sources: @sources.lines(),
+    range: @range,
+    cell_width: @cell_width,
+    cell_height: @cell_height,
   }
 }
