@@ -21,6 +21,23 @@ pub fn is_within(a: Point, b: Point, distance: Length) -> Bool {
   squared_distance(a, b) <= distance * distance
 }
 
+// Positive if the point is to the left of the line from `from` to `to`, and negative to its right.
+// Its size is the point's distance from that line, times the distance from `from` to `to`.
+pub fn side_of(point: Point, from: Point, to: Point) -> Int {
+  (to.x - from.x) * (point.y - from.y) - (to.y - from.y) * (point.x - from.x)
+}
+
+// Whether some part of the segment is no farther than `distance` from the point.
+pub fn is_near_segment(point: Point, from: Point, to: Point, distance: Length) -> Bool {
+  along = (to.x - from.x) * (point.x - from.x) + (to.y - from.y) * (point.y - from.y)
+  squared_length = squared_distance(from, to)
+  if along <= 0 { return is_within(point, from, distance) }
+  if along >= squared_length { return is_within(point, to, distance) }
+
+  side = i128(side_of(point, from, to))
+  side * side <= i128(distance * distance) * squared_length
+}
+
 // Includes its edges.
 pub data Rectangle { west: Coordinate, south: Coordinate, east: Coordinate, north: Coordinate }
   where west <= east and south <= north
@@ -30,6 +47,27 @@ pub fn Rectangle.height(self) -> Int { @north - @south }
 
 pub fn Rectangle.has(self, point: Point) -> Bool {
   @west <= point.x <= @east and @south <= point.y <= @north
+}
+
+pub fn Rectangle.at(point: Point) -> Rectangle {
+  Rectangle { west: point.x, south: point.y, east: point.x, north: point.y }
+}
+
+pub fn Rectangle.stretched_to(self, point: Point) -> Rectangle {
+  Rectangle {
+    west: min(@west, point.x),
+    south: min(@south, point.y),
+    east: max(@east, point.x),
+    north: max(@north, point.y),
+  }
+}
+
+// Whether the two would touch if one grew by `distance` on every side.
+pub fn Rectangle.is_near(self, other: Rectangle, distance: Length) -> Bool {
+  @west - distance <= other.east
+    and other.west <= @east + distance
+    and @south - distance <= other.north
+    and other.south <= @north + distance
 }
 
 pub type Metres = Decimal(2)

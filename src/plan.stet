@@ -1,5 +1,6 @@
 // What the imaging group asks for.
-import ./geometry { Length, Rectangle, Spacing }
+import ./areas { Area }
+import ./geometry { Length, Point, Rectangle, Spacing }
 import ./grid { Grid }
 
 pub table Kind | letter: Str {
@@ -18,6 +19,14 @@ pub data Plan {
   range: Length,  // A sensor hears every source that's no farther away than this.
   cell_width: Spacing,
   cell_height: Spacing,
+  forbidden: List<Area>,
+}
+
+// Whether a station may stand here.
+pub fn Plan.allows(self, point: Point) -> Bool {
+  claim result == (@bounds.has(point) and every area in @forbidden { not area.covers(point) })
+
+  @bounds.has(point) and not @forbidden.any(area => area.covers(point))
 }
 
 pub fn Plan.grid(self) -> Grid {

@@ -1,9 +1,11 @@
 // Reads a plan from JSON. The file gives metres, and each number's range is checked here.
 import json { Json }
-import ./geometry { Metres, Rectangle }
+import ./areas { Area }
+import ./geometry { Metres, Point, Rectangle }
 import ./plan { Lines, Plan }
 
 type Position = Metres where -10_000_000 <= it <= 10_000_000
+type Distance = Metres where 0 <= it <= 10_000_000
 type PositiveDistance = Metres where 0.01 <= it <= 10_000_000
 
 data PlanFile {
@@ -14,6 +16,7 @@ data PlanFile {
   range: PositiveDistance,
   cell_width: PositiveDistance?,
   cell_height: PositiveDistance?,
+  forbidden: List<AreaFile> = [],
 }
 
 data BoundsFile { west: Position, south: Position, east: Position, north: Position }
@@ -22,7 +25,17 @@ data BoundsFile { west: Position, south: Position, east: Position, north: Positi
 
 data LinesFile { line_spacing: PositiveDistance, station_spacing: PositiveDistance }
 
+type AreaFile = circle(CircleFile) | corridor(CorridorFile) | polygon(PolygonFile)
+type PointFile = [Position; 2]
+type PathFile = List<PointFile> where it.size >= 2, "must have at least 2 points"
+type CornersFile = List<PointFile> where it.size >= 3, "must have at least 3 points"
+
+data CircleFile { name: Text, centre: PointFile, radius: PositiveDistance }
+data CorridorFile { name: Text, path: PathFile, margin: PositiveDistance }
+data PolygonFile { name: Text, corners: CornersFile, margin: Distance = 0 }
+
 PlanFile is Json
+AreaFile is Json { tag = :member("shape") }
 
 // An unknown name is refused, since a misspelled one would silently change the survey.
 pub fn read(contents: [u8]) -> Plan {
@@ -35,6 +48,7 @@ pub fn read(contents: [u8]) -> Plan {
     range: file.range.units,
     cell_width: file.cell_width?.units else file.sensors.midpoint_spacing(),
     cell_height: file.cell_height?.units else file.sources.midpoint_spacing(),
+    forbidden: file.forbidden.map(area => area.area()),
   }
 }
 
@@ -48,3 +62,13 @@ fn BoundsFile.rectangle(self) -> Rectangle {
 fn LinesFile.lines(self) -> Lines {
   Lines { line_spacing: @line_spacing.units, station_spacing: @station_spacing.units }
 }
+
+fn AreaFile.area(self) -> Area {
+  match self {
+    :circle(file) => areas.circle(file.name, point(file.centre), file.radius.units)
+    :corridor(file) => areas.corridor(file.name, file.path.map(point), file.margin.units)
+    :polygon(file) => areas.polygon(file.name, file.corners.map(point), file.margin.units)
+  }
+}
+
+fn point(file: PointFile) -> Point { Point { x: file[0].units, y: file[1].units } }

@@ -1,9 +1,16 @@
+import ./samples { at }
+
 const example = `
   {
     "bounds": {"west": 352000, "south": 7420000, "east": 352400.5, "north": 7420300},
     "sensors": {"line_spacing": 100, "station_spacing": 12.5},
     "sources": {"line_spacing": 200, "station_spacing": 50},
-    "range": 250
+    "range": 250,
+    "forbidden": [
+      {"shape": "circle", "name": "Pozo", "centre": [1, 2], "radius": 3},
+      {"shape": "corridor", "name": "Ruta", "path": [[1, 2], [3, 4]], "margin": 0.5},
+      {"shape": "polygon", "name": "Salar", "corners": [[0, 0], [9, 0], [0, 9]]}
+    ]
   }
   `
 
@@ -24,6 +31,24 @@ test "a cell is half the station spacings, unless the plan gives its size" {
   expect read(example).cell_width == 625 and read(example).cell_height == 2500
   plan = read(example.replace(`"range"`, `"cell_width": 10, "cell_height": 20, "range"`))
   expect plan.cell_width == 1000 and plan.cell_height == 2000
+}
+
+test "each shape of area is read" {
+  expect read(example).forbidden == [
+    areas.circle("Pozo", at(100, 200), 300),
+    areas.corridor("Ruta", [at(100, 200), at(300, 400)], 50),
+    areas.polygon("Salar", [at(0, 0), at(900, 0), at(0, 900)], 0),
+  ]
+}
+
+test "a mistake in an area is refused, and never leaves the area out" {
+  expect refusal(", [0, 9]]", "]") == `"forbidden[2].corners": must have at least 3 points`
+  expect refusal(`"radius": 3`, `"radius": -3`) == `"forbidden[0].radius": must be 0.01 to 10000000`
+  expect refusal("[3, 4]", "[3, 4, 5]")
+    == `"forbidden[1].path[1][2]": has the wrong number of items`
+  expect refusal(`"circle"`, `"square"`).starts_with(`"forbidden[0].shape"`)
+  expect refusal(`"forbidden"`, `"forbiden"`).contains("Did you mean forbidden?")
+  expect refusal(`"corners"`, `"margn": 5, "corners"`).contains("Did you mean margin?")
 }
 
 test "a mistake is refused, with its place" {

@@ -1,4 +1,5 @@
 // Plans and places for the tests of every module.
+import ./areas { Area }
 import ./geometry { Point, Rectangle }
 import ./plan { Lines, Plan }
 
@@ -14,6 +15,7 @@ pub fn open_field() -> Plan {
     range: 300,
     cell_width: 20,
     cell_height: 20,
+    forbidden: [],
   }
 }
 
@@ -32,6 +34,22 @@ pub data SmallPlan {
   range: Small,
   cell_width: Step,
   cell_height: Step,
+  forbidden: SmallAreas,
+}
+
+pub type Margin = Int where 0 <= it <= 15
+pub type SmallOutline = List<(Small, Small)> where 1 <= it.size <= 6
+pub type SmallAreas = List<SmallArea> where it.size <= 3
+
+pub data SmallArea { outline: SmallOutline, is_closed: Bool, margin: Margin }
+
+pub fn SmallArea.area(self, offset: Int) -> Area {
+  outline = @outline.map(((x, y)) => at(offset + x, offset + y))
+  if @is_closed {
+    areas.polygon("Polygon", outline, @margin)
+  } else {
+    areas.corridor("Corridor", outline, @margin)
+  }
 }
 
 // Where a generated plan lies: around the origin, or at either end of the coordinates' range.
@@ -60,5 +78,6 @@ pub fn SmallPlan.plan(self) -> Plan {
     range: @range,
     cell_width: @cell_width,
     cell_height: @cell_height,
+    forbidden: @forbidden.map(area => area.area(low)),
   }
 }
