@@ -4,9 +4,8 @@
 import cli
 import io
 import system
-import ./coverage
-import ./layout
 import ./plan_file
+import ./survey { design }
 import ./tables
 
 // Lays out a seismic survey, and saves stations.csv and coverage.csv.
@@ -23,16 +22,13 @@ type Failure = invalid_plan(Text) | read_failed(Text) | write_failed(Text)
 fn run(options: Options) {
   contents = io.read(options.plan.path()) catch e { fail Failure.read_failed("{e}") }
   plan = plan_file.read(contents) catch e { fail Failure.invalid_plan("{e}") }
-  stations = layout.lay_out(plan) catch e {
+  survey = design(plan) catch e {
     fail Failure.invalid_plan("the bounds have no room for a {e.kind.name} at these spacings")
   }
 
-  sources = layout.planned_points(stations, :source)
-  sensors = layout.planned_points(stations, :sensor)
-  counts = coverage.count_midpoints(plan.grid(), plan.range, sources, sensors)
   files: List<(Str, Text)> = [
-    ("stations.csv", tables.staking_list(stations)),
-    ("coverage.csv", tables.cell_counts(plan.grid(), counts)),
+    ("stations.csv", tables.staking_list(survey)),
+    ("coverage.csv", tables.cell_counts(survey)),
   ]
   save_all(options, files) catch io.Error(e) { fail Failure.write_failed("{e}") }
 }

@@ -1,4 +1,5 @@
 // These tests run the real main on a simulated machine.
+import csv
 import server/scenarios { CommandResult, read_file, run_command, write_file }
 
 const small_plan = `
@@ -6,7 +7,8 @@ const small_plan = `
     "bounds": {"west": 1000, "south": 5000, "east": 1200, "north": 5100},
     "sensors": {"line_spacing": 100, "station_spacing": 50},
     "sources": {"line_spacing": 200, "station_spacing": 50},
-    "range": 50
+    "range": 50,
+    "forbidden": [{"shape": "circle", "name": "Pozo, Ñ", "centre": [1125, 5050], "radius": 8}]
   }
   `
 
@@ -14,17 +16,17 @@ fn with_plan(plan: Str, scene: fn()) {
   scenarios.run(main, autostart: false, files: [("plan.json", plan)], scene)
 }
 
-test "the staking list has every station" with scenarios {
+test "the staking list has every station, and no place for a dropped one" with scenarios {
   with_plan(small_plan, () => {
     expect run_command("plan.json --out new/folder") == CommandResult {}
     expect read_file("new/folder/stations.csv") == """
-      id,kind,line,station,easting,northing
-      R1-1,sensor,1,1,1025.00,5050.00
-      R1-2,sensor,1,2,1075.00,5050.00
-      R1-3,sensor,1,3,1125.00,5050.00
-      R1-4,sensor,1,4,1175.00,5050.00
-      S1-1,source,1,1,1100.00,5025.00
-      S1-2,source,1,2,1100.00,5075.00
+      id,kind,line,station,status,easting,northing,moved_by,planned_easting,planned_northing,blocked_by
+      R1-1,sensor,1,1,kept,1025.00,5050.00,0.00,1025.00,5050.00,
+      R1-2,sensor,1,2,kept,1075.00,5050.00,0.00,1075.00,5050.00,
+      R1-3,sensor,1,3,dropped,,,,1125.00,5050.00,"Pozo, Ñ"
+      R1-4,sensor,1,4,kept,1175.00,5050.00,0.00,1175.00,5050.00,
+      S1-1,source,1,1,kept,1100.00,5025.00,0.00,1100.00,5025.00,
+      S1-2,source,1,2,kept,1100.00,5075.00,0.00,1100.00,5075.00,
 
       """
   })
@@ -35,17 +37,28 @@ test "the coverage table has the count of every cell" with scenarios {
   with_plan(small_plan.replace(`"range"`, `"cell_width": 50, "cell_height": 50, "range"`), () => {
     expect run_command("plan.json -o out").exit_code == 0
     expect read_file("out/coverage.csv") == """
-      column,row,easting,northing,count
-      1,1,1025.00,5025.00,0
-      2,1,1075.00,5025.00,1
-      3,1,1125.00,5025.00,1
-      4,1,1175.00,5025.00,0
-      1,2,1025.00,5075.00,0
-      2,2,1075.00,5075.00,1
-      3,2,1125.00,5075.00,1
-      4,2,1175.00,5075.00,0
+      column,row,easting,northing,count,unobstructed_count
+      1,1,1025.00,5025.00,0,0
+      2,1,1075.00,5025.00,1,1
+      3,1,1125.00,5025.00,0,1
+      4,1,1175.00,5025.00,0,0
+      1,2,1025.00,5075.00,0,0
+      2,2,1075.00,5075.00,1,1
+      3,2,1125.00,5075.00,0,1
+      4,2,1175.00,5075.00,0,0
 
       """
+  })
+}
+
+test "a spreadsheet gets negative coordinates as numbers, and an area's name as text"
+    with scenarios {
+  plan = small_plan.replace("1000", "-1000").replace("Pozo, Ñ", "=1+1")
+  with_plan(plan, () => {
+    expect run_command("plan.json -o out").exit_code == 0
+    rows = csv.rows(read_file("out/stations.csv") else panic("it was saved"), ',')
+    expect rows[1][5] == "-975.00"
+    expect rows[43][10] == "'=1+1"
   })
 }
 

@@ -29,6 +29,11 @@ pub fn Plan.allows(self, point: Point) -> Bool {
   @bounds.has(point) and not @forbidden.any(area => area.covers(point))
 }
 
+// The names of the areas that cover a point.
+pub fn Plan.blockers(self, point: Point) -> List<Text> {
+  @forbidden.filter_map(area => if area.covers(point) { area.name } else { none })
+}
+
 pub fn Plan.grid(self) -> Grid {
   Grid { bounds: @bounds, cell_width: @cell_width, cell_height: @cell_height }
 }

@@ -1,39 +1,54 @@
-// The CSV files. Coordinates are in metres.
+// The CSV files. Coordinates and distances are in metres.
 import csv
 import ./geometry { metres }
-import ./grid { Grid }
-import ./layout { Station }
+import ./placement { Placement }
+import ./plan { Plan }
+import ./survey { Survey }
 
-// The staking crew's list, with a row for each station.
-pub fn staking_list(stations: [Station]) -> Text {
+// The staking crew's list, with a row for each station, even if it was dropped.
+pub fn staking_list(survey: Survey) -> Text {
   var writer = csv.Writer.for_people(',', line_ending: :lf)
-  writer.write_row(["id", "kind", "line", "station", "easting", "northing"])
-  for station in stations {
-    number = station.number
-    writer.write_row([
-      number.text(),
-      number.kind.name,
-      "{number.line}",
-      "{number.station}",
-      "{metres(station.planned.x)}",
-      "{metres(station.planned.y)}",
-    ])
-  }
-
+  writer.write_row([
+    "id", "kind", "line", "station", "status", "easting", "northing", "moved_by", "planned_easting",
+    "planned_northing", "blocked_by",
+  ])
+  for placement in survey.placements { writer.write_row(staking_row(survey.plan, placement)) }
   writer.take_text()
 }
 
-// A row for each cell, with its centre and its count of midpoints.
-pub fn cell_counts(grid: Grid, counts: [Int]) -> Text {
-  require counts.size == grid.size()
+fn staking_row(plan: Plan, placement: Placement) -> List<Text> {
+  number = placement.station.number
+  planned = placement.station.planned
+  [
+    number.text(),
+    number.kind.name,
+    "{number.line}",
+    "{number.station}",
+    placement.outcome().name,
+    metres_or_blank(placement.spot?.x),
+    metres_or_blank(placement.spot?.y),
+    metres_or_blank(placement.distance_moved()),
+    "{metres(planned.x)}",
+    "{metres(planned.y)}",
+    plan.blockers(planned).join("; "),
+  ]
+}
 
-  var text = "column,row,easting,northing,count\n"
-  for cell, count in counts {
+fn metres_or_blank(centimetres: Int?) -> Text {
+  if centimetres is some(value) { "{metres(value)}" } else { "" }
+}
+
+// A row for each cell, with its centre and its count of midpoints.
+pub fn cell_counts(survey: Survey) -> Text {
+  grid = survey.plan.grid()
+  var text = "column,row,easting,northing,count,unobstructed_count\n"
+  for cell, count in survey.counts {
     column = cell % grid.columns()
     row = cell / grid.columns()
     easting = metres(grid.column_edge(column) + grid.cell_width / 2)
     northing = metres(grid.row_edge(row) + grid.cell_height / 2)
-    text.add("{column + 1},{row + 1},{easting},{northing},{count}\n")
+    unobstructed = survey.unobstructed_counts[cell]
+    text.add("{column + 1},{row + 1},{easting},{northing},{count},{unobstructed}\n")
   }
 
   text

@@ -1,0 +1,26 @@
+// What became of a station.
+import ./geometry { Point, squared_distance }
+import ./layout { Station }
+import ./plan { Kind }
+
+pub type Outcome = kept | moved | dropped
+
+// `spot` is where the station really stands, and is none if it was dropped.
+pub data Placement { station: Station, spot: Point? }
+
+pub fn Placement.kind(self) -> Kind { @station.number.kind }
+
+pub fn Placement.outcome(self) -> Outcome {
+  spot = @spot else return :dropped
+  if spot == @station.planned { :kept } else { :moved }
+}
+
+// Rounds down, so that a move of the greatest length allowed is never shown as longer.
+pub fn Placement.distance_moved(self) -> Int? {
+  squared_distance(@station.planned, try @spot).isqrt()
+}
+
+// Where the stations of one kind stand.
+pub fn spots(placements: [Placement], kind: Kind) -> List<Point> {
+  placements.filter_map(placement => if placement.kind() == kind { placement.spot } else { none })
+}

@@ -1,0 +1,57 @@
+// A finished design. Every output is made from a Survey, so the rules on it hold for all of them.
+import ./coverage { count_midpoints, pairs_in_cell, pairs_in_range }
+import ./layout { Station, lay_out, planned_points }
+import ./placement { Placement, spots }
+import ./plan { Plan }
+
+pub type Survey {
+  pub readonly plan: Plan,
+  pub readonly placements: List<Placement>,
+  pub readonly counts: List<Int>,
+  pub readonly unobstructed_counts: List<Int>,  // The counts if nothing were in the way.
+}
+  claim @counts.size == @plan.grid().size() and @unobstructed_counts.size == @counts.size
+  // The cell counts add up to the pairs within range, and each pair is in its midpoint's cell.
+  claim @counts.sum()
+    == pairs_in_range(@plan.range, spots(@placements, :source), spots(@placements, :sensor))
+  claim every cell, count in @counts {
+    count == pairs_in_cell(
+      @plan.grid(),
+      cell,
+      @plan.range,
+      spots(@placements, :source),
+      spots(@placements, :sensor),
+    )
+  }
+  // No station stands in a forbidden area, or outside the survey.
+  claim every placement in @placements {
+    if placement.spot is some(spot) { @plan.allows(spot) }
+  }
+  // A station that isn't blocked stays where it was planned.
+  claim every placement in @placements {
+    if @plan.allows(placement.station.planned) { placement.spot == placement.station.planned }
+  }
+
+pub fn design(plan: Plan) -> Survey {
+  // Every planned station is accounted for once, under its own number.
+  claim if succeeds {
+    identical(result.plan, plan)
+      and result.placements.map(placement => placement.station) == lay_out(plan)
+  }
+
+  stations = lay_out(plan)
+  grid = plan.grid()
+  unobstructed_counts = count_midpoints(
+    grid,
+    plan.range,
+    planned_points(stations, :source),
+    planned_points(stations, :sensor),
+  )
+  placements = stations.map(station => Placement {
+    station,
+    spot: if plan.allows(station.planned) { station.planned } else { none },
+  })
+
+  counts = count_midpoints(grid, plan.range, spots(placements, :source), spots(placements, :sensor))
+  Survey { plan, placements, counts, unobstructed_counts }
+}
