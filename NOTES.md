@@ -16,3 +16,17 @@
 5. A moved station keeps its number, and no two stations share one.
 6. A dropped station is listed, and has no coordinates that the crew could stake by mistake.
 7. The map is true to its stated scale.
+
+## Other rules
+- Stations begin half a station spacing from the west or south edge. The first line is half a line
+  spacing from its edge, rounded down to a whole number of the other kind's station spacings.
+- A plan whose bounds hold no sensor or no source is refused.
+- A midpoint on the line between two cells counts in the one to the east or north. One on the
+  survey's own east or north edge counts in the last cell.
+- Ground that a polygon's outline circles twice is still forbidden.
+- Blocked stations are moved one at a time, sensors first, in the order of their numbers. So an
+  earlier one can take the only spot that a later one could reach, and the later one is dropped.
+- A pair is worth the square of the share of its cell's coverage that's still missing, with that share
+  rounded up to a 1,024th. A spot's gain is the worth of the pairs that it would form. The nearest spot
+  with at least 95% of the best gain wins, and ties go to more gain, then south, then west.
+- `moved_by` is rounded down to the centimetre, and default cell sizes and gaps are rounded up.

@@ -5,8 +5,8 @@ import server/scenarios { CommandResult, read_file, run_command, write_file }
 const small_plan = `
   {
     "bounds": {"west": 1000, "south": 5000, "east": 1200, "north": 5100},
-    "sensors": {"line_spacing": 100, "station_spacing": 50},
-    "sources": {"line_spacing": 200, "station_spacing": 50},
+    "sensors": {"line_spacing": 100, "station_spacing": 50, "max_move": 5},
+    "sources": {"line_spacing": 200, "station_spacing": 50, "max_move": 5},
     "range": 50,
     "forbidden": [{"shape": "circle", "name": "Pozo, Ñ", "centre": [1125, 5050], "radius": 8}]
   }
@@ -29,6 +29,16 @@ test "the staking list has every station, and no place for a dropped one" with s
       S1-2,source,1,2,kept,1100.00,5075.00,0.00,1100.00,5075.00,
 
       """
+  })
+}
+
+// All four spots refill the same two cells, so the tie goes to the south.
+test "a moved station is listed under its own number" with scenarios {
+  with_plan(small_plan.replace(`"max_move": 5`, `"max_move": 10, "search_step": 10`), () => {
+    expect run_command("plan.json -o out").exit_code == 0
+    list = read_file("out/stations.csv") else panic("it was saved")
+    expect list.lines()[3]
+      == `R1-3,sensor,1,3,moved,1125.00,5040.00,10.00,1125.00,5050.00,"Pozo, Ñ"`
   })
 }
 

@@ -1,7 +1,7 @@
 // What became of a station.
-import ./geometry { Point, squared_distance }
+import ./geometry { Point, is_within, squared_distance }
 import ./layout { Station }
-import ./plan { Kind }
+import ./plan { Kind, Plan }
 
 pub type Outcome = kept | moved | dropped
 
@@ -13,6 +13,14 @@ pub fn Placement.kind(self) -> Kind { @station.number.kind }
 pub fn Placement.outcome(self) -> Outcome {
   spot = @spot else return :dropped
   if spot == @station.planned { :kept } else { :moved }
+}
+
+// A station that isn't blocked stays put. Any other is dropped, or makes a legal move.
+pub spec fn Placement.obeys(self, plan: Plan) -> Bool {
+  planned = @station.planned
+  if plan.allows(planned) { return @spot == planned }
+  spot = @spot else return true
+  plan.allows(spot) and is_within(planned, spot, plan.lines(@kind()).max_move)
 }
 
 // Rounds down, so that a move of the greatest length allowed is never shown as longer.

@@ -8,8 +8,13 @@ pub table Kind | letter: Str {
   source       | "S"
 }
 
-// How the stations of one kind are laid out.
-pub data Lines { line_spacing: Spacing, station_spacing: Spacing }
+// How the stations of one kind are laid out, and how they may move.
+pub data Lines {
+  line_spacing: Spacing,
+  station_spacing: Spacing,
+  max_move: Length,
+  search_step: Spacing,  // How far apart the spots are that a blocked station tries.
+}
 
 pub data Plan {
   name: Text,
@@ -19,6 +24,7 @@ pub data Plan {
   range: Length,  // A sensor hears every source that's no farther away than this.
   cell_width: Spacing,
   cell_height: Spacing,
+  min_gap: Spacing,  // A moved station is at least this far from every other.
   forbidden: List<Area>,
 }
 

@@ -16,6 +16,7 @@ data PlanFile {
   range: PositiveDistance,
   cell_width: PositiveDistance?,
   cell_height: PositiveDistance?,
+  min_gap: PositiveDistance?,
   forbidden: List<AreaFile> = [],
 }
 
@@ -23,7 +24,12 @@ data BoundsFile { west: Position, south: Position, east: Position, north: Positi
   where west < east, "must have west less than east",
     south < north, "must have south less than north"
 
-data LinesFile { line_spacing: PositiveDistance, station_spacing: PositiveDistance }
+data LinesFile {
+  line_spacing: PositiveDistance,
+  station_spacing: PositiveDistance,
+  max_move: Distance,
+  search_step: PositiveDistance?,
+}
 
 type AreaFile = circle(CircleFile) | corridor(CorridorFile) | polygon(PolygonFile)
 type PointFile = [Position; 2]
@@ -40,6 +46,7 @@ AreaFile is Json { tag = :member("shape") }
 // An unknown name is refused, since a misspelled one would silently change the survey.
 pub fn read(contents: [u8]) -> Plan {
   file = json.decode_strict<PlanFile>(contents)
+  closest_spacing = min(file.sensors.station_spacing, file.sources.station_spacing).units
   Plan {
     name: file.name,
     bounds: file.bounds.rectangle(),
@@ -48,6 +55,7 @@ pub fn read(contents: [u8]) -> Plan {
     range: file.range.units,
     cell_width: file.cell_width?.units else file.sensors.midpoint_spacing(),
     cell_height: file.cell_height?.units else file.sources.midpoint_spacing(),
+    min_gap: file.min_gap?.units else closest_spacing.ceil_div(4),
     forbidden: file.forbidden.map(area => area.area()),
   }
 }
@@ -60,7 +68,12 @@ fn BoundsFile.rectangle(self) -> Rectangle {
 }
 
 fn LinesFile.lines(self) -> Lines {
-  Lines { line_spacing: @line_spacing.units, station_spacing: @station_spacing.units }
+  Lines {
+    line_spacing: @line_spacing.units,
+    station_spacing: @station_spacing.units,
+    max_move: @max_move.units,
+    search_step: @search_step?.units else max(@max_move.units / 10, 1),
+  }
 }
 
 fn AreaFile.area(self) -> Area {

@@ -3,8 +3,8 @@ import ./samples { at }
 const example = `
   {
     "bounds": {"west": 352000, "south": 7420000, "east": 352400.5, "north": 7420300},
-    "sensors": {"line_spacing": 100, "station_spacing": 12.5},
-    "sources": {"line_spacing": 200, "station_spacing": 50},
+    "sensors": {"line_spacing": 100, "station_spacing": 12.5, "max_move": 8},
+    "sources": {"line_spacing": 200, "station_spacing": 50, "max_move": 60, "search_step": 2},
     "range": 250,
     "forbidden": [
       {"shape": "circle", "name": "Pozo", "centre": [1, 2], "radius": 3},
@@ -24,13 +24,20 @@ test "metres become exact centimetres" {
   plan = read(example)
   expect plan.bounds
     == Rectangle { west: 35_200_000, south: 742_000_000, east: 35_240_050, north: 742_030_000 }
-  expect plan.sensors == Lines { line_spacing: 10_000, station_spacing: 1250 }
+  expect plan.sensors
+    == Lines { line_spacing: 10_000, station_spacing: 1250, max_move: 800, search_step: 80 }
 }
 
 test "a cell is half the station spacings, unless the plan gives its size" {
   expect read(example).cell_width == 625 and read(example).cell_height == 2500
   plan = read(example.replace(`"range"`, `"cell_width": 10, "cell_height": 20, "range"`))
   expect plan.cell_width == 1000 and plan.cell_height == 2000
+}
+
+test "the search step and the gap have defaults that the plan can override" {
+  expect read(example).sources.search_step == 200 and read(example).min_gap == 313
+  expect read(example.replace(`"range"`, `"min_gap": 1, "range"`)).min_gap == 100
+  expect read(example.replace(`"max_move": 8`, `"max_move": 0`)).sensors.search_step == 1
 }
 
 test "each shape of area is read" {

@@ -10,20 +10,27 @@ pub fn open_field() -> Plan {
   Plan {
     name: "Open field",
     bounds: Rectangle { west: 0, south: 0, east: 800, north: 600 },
-    sensors: Lines { line_spacing: 200, station_spacing: 40 },
-    sources: Lines { line_spacing: 200, station_spacing: 40 },
+    sensors: Lines { line_spacing: 200, station_spacing: 40, max_move: 50, search_step: 5 },
+    sources: Lines { line_spacing: 200, station_spacing: 40, max_move: 50, search_step: 5 },
     range: 300,
     cell_width: 20,
     cell_height: 20,
+    min_gap: 10,
     forbidden: [],
   }
 }
 
 // Generated plans are a few metres across, so that ties and exact hits are common.
 pub type Small = Int where 0 <= it <= 60
+pub type Tiny = Int where 1 <= it <= 6
 pub type Step = Int where 6 <= it <= 30
 
-pub data SmallLines { line_spacing: Step, station_spacing: Step }
+pub data SmallLines {
+  line_spacing: Step,
+  station_spacing: Step,
+  max_move: Margin,
+  search_step: Tiny,
+}
 
 pub data SmallPlan {
   corner: Corner,
@@ -34,6 +41,7 @@ pub data SmallPlan {
   range: Small,
   cell_width: Step,
   cell_height: Step,
+  min_gap: Tiny,
   forbidden: SmallAreas,
 }
 
@@ -60,7 +68,12 @@ pub table Corner | offset: Int {
 }
 
 fn SmallLines.lines(self) -> Lines {
-  Lines { line_spacing: @line_spacing, station_spacing: @station_spacing }
+  Lines {
+    line_spacing: @line_spacing,
+    station_spacing: @station_spacing,
+    max_move: @max_move,
+    search_step: @search_step,
+  }
 }
 
 pub fn SmallPlan.plan(self) -> Plan {
@@ -78,6 +91,7 @@ pub fn SmallPlan.plan(self) -> Plan {
     range: @range,
     cell_width: @cell_width,
     cell_height: @cell_height,
+    min_gap: @min_gap,
     forbidden: @forbidden.map(area => area.area(low)),
   }
 }

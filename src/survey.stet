@@ -1,8 +1,10 @@
 // A finished design. Every output is made from a Survey, so the rules on it hold for all of them.
 import ./coverage { count_midpoints, pairs_in_cell, pairs_in_range }
-import ./layout { Station, lay_out, planned_points }
+import ./geometry { is_within }
+import ./layout { lay_out, planned_points }
 import ./placement { Placement, spots }
 import ./plan { Plan }
+import ./relocation
 
 pub type Survey {
   pub readonly plan: Plan,
@@ -27,6 +29,12 @@ pub type Survey {
   claim every placement in @placements {
     if placement.spot is some(spot) { @plan.allows(spot) }
   }
+  // No station moves farther than its kind may.
+  claim every placement in @placements {
+    if placement.spot is some(spot) {
+      is_within(placement.station.planned, spot, @plan.lines(placement.kind()).max_move)
+    }
+  }
   // A station that isn't blocked stays where it was planned.
   claim every placement in @placements {
     if @plan.allows(placement.station.planned) { placement.spot == placement.station.planned }
@@ -47,11 +55,7 @@ pub fn design(plan: Plan) -> Survey {
     planned_points(stations, :source),
     planned_points(stations, :sensor),
   )
-  placements = stations.map(station => Placement {
-    station,
-    spot: if plan.allows(station.planned) { station.planned } else { none },
-  })
-
+  placements = relocation.place(plan, stations, unobstructed_counts)
   counts = count_midpoints(grid, plan.range, spots(placements, :source), spots(placements, :sensor))
   Survey { plan, placements, counts, unobstructed_counts }
 }

@@ -1,0 +1,132 @@
+// Moves each blocked station to the nearby legal spot that best fills thin coverage.
+import ./coverage { add_pairs, count_midpoints }
+import ./geometry { Coordinate, Point, is_within, squared_distance }
+import ./layout { Station }
+import ./placement { Placement, spots }
+import ./plan { Plan }
+
+// A longer move has to earn its length, so the nearest spot wins among those that fill at least
+// this share of what the best one would.
+const good_enough_percent = 95
+
+// A cell's missing coverage is measured in this many parts.
+const parts = 1024
+
+// Returns a placement for each station, in the same order. `wanted` has the count that each cell
+// would get with no obstacles.
+pub fn place(plan: Plan, stations: [Station], wanted: [Int]) -> List<Placement> {
+  claim result.size == stations.size
+  claim every i, placement in result { placement.station == stations[i] and placement.obeys(plan) }
+
+  var placements = stations.map(station => Placement {
+    station,
+    spot: if plan.allows(station.planned) { station.planned } else { none },
+  })
+
+  grid = plan.grid()
+  var counts =
+    count_midpoints(grid, plan.range, spots(placements, :source), spots(placements, :sensor))
+
+  // Each move is counted at once, so that the next station goes to what's still thin.
+  for i, station in stations {
+    if placements[i].spot is not none { continue }
+    partners = partners_in_reach(plan, station, placements)
+    candidates = legal_spots(plan, station, placements)
+    gains = candidates.map(spot => gain(plan, spot, partners, counts, wanted))
+    spot = choose(station.planned, candidates, gains) else continue
+    add_pairs(edit counts, grid, plan.range, spot, partners)
+    placements[i].spot = spot
+  }
+
+  placements
+}
+
+// The stations of the other kind that could be in range, wherever this one ends up.
+fn partners_in_reach(plan: Plan, station: Station, placements: [Placement]) -> List<Point> {
+  kind = station.number.kind
+  reach = plan.range + plan.lines(kind).max_move
+  standing_near(station.planned, reach, placements, placement => placement.kind() != kind)
+}
+
+fn standing_near(
+  centre: Point,
+  reach: Int,
+  placements: [Placement],
+  is_wanted: fn(Placement) -> Bool,
+) -> List<Point> {
+  var found = List<Point>()
+  for placement in placements {
+    spot = placement.spot else continue
+    if is_wanted(placement) and squared_distance(centre, spot) <= reach * reach { found.push(spot) }
+  }
+
+  found
+}
+
+// Tries a square lattice around the planned place, from south to north and then west to east.
+fn legal_spots(plan: Plan, station: Station, placements: [Placement]) -> List<Point> {
+  claim every spot in result {
+    plan.allows(spot) and is_within(station.planned, spot, plan.lines(station.number.kind).max_move)
+  }
+
+  planned = station.planned
+  lines = plan.lines(station.number.kind)
+  neighbours = standing_near(planned, lines.max_move + plan.min_gap, placements, _ => true)
+  farthest = lines.max_move / lines.search_step * lines.search_step
+
+  var found = List<Point>()
+  for north in -farthest..=farthest by lines.search_step {
+    for east in -farthest..=farthest by lines.search_step {
+      // A spot that has no coordinates is outside the bounds too.
+      x = Coordinate.of(planned.x + east) else continue
+      y = Coordinate.of(planned.y + north) else continue
+      spot = Point { x, y }
+      if not is_within(planned, spot, lines.max_move) or not plan.allows(spot) { continue }
+      if neighbours.any(other => squared_distance(spot, other) < plan.min_gap * plan.min_gap) {
+        continue
+      }
+
+      found.push(spot)
+    }
+  }
+
+  found
+}
+
+// How much thin coverage a station would fill from this spot.
+fn gain(plan: Plan, spot: Point, partners: [Point], counts: [Int], wanted: [Int]) -> Int {
+  grid = plan.grid()
+  var total = 0
+  for partner in partners {
+    if not is_within(spot, partner, plan.range) { continue }
+    cell = grid.midpoint_cell(spot, partner)
+    total += need(counts[cell], wanted[cell])
+  }
+
+  total
+}
+
+// What one more pair is worth to a cell: the square of the share of its coverage that's missing.
+// The square makes one hole matter more than several cells that are slightly short.
+fn need(count: Int, wanted: Int) -> Int {
+  if count >= wanted { return 0 }
+  missing = (parts * (wanted - count)).ceil_div(wanted)
+  missing * missing
+}
+
+// Returns the nearest candidate whose gain is good enough, and among those the one with most gain.
+fn choose(planned: Point, candidates: [Point], gains: [Int]) -> Point? {
+  require gains.size == candidates.size
+  claim (result is none) == candidates.is_empty()
+  claim if result is some(spot) { candidates.has(spot) }
+
+  best = try gains.max()
+  var chosen = gains.find(best) else panic("the best gain is one of the gains")
+  for i, spot in candidates {
+    if gains[i] * 100 < best * good_enough_percent { continue }
+    rank = (squared_distance(planned, spot), -gains[i])
+    if rank < (squared_distance(planned, candidates[chosen]), -gains[chosen]) { chosen = i }
+  }
+
+  candidates[chosen]
+}

@@ -1,0 +1,156 @@
+import ./areas { Area }
+import ./layout { Number }
+import ./samples { SmallPlan, at, open_field }
+import ./survey { design }
+
+fn spot_of(plan: Plan, number: Str) -> Point? {
+  found = design(plan).placements.first_where(each_one => each_one.station.number.text() == number)
+  (found else panic("no such station")).spot
+}
+
+fn field_with(area: Area) -> Plan { Plan { ..open_field(), forbidden: [area] } }
+
+// S2-8 is planned at (280, 300), and may move 50.
+test "a station may move exactly as far as allowed, and is dropped if that isn't enough" {
+  moved = spot_of(field_with(areas.circle("Pond", at(280, 300), 49)), "S2-8") else panic("dropped")
+  expect 49 * 49 < squared_distance(moved, at(280, 300)) <= 50 * 50
+  expect spot_of(field_with(areas.circle("Pond", at(280, 300), 50)), "S2-8") is none
+}
+
+// S2-1 is planned at (280, 20), and the only free ground in reach is south of the survey.
+test "a station never leaves the survey" {
+  yard = areas.polygon("Yard", [at(200, 0), at(400, 0), at(400, 75), at(200, 75)], 0)
+  expect spot_of(field_with(yard), "S2-1") is none
+}
+
+test "a station goes farther to fill a hole, and to the nearest spot if nothing is thin" {
+  plan = field_with(areas.circle("Rock", at(100, 100), 3))
+  stations = [
+    Station { number: Number { kind: :sensor, line: 1, station: 1 }, planned: at(100, 300) },
+    Station { number: Number { kind: :source, line: 1, station: 1 }, planned: at(100, 100) },
+  ]
+  var wanted = List.filled(plan.grid().size(), 0)
+  expect place(plan, stations, wanted)[1].spot == at(100, 95)
+
+  wanted[10 * 40 + 6] = 1  // This cell begins at (120, 200).
+  expect place(plan, stations, wanted)[1].spot == at(140, 100)
+}
+
+test "a move has to gain more than a twentieth to beat a shorter one" {
+  candidates = [at(9, 0), at(1, 0), at(0, 1)]
+  expect choose(at(0, 0), candidates, [100, 95, 0]) == at(1, 0)
+  expect choose(at(0, 0), candidates, [100, 94, 0]) == at(9, 0)
+  expect choose(at(0, 0), candidates, [100, 95, 96]) == at(0, 1)
+}
+
+test "a hole matters more than two cells that are half full, however large the counts" {
+  expect need(0, 10) > 2 * need(5, 10) and need(10, 10) == 0 and need(11, 10) == 0
+  expect need(0, 1 << 40) == need(0, 1) and need((1 << 40) - 1, 1 << 40) > 0
+}
+
+test "favouring thin coverage leaves fewer thin cells than the nearest spots would" {
+  plan = field_with(areas.circle("Pond", at(290, 290), 70))
+  survey = design(plan)
+  wanted = survey.unobstructed_counts
+  nearest = place(plan, layout.lay_out(plan), List.filled(wanted.size, 0))
+  counts =
+    count_midpoints(plan.grid(), plan.range, spots(nearest, :source), spots(nearest, :sensor))
+  expect thin_cells(survey.counts, wanted) < thin_cells(counts, wanted)
+}
+
+fn thin_cells(counts: [Int], wanted: [Int]) -> Int {
+  var thin = 0
+  for cell, count in counts { thin += Int(2 * count < wanted[cell]) }
+  thin
+}
+
+test "a moved station keeps its distance from every other" (small: SmallPlan) {
+  placements = design(small.plan()).placements
+  for i, moved in placements {
+    if moved.outcome() != :moved { continue }
+    for j, other in placements {
+      (some(a), some(b)) = (moved.spot, other.spot) else continue
+      expect i == j or (a.x - b.x).pow(2) + (a.y - b.y).pow(2) >= small.min_gap.pow(2)
+    }
+  }
+}
+
+// Follows the rule as NOTES.md and README.md word it. It recounts the whole survey for each
+// station, and looks at every centimetre of the survey for spots.
+fn model_spots(plan: Plan, stations: [Station]) -> List<Point?> {
+  var standing: List<Point?> = stations.map(station => station.planned)
+  wanted = model_counts(plan, stations, standing)
+  for edit spot in standing {
+    if spot is some(planned) and not plan.allows(planned) { spot = none }
+  }
+
+  for i, station in stations {
+    if standing[i] is not none { continue }
+    counts = model_counts(plan, stations, standing)
+    lines = plan.lines(station.number.kind)
+    var options = List<(Int, Int, Point)>()
+    for y in plan.bounds.south..=plan.bounds.north {
+      for x in plan.bounds.west..=plan.bounds.east {
+        (east, north) = (x - station.planned.x, y - station.planned.y)
+        distance = east * east + north * north
+        if east % lines.search_step != 0 or north % lines.search_step != 0 { continue }
+        if distance > lines.max_move.pow(2) or not plan.allows(at(x, y)) { continue }
+        if standing.any(
+          other => other is some(p) and (p.x - x).pow(2) + (p.y - y).pow(2) < plan.min_gap.pow(2)
+        ) {
+          continue
+        }
+
+        var worth = 0
+        for cell in model_cells(plan, stations, standing, station, at(x, y)) {
+          if counts[cell] >= wanted[cell] { continue }
+          worth += ((wanted[cell] - counts[cell]) * 1024).ceil_div(wanted[cell]).pow(2)
+        }
+
+        options.push((distance, -worth, at(x, y)))
+      }
+    }
+
+    best = options.map(option => -option.1).max() else continue
+    options.retain(option => -option.1 * 20 >= best * 19)
+    standing[i] = options.sorted_by(option => (option.0, option.1))[0].2
+  }
+
+  standing
+}
+
+fn model_counts(plan: Plan, stations: [Station], standing: [Point?]) -> List<Int> {
+  var counts = List.filled(plan.grid().size(), 0)
+  for i, station in stations {
+    if station.number.kind == :source and standing[i] is some(spot) {
+      for cell in model_cells(plan, stations, standing, station, spot) { counts[cell] += 1 }
+    }
+  }
+
+  counts
+}
+
+// The cell of each pair that the station would form from this spot.
+fn model_cells(
+  plan: Plan,
+  stations: [Station],
+  standing: [Point?],
+  station: Station,
+  spot: Point,
+) -> List<Int> {
+  var cells = List<Int>()
+  for i, other in stations {
+    if other.number.kind == station.number.kind { continue }
+    if standing[i] is some(partner) and is_within(spot, partner, plan.range) {
+      cells.push(plan.grid().midpoint_cell(spot, partner))
+    }
+  }
+
+  cells
+}
+
+test "matches a slow model" (small: SmallPlan) {
+  plan = small.plan()
+  expect design(plan).placements.map(placement => placement.spot)
+    == model_spots(plan, layout.lay_out(plan))
+}
