@@ -73,3 +73,8 @@ pub fn Rectangle.is_near(self, other: Rectangle, distance: Length) -> Bool {
 pub type Metres = Decimal(2)
 
 pub fn metres(centimetres: Int) -> Metres { Metres.units(centimetres) }
+
+// A length as people write it, such as "1,012.5 m".
+pub fn metres_text(centimetres: Int) -> Text {
+  "{metres(centimetres).text().without_trailing_zeros().with_commas()} m"
+}

@@ -4,11 +4,13 @@
 import cli
 import io
 import system
+import ./map/map
 import ./plan_file
+import ./summary
 import ./survey { design }
 import ./tables
 
-// Lays out a seismic survey, and saves stations.csv and coverage.csv.
+// Lays out a seismic survey, and saves stations.csv, map.svg and coverage.csv.
 data Options {
   plan: cli.File,  // the survey's plan, in JSON
   out: cli.File,   // the folder to save in, which is made if it's missing
@@ -26,11 +28,17 @@ fn run(options: Options) {
     fail Failure.invalid_plan("the bounds have no room for a {e.kind.name} at these spacings")
   }
 
+  for warning in summary.warnings(plan) {
+    Log.line("seismap: warning: {system.unquoted_line(warning)}")
+  }
+
   files: List<(Str, Text)> = [
     ("stations.csv", tables.staking_list(survey)),
+    ("map.svg", map.draw(survey)),
     ("coverage.csv", tables.cell_counts(survey)),
   ]
   save_all(options, files) catch io.Error(e) { fail Failure.write_failed("{e}") }
+  io.with_stdout(print => print(summary.text(survey))) catch e { fail Failure.write_failed("{e}") }
 }
 
 fn save_all(options: Options, files: [(Str, Text)]) {

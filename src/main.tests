@@ -18,7 +18,7 @@ fn with_plan(plan: Str, scene: fn()) {
 
 test "the staking list has every station, and no place for a dropped one" with scenarios {
   with_plan(small_plan, () => {
-    expect run_command("plan.json --out new/folder") == CommandResult {}
+    expect run_command("plan.json --out new/folder").exit_code == 0
     expect read_file("new/folder/stations.csv") == """
       id,kind,line,station,status,easting,northing,moved_by,planned_easting,planned_northing,blocked_by
       R1-1,sensor,1,1,kept,1025.00,5050.00,0.00,1025.00,5050.00,
@@ -29,6 +29,39 @@ test "the staking list has every station, and no place for a dropped one" with s
       S1-2,source,1,2,kept,1100.00,5075.00,0.00,1100.00,5075.00,
 
       """
+  })
+}
+
+test "the summary has the totals, and names each dropped station" with scenarios {
+  with_plan(small_plan, () => {
+    stdout = """
+      Seismic survey
+      Sensors: 3 kept, 0 moved, 1 dropped
+      Sources: 2 kept, 0 moved, 0 dropped
+      Pairs within 50 m: 2
+      Pairs with no obstacles: 4
+      Cells: 8 by 4, each 25 m by 25 m
+      Cells that lost over half their pairs: 2
+      Cells that lost all their pairs: 2
+      Dropped R1-3: Pozo, Ñ
+
+      """
+    expect run_command("plan.json -o out") == CommandResult { stdout }
+  })
+}
+
+test "an area with its coordinates swapped gets a warning" with scenarios {
+  with_plan(small_plan.replace("[1125, 5050]", "[5050, 1125]"), () => {
+    outcome = run_command("plan.json -o out")
+    expect outcome.exit_code == 0
+    expect outcome.stderr
+      == "seismap: warning: \"Pozo, Ñ\" is outside the survey, so check its coordinates\n"
+  })
+}
+
+test "a name can't send control characters to the terminal" with scenarios {
+  with_plan(small_plan.replace("Pozo, Ñ", `a\u001b\nb`), () => {
+    expect run_command("plan.json -o out").stdout.ends_with("Dropped R1-3: a\u{fffd}\u{fffd}b\n")
   })
 }
 

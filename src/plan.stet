@@ -3,9 +3,9 @@ import ./areas { Area }
 import ./geometry { Length, Point, Rectangle, Spacing }
 import ./grid { Grid }
 
-pub table Kind | letter: Str {
-  sensor       | "R"  // R is for receiver, as on any seismic crew.
-  source       | "S"
+pub table Kind | heading: Str | letter: Str {
+  sensor       | "Sensors"    | "R"  // R is for receiver, as on any seismic crew.
+  source       | "Sources"    | "S"
 }
 
 // How the stations of one kind are laid out, and how they may move.

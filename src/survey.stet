@@ -2,8 +2,8 @@
 import ./coverage { count_midpoints, pairs_in_cell, pairs_in_range }
 import ./geometry { is_within }
 import ./layout { lay_out, planned_points }
-import ./placement { Placement, spots }
-import ./plan { Plan }
+import ./placement { Outcome, Placement, spots }
+import ./plan { Kind, Plan }
 import ./relocation
 
 pub type Survey {
@@ -58,4 +58,8 @@ pub fn design(plan: Plan) -> Survey {
   placements = relocation.place(plan, stations, unobstructed_counts)
   counts = count_midpoints(grid, plan.range, spots(placements, :source), spots(placements, :sensor))
   Survey { plan, placements, counts, unobstructed_counts }
+}
+
+pub fn Survey.total(self, kind: Kind, outcome: Outcome) -> Int {
+  @placements.count(placement => placement.kind() == kind and placement.outcome() == outcome)
 }

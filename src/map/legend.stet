@@ -1,0 +1,40 @@
+// The column beside the map. Each block is drawn from its own origin.
+import markup
+import /src/summary
+import /src/survey { Survey }
+import ./frame
+import ./shading
+import ./sheet { Sheet, panel_top }
+
+const left = 332
+const row_height = 5
+
+pub fn draw(survey: Survey, sheet: Sheet) -> Html {
+  bands = shading.bands(survey.counts).reversed()
+  var colours = List<Html>()
+  for band in bands {
+    colours.push("""
+      <rect y='-3.7' width='9' height='5' fill='{band.colour}' stroke='#777' stroke-width='0.15'/>
+      <text x='12'>{band.label()}</text>
+      """)
+  }
+
+  figures = summary.coverage_lines(survey).map(line => text_row(line))
+  var blocks: List<Html> = [frame.scale_bar(sheet)], top = 28
+  add_block(edit blocks, edit top, "Midpoints in each cell", colours)
+  add_block(edit blocks, edit top, "Coverage", figures)
+  "<g font-size='3.2' transform='translate({left} {panel_top})'>\n{blocks}</g>\n"
+}
+
+fn text_row(text: Str) -> Html { "<text>{text}</text>" }
+
+fn add_block(edit blocks: List<Html>, edit top: Int, heading: Str, rows: [Html]) {
+  blocks.push("<text y='{top}' font-weight='bold'>{heading}</text>\n")
+  top += 2
+  for row in rows {
+    top += row_height
+    blocks.push("<g transform='translate(0 {top})'>{row}</g>\n")
+  }
+
+  top += 12
+}

@@ -1,0 +1,29 @@
+// Draws the survey as an SVG file that's true to scale when it's printed on A3.
+import markup
+import /src/survey { Survey }
+import ./frame
+import ./legend
+import ./shading
+import ./sheet { fit, panel_left, sheet_height, sheet_width }
+
+pub fn draw(survey: Survey) -> Text {
+  plan = survey.plan
+  sheet = fit(plan.bounds)
+  picture: Html = """
+    <svg xmlns='http://www.w3.org/2000/svg' width='{sheet_width}mm' height='{sheet_height}mm'
+      viewBox='0 0 {sheet_width} {sheet_height}' font-family='Helvetica, Arial, sans-serif' fill='#222'>
+    <title>{plan.name}</title>
+    <clipPath id='bounds'>{frame.outline(sheet)}</clipPath>
+    <rect width='100%' height='100%' fill='#fff'/>
+    <text x='{panel_left}' y='18' font-size='7' font-weight='bold'>{plan.name}</text>
+    <text x='{panel_left}' y='24.5' font-size='3.6' fill='#555'>Seismic survey coverage. Coordinates are in metres.</text>
+    <g clip-path='url(#bounds)'>
+    {shading.cells(sheet, plan.grid(), survey.counts)}
+    </g>
+    {frame.border(sheet)}
+    {legend.draw(survey, sheet)}
+    </svg>
+
+    """
+  picture.xml()
+}

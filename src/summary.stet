@@ -1,0 +1,52 @@
+// The survey in a few lines.
+import printf
+import ./geometry { metres_text }
+import ./placement { Outcome }
+import ./plan { Kind, Plan }
+import ./survey { Survey }
+
+pub fn text(survey: Survey) -> Text {
+  var lines: List<Text> = [survey.plan.name]
+  for kind in Kind.all { lines.push("{kind.heading}: {station_totals(survey, kind)}") }
+  lines.append(coverage_lines(survey))
+  for placement in survey.placements {
+    if placement.outcome() != :dropped { continue }
+    blockers = survey.plan.blockers(placement.station.planned).join("; ")
+    lines.push("Dropped {placement.station.number.text()}: {blockers}")
+  }
+
+  // The names come from the plan, and are going to a terminal.
+  lines.map(line => printf.replace_control_chars(line) + "\n").join("")
+}
+
+pub fn station_totals(survey: Survey, kind: Kind) -> Text {
+  Outcome.all
+    .map(outcome => "{survey.total(kind, outcome).with_commas()} {outcome.name}")
+    .join(", ")
+}
+
+pub fn coverage_lines(survey: Survey) -> List<Text> {
+  plan = survey.plan
+  grid = plan.grid()
+  var thin = 0, emptied = 0
+  for cell, count in survey.counts {
+    wanted = survey.unobstructed_counts[cell]
+    thin += Int(2 * count < wanted)
+    emptied += Int(count == 0 and wanted > 0)
+  }
+
+  [
+    "Pairs within {metres_text(plan.range)}: {survey.counts.sum().with_commas()}",
+    "Pairs with no obstacles: {survey.unobstructed_counts.sum().with_commas()}",
+    "Cells: {grid.columns()} by {grid.rows()}, each {metres_text(grid.cell_width)} by {metres_text(grid.cell_height)}",
+    "Cells that lost over half their pairs: {thin.with_commas()}",
+    "Cells that lost all their pairs: {emptied.with_commas()}",
+  ]
+}
+
+// An area that misses the survey is most often a real one with its coordinates mistyped or swapped.
+pub fn warnings(plan: Plan) -> List<Text> {
+  plan.forbidden
+    .filter(area => not area.box.is_near(plan.bounds, area.margin))
+    .map(area => "\"{area.name}\" is outside the survey, so check its coordinates")
+}
