@@ -1,6 +1,6 @@
 {
   "name": "Quebrada del Cóndor",
-  "bounds": {"west": 512000, "south": 7431000, "east": 515000, "north": 7433400},
+  "bounds": {"west": 512000, "south": 7431000, "east": 514800, "north": 7433400},
   "sensors": {"line_spacing": 200, "station_spacing": 50, "max_move": 60},
   "sources": {"line_spacing": 200, "station_spacing": 50, "max_move": 150},
   "range": 900,

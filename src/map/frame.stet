@@ -26,7 +26,7 @@ pub fn border(sheet: Sheet) -> Html {
     y = mm(sheet.y(northing))
     ticks.add("M{mm(left)} {y}h-1.6")
     labels.push(
-      "<text transform='translate({mm(left - 3.0)} {y}) rotate(-90)'>{coordinate(northing)} N</text>\n"
+      "<text x='{mm(left - 2.6)}' y='{y}' dy='1' text-anchor='end'>{coordinate(northing)} N</text>\n"
     )
   }
 

@@ -3,6 +3,7 @@ import markup
 import /src/survey { Survey }
 import ./frame
 import ./legend
+import ./obstacles
 import ./shading
 import ./sheet { fit, panel_left, sheet_height, sheet_width }
 
@@ -14,12 +15,15 @@ pub fn draw(survey: Survey) -> Text {
       viewBox='0 0 {sheet_width} {sheet_height}' font-family='Helvetica, Arial, sans-serif' fill='#222'>
     <title>{plan.name}</title>
     <clipPath id='bounds'>{frame.outline(sheet)}</clipPath>
+    {obstacles.hatch}
     <rect width='100%' height='100%' fill='#fff'/>
     <text x='{panel_left}' y='18' font-size='7' font-weight='bold'>{plan.name}</text>
     <text x='{panel_left}' y='24.5' font-size='3.6' fill='#555'>Seismic survey coverage. Coordinates are in metres.</text>
     <g clip-path='url(#bounds)'>
     {shading.cells(sheet, plan.grid(), survey.counts)}
+    {obstacles.draw(sheet, plan.forbidden)}
     </g>
+    {obstacles.labels(sheet, plan.forbidden)}
     {frame.border(sheet)}
     {legend.draw(survey, sheet)}
     </svg>

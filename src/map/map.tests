@@ -10,7 +10,7 @@ test "the border and the scale bar agree with the stated scale" {
   expect svg.contains("<rect x='37.667' y='55' width='266.667' height='200'/>")
   expect svg.contains("id='scale-bar' y='6' width='33.333'") and svg.contains(">1 m</text>")
   expect svg.contains("<text x='71' y='260'>1 E</text>")
-  expect svg.contains("translate(34.667 221.667) rotate(-90)'>1 N</text>")
+  expect svg.contains("y='221.667' dy='1' text-anchor='end'>1 N</text>")
 }
 
 test "a name can't break the file" {
