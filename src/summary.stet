@@ -19,7 +19,7 @@ pub fn text(survey: Survey) -> Text {
   lines.map(line => printf.replace_control_chars(line) + "\n").join("")
 }
 
-pub fn station_totals(survey: Survey, kind: Kind) -> Text {
+fn station_totals(survey: Survey, kind: Kind) -> Text {
   Outcome.all
     .map(outcome => "{survey.total(kind, outcome).with_commas()} {outcome.name}")
     .join(", ")

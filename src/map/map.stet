@@ -6,6 +6,7 @@ import ./legend
 import ./obstacles
 import ./shading
 import ./sheet { fit, panel_left, sheet_height, sheet_width }
+import ./stations
 
 pub fn draw(survey: Survey) -> Text {
   plan = survey.plan
@@ -24,6 +25,7 @@ pub fn draw(survey: Survey) -> Text {
     {obstacles.draw(sheet, plan.forbidden)}
     </g>
     {obstacles.labels(sheet, plan.forbidden)}
+    {stations.draw(sheet, survey)}
     {frame.border(sheet)}
     {legend.draw(survey, sheet)}
     </svg>

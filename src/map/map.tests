@@ -1,5 +1,7 @@
-import /src/plan { Plan }
-import /src/samples { SmallPlan, open_field }
+import /src/areas
+import /src/placement { Outcome }
+import /src/plan { Kind, Plan }
+import /src/samples { SmallPlan, at, open_field }
 import /src/survey { design }
 
 // 8 m by 6 m fits at 1:30, where 1 m takes 33.333 mm.
@@ -13,12 +15,34 @@ test "the border and the scale bar agree with the stated scale" {
   expect svg.contains("y='221.667' dy='1' text-anchor='end'>1 N</text>")
 }
 
+// R1-1 is planned at (20, 80), and S2-8 at (280, 300).
+test "a moved station is drawn where it stands, and a dropped one where it was planned" {
+  forbidden = [areas.circle("Rock", at(20, 80), 3), areas.circle("Pond", at(280, 300), 50)]
+  survey = design(Plan { ..open_field(), forbidden })
+  svg = draw(survey)
+  spot = fit(survey.plan.bounds).pair(survey.placements[0].spot else panic("it can move"))
+  expect svg.contains("d='M44.333 228.333L{spot}'")
+  expect svg.lines()
+    .any(line => line.contains("d='M{spot}m") and line.contains("<title>R1-1, moved "))
+  expect svg.lines()
+    .any(line => line.contains("d='M131 155m") and line.contains("<title>S2-8, dropped"))
+  expect svg.contains(">R3</text>") and svg.contains(">S4</text>")
+}
+
 test "a name can't break the file" {
   svg = draw(design(Plan { ..open_field(), name: "<b>&\u{1}" }))
   expect svg.contains("<title>&lt;b&gt;&amp;\u{fffd}</title>") and not svg.contains("<b>")
 }
 
-test "every survey can be drawn" (small: SmallPlan) {
-  svg = draw(design(small.plan()))
+test "every station is drawn once" (small: SmallPlan) {
+  survey = design(small.plan())
+  svg = draw(survey)
   expect svg.ends_with("</svg>\n") and not svg.contains("NaN")
+  for kind in Kind.all {
+    for outcome in Outcome.all {
+      (_, some(rest)) = svg.cut_text("class='{kind.name} {outcome.name}'") else panic("no layer")
+      paths_each = if outcome == :moved { 2 } else { 1 }
+      expect rest.cut_text("</g>").0.count("<path") == paths_each * survey.total(kind, outcome)
+    }
+  }
 }
