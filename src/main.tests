@@ -75,6 +75,12 @@ test "a moved station is listed under its own number" with scenarios {
   })
 }
 
+test "allowing a very long move doesn't get a station dropped" with scenarios {
+  with_plan(small_plan.replace(`"max_move": 5`, `"max_move": 10000000`), () => {
+    expect run_command("plan.json -o out").stdout.contains("Sensors: 3 kept, 1 moved, 0 dropped")
+  })
+}
+
 // Each source reaches the two sensors beside it, and not the two that are 79 m away.
 test "the coverage table has the count of every cell" with scenarios {
   with_plan(small_plan.replace(`"range"`, `"cell_width": 50, "cell_height": 50, "range"`), () => {

@@ -72,8 +72,13 @@ fn LinesFile.lines(self) -> Lines {
     line_spacing: @line_spacing.units,
     station_spacing: @station_spacing.units,
     max_move: @max_move.units,
-    search_step: @search_step?.units else max(@max_move.units / 10, 1),
+    search_step: @search_step?.units else @default_search_step(),
   }
+}
+
+// Without the upper limit, allowing longer moves would make the search miss the nearby spots.
+fn LinesFile.default_search_step(self) -> Int {
+  (@max_move.units / 10).clamp(1, @midpoint_spacing())
 }
 
 fn AreaFile.area(self) -> Area {

@@ -3,7 +3,7 @@ import ./coverage { add_pairs, count_midpoints }
 import ./geometry { Coordinate, Point, is_within, squared_distance }
 import ./layout { Station }
 import ./placement { Placement, spots }
-import ./plan { Plan }
+import ./plan { Lines, Plan }
 
 // A longer move has to earn its length, so the nearest spot wins among those that fill at least
 // this share of what the best one would.
@@ -72,14 +72,12 @@ fn legal_spots(plan: Plan, station: Station, placements: [Placement]) -> List<Po
   planned = station.planned
   lines = plan.lines(station.number.kind)
   neighbours = standing_near(planned, lines.max_move + plan.min_gap, placements, _ => true)
-  farthest = lines.max_move / lines.search_step * lines.search_step
+  bounds = plan.bounds
+  eastings = lattice(planned.x, lines, bounds.west, bounds.east)
 
   var found = List<Point>()
-  for north in -farthest..=farthest by lines.search_step {
-    for east in -farthest..=farthest by lines.search_step {
-      // A spot that has no coordinates is outside the bounds too.
-      x = Coordinate.of(planned.x + east) else continue
-      y = Coordinate.of(planned.y + north) else continue
+  for y in lattice(planned.y, lines, bounds.south, bounds.north) {
+    for x in eastings {
       spot = Point { x, y }
       if not is_within(planned, spot, lines.max_move) or not plan.allows(spot) { continue }
       if neighbours.any(other => squared_distance(spot, other) < plan.min_gap * plan.min_gap) {
@@ -90,6 +88,21 @@ fn legal_spots(plan: Plan, station: Station, placements: [Placement]) -> List<Po
     }
   }
 
+  found
+}
+
+// Along one axis, the coordinates from `low` to `high` that are whole steps away and within reach.
+fn lattice(
+  planned: Coordinate,
+  lines: Lines,
+  low: Coordinate,
+  high: Coordinate,
+) -> List<Coordinate> {
+  require low <= planned <= high
+
+  first = planned - min(lines.max_move, planned - low) / lines.search_step * lines.search_step
+  var found = List<Coordinate>()
+  for step in first..=min(planned + lines.max_move, high) by lines.search_step { found.push(step) }
   found
 }
 
