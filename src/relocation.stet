@@ -1,4 +1,5 @@
 // Moves each blocked station to the nearby legal spot that best fills thin coverage.
+import parallel
 import ./coverage { add_pairs, count_midpoints }
 import ./geometry { Coordinate, Point, is_within, squared_distance }
 import ./layout { Station }
@@ -32,7 +33,7 @@ pub fn place(plan: Plan, stations: [Station], wanted: [Int]) -> List<Placement> 
     if placements[i].spot is not none { continue }
     partners = partners_in_reach(plan, station, placements)
     candidates = legal_spots(plan, station, placements)
-    gains = candidates.map(spot => gain(plan, spot, partners, counts, wanted))
+    gains = parallel.map(candidates, spot => gain(plan, spot, partners, counts, wanted))
     spot = choose(station.planned, candidates, gains) else continue
     add_pairs(edit counts, grid, plan.range, spot, partners)
     placements[i].spot = spot
