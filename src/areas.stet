@@ -1,5 +1,8 @@
 // The areas that the crew can't enter.
-import ./geometry { Length, Point, Rectangle, is_near_segment, side_of }
+import ./geometry {
+  Length, Point, Rectangle, is_near_segment, is_near_spot, near_spot_is_found,
+  near_spot_is_near_box, side_of,
+}
 
 pub type Outline = List<Point> where it.size > 0
 
@@ -12,6 +15,7 @@ pub type Area {
   pub readonly margin: Length,
   pub readonly box: Rectangle,  // This is around the outline, and leaves out the margin.
 }
+  claim every point in @outline { @box.has(point) }
 
 pub fn circle(name: Str, centre: Point, radius: Length) -> Area {
   area(name, [centre], is_closed: false, margin: radius)
@@ -31,16 +35,39 @@ fn area(name: Str, take outline: Outline, is_closed: Bool, margin: Length) -> Ar
   Area { name, outline, is_closed, margin, box }
 }
 
+// Where the edge that ends at this point of the outline begins. An open outline's first edge is
+// just its first point.
+fn Area.edge_start(self, index: Size) -> Point {
+  require index < @outline.size
+
+  if index > 0 { return @outline[index - 1] }
+  if @is_closed { @outline[@outline.size - 1] } else { @outline[0] }
+}
+
+// Anywhere within the margin of any spot on the outline is covered.
+pub proof fn margin_is_covered(shape: Area, point: Point, edge: Size, share: Int, whole: Int) {
+  require edge < shape.outline.size
+
+  spec from = shape.edge_start(edge)
+  spec to = shape.outline[edge]
+
+  require is_near_spot(point, from, to, shape.margin, share, whole)
+
+  claim shape.covers(point)
+
+  near_spot_is_found(point, from, to, shape.margin, share, whole)
+  near_spot_is_near_box(point, from, to, shape.margin, share, whole, shape.box)
+}
+
 // An area includes its edge.
 pub fn Area.covers(self, point: Point) -> Bool {
   if not @box.is_near(Rectangle.at(point), @margin) { return false }
 
-  var from = if @is_closed { @outline[@outline.size - 1] } else { @outline[0] }
   var winding = 0
-  for to in @outline {
+  for i, to in @outline {
+    from = @edge_start(i)
     if is_near_segment(point, from, to, @margin) { return true }
     winding += crossing(point, from, to)
-    from = to
   }
 
   // Counting turns, and not just crossings, keeps ground that an outline circles twice forbidden.

@@ -1,6 +1,8 @@
 // Places and distances on the ground. All of them are whole centimetres, so every comparison is
 // exact, and the coordinates that the crew gets are the very ones that were checked.
 
+part proofs/geometry
+
 // 10,000 km covers every UTM coordinate, and keeps a squared distance within an Int.
 pub const max_centimetres = 1_000_000_000
 
@@ -25,6 +27,23 @@ pub fn is_within(a: Point, b: Point, distance: Length) -> Bool {
 // Its size is the point's distance from that line, times the distance from `from` to `to`.
 pub fn side_of(point: Point, from: Point, to: Point) -> Int {
   (to.x - from.x) * (point.y - from.y) - (to.y - from.y) * (point.x - from.x)
+}
+
+// Whether the spot that's `share` / `whole` of the way along the segment is within `distance` of
+// the point. Everything is multiplied by `whole`, to keep it exact.
+pub spec fn is_near_spot(
+  point: Point,
+  from: Point,
+  to: Point,
+  distance: Int,
+  share: Int,
+  whole: Int,
+) -> Bool {
+  east = whole * (point.x - from.x) - share * (to.x - from.x)
+  north = whole * (point.y - from.y) - share * (to.y - from.y)
+  0 <= share <= whole
+    and whole > 0
+    and east * east + north * north <= whole * whole * distance * distance
 }
 
 // Whether some part of the segment is no farther than `distance` from the point.

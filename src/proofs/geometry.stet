@@ -1,0 +1,129 @@
+part of geometry
+
+// `is_near_segment` misses no spot on the segment.
+pub proof fn near_spot_is_found(
+  point: Point,
+  from: Point,
+  to: Point,
+  distance: Length,
+  share: Int,
+  whole: Int,
+) {
+  require is_near_spot(point, from, to, distance, share, whole)
+  claim is_near_segment(point, from, to, distance)
+
+  (px, py) = (point.x - from.x, point.y - from.y)
+  (dx, dy) = (to.x - from.x, to.y - from.y)
+  along = dx * px + dy * py
+  if along <= 0 {
+    start_is_nearest(px, py, dx, dy, distance, share, whole)
+  } else if along >= dx * dx + dy * dy {
+    start_is_nearest(px - dx, py - dy, -dx, -dy, distance, whole - share, whole)
+  } else {
+    line_is_no_farther(px, py, dx, dy, distance, share, whole)
+  }
+}
+
+// In these two, the segment runs from the origin to (dx, dy), and the point is (px, py).
+proof fn start_is_nearest(
+  px: Int,
+  py: Int,
+  dx: Int,
+  dy: Int,
+  distance: Int,
+  share: Int,
+  whole: Int,
+) {
+  spec east = whole * px - share * dx
+  spec north = whole * py - share * dy
+
+  require share >= 0, whole > 0, dx * px + dy * py <= 0
+  require east * east + north * north <= whole * whole * distance * distance
+
+  claim px * px + py * py <= distance * distance
+
+  prove east * east + north * north
+    == whole * whole * (px * px + py * py)
+      - 2 * (whole * share) * (dx * px + dy * py)
+      + (share * dx) * (share * dx)
+      + (share * dy) * (share * dy)
+  prove (whole * share) * (dx * px + dy * py) <= 0
+  prove whole * whole * (px * px + py * py) <= whole * whole * (distance * distance)
+}
+
+proof fn line_is_no_farther(
+  px: Int,
+  py: Int,
+  dx: Int,
+  dy: Int,
+  distance: Int,
+  share: Int,
+  whole: Int,
+) {
+  spec east = whole * px - share * dx
+  spec north = whole * py - share * dy
+  spec side = dx * py - dy * px
+
+  require whole > 0, east * east + north * north <= whole * whole * distance * distance
+
+  claim side * side <= distance * distance * (dx * dx + dy * dy)
+
+  length = dx * dx + dy * dy
+  dot = dx * east + dy * north
+  prove (east * east + north * north) * length == whole * whole * (side * side) + dot * dot
+  prove (east * east + north * north) * length <= whole * whole * distance * distance * length
+  cancel(whole * whole, side * side, distance * distance * length, dot)
+}
+
+// A spot on a segment is inside any rectangle that holds both of its ends.
+pub proof fn near_spot_is_near_box(
+  point: Point,
+  from: Point,
+  to: Point,
+  distance: Length,
+  share: Int,
+  whole: Int,
+  box: Rectangle,
+) {
+  require is_near_spot(point, from, to, distance, share, whole), box.has(from), box.has(to)
+  claim box.is_near(Rectangle.at(point), distance)
+
+  east = whole * (point.x - from.x) - share * (to.x - from.x)
+  north = whole * (point.y - from.y) - share * (to.y - from.y)
+  near_on_axis(point.x, from.x, to.x, box.west, box.east, distance, share, whole, north)
+  near_on_axis(point.y, from.y, to.y, box.south, box.north, distance, share, whole, east)
+}
+
+proof fn near_on_axis(
+  at: Int,
+  from: Int,
+  to: Int,
+  low: Int,
+  high: Int,
+  distance: Int,
+  share: Int,
+  whole: Int,
+  across: Int,
+) {
+  spec gap = whole * (at - from) - share * (to - from)
+
+  require 0 <= share <= whole, whole > 0, distance >= 0, low <= from <= high, low <= to <= high
+  require gap * gap + across * across <= whole * whole * distance * distance
+
+  claim low - distance <= at <= high + distance
+
+  prove gap * gap <= (whole * distance) * (whole * distance)
+  root_keeps_order(gap, whole * distance)
+  prove -(whole * distance) <= gap <= whole * distance
+  prove whole * low <= (whole - share) * from + share * to <= whole * high
+}
+
+proof fn cancel(factor: Int, a: Int, b: Int, extra: Int) {
+  require factor > 0, factor * a + extra * extra <= factor * b
+  claim a <= b
+}
+
+proof fn root_keeps_order(a: Int, limit: Int) {
+  require limit >= 0, a * a <= limit * limit
+  claim -limit <= a <= limit
+}
