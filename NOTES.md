@@ -30,3 +30,5 @@
   rounded up to a 1,024th. A spot's gain is the worth of the pairs that it would form. The nearest spot
   with at least 95% of the best gain wins, and ties go to more gain, then south, then west.
 - `moved_by` is rounded down to the centimetre, and default cell sizes and gaps are rounded up.
+- A run removes the three files of an earlier run before it saves its own. So a failed save may leave
+  some missing, but never leaves a new one beside an old one.

@@ -50,6 +50,8 @@ fn save_all(options: Options, files: [(Str, Text)]) {
     }
   }
 
+  // The old files go first, so that a failure can't leave a list beside another design's map.
+  for (name, _) in files { io.remove("{folder}/{name}") }
   for (name, contents) in files { io.save("{folder}/{name}", contents) }
 }
 

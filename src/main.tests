@@ -129,6 +129,26 @@ test "a survey that's too small for its spacings is refused" with scenarios {
   })
 }
 
+test "a failed save exits with 3, and never leaves a new list beside an old map" with scenarios {
+  with_plan(small_plan, () => {
+    write_file("out/stations.csv", "old")
+    write_file("out/map.svg/in-the-way", "")
+    outcome = run_command("plan.json -o out")
+    expect outcome.exit_code == 3 and outcome.stdout == "" and outcome.stderr.contains("map.svg")
+    expect read_file("out/stations.csv") is none
+  })
+}
+
+test "a second run replaces the files with the same ones" with scenarios {
+  with_plan(small_plan, () => {
+    names = ["out/stations.csv", "out/map.svg", "out/coverage.csv"]
+    expect run_command("plan.json -o out").exit_code == 0
+    first = names.map(name => read_file(name) else panic("it was saved"))
+    expect run_command("plan.json -o out").exit_code == 0
+    expect names.map(name => read_file(name) else panic("it was saved")) == first
+  })
+}
+
 test "the plan is never overwritten" with scenarios {
   with_plan(small_plan, () => {
     write_file("stations.csv", small_plan)
