@@ -30,5 +30,11 @@ pub fn Placement.distance_moved(self) -> Int? {
 
 // Where the stations of one kind stand.
 pub fn spots(placements: [Placement], kind: Kind) -> List<Point> {
+  claim every point: Point {
+    result.count(spot => spot == point) == placements.count(
+      placement => placement.station.number.kind == kind and placement.spot == point
+    )
+  }
+
   placements.filter_map(placement => if placement.kind() == kind { placement.spot } else { none })
 }
