@@ -48,7 +48,8 @@ fn Area.edge_start(self, index: Size) -> Point {
 pub proof fn margin_is_covered(shape: Area, point: Point, edge: Size, share: Int, whole: Int) {
   require edge < shape.outline.size
 
-  spec from = shape.edge_start(edge)
+  spec first_start = if shape.is_closed { shape.outline.size - 1 } else { 0 }
+  spec from = shape.outline[if edge > 0 { edge - 1 } else { first_start }]
   spec to = shape.outline[edge]
 
   require is_near_spot(point, from, to, shape.margin, share, whole)
