@@ -1,3 +1,76 @@
 # seismap
 
-Lays out a seismic survey around obstacles, and maps its coverage. See SPEC.md.
+Lays out the sensors and vibration points (sources) of a seismic survey, moves those that land on
+obstacles, and maps how often each patch of ground gets sampled.
+
+    stet build
+    tmp/main examples/quebrada.json --out tmp/quebrada
+
+That prints a summary, which names every dropped station, and saves three files:
+
+| File | What it has |
+|-|-|
+| `stations.csv` | The staking list. Each station has its number, such as `R3-17` (sensor line 3, station 17) or `S2-41` (a source), whether it was `kept`, `moved` or `dropped`, where to stake it, where it was planned and what blocked it. A dropped station's `easting` and `northing` are blank. |
+| `map.svg` | The coverage, obstacles and stations, true to its stated scale when printed on A3 at 100%. In a browser, point at a moved or dropped station to see its number. |
+| `coverage.csv` | Each cell's centre and count of midpoints, and the count it would have with no obstacles. |
+
+It exits with 1 for an invalid plan, 2 for a wrong command or an unreadable plan, 3 if it couldn't
+save, and 102 if the plan needs more memory than there is.
+
+## The plan
+
+All numbers are in metres, with up to two decimals, on a grid such as UTM, and are at most 10,000 km.
+A point is `[easting, northing]`. Sensor lines run east-west, and source lines north-south.
+
+```json
+{
+  "name": "Llano",
+  "bounds": {"west": 0, "south": 0, "east": 1400, "north": 1200},
+  "sensors": {"line_spacing": 200, "station_spacing": 50, "max_move": 60},
+  "sources": {"line_spacing": 200, "station_spacing": 50, "max_move": 150},
+  "range": 600,
+  "forbidden": [
+    {"shape": "circle", "name": "Pozo", "centre": [300, 900], "radius": 70},
+    {"shape": "corridor", "name": "Ruta", "path": [[0, 200], [1400, 450]], "margin": 20},
+    {"shape": "polygon", "name": "Salar", "corners": [[800, 600], [1200, 700], [950, 1000]], "margin": 10}
+  ]
+}
+```
+
+A sensor hears every source up to `range` away. A `margin` forbids that much more ground on every
+side of a path or a polygon. `name`, `forbidden` and a polygon's `margin` may be left out, and so may:
+
+| Setting | Meaning | Default |
+|-|-|-|
+| `cell_width`, `cell_height` | The size of a cell | Half the sensors' station spacing, by half the sources' |
+| `min_gap` | How close a moved station may come to any other | A quarter of the smaller station spacing |
+| `search_step`, in `sensors` or `sources` | How far apart the spots are that a blocked station tries | A tenth of `max_move`, but at most half the station spacing |
+
+## How a station moves
+
+A blocked station tries a square lattice of spots within `max_move`. Each legal one is scored by the
+cells that it would sample, and a cell is worth more the further it has fallen below its count with no
+obstacles. The station takes the nearest spot that scores at least 95% of the best. If no spot on the
+lattice is legal, it's dropped, so a smaller `search_step` may save one that just misses. Stations move
+one at a time, which gives a good design but not always the best possible one.
+
+On four cores, the example takes a fraction of a second. A survey of 20 km by 20 km, with 160,000
+stations, 1,000 obstacles and 380 million pairs, takes about a minute and 200 MB.
+
+## What's proved, and what's tested
+
+Proved for every design that the program finishes:
+- The cell counts add up exactly to the number of source and sensor pairs within range, and each pair
+  is counted in the cell that holds its midpoint.
+- No station stands outside the bounds, in a forbidden circle, or on or within the margin of a
+  corridor's path or a polygon's edge. Nor does one stand at a point that's found to be inside a
+  polygon, but finding that is only tested.
+- No station moves farther than allowed, and one that isn't found to be blocked doesn't move.
+- Every station that was laid out is in the design, under its own number, even if it moved or was dropped.
+
+Only tested, mostly against slow models on generated plans, and by `test/audit.py`, which checks the
+saved files with its own arithmetic:
+- Reading the plan, where the lines go, and that no two stations share a number.
+- That an area blocks nothing beyond its margin.
+- Which spot a station picks, that it keeps `min_gap`, and that it's dropped only if no spot is legal.
+- That the files and the summary say what the design does, and that the map is to scale.
