@@ -31,6 +31,7 @@ pub fn count_midpoints(grid: Grid, range: Length, sources: [Point], sensors: [Po
   northward = sensors.sorted_by(sensor => sensor.y)
   var counts = List.filled(grid.size(), 0)
   for done, source in sources {
+    // So far, the counts hold exactly the pairs of the sources that are done.
     invariant counts.sum() == pairs_in_range(range, sources[..done], sensors)
     invariant every cell, count in counts {
       count == pairs_in_cell(grid, cell, range, sources[..done], sensors)

@@ -59,7 +59,8 @@ proof fn count_of_slice(
   claim sorted[start..end].count(passes) == points.count(passes)
 
   prove sorted.count(passes) == points.count(passes)
+
+  // Nothing before the slice passes, and nothing after it.
   prove sorted[..start].count(passes) == 0
   prove sorted[end..].count(passes) == 0
-  prove sorted == sorted[..start] + sorted[start..end] + sorted[end..]
 }

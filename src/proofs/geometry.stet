@@ -47,8 +47,6 @@ proof fn start_is_nearest(
       - 2 * (whole * share) * (dx * px + dy * py)
       + (share * dx) * (share * dx)
       + (share * dy) * (share * dy)
-  prove (whole * share) * (dx * px + dy * py) <= 0
-  prove whole * whole * (px * px + py * py) <= whole * whole * (distance * distance)
 }
 
 proof fn line_is_no_farther(
@@ -71,7 +69,6 @@ proof fn line_is_no_farther(
   length = dx * dx + dy * dy
   dot = dx * east + dy * north
   prove (east * east + north * north) * length == whole * whole * (side * side) + dot * dot
-  prove (east * east + north * north) * length <= whole * whole * distance * distance * length
   cancel(whole * whole, side * side, distance * distance * length, dot)
 }
 
@@ -112,9 +109,7 @@ proof fn near_on_axis(
 
   claim low - distance <= at <= high + distance
 
-  prove gap * gap <= (whole * distance) * (whole * distance)
   root_keeps_order(gap, whole * distance)
-  prove -(whole * distance) <= gap <= whole * distance
   prove whole * low <= (whole - share) * from + share * to <= whole * high
 }
 
