@@ -8,7 +8,8 @@ import os
 import pathlib
 import random
 import subprocess
-import xml.etree.ElementTree as xml
+
+from map_audit import audit_map
 
 
 def centimetres(metres):
@@ -72,25 +73,20 @@ def audit_counts(plan, standing, cells):
     return sum(expected.values())
 
 
-def audit_scale(plan, path):
-    svg = xml.parse(path).getroot()
-    stated = next(text for text in svg.itertext() if text.startswith("Scale 1:"))
-    scale = int(stated.split(":")[1].split()[0].replace(",", ""))
-    border = svg.find(".//*[@id='border']")[0]
-    width = plan["bounds"]["east"] - plan["bounds"]["west"]
-    assert abs(float(border.get("width")) - width * 1000 / scale) < 0.001
+def read_rows(path):
+    with open(path, encoding="utf-8") as table:
+        return list(csv.DictReader(table))
 
 
 def audit(plan):
     pathlib.Path("plan.json").write_text(json.dumps(plan))
     command = [os.environ["PROGRAM"], "plan.json", "--out", "out"]
     summary = subprocess.run(command, check=True, stdout=subprocess.PIPE, encoding="utf-8").stdout
-    with open("out/stations.csv", encoding="utf-8") as stations:
-        standing = audit_stations(plan, list(csv.DictReader(stations)), summary)
-    with open("out/coverage.csv") as cells:
-        pairs = audit_counts(plan, standing, csv.DictReader(cells))
+    stations, cells = read_rows("out/stations.csv"), read_rows("out/coverage.csv")
+    pairs = audit_counts(plan, audit_stations(plan, stations, summary), cells)
     assert f" m: {pairs:,}\n" in summary
-    audit_scale(plan, "out/map.svg")
+    cell_size = [plan[kind]["station_spacing"] / 2 for kind in ("sensors", "sources")]
+    audit_map("out/map.svg", plan, cell_size, stations, cells, summary)
 
 
 def large_plan():

@@ -46,3 +46,37 @@ test "every station is drawn once" (small: SmallPlan) {
     }
   }
 }
+
+// The parts have their own tests, so these two only ask whether the map gives them the right data.
+fn expect_shows_design(plan: Plan) {
+  survey = design(plan)
+  sheet = fit(plan.bounds)
+  svg = draw(survey)
+  expect svg.contains(shading.cells(sheet, plan.grid(), survey.counts).xml())
+  expect svg.contains(obstacles.draw(sheet, plan.forbidden).xml())
+  expect svg.contains(obstacles.labels(sheet, plan.forbidden).xml())
+  expect legend_colours(svg)
+    == shading.bands(survey.counts).reversed().map(band => (band.colour, band.label()))
+}
+
+// The colour and the label of each row in the legend's first block.
+fn legend_colours(svg: Str) -> List<(Text, Text)> {
+  rows = between(svg, "Midpoints in each cell</text>", "font-weight").split_text("<rect").list()
+  rows[1..].map(row => (between(row, "fill='", "'"), between(row, "<text x='12'>", "<")))
+}
+
+fn between(text: Str, start: Str, end: Str) -> Text {
+  (_, some(rest)) = text.cut_text(start) else panic("the map lacks a part")
+  rest.cut_text(end).0
+}
+
+test "the shading and the legend show the coverage that an obstacle leaves" {
+  plan = Plan { ..open_field(), range: 900, forbidden: [areas.circle("Lake", at(400, 300), 280)] }
+  survey = design(plan)
+  expect shading.bands(survey.counts) != shading.bands(survey.unobstructed_counts)
+  expect_shows_design(plan)
+}
+
+test "the map shows the design's own counts and areas" (small: SmallPlan) {
+  expect_shows_design(small.plan())
+}
