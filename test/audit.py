@@ -1,5 +1,8 @@
 #!/usr/bin/env python3
-"""Runs the built program, $PROGRAM, and audits the survey's rules from the saved files alone."""
+"""Runs the built program, $PROGRAM, and audits the survey's rules from the saved files alone.
+
+The arithmetic is in whole centimetres and exact fractions, so that a station on an edge is judged too.
+"""
 import collections
 import csv
 import json
@@ -8,69 +11,200 @@ import os
 import pathlib
 import random
 import subprocess
+from fractions import Fraction
 
 from map_audit import audit_map
+
+KINDS = ("sensor", "source")
+STATUSES = ("kept", "moved", "dropped")
 
 
 def centimetres(metres):
     return round(float(metres) * 100)
 
 
-def is_forbidden(area, x, y):
-    """Works in metres, by each edge's nearest point and the even-odd rule."""
-    if area["shape"] == "circle":
-        return math.dist((x, y), area["centre"]) <= area["radius"]
-    points = area.get("path") or area["corners"] + area["corners"][:1]
-    is_inside = False
-    for (x1, y1), (x2, y2) in zip(points, points[1:]):
-        dx, dy = x2 - x1, y2 - y1
-        t = min(1, max(0, ((x - x1) * dx + (y - y1) * dy) / (dx * dx + dy * dy)))
-        if math.dist((x, y), (x1 + t * dx, y1 + t * dy)) <= area.get("margin", 0):
-            return True
-        if (y1 > y) != (y2 > y) and x < x1 + (y - y1) * dx / dy:
-            is_inside = not is_inside
-    return is_inside and area["shape"] == "polygon"
+def point(*metres):
+    return tuple(map(centimetres, metres))
 
 
-def audit_stations(plan, rows, summary):
-    """Returns where the stations of each kind stand, in centimetres."""
+def squared_distance(a, b):
+    return (a[0] - b[0]) ** 2 + (a[1] - b[1]) ** 2
+
+
+class Area:
+    def __init__(self, area):
+        self.name = area["name"]
+        self.margin = centimetres(area.get("radius") or area.get("margin", 0))
+        self.is_closed = area["shape"] == "polygon"
+        points = [point(*p) for p in area.get("path") or area.get("corners") or [area["centre"]]]
+        self.edges = list(zip(points, points[1:] + [points[0 if self.is_closed else -1]]))
+        self.eastings = range(min(points)[0] - self.margin, max(points)[0] + self.margin + 1)
+
+    def covers(self, x, y):
+        """Works by each edge's nearest point, and by the edges that pass to the south."""
+        if x not in self.eastings:
+            return False
+
+        turns = 0
+        for (x1, y1), (x2, y2) in self.edges:
+            dx, dy = x2 - x1, y2 - y1
+            along = (x - x1) * dx + (y - y1) * dy
+            t = min(1, Fraction(along, dx * dx + dy * dy)) if along > 0 else 0
+            if squared_distance((x, y), (x1 + t * dx, y1 + t * dy)) <= self.margin**2:
+                return True
+            if (x1 > x) != (x2 > x) and y > y1 + Fraction((x - x1) * dy, dx):
+                turns += 1 if dx > 0 else -1
+        return self.is_closed and turns != 0
+
+
+class Rules:
+    """A plan in centimetres, with the defaults that README.md and NOTES.md give."""
+
+    def __init__(self, plan):
+        def setting(settings, name, default=None):
+            return centimetres(settings[name]) if name in settings else default
+
+        def of_each_kind(name):
+            return {kind: setting(plan[kind + "s"], name) for kind in KINDS}
+
+        self.west, self.south, self.east, self.north = (
+            setting(plan["bounds"], edge) for edge in ("west", "south", "east", "north")
+        )
+        self.range = setting(plan, "range")
+        self.line_spacing = of_each_kind("line_spacing")
+        self.spacing = of_each_kind("station_spacing")
+        self.max_move = of_each_kind("max_move")
+        half = {kind: math.ceil(self.spacing[kind] / 2) for kind in KINDS}
+        self.step = {
+            kind: step or max(1, min(self.max_move[kind] // 10, half[kind]))
+            for kind, step in of_each_kind("search_step").items()
+        }
+        self.cell_width = setting(plan, "cell_width", half["sensor"])
+        self.cell_height = setting(plan, "cell_height", half["source"])
+        self.columns = math.ceil((self.east - self.west) / self.cell_width)
+        self.rows = math.ceil((self.north - self.south) / self.cell_height)
+        self.min_gap = setting(plan, "min_gap", math.ceil(min(self.spacing.values()) / 4))
+        self.areas = [Area(area) for area in plan["forbidden"]]
+
+    def allows(self, x, y):
+        is_in_bounds = self.west <= x <= self.east and self.south <= y <= self.north
+        return is_in_bounds and not any(area.covers(x, y) for area in self.areas)
+
+    def layout(self):
+        """Yields each station's kind, line, number along the line and planned place."""
+        for kind, other in (KINDS, KINDS[::-1]):
+            xs, ys = range(self.west, self.east + 1), range(self.south, self.north + 1)
+            alongs, acrosses = (xs, ys) if kind == "sensor" else (ys, xs)
+            half = self.line_spacing[kind] // 2
+            lines = acrosses[half - half % self.spacing[other] :: self.line_spacing[kind]]
+            for line, across in enumerate(lines, 1):
+                for station, along in enumerate(alongs[self.spacing[kind] // 2 :: self.spacing[kind]], 1):
+                    yield kind, line, station, (along, across) if kind == "sensor" else (across, along)
+
+
+def planned_place(row):
+    return point(row["planned_easting"], row["planned_northing"])
+
+
+def staked_place(row):
+    return point(row["easting"], row["northing"])
+
+
+def audit_stations(rules, rows):
     assert len({row["id"] for row in rows}) == len(rows)
-    assert {row["status"] for row in rows} == {"kept", "moved", "dropped"}
-    standing = {"sensor": [], "source": []}
-    for row in rows:
-        planned = float(row["planned_easting"]), float(row["planned_northing"])
-        is_blocked = any(is_forbidden(area, *planned) for area in plan["forbidden"])
-        assert is_blocked == (row["status"] != "kept") == (row["blocked_by"] != ""), row
+    for row, (kind, line, station, planned) in zip(rows, rules.layout(), strict=True):
+        assert row["id"] == f"{'R' if kind == 'sensor' else 'S'}{line}-{station}", row
+        assert (row["kind"], row["line"], row["station"]) == (kind, str(line), str(station)), row
+        assert planned_place(row) == planned, row
+        blockers = [area.name for area in rules.areas if area.covers(*planned)]
+        assert row["blocked_by"] == "; ".join(blockers), row
+        assert row["status"] in (("moved", "dropped") if blockers else ("kept",)), row
         if row["status"] == "dropped":
-            assert row["easting"] == row["northing"] == "", row
-            assert f"Dropped {row['id']}: " in summary, row
+            assert row["easting"] == row["northing"] == row["moved_by"] == "", row
             continue
 
-        spot = float(row["easting"]), float(row["northing"])
-        assert is_blocked == (spot != planned), row
-        if is_blocked:
-            assert not any(is_forbidden(area, *spot) for area in plan["forbidden"]), row
-        east, north = (centimetres(a) - centimetres(b) for a, b in zip(spot, planned))
-        assert east**2 + north**2 <= centimetres(plan[row["kind"] + "s"]["max_move"]) ** 2, row
-        standing[row["kind"]].append(tuple(map(centimetres, spot)))
-    return standing
+        spot = staked_place(row)
+        assert rules.allows(*spot) if blockers else spot == planned, row
+        assert squared_distance(spot, planned) <= rules.max_move[kind] ** 2, row
+        assert centimetres(row["moved_by"]) == math.isqrt(squared_distance(spot, planned)), row
 
 
-def audit_counts(plan, standing, cells):
-    """The plan has to use the default cells, whose doubled sizes are the station spacings."""
-    west, south = (centimetres(plan["bounds"][edge]) for edge in ("west", "south"))
-    width, height = (centimetres(plan[kind]["station_spacing"]) for kind in ("sensors", "sources"))
-    reach = centimetres(plan["range"])
-    expected = collections.Counter()
-    for x, y in standing["source"]:
-        expected.update(
-            ((x + u - 2 * west) // width + 1, (y + v - 2 * south) // height + 1)
-            for u, v in standing["sensor"]
+def audit_room(rules, rows):
+    """A moved station is clear of the others, and a dropped one had nowhere to go."""
+    standing = {row["id"]: staked_place(row) for row in rows if row["status"] != "dropped"}
+    for row in rows:
+        if row["status"] == "kept":
+            continue
+
+        (x, y), limit, step = planned_place(row), rules.max_move[row["kind"]], rules.step[row["kind"]]
+        others = [
+            other
+            for number, other in standing.items()
+            if abs(other[0] - x) <= limit + rules.min_gap and number != row["id"]
+        ]
+        offsets = range(-(limit // step) * step, limit + 1, step)
+        lattice = [(x + u, y + v) for u in offsets for v in offsets if u * u + v * v <= limit**2]
+
+        def is_free(spot):
+            return rules.allows(*spot) and all(
+                squared_distance(spot, other) >= rules.min_gap**2 for other in others
+            )
+
+        if row["status"] == "moved":
+            assert staked_place(row) in lattice and is_free(staked_place(row)), row
+        else:
+            assert not any(map(is_free, lattice)), row
+
+
+def audit_counts(rules, rows, place, cells, column):
+    sensors, sources = ([place(row) for row in rows if row["kind"] == kind] for kind in KINDS)
+    west, south, reach = 2 * rules.west, 2 * rules.south, rules.range
+    width, height = 2 * rules.cell_width, 2 * rules.cell_height
+    midpoints = collections.Counter()
+    for x, y in sources:
+        midpoints.update(
+            ((x + u - west) // width + 1, (y + v - south) // height + 1)
+            for u, v in sensors
             if -reach <= y - v <= reach and (x - u) ** 2 + (y - v) ** 2 <= reach * reach
         )
-    counts = {(int(cell["column"]), int(cell["row"])): int(cell["count"]) for cell in cells}
+
+    # A midpoint on the survey's own east or north edge belongs to the last cell.
+    expected = collections.Counter()
+    for (east, north), count in midpoints.items():
+        expected[min(east, rules.columns), min(north, rules.rows)] += count
+    counts = {(int(cell["column"]), int(cell["row"])): int(cell[column]) for cell in cells}
     assert {cell: count for cell, count in counts.items() if count} == expected
-    return sum(expected.values())
+
+
+def audit_grid(rules, cells):
+    assert len(cells) == rules.columns * rules.rows
+    for index, cell in enumerate(cells):
+        row, column = divmod(index, rules.columns)
+        assert (int(cell["column"]), int(cell["row"])) == (column + 1, row + 1), cell
+        assert point(cell["easting"], cell["northing"]) == (
+            rules.west + (2 * column + 1) * rules.cell_width // 2,
+            rules.south + (2 * row + 1) * rules.cell_height // 2,
+        ), cell
+
+
+def audit_summary(rules, rows, cells, summary):
+    def length(centimetres):
+        return f"{centimetres / 100:,.2f}".rstrip("0").rstrip(".") + " m"
+
+    totals = collections.Counter((row["kind"], row["status"]) for row in rows)
+    counts = [(int(cell["count"]), int(cell["unobstructed_count"])) for cell in cells]
+    assert summary.splitlines()[1:] == [
+        *(
+            f"{kind.title()}s: " + ", ".join(f"{totals[kind, status]:,} {status}" for status in STATUSES)
+            for kind in KINDS
+        ),
+        f"Pairs within {length(rules.range)}: {sum(count for count, _ in counts):,}",
+        f"Pairs with no obstacles: {sum(full for _, full in counts):,}",
+        f"Cells: {rules.columns} by {rules.rows}, each {length(rules.cell_width)} by {length(rules.cell_height)}",
+        f"Cells that lost over half their pairs: {sum(count < full / 2 for count, full in counts):,}",
+        f"Cells that lost all their pairs: {sum(count == 0 < full for count, full in counts):,}",
+        *(f"Dropped {row['id']}: {row['blocked_by']}" for row in rows if row["status"] == "dropped"),
+    ]
 
 
 def read_rows(path):
@@ -79,14 +213,22 @@ def read_rows(path):
 
 
 def audit(plan):
+    """Returns the statuses that the design has."""
     pathlib.Path("plan.json").write_text(json.dumps(plan))
     command = [os.environ["PROGRAM"], "plan.json", "--out", "out"]
-    summary = subprocess.run(command, check=True, stdout=subprocess.PIPE, encoding="utf-8").stdout
-    stations, cells = read_rows("out/stations.csv"), read_rows("out/coverage.csv")
-    pairs = audit_counts(plan, audit_stations(plan, stations, summary), cells)
-    assert f" m: {pairs:,}\n" in summary
-    cell_size = [plan[kind]["station_spacing"] / 2 for kind in ("sensors", "sources")]
-    audit_map("out/map.svg", plan, cell_size, stations, cells, summary)
+    run = subprocess.run(command, capture_output=True, encoding="utf-8")
+    assert run.returncode == 0, run.stderr
+    rules, stations, cells = Rules(plan), read_rows("out/stations.csv"), read_rows("out/coverage.csv")
+    standing = [row for row in stations if row["status"] != "dropped"]
+    audit_stations(rules, stations)
+    audit_room(rules, stations)
+    audit_grid(rules, cells)
+    audit_counts(rules, standing, staked_place, cells, "count")
+    audit_counts(rules, stations, planned_place, cells, "unobstructed_count")
+    audit_summary(rules, stations, cells, run.stdout)
+    cell_size = rules.cell_width / 100, rules.cell_height / 100
+    audit_map("out/map.svg", plan, cell_size, stations, cells, run.stdout)
+    return {row["status"] for row in stations}
 
 
 def large_plan():
@@ -110,6 +252,49 @@ def large_plan():
     }
 
 
+def generated_plan(seed):
+    """Every length is a few units, so ties are common. A unit is from a centimetre to 100 km."""
+    rng = random.Random(seed)
+    unit = rng.choice([1, 1, 7, 100, 1250, 10_000_000])
+    x, y = (rng.choice([-20 * unit, -(10**9) + 10 * unit, 10**9 - 70 * unit]) for _ in "xy")
+
+    def length(least, most, origin=0):
+        return (origin + rng.randint(least, most) * unit) / 100
+
+    def places(least, most):
+        return [[length(-10, 70, x), length(-10, 70, y)] for _ in range(rng.randint(least, most))]
+
+    def some_of(**settings):
+        return {name: value for name, value in settings.items() if rng.random() < 0.5}
+
+    def lines():
+        spacings = {"line_spacing": length(5, 30), "station_spacing": length(3, 15)}
+        return spacings | {"max_move": length(0, 8)} | some_of(search_step=length(1, 5))
+
+    def area(number):
+        return {"name": f'Área "{number}", <&>'} | rng.choice([
+            {"shape": "circle", "centre": places(1, 1)[0], "radius": length(1, 20)},
+            {"shape": "corridor", "path": places(2, 4), "margin": length(1, 6)},
+            {"shape": "polygon", "corners": places(3, 7)} | some_of(margin=length(0, 4)),
+        ])
+
+    return {
+        "bounds": {"west": x / 100, "south": y / 100, "east": length(15, 60, x), "north": length(15, 60, y)},
+        "sensors": lines(),
+        "sources": lines(),
+        "range": length(1, 70),
+        "forbidden": [area(number) for number in range(rng.randint(0, 4))],
+    } | some_of(cell_width=length(1, 70), cell_height=length(1, 20), min_gap=length(1, 8))
+
+
 example = pathlib.Path(__file__).parent.parent / "examples" / "quebrada.json"
-audit(json.loads(example.read_text(encoding="utf-8")))
-audit(large_plan())
+assert audit(json.loads(example.read_text(encoding="utf-8"))) == set(STATUSES)
+assert audit(large_plan()) == set(STATUSES)
+
+seen = collections.Counter()
+for seed in range(150):
+    try:
+        seen.update(audit(generated_plan(seed)))
+    except Exception as error:
+        raise AssertionError(f"with this plan: {json.dumps(generated_plan(seed))}") from error
+assert all(seen[status] >= 30 for status in STATUSES), seen
