@@ -1,6 +1,6 @@
 // A finished design. Every output is made from a Survey, so the rules on it hold for all of them.
 import ./coverage { count_midpoints, pairs_in_cell, pairs_in_range }
-import ./geometry { is_within }
+import ./geometry { Point, is_within }
 import ./layout { lay_out, planned_points }
 import ./placement { Outcome, Placement, spots }
 import ./plan { Kind, Plan }
@@ -25,6 +25,18 @@ pub type Survey {
       spots(@placements, :sensor),
     )
   }
+  // The same goes for the counts with no obstacles, with every station where it was planned.
+  claim @unobstructed_counts.sum()
+    == pairs_in_range(@plan.range, planned(@placements, :source), planned(@placements, :sensor))
+  claim every cell, count in @unobstructed_counts {
+    count == pairs_in_cell(
+      @plan.grid(),
+      cell,
+      @plan.range,
+      planned(@placements, :source),
+      planned(@placements, :sensor),
+    )
+  }
   // No station stands in a forbidden area, or outside the survey.
   claim every placement in @placements {
     if placement.spot is some(spot) { @plan.allows(spot) }
@@ -40,11 +52,26 @@ pub type Survey {
     if @plan.allows(placement.station.planned) { placement.spot == placement.station.planned }
   }
 
+// Where the stations of one kind were planned, even those that moved or were dropped.
+spec fn planned(placements: [Placement], kind: Kind) -> [Point] {
+  placements
+    .map(placement => placement.station)
+    .filter(station => station.number.kind == kind)
+    .map(station => station.planned)
+}
+
 pub fn design(plan: Plan) -> Survey {
   // Every planned station is accounted for once, under its own number.
   claim if succeeds {
     identical(result.plan, plan)
       and result.placements.map(placement => placement.station) == lay_out(plan)
+  }
+
+  // The moves are steered by those same counts with no obstacles.
+  claim if succeeds {
+    any relocation.place(_, _, wanted) returned placed {
+      wanted == result.unobstructed_counts and placed == result.placements
+    }
   }
 
   stations = lay_out(plan)
@@ -57,6 +84,11 @@ pub fn design(plan: Plan) -> Survey {
   )
   placements = relocation.place(plan, stations, unobstructed_counts)
   counts = count_midpoints(grid, plan.range, spots(placements, :source), spots(placements, :sensor))
+
+  // Placing keeps the stations, so the first count was taken where these placements were planned.
+  prove placements.map(placement => placement.station) == stations
+  prove planned(placements, :source) == planned_points(stations, :source)
+  prove planned(placements, :sensor) == planned_points(stations, :sensor)
   Survey { plan, placements, counts, unobstructed_counts }
 }
 
