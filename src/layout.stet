@@ -7,16 +7,77 @@ pub data Number { kind: Kind, line: Int, station: Int }
 
 pub fn Number.text(self) -> Text { "{@kind.letter}{@line}-{@station}" }
 
+// Two numbers are never written alike.
+pub proof fn text_is_unique(a: Number, b: Number) {
+  require a.line >= 1, b.line >= 1
+  claim if a.text() == b.text() { a == b }
+}
+
 pub data Station { number: Number, planned: Point }
 
 // The survey is too small to hold one station of this kind.
 pub data NoRoom { kind: Kind }
 
+// The easting and northing that a number stands for, by the rule in NOTES.md.
+pub spec fn Number.place(self, plan: Plan) -> (Int, Int) {
+  (own, other) = match @kind {
+    :sensor => (plan.sensors, plan.sources)
+    :source => (plan.sources, plan.sensors)
+  }
+
+  half = own.line_spacing / 2
+  across = half - half % other.station_spacing + (@line - 1) * own.line_spacing
+  along = own.station_spacing / 2 + (@station - 1) * own.station_spacing
+  match @kind {
+    :sensor => (plan.bounds.west + along, plan.bounds.south + across)
+    :source => (plan.bounds.west + across, plan.bounds.south + along)
+  }
+}
+
+// Whether the survey is large enough to have a station with this number.
+pub spec fn Number.fits(self, plan: Plan) -> Bool {
+  (x, y) = @place(plan)
+  @line >= 1 and @station >= 1 and x <= plan.bounds.east and y <= plan.bounds.north
+}
+
+pub spec fn Station.is_in_place(self, plan: Plan) -> Bool {
+  (x, y) = @number.place(plan)
+  @number.fits(plan) and @planned.x == x and @planned.y == y and plan.bounds.has(@planned)
+}
+
+pub spec fn has_room(plan: Plan, kind: Kind) -> Bool {
+  Number { kind, line: 1, station: 1 }.fits(plan)
+}
+
+// Sensors come before sources, and then lower lines and lower stations come first.
+pub spec fn Number.is_before(self, other: Number) -> Bool {
+  if @kind != other.kind { return @kind == :sensor }
+  @line < other.line or (@line == other.line and @station < other.station)
+}
+
+spec fn is_in_order(stations: [Station]) -> Bool {
+  every j in 0..stations.size {
+    every i in 0..j { stations[i].number.is_before(stations[j].number) }
+  }
+}
+
 // Returns the sensors and then the sources, each in the order of their numbers.
 pub fn lay_out(plan: Plan) -> List<Station> {
+  claim succeeds == (has_room(plan, :sensor) and has_room(plan, :source))
   claim if succeeds {
-    every station in result { plan.bounds.has(station.planned) }
+    every station in result {
+      plan.bounds.has(station.planned) and station.is_in_place(plan)
+    }
   }
+
+  // No number is left out, and none comes twice.
+  claim if succeeds {
+    every number: Number {
+      if number.fits(plan) { result.any(station => station.number == number) }
+    }
+  }
+
+  claim if succeeds { is_in_order(result) }
 
   lay_out_kind(plan, :sensor) + lay_out_kind(plan, :source)
 }
@@ -29,9 +90,20 @@ pub fn planned_points(stations: [Station], kind: Kind) -> List<Point> {
 // station spacings from it. So a line crosses the others halfway between two of their stations,
 // and midpoints land in the middle of their cells.
 fn lay_out_kind(plan: Plan, kind: Kind) -> List<Station> {
+  claim succeeds == has_room(plan, kind)
   claim if succeeds {
-    every station in result { plan.bounds.has(station.planned) }
+    every station in result { station.number.kind == kind and station.is_in_place(plan) }
   }
+
+  claim if succeeds {
+    every number: Number {
+      if number.kind == kind and number.fits(plan) {
+        result.any(station => station.number == number)
+      }
+    }
+  }
+
+  claim if succeeds { is_in_order(result) }
 
   bounds = plan.bounds
   lines = plan.lines(kind)
@@ -43,10 +115,22 @@ fn lay_out_kind(plan: Plan, kind: Kind) -> List<Station> {
   }
 
   alongs = steps(lines.station_spacing / 2, lines.station_spacing, line_length)
+  acrosses = steps(first_line, lines.line_spacing, breadth)
+
+  // The numbers that fit are those that the two loops reach.
+  prove every number: Number {
+    if number.kind == kind and number.fits(plan) {
+      number.line <= acrosses.size and number.station <= alongs.size
+    }
+  }
 
   var stations = List<Station>()
-  for line, across in steps(first_line, lines.line_spacing, breadth) {
+  for line, across in acrosses {
+    invariant has_numbers(stations, kind, line, 0, alongs.size)
+
     for station, along in alongs {
+      invariant has_numbers(stations, kind, line, station, alongs.size)
+
       planned = match kind {
         :sensor => Point { x: bounds.west + along, y: bounds.south + across }
         :source => Point { x: bounds.west + across, y: bounds.south + along }
@@ -57,13 +141,34 @@ fn lay_out_kind(plan: Plan, kind: Kind) -> List<Station> {
     }
   }
 
+  prove if has_room(plan, kind) {
+    stations.any(station => station.number == Number { kind, line: 1, station: 1 })
+  }
+
   if stations.is_empty() { fail NoRoom { kind } }
   stations
 }
 
+// Whether there's every station of the first `lines` lines, and the first `extra` of the next.
+spec fn has_numbers(
+  stations: [Station],
+  kind: Kind,
+  lines: Int,
+  extra: Int,
+  per_line: Int,
+) -> Bool {
+  every number: Number {
+    is_reached = number.line <= lines or (number.line == lines + 1 and number.station <= extra)
+    if number.kind == kind and number.line >= 1 and 1 <= number.station <= per_line and is_reached {
+      stations.any(station => station.number == number)
+    }
+  }
+}
+
 fn steps(first: Int, spacing: Int, last: Int) -> List<Int> {
   require spacing > 0
-  claim every step in result { first <= step <= last }
+  claim every i, step in result { step == first + i * spacing and first <= step <= last }
+  claim first + result.size * spacing > last
 
   var found = List<Int>()
   for step in first..=last by spacing { found.push(step) }

@@ -1,7 +1,7 @@
 // A finished design. Every output is made from a Survey, so the rules on it hold for all of them.
 import ./coverage { count_midpoints, pairs_in_cell, pairs_in_range }
 import ./geometry { Point, is_within }
-import ./layout { lay_out, planned_points }
+import ./layout { has_room, lay_out, planned_points }
 import ./placement { Outcome, Placement, spots }
 import ./plan { Kind, Plan }
 import ./relocation
@@ -41,6 +41,15 @@ pub type Survey {
   claim every placement in @placements {
     if placement.spot is some(spot) { @plan.allows(spot) }
   }
+  // No two stations share a number. `layout.text_is_unique` carries that over to how they're
+  // written.
+  claim every j in 0..@placements.size {
+    every i in 0..j {
+      @placements[i].station.number != @placements[j].station.number
+    }
+  }
+  // Each station was planned at the place that its number stands for.
+  claim every placement in @placements { placement.station.is_in_place(@plan) }
   // No station moves farther than its kind may.
   claim every placement in @placements {
     if placement.spot is some(spot) {
@@ -61,6 +70,9 @@ spec fn planned(placements: [Placement], kind: Kind) -> [Point] {
 }
 
 pub fn design(plan: Plan) -> Survey {
+  // A plan is only refused if it has no room for a sensor, or for a source.
+  claim succeeds == (has_room(plan, :sensor) and has_room(plan, :source))
+
   // Every planned station is accounted for once, under its own number.
   claim if succeeds {
     identical(result.plan, plan)
