@@ -14,6 +14,8 @@ pub type Spacing = Int where 1 <= it <= max_centimetres
 pub data Point { x: Coordinate, y: Coordinate }
 
 pub fn squared_distance(a: Point, b: Point) -> Int {
+  claim result == Int(a.x - b.x).power(2) + Int(a.y - b.y).power(2)
+
   (a.x - b.x) * (a.x - b.x) + (a.y - b.y) * (a.y - b.y)
 }
 

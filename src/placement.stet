@@ -23,6 +23,42 @@ pub spec fn Placement.obeys(self, plan: Plan) -> Bool {
   plan.allows(spot) and is_within(planned, spot, plan.lines(@kind()).max_move)
 }
 
+// Whether a station is standing less than `gap` from the point.
+pub spec fn Placement.crowds(self, point: Point, gap: Int) -> Bool {
+  @spot is some(spot) and squared_distance(point, spot) < gap * gap
+}
+
+pub spec fn is_crowded(plan: Plan, spot: Point, placements: [Placement]) -> Bool {
+  placements.any(other => other.crowds(spot, plan.min_gap))
+}
+
+// A station that moved is at least `gap` from every other, whichever of them was placed first.
+pub spec fn moves_keep_gap(placements: [Placement], gap: Int) -> Bool {
+  every i, placement in placements {
+    every j, other in placements {
+      if i != j and placement.spot is some(spot) and spot != placement.station.planned {
+        not other.crowds(spot, gap)
+      }
+    }
+  }
+}
+
+// Whether the station could move to this spot, if no other station were in the way.
+pub spec fn is_open_to(plan: Plan, station: Station, spot: Point) -> Bool {
+  lines = plan.lines(station.number.kind)
+  (spot.x - station.planned.x) % lines.search_step == 0
+    and (spot.y - station.planned.y) % lines.search_step == 0
+    and is_within(station.planned, spot, lines.max_move)
+    and plan.allows(spot)
+}
+
+// Whether every spot that's open to the station is too near one of those that are standing.
+pub spec fn has_nowhere_to_go(plan: Plan, station: Station, placements: [Placement]) -> Bool {
+  every spot: Point {
+    if is_open_to(plan, station, spot) { is_crowded(plan, spot, placements) }
+  }
+}
+
 // Rounds down, so that a move of the greatest length allowed is never shown as longer.
 pub fn Placement.distance_moved(self) -> Int? {
   squared_distance(@station.planned, try @spot).isqrt()

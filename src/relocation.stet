@@ -1,9 +1,9 @@
 // Moves each blocked station to the nearby legal spot that best fills thin coverage.
 import parallel
 import ./coverage { add_pairs, count_midpoints }
-import ./geometry { Coordinate, Point, is_within, squared_distance }
+import ./geometry { Coordinate, Point, is_within, reaches_add_up, squared_distance }
 import ./layout { Station }
-import ./placement { Placement, spots }
+import ./placement { Placement, has_nowhere_to_go, is_crowded, is_open_to, moves_keep_gap, spots }
 import ./plan { Lines, Plan }
 
 // A longer move has to earn its length, so the nearest spot wins among those that fill at least
@@ -18,6 +18,10 @@ const parts = 1024
 pub fn place(plan: Plan, stations: [Station], wanted: [Int]) -> List<Placement> {
   claim result.size == stations.size
   claim every i, placement in result { placement.station == stations[i] and placement.obeys(plan) }
+  claim moves_keep_gap(result, plan.min_gap)
+  claim every placement in result {
+    if placement.spot is none { has_nowhere_to_go(plan, placement.station, result) }
+  }
 
   var placements = stations.map(station => Placement {
     station,
@@ -30,6 +34,13 @@ pub fn place(plan: Plan, stations: [Station], wanted: [Int]) -> List<Placement> 
 
   // Each move is counted at once, so that the next station goes to what's still thin.
   for i, station in stations {
+    invariant moves_keep_gap(placements, plan.min_gap)
+
+    // Nothing moves twice, so a station that had nowhere to go at its turn never will have.
+    invariant every j in 0..i {
+      if placements[j].spot is none { has_nowhere_to_go(plan, stations[j], placements) }
+    }
+
     if placements[i].spot is not none { continue }
     partners = partners_in_reach(plan, station, placements)
     candidates = legal_spots(plan, station, placements)
@@ -55,6 +66,13 @@ fn standing_near(
   placements: [Placement],
   is_wanted: fn(Placement) -> Bool,
 ) -> List<Point> {
+  claim every spot in result { placements.any(placement => placement.spot == spot) }
+  claim every placement in placements {
+    if placement.spot is some(spot) and is_wanted(placement) {
+      if squared_distance(centre, spot) <= reach * reach { result.has(spot) }
+    }
+  }
+
   var found = List<Point>()
   for placement in placements {
     spot = placement.spot else continue
@@ -67,7 +85,11 @@ fn standing_near(
 // Tries a square lattice around the planned place, from south to north and then west to east.
 fn legal_spots(plan: Plan, station: Station, placements: [Placement]) -> List<Point> {
   claim every spot in result {
-    plan.allows(spot) and is_within(station.planned, spot, plan.lines(station.number.kind).max_move)
+    is_open_to(plan, station, spot) and not is_crowded(plan, spot, placements)
+  }
+
+  claim every spot: Point {
+    if is_open_to(plan, station, spot) { result.has(spot) or is_crowded(plan, spot, placements) }
   }
 
   planned = station.planned
@@ -75,14 +97,39 @@ fn legal_spots(plan: Plan, station: Station, placements: [Placement]) -> List<Po
   neighbours = standing_near(planned, lines.max_move + plan.min_gap, placements, _ => true)
   bounds = plan.bounds
   eastings = lattice(planned.x, lines, bounds.west, bounds.east)
+  northings = lattice(planned.y, lines, bounds.south, bounds.north)
+  prove every spot: Point {
+    if is_open_to(plan, station, spot) { eastings.has(spot.x) and northings.has(spot.y) }
+  }
 
   var found = List<Point>()
-  for y in lattice(planned.y, lines, bounds.south, bounds.north) {
-    for x in eastings {
+  for row, y in northings {
+    // Each open spot that has been tried was either found or crowded.
+    invariant every spot: Point {
+      if is_open_to(plan, station, spot) and northings[..row].has(spot.y) {
+        found.has(spot) or is_crowded(plan, spot, placements)
+      }
+    }
+
+    for column, x in eastings {
+      invariant every spot: Point {
+        is_tried = northings[..row].has(spot.y) or (spot.y == y and eastings[..column].has(spot.x))
+        if is_open_to(plan, station, spot) and is_tried {
+          found.has(spot) or is_crowded(plan, spot, placements)
+        }
+      }
+
       spot = Point { x, y }
       if not is_within(planned, spot, lines.max_move) or not plan.allows(spot) { continue }
       if neighbours.any(other => squared_distance(spot, other) < plan.min_gap * plan.min_gap) {
         continue
+      }
+
+      // A station that's too far to be a neighbour is too far to be in the way.
+      prove every other in placements { not other.crowds(spot, plan.min_gap) } by {
+        if other.spot is some(stand) {
+          reaches_add_up(planned, spot, stand, lines.max_move, plan.min_gap)
+        }
       }
 
       found.push(spot)
@@ -100,6 +147,12 @@ fn lattice(
   high: Coordinate,
 ) -> List<Coordinate> {
   require low <= planned <= high
+  claim every step in result { (step - planned) % lines.search_step == 0 }
+  claim every step in low..=high {
+    if (step - planned) % lines.search_step == 0 and (step - planned).abs() <= lines.max_move {
+      result.has(step)
+    }
+  }
 
   first = planned - min(lines.max_move, planned - low) / lines.search_step * lines.search_step
   var found = List<Coordinate>()

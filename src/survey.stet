@@ -2,7 +2,7 @@
 import ./coverage { count_midpoints, pairs_in_cell, pairs_in_range }
 import ./geometry { Point, is_within }
 import ./layout { has_room, lay_out, planned_points }
-import ./placement { Outcome, Placement, spots }
+import ./placement { Outcome, Placement, has_nowhere_to_go, moves_keep_gap, spots }
 import ./plan { Kind, Plan }
 import ./relocation
 
@@ -59,6 +59,12 @@ pub type Survey {
   // A station that isn't blocked stays where it was planned.
   claim every placement in @placements {
     if @plan.allows(placement.station.planned) { placement.spot == placement.station.planned }
+  }
+  // A moved station keeps its distance from every other.
+  claim moves_keep_gap(@placements, @plan.min_gap)
+  // A station is only dropped if no spot on its lattice is legal.
+  claim every placement in @placements {
+    if placement.spot is none { has_nowhere_to_go(@plan, placement.station, @placements) }
   }
 
 // Where the stations of one kind were planned, even those that moved or were dropped.

@@ -113,6 +113,29 @@ proof fn near_on_axis(
   prove whole * low <= (whole - share) * from + share * to <= whole * high
 }
 
+// The triangle inequality.
+pub proof fn reaches_add_up(a: Point, b: Point, c: Point, first: Length, second: Length) {
+  claim if squared_distance(a, b) <= first * first and squared_distance(b, c) <= second * second {
+    squared_distance(a, c) <= (first + second) * (first + second)
+  }
+
+  if squared_distance(a, b) <= first * first and squared_distance(b, c) <= second * second {
+    dot_is_bounded(a.x - b.x, a.y - b.y, b.x - c.x, b.y - c.y, first, second)
+  }
+}
+
+proof fn dot_is_bounded(ux: Int, uy: Int, vx: Int, vy: Int, first: Int, second: Int) {
+  require first >= 0, ux * ux + uy * uy <= first * first
+  require second >= 0, vx * vx + vy * vy <= second * second
+  claim ux * vx + uy * vy <= first * second
+
+  dot = ux * vx + uy * vy
+  side = ux * vy - uy * vx
+  prove dot * dot + side * side == (ux * ux + uy * uy) * (vx * vx + vy * vy)
+  prove (ux * ux + uy * uy) * (vx * vx + vy * vy) <= (first * first) * (second * second)
+  root_keeps_order(dot, first * second)
+}
+
 proof fn cancel(factor: Int, a: Int, b: Int, extra: Int) {
   require factor > 0, factor * a + extra * extra <= factor * b
   claim a <= b
