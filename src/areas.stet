@@ -1,8 +1,11 @@
 // The areas that the crew can't enter.
+part proofs/areas
+
 import ./geometry {
-  Length, Point, Rectangle, is_near_segment, is_near_spot, near_spot_is_found,
-  near_spot_is_near_box, side_of,
+  Length, Point, Rectangle, found_spot_is_near, is_near_segment, is_near_spot, max_centimetres,
+  near_spot_is_found, near_spot_is_near_box, nearest_spot, side_of,
 }
+import ./rays { Ray }
 
 pub type Outline = List<Point> where it.size > 0
 
@@ -18,14 +21,20 @@ pub type Area {
   claim every point in @outline { @box.has(point) }
 
 pub fn circle(name: Str, centre: Point, radius: Length) -> Area {
+  claim result.outline == [centre] and result.margin == radius and not result.is_closed
+
   area(name, [centre], is_closed: false, margin: radius)
 }
 
 pub fn corridor(name: Str, take path: Outline, margin: Length) -> Area {
+  claim result.outline == old path and result.margin == margin and not result.is_closed
+
   area(name, path, is_closed: false, margin: margin)
 }
 
 pub fn polygon(name: Str, take corners: Outline, margin: Length) -> Area {
+  claim result.outline == old corners and result.margin == margin and result.is_closed
+
   area(name, corners, is_closed: true, margin: margin)
 }
 
@@ -60,12 +69,55 @@ pub proof fn margin_is_covered(shape: Area, point: Point, edge: Size, share: Int
   near_spot_is_near_box(point, from, to, shape.margin, share, whole, shape.box)
 }
 
+// An edge's two ends, for claims. They don't use `edge_start`, so that a slip there is noticed.
+pub spec fn Area.edge_to(self, edge: Int) -> Point { @outline.get(edge) else @outline[0] }
+
+pub spec fn Area.edge_from(self, edge: Int) -> Point {
+  @edge_to(if edge > 0 { edge - 1 } else if @is_closed { @outline.size - 1 } else { 0 })
+}
+
+pub spec fn Area.misses_corners(self, ray: Ray) -> Bool {
+  every corner in @outline { ray.left_of(corner) != 0 }
+}
+
+// How many times the outline goes around the ray's start, counterclockwise.
+pub spec fn Area.turns(self, ray: Ray) -> Int {
+  range_list(0, @outline.size).sum(edge => ray.crossing(@edge_from(edge), @edge_to(edge)))
+}
+
+// How many edges the ray crosses, whichever way they run.
+pub spec fn Area.edges_crossed(self, ray: Ray) -> Int {
+  range_list(0, @outline.size).count(edge => ray.crossing(@edge_from(edge), @edge_to(edge)) != 0)
+}
+
+// A polygon covers its inside: any place from which a straight walk, in any direction that misses
+// the corners, crosses the outline an odd number of times, or more often one way than the other.
+pub proof fn inside_is_covered(shape: Area, ray: Ray) {
+  require shape.is_closed, shape.misses_corners(ray)
+  claim if shape.turns(ray) != 0 or shape.edges_crossed(ray) % 2 == 1 { shape.covers(ray.start) }
+
+  odd_crossings_leave_a_turn(shape, ray)
+  if not shape.is_near_edge(ray.start) { rays_agree(shape, ray) }
+}
+
+// That leaves no place out: unless it's a corner itself, this ray from it misses them all.
+pub proof fn some_ray_misses_corners(shape: Area, point: Point) {
+  claim shape.outline.has(point)
+    or shape.misses_corners(Ray { start: point, east: 2 * max_centimetres + 1, north: 1 })
+}
+
 // An area includes its edge.
 pub fn Area.covers(self, point: Point) -> Bool {
+  claim result == (@is_near_edge(point) or (@is_closed and @turns_to_the_east(point) != 0))
+
+  proof box_hides_nothing(self, point)
   if not @box.is_near(Rectangle.at(point), @margin) { return false }
 
   var winding = 0
   for i, to in @outline {
+    invariant winding
+      == range_list(0, i).sum(edge => crossing(point, @edge_from(edge), @edge_to(edge)))
+
     from = @edge_start(i)
     if is_near_segment(point, from, to, @margin) { return true }
     winding += crossing(point, from, to)
@@ -73,6 +125,14 @@ pub fn Area.covers(self, point: Point) -> Bool {
 
   // Counting turns, and not just crossings, keeps ground that an outline circles twice forbidden.
   @is_closed and winding != 0
+}
+
+spec fn Area.is_near_edge(self, point: Point) -> Bool {
+  any edge, to in @outline { is_near_segment(point, @edge_from(edge), to, @margin) }
+}
+
+spec fn Area.turns_to_the_east(self, point: Point) -> Int {
+  range_list(0, @outline.size).sum(edge => crossing(point, @edge_from(edge), @edge_to(edge)))
 }
 
 // Looking east from the point, this is 1 for an edge that passes going north, and -1 going south.

@@ -1,9 +1,11 @@
 // A finished design. Every output is made from a Survey, so the rules on it hold for all of them.
+import ./areas { Area, inside_is_covered }
 import ./coverage { count_midpoints, pairs_in_cell, pairs_in_range }
 import ./geometry { Point, is_within }
 import ./layout { has_room, lay_out, planned_points }
 import ./placement { Outcome, Placement, has_nowhere_to_go, moves_keep_gap, spots }
 import ./plan { Kind, Plan }
+import ./rays { Ray }
 import ./relocation
 
 pub type Survey {
@@ -66,6 +68,17 @@ pub type Survey {
   claim every placement in @placements {
     if placement.spot is none { has_nowhere_to_go(@plan, placement.station, @placements) }
   }
+
+// No station stands inside a polygon: whoever walks straight away from one, in any direction that
+// misses the corners, steps out of the polygon only as often as into it.
+pub proof fn no_station_is_enclosed(survey: Survey, placement: Placement, shape: Area, ray: Ray) {
+  require survey.placements.has(placement), placement.spot == ray.start
+  require survey.plan.forbidden.has(shape), shape.is_closed, shape.misses_corners(ray)
+
+  claim shape.turns(ray) == 0 and shape.edges_crossed(ray) % 2 == 0
+
+  inside_is_covered(shape, ray)
+}
 
 // Where the stations of one kind were planned, even those that moved or were dropped.
 spec fn planned(placements: [Placement], kind: Kind) -> [Point] {

@@ -72,6 +72,50 @@ proof fn line_is_no_farther(
   cancel(whole * whole, side * side, distance * distance * length, dot)
 }
 
+// The share and the whole for the spot on the segment that's nearest to the point.
+pub spec fn nearest_spot(point: Point, from: Point, to: Point) -> (Int, Int) {
+  along = (to.x - from.x) * (point.x - from.x) + (to.y - from.y) * (point.y - from.y)
+  squared_length = squared_distance(from, to)
+  if along <= 0 {
+    (0, 1)
+  } else if along >= squared_length {
+    (1, 1)
+  } else {
+    (along, squared_length)
+  }
+}
+
+// `is_near_segment` finds no spot that isn't there.
+pub proof fn found_spot_is_near(point: Point, from: Point, to: Point, distance: Length) {
+  spec nearest = nearest_spot(point, from, to)
+
+  require is_near_segment(point, from, to, distance)
+
+  claim is_near_spot(point, from, to, distance, nearest.0, nearest.1)
+
+  (px, py) = (point.x - from.x, point.y - from.y)
+  (dx, dy) = (to.x - from.x, to.y - from.y)
+  (share, whole) = (dx * px + dy * py, dx * dx + dy * dy)
+  if 0 < share < whole {
+    prove nearest.0 == share and nearest.1 == whole
+    foot_is_near(px, py, dx, dy, distance, nearest.0, nearest.1)
+  }
+}
+
+// The spot that's square across from the point is as near as the line is.
+proof fn foot_is_near(px: Int, py: Int, dx: Int, dy: Int, distance: Int, share: Int, whole: Int) {
+  spec east = whole * px - share * dx
+  spec north = whole * py - share * dy
+  spec side = dx * py - dy * px
+
+  require share == dx * px + dy * py, whole == dx * dx + dy * dy
+  require side * side <= distance * distance * whole
+
+  claim east * east + north * north <= whole * whole * distance * distance
+
+  prove east * east + north * north == whole * (side * side)
+}
+
 // A spot on a segment is inside any rectangle that holds both of its ends.
 pub proof fn near_spot_is_near_box(
   point: Point,

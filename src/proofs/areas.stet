@@ -1,0 +1,176 @@
+part of areas
+
+// The outline ends where it began, so what its edges add and take away cancels out.
+proof fn changes_cancel(shape: Area, term: fn(Int) -> Int, level: fn(Point) -> Int) {
+  require shape.is_closed
+  require every edge, to in shape.outline { term(edge) == level(to) - level(shape.edge_from(edge)) }
+
+  claim range_list(0, shape.outline.size).sum(term) == 0
+
+  prove every done in 1..shape.outline.size + 1 {
+    range_list(0, done).sum(term) == level(shape.outline[done - 1]) - level(shape.edge_from(0))
+  }
+}
+
+// Whether a corner is in the wedge between the ray to the east and this one. A wedge to the south
+// counts as -1, since its two rays come in the other order.
+spec fn wedge(ray: Ray, corner: Point) -> Int {
+  if ray.north >= 0 {
+    if corner.y > ray.start.y and ray.left_of(corner) < 0 { 1 } else { 0 }
+  } else {
+    if corner.y <= ray.start.y and ray.left_of(corner) > 0 { -1 } else { 0 }
+  }
+}
+
+// Away from the outline, every ray finds the same number of turns as the one that `covers` uses.
+proof fn rays_agree(shape: Area, ray: Ray) {
+  require shape.is_closed, shape.misses_corners(ray), not shape.is_near_edge(ray.start)
+  claim shape.turns(ray) == shape.turns_to_the_east(ray.start)
+
+  prove every edge, to in shape.outline {
+    crossing(ray.start, shape.edge_from(edge), to) - ray.crossing(shape.edge_from(edge), to)
+      == wedge(ray, to) - wedge(ray, shape.edge_from(edge))
+  } by {
+    edge_agrees(ray, shape.edge_from(edge), to, shape.margin)
+  }
+
+  changes_cancel(
+    shape,
+    edge => crossing(ray.start, shape.edge_from(edge), shape.edge_to(edge))
+      - ray.crossing(shape.edge_from(edge), shape.edge_to(edge)),
+    corner => wedge(ray, corner),
+  )
+}
+
+// An edge crosses just one of two rays only if it enters or leaves the wedge between them.
+proof fn edge_agrees(ray: Ray, from: Point, to: Point, margin: Length) {
+  require ray.left_of(from) != 0, ray.left_of(to) != 0
+  require not is_near_segment(ray.start, from, to, margin)
+
+  claim crossing(ray.start, from, to) - ray.crossing(from, to) == wedge(ray, to) - wedge(ray, from)
+
+  (ux, uy) = (from.x - ray.start.x, from.y - ray.start.y)
+  (vx, vy) = (to.x - ray.start.x, to.y - ray.start.y)
+  (u_left, v_left) = (ray.left_of(from), ray.left_of(to))
+  side = ux * vy - uy * vx
+  prove side_of(ray.start, from, to) == side
+  crossing_by_side(ray, from, to)
+  if side == 0 {
+    prove ux * vx + uy * vy > 0
+    same_way(ux, uy, vx, vy, ray.east, ray.north)
+    same_way(ux, uy, vx, vy, 1, 0)
+  } else {
+    prove v_left * uy - u_left * vy == ray.north * side
+    prove if ray.north == 0 { u_left == ray.east * uy and v_left == ray.east * vy }
+    prove if ray.north == 0 and ray.east > 0 {
+      (u_left > 0) == (uy > 0) and (v_left > 0) == (vy > 0)
+    }
+
+    prove if ray.north == 0 and ray.east <= 0 {
+      (u_left < 0) == (uy > 0) and (v_left < 0) == (vy > 0)
+    }
+
+    sign_of_product(v_left, uy)
+    sign_of_product(u_left, vy)
+    sign_of_product(ray.north, side)
+  }
+}
+
+// An edge that crosses the ray's line does so ahead of the start just if the start is on the
+// proper side of that edge.
+proof fn crossing_by_side(ray: Ray, from: Point, to: Point) {
+  spec side = side_of(ray.start, from, to)
+
+  require ray.left_of(from) != 0
+
+  claim (ray.crossing(from, to) == 1) == (ray.left_of(from) < 0 < ray.left_of(to) and side > 0)
+  claim (ray.crossing(from, to) == -1) == (ray.left_of(to) < 0 < ray.left_of(from) and side < 0)
+
+  length = ray.east * ray.east + ray.north * ray.north
+  prove length > 0
+  prove ray.left_of(to) * ray.ahead(from) - ray.left_of(from) * ray.ahead(to) == length * side
+  sign_of_product(length, side)
+}
+
+// Two places that lie the same way from the origin are on the same side of any line through it.
+proof fn same_way(ux: Int, uy: Int, vx: Int, vy: Int, east: Int, north: Int) {
+  spec u_left = east * uy - north * ux
+  spec v_left = east * vy - north * vx
+
+  require ux * vy == uy * vx, ux * vx + uy * vy > 0
+
+  claim (u_left > 0) == (v_left > 0) and (u_left < 0) == (v_left < 0)
+
+  (length, dot) = (ux * ux + uy * uy, ux * vx + uy * vy)
+  prove length > 0
+  prove length * v_left == dot * u_left + (east * ux + north * uy) * (ux * vy - uy * vx)
+  sign_of_product(length, v_left)
+  sign_of_product(dot, u_left)
+}
+
+proof fn sign_of_product(a: Int, b: Int) {
+  claim (a * b > 0) == ((a > 0 and b > 0) or (a < 0 and b < 0))
+  claim (a * b == 0) == (a == 0 or b == 0)
+}
+
+// Beyond the box and its margin no edge is near and nothing is circled, so `covers` may stop early.
+proof fn box_hides_nothing(shape: Area, point: Point) {
+  spec is_near_box = shape.box.is_near(Rectangle.at(point), shape.margin)
+
+  claim if shape.is_near_edge(point) { is_near_box }
+  claim if shape.is_closed and shape.turns_to_the_east(point) != 0 { is_near_box }
+
+  if shape.is_closed and not shape.box.has(point) { no_turns_outside_box(shape, point) }
+  prove every edge, to in shape.outline {
+    if is_near_segment(point, shape.edge_from(edge), to, shape.margin) { is_near_box }
+  } by {
+    (share, whole) = nearest_spot(point, shape.edge_from(edge), to)
+    found_spot_is_near(point, shape.edge_from(edge), to, shape.margin)
+    near_spot_is_near_box(point, shape.edge_from(edge), to, shape.margin, share, whole, shape.box)
+  }
+}
+
+proof fn no_turns_outside_box(shape: Area, point: Point) {
+  require shape.is_closed, not shape.box.has(point)
+  claim shape.turns_to_the_east(point) == 0
+
+  prove every edge, to in shape.outline {
+    crossing(point, shape.edge_from(edge), to)
+      == height_from(point, shape.box, to) - height_from(point, shape.box, shape.edge_from(edge))
+  } by {
+    edge_outside_box(point, shape.edge_from(edge), to, shape.box)
+  }
+
+  changes_cancel(
+    shape,
+    edge => crossing(point, shape.edge_from(edge), shape.edge_to(edge)),
+    corner => height_from(point, shape.box, corner),
+  )
+}
+
+// From the west of the box, every edge that passes is crossed, and from anywhere else none is.
+spec fn height_from(point: Point, box: Rectangle, corner: Point) -> Int {
+  if point.x < box.west and corner.y > point.y { 1 } else { 0 }
+}
+
+proof fn edge_outside_box(point: Point, from: Point, to: Point, box: Rectangle) {
+  require box.has(from), box.has(to), not box.has(point)
+  claim crossing(point, from, to) == height_from(point, box, to) - height_from(point, box, from)
+
+  prove side_of(point, from, to)
+    == (from.x - point.x) * (to.y - point.y) - (to.x - point.x) * (from.y - point.y)
+
+  sign_of_product(from.x - point.x, to.y - point.y)
+  sign_of_product(to.x - point.x, from.y - point.y)
+}
+
+proof fn odd_crossings_leave_a_turn(shape: Area, ray: Ray) {
+  claim if shape.edges_crossed(ray) % 2 == 1 { shape.turns(ray) != 0 }
+
+  prove every done in 0..shape.outline.size + 1 {
+    edges = range_list(0, done)
+    edges.count(edge => ray.crossing(shape.edge_from(edge), shape.edge_to(edge)) != 0)
+      == edges.sum(edge => ray.crossing(shape.edge_from(edge), shape.edge_to(edge)))
+        + 2 * edges.count(edge => ray.crossing(shape.edge_from(edge), shape.edge_to(edge)) == -1)
+  }
+}
