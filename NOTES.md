@@ -23,7 +23,8 @@
 - A plan whose bounds hold no sensor or no source is refused.
 - A midpoint on the line between two cells counts in the one to the east or north. One on the
   survey's own east or north edge counts in the last cell.
-- Ground that a polygon's outline circles twice is still forbidden.
+- Ground that a polygon's outline circles twice in the same direction is still forbidden. Ground that it
+  circles once each way is a hole, like an island in a lake, and isn't.
 - Blocked stations are moved one at a time, sensors first, in the order of their numbers. So an
   earlier one can take the only spot that a later one could reach, and the later one is dropped.
 - A pair is worth the square of the share of its cell's coverage that's still missing, with that share

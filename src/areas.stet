@@ -100,7 +100,28 @@ pub proof fn inside_is_covered(shape: Area, ray: Ray) {
   if not shape.is_near_edge(ray.start) { rays_agree(shape, ray) }
 }
 
-// That leaves no place out: unless it's a corner itself, this ray from it misses them all.
+// An area covers nothing but its margin and its inside, so no station is moved without cause.
+pub proof fn nothing_else_is_covered(shape: Area, ray: Ray) {
+  require shape.covers(ray.start), shape.misses_corners(ray)
+  claim (shape.is_closed and shape.turns(ray) != 0) or any edge, to in shape.outline {
+    (share, whole) = nearest_spot(ray.start, shape.edge_from(edge), to)
+    is_near_spot(ray.start, shape.edge_from(edge), to, shape.margin, share, whole)
+  }
+
+  if not shape.is_near_edge(ray.start) { rays_agree(shape, ray) }
+  prove every edge, to in shape.outline {
+    (share, whole) = nearest_spot(ray.start, shape.edge_from(edge), to)
+    if is_near_segment(ray.start, shape.edge_from(edge), to, shape.margin) {
+      is_near_spot(ray.start, shape.edge_from(edge), to, shape.margin, share, whole)
+    }
+  } by {
+    if is_near_segment(ray.start, shape.edge_from(edge), to, shape.margin) {
+      found_spot_is_near(ray.start, shape.edge_from(edge), to, shape.margin)
+    }
+  }
+}
+
+// Those two leave no place out: unless it's a corner itself, this ray from it misses them all.
 pub proof fn some_ray_misses_corners(shape: Area, point: Point) {
   claim shape.outline.has(point)
     or shape.misses_corners(Ray { start: point, east: 2 * max_centimetres + 1, north: 1 })

@@ -27,6 +27,14 @@ test "ground that an outline circles twice is forbidden" {
   expect star.covers(at(0, 0))
 }
 
+// The outline goes in along a slit, around the island the other way, and back out.
+test "ground that an outline circles once each way is a hole" {
+  shore = [at(0, 0), at(90, 0), at(90, 90), at(0, 90), at(0, 0)]
+  island = [at(30, 30), at(30, 60), at(60, 60), at(60, 30), at(30, 30)]
+  lake = polygon("Lake", shore[..] + island[..], 0)
+  expect lake.covers(at(10, 45)) and lake.covers(at(30, 45)) and not lake.covers(at(45, 45))
+}
+
 test "the largest areas are exact to the centimetre" {
   far = max_centimetres
   half = polygon("Half", [at(-far, -far), at(far, far), at(far, -far)], 0)
