@@ -32,7 +32,7 @@
   with at least 95% of the best gain wins, and ties go to more gain, then south, then west.
 - `moved_by` is rounded down to the centimetre, and default cell sizes and gaps are rounded up.
 - A run removes the three files of an earlier run before it saves its own. So a failed save may leave
-  some missing, but never leaves a new one beside an old one.
+  some missing, but never leaves a new one beside an old one. Runs that save in one folder take turns.
 - An area that lies wholly beyond the survey gets a warning, as its coordinates are probably mistyped.
   The run still succeeds. An unknown setting in the plan is refused.
 - The map names only the areas that are at least 6 mm across on the sheet.

@@ -44,6 +44,9 @@ fn run(options: Options) {
 fn save_all(options: Options, files: [(Str, Text)]) {
   folder = options.out.path()
   io.make_folders(folder)
+
+  // Without this, two runs at once could each leave some of their files.
+  _lock = io.lock("{folder}/")
   for (name, _) in files {
     if io.is_same_file(options.plan.path(), "{folder}/{name}") {
       fail Failure.write_failed("saving {name} would overwrite the plan")

@@ -1,6 +1,6 @@
 // These tests run the real main on a simulated machine.
 import csv
-import server/scenarios { CommandResult, read_file, run_command, write_file }
+import server/scenarios { CommandResult, check_concurrent, read_file, run_command, write_file }
 
 const small_plan = `
   {
@@ -136,6 +136,39 @@ test "a failed save exits with 3, and never leaves a new list beside an old map"
     outcome = run_command("plan.json -o out")
     expect outcome.exit_code == 3 and outcome.stdout == "" and outcome.stderr.contains("map.svg")
     expect read_file("out/stations.csv") is none
+  })
+}
+
+// Each of its three files differs from the small plan's.
+fn other_plan() -> Text { small_plan.replace("[1125, 5050]", "[1075, 5050]") }
+
+fn saved_files(folder: Str) -> List<Text?> {
+  ["stations.csv", "map.svg", "coverage.csv"].map(name => read_file("{folder}/{name}"))
+}
+
+fn is_part_of(saved: [Text?], design: [Text?]) -> Bool {
+  every i, file in saved { file is none or file == design[i] }
+}
+
+test "a kill, a power cut or a failing disk leaves only whole files of one design" with scenarios {
+  with_plan(small_plan, () => {
+    write_file("other.json", other_plan())
+    expect run_command("plan.json -o out").exit_code == 0
+    expect run_command("other.json -o expected").exit_code == 0
+    (earlier, later) = (saved_files("out"), saved_files("expected"))
+    for i, file in earlier { expect file != later[i] }
+
+    outcome = simulate(() => run_command("other.json -o out"))
+    saved = saved_files("out")
+    expect is_part_of(saved, earlier) or is_part_of(saved, later)
+    if outcome.exit_code == 0 { expect saved == later }
+  })
+}
+
+test "two runs that save in one folder at once leave one design's files" with scenarios {
+  with_plan(small_plan, () => {
+    write_file("other.json", other_plan())
+    check_concurrent("plan.json -o out", "other.json -o out")
   })
 }
 
