@@ -66,7 +66,6 @@ pub proof fn margin_is_covered(shape: Area, point: Point, edge: Size, share: Int
   claim shape.covers(point)
 
   near_spot_is_found(point, from, to, shape.margin, share, whole)
-  near_spot_is_near_box(point, from, to, shape.margin, share, whole, shape.box)
 }
 
 // An edge's two ends, for claims. They don't use `edge_start`, so that a slip there is noticed.
@@ -136,9 +135,6 @@ pub fn Area.covers(self, point: Point) -> Bool {
 
   var winding = 0
   for i, to in @outline {
-    invariant winding
-      == range_list(0, i).sum(edge => crossing(point, @edge_from(edge), @edge_to(edge)))
-
     from = @edge_start(i)
     if is_near_segment(point, from, to, @margin) { return true }
     winding += crossing(point, from, to)

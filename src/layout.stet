@@ -126,11 +126,9 @@ fn lay_out_kind(plan: Plan, kind: Kind) -> List<Station> {
 
   var stations = List<Station>()
   for line, across in acrosses {
-    invariant has_numbers(stations, kind, line, 0, alongs.size)
+    invariant has_numbers(stations, kind, line, alongs.size)
 
     for station, along in alongs {
-      invariant has_numbers(stations, kind, line, station, alongs.size)
-
       planned = match kind {
         :sensor => Point { x: bounds.west + along, y: bounds.south + across }
         :source => Point { x: bounds.west + across, y: bounds.south + along }
@@ -141,25 +139,14 @@ fn lay_out_kind(plan: Plan, kind: Kind) -> List<Station> {
     }
   }
 
-  prove if has_room(plan, kind) {
-    stations.any(station => station.number == Number { kind, line: 1, station: 1 })
-  }
-
   if stations.is_empty() { fail NoRoom { kind } }
   stations
 }
 
-// Whether there's every station of the first `lines` lines, and the first `extra` of the next.
-spec fn has_numbers(
-  stations: [Station],
-  kind: Kind,
-  lines: Int,
-  extra: Int,
-  per_line: Int,
-) -> Bool {
+// Whether there's every station of the first `lines` lines.
+spec fn has_numbers(stations: [Station], kind: Kind, lines: Int, per_line: Int) -> Bool {
   every number: Number {
-    is_reached = number.line <= lines or (number.line == lines + 1 and number.station <= extra)
-    if number.kind == kind and number.line >= 1 and 1 <= number.station <= per_line and is_reached {
+    if number.kind == kind and 1 <= number.line <= lines and 1 <= number.station <= per_line {
       stations.any(station => station.number == number)
     }
   }

@@ -53,26 +53,13 @@ proof fn edge_agrees(ray: Ray, from: Point, to: Point, margin: Length) {
   (vx, vy) = (to.x - ray.start.x, to.y - ray.start.y)
   (u_left, v_left) = (ray.left_of(from), ray.left_of(to))
   side = ux * vy - uy * vx
-  prove side_of(ray.start, from, to) == side
   crossing_by_side(ray, from, to)
   if side == 0 {
-    prove ux * vx + uy * vy > 0
+    // The edge points straight at the start and doesn't reach it, so it crosses neither ray.
     same_way(ux, uy, vx, vy, ray.east, ray.north)
-    same_way(ux, uy, vx, vy, 1, 0)
   } else {
+    // This ties which side of each ray the ends are on to which side of the edge the start is on.
     prove v_left * uy - u_left * vy == ray.north * side
-    prove if ray.north == 0 { u_left == ray.east * uy and v_left == ray.east * vy }
-    prove if ray.north == 0 and ray.east > 0 {
-      (u_left > 0) == (uy > 0) and (v_left > 0) == (vy > 0)
-    }
-
-    prove if ray.north == 0 and ray.east <= 0 {
-      (u_left < 0) == (uy > 0) and (v_left < 0) == (vy > 0)
-    }
-
-    sign_of_product(v_left, uy)
-    sign_of_product(u_left, vy)
-    sign_of_product(ray.north, side)
   }
 }
 
@@ -88,8 +75,9 @@ proof fn crossing_by_side(ray: Ray, from: Point, to: Point) {
 
   length = ray.east * ray.east + ray.north * ray.north
   prove length > 0
+
+  // Turning and stretching the axes to fit the ray only multiplies `side` by a positive number.
   prove ray.left_of(to) * ray.ahead(from) - ray.left_of(from) * ray.ahead(to) == length * side
-  sign_of_product(length, side)
 }
 
 // Two places that lie the same way from the origin are on the same side of any line through it.
@@ -100,17 +88,6 @@ proof fn same_way(ux: Int, uy: Int, vx: Int, vy: Int, east: Int, north: Int) {
   require ux * vy == uy * vx, ux * vx + uy * vy > 0
 
   claim (u_left > 0) == (v_left > 0) and (u_left < 0) == (v_left < 0)
-
-  (length, dot) = (ux * ux + uy * uy, ux * vx + uy * vy)
-  prove length > 0
-  prove length * v_left == dot * u_left + (east * ux + north * uy) * (ux * vy - uy * vx)
-  sign_of_product(length, v_left)
-  sign_of_product(dot, u_left)
-}
-
-proof fn sign_of_product(a: Int, b: Int) {
-  claim (a * b > 0) == ((a > 0 and b > 0) or (a < 0 and b < 0))
-  claim (a * b == 0) == (a == 0 or b == 0)
 }
 
 // Beyond the box and its margin no edge is near and nothing is circled, so `covers` may stop early.
@@ -134,13 +111,6 @@ proof fn no_turns_outside_box(shape: Area, point: Point) {
   require shape.is_closed, not shape.box.has(point)
   claim shape.turns_to_the_east(point) == 0
 
-  prove every edge, to in shape.outline {
-    crossing(point, shape.edge_from(edge), to)
-      == height_from(point, shape.box, to) - height_from(point, shape.box, shape.edge_from(edge))
-  } by {
-    edge_outside_box(point, shape.edge_from(edge), to, shape.box)
-  }
-
   changes_cancel(
     shape,
     edge => crossing(point, shape.edge_from(edge), shape.edge_to(edge)),
@@ -151,17 +121,6 @@ proof fn no_turns_outside_box(shape: Area, point: Point) {
 // From the west of the box, every edge that passes is crossed, and from anywhere else none is.
 spec fn height_from(point: Point, box: Rectangle, corner: Point) -> Int {
   if point.x < box.west and corner.y > point.y { 1 } else { 0 }
-}
-
-proof fn edge_outside_box(point: Point, from: Point, to: Point, box: Rectangle) {
-  require box.has(from), box.has(to), not box.has(point)
-  claim crossing(point, from, to) == height_from(point, box, to) - height_from(point, box, from)
-
-  prove side_of(point, from, to)
-    == (from.x - point.x) * (to.y - point.y) - (to.x - point.x) * (from.y - point.y)
-
-  sign_of_product(from.x - point.x, to.y - point.y)
-  sign_of_product(to.x - point.x, from.y - point.y)
 }
 
 proof fn odd_crossings_leave_a_turn(shape: Area, ray: Ray) {

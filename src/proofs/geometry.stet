@@ -42,6 +42,7 @@ proof fn start_is_nearest(
 
   claim px * px + py * py <= distance * distance
 
+  // Going along the segment only adds terms that aren't negative.
   prove east * east + north * north
     == whole * whole * (px * px + py * py)
       - 2 * (whole * share) * (dx * px + dy * py)
@@ -96,10 +97,7 @@ pub proof fn found_spot_is_near(point: Point, from: Point, to: Point, distance: 
   (px, py) = (point.x - from.x, point.y - from.y)
   (dx, dy) = (to.x - from.x, to.y - from.y)
   (share, whole) = (dx * px + dy * py, dx * dx + dy * dy)
-  if 0 < share < whole {
-    prove nearest.0 == share and nearest.1 == whole
-    foot_is_near(px, py, dx, dy, distance, nearest.0, nearest.1)
-  }
+  if 0 < share < whole { foot_is_near(px, py, dx, dy, distance, nearest.0, nearest.1) }
 }
 
 // The spot that's square across from the point is as near as the line is.
@@ -173,11 +171,18 @@ proof fn dot_is_bounded(ux: Int, uy: Int, vx: Int, vy: Int, first: Int, second: 
   require second >= 0, vx * vx + vy * vy <= second * second
   claim ux * vx + uy * vy <= first * second
 
-  dot = ux * vx + uy * vy
-  side = ux * vy - uy * vx
+  // By Lagrange's identity, the dot product's square is at most the product of the squared lengths.
+  (dot, side) = (ux * vx + uy * vy, ux * vy - uy * vx)
   prove dot * dot + side * side == (ux * ux + uy * uy) * (vx * vx + vy * vy)
-  prove (ux * ux + uy * uy) * (vx * vx + vy * vy) <= (first * first) * (second * second)
+
+  // Without this, the proof takes a long search.
+  product_keeps_order(ux * ux + uy * uy, first * first, vx * vx + vy * vy, second * second)
   root_keeps_order(dot, first * second)
+}
+
+proof fn product_keeps_order(a: Int, a_limit: Int, b: Int, b_limit: Int) {
+  require 0 <= a <= a_limit, 0 <= b <= b_limit
+  claim a * b <= a_limit * b_limit
 }
 
 proof fn cancel(factor: Int, a: Int, b: Int, extra: Int) {
