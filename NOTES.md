@@ -15,7 +15,9 @@
 4. No station moves farther than allowed, and one that isn't blocked doesn't move at all.
 5. A moved station keeps its number, and no two stations share one.
 6. A dropped station is listed, and has no coordinates that the crew could stake by mistake.
-7. The map is true to its stated scale.
+7. The map is true to its stated scale, and shows the design's own counts, areas and stations.
+8. A moved station keeps `min_gap` from every other, and one is dropped only if no spot on its lattice
+   is legal.
 
 ## Other rules
 - Stations begin half a station spacing from the west or south edge. The first line is half a line

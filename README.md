@@ -59,18 +59,37 @@ stations, 1,000 obstacles and 380 million pairs, takes about a minute and 200 MB
 
 ## What's proved, and what's tested
 
+The proofs begin at the plan as it was read, and end at the finished design in memory.
+
 Proved for every design that the program finishes:
 - The cell counts add up exactly to the number of source and sensor pairs within range, and each pair
-  is counted in the cell that holds its midpoint.
-- No station stands outside the bounds, in a forbidden circle, or on or within the margin of a
-  corridor's path or a polygon's edge. Nor does one stand at a point that's found to be inside a
-  polygon, but finding that is only tested.
-- No station moves farther than allowed, and one that isn't found to be blocked doesn't move.
-- Every station that was laid out is in the design, under its own number, even if it moved or was dropped.
+  is counted in the cell that holds its midpoint. So do the counts with no obstacles, with every station
+  where it was planned, and those are the counts that the search for spots is given.
+- No station stands outside the bounds, in a circle, on or within the margin of a corridor's path or a
+  polygon's edge, or inside a polygon. A place is inside if a straight walk from it, in any direction
+  that misses the corners, crosses the outline an odd number of times, or more often one way than the other.
+- An area blocks nothing else, and a station that isn't blocked doesn't move.
+- No station moves farther than allowed, and a moved one is at least `min_gap` from every other.
+- A station is dropped only if every spot on its lattice within `max_move` is out of bounds, forbidden,
+  or closer than `min_gap` to a standing station. That says nothing of the ground between those spots,
+  or of whether moving the others differently would have made room.
+- The lines fill the bounds at their spacings, with each station planned where its number says. A plan
+  that was read is refused only if it has no room for a sensor or for a source.
+- Every station is in the design under its own number, even if it moved or was dropped. No two share a
+  number, and no two numbers are written alike.
 
-Only tested, mostly against slow models on generated plans, and by `test/audit.py`, which checks the
-saved files with its own arithmetic:
-- Reading the plan, where the lines go, and that no two stations share a number.
-- That an area blocks nothing beyond its margin.
-- Which spot a station picks, that it keeps `min_gap`, and that it's dropped only if no spot is legal.
-- That the files and the summary say what the design does, and that the map is to scale.
+Only tested:
+- Reading the plan, and its defaults.
+- Which of its legal spots a station picks, and so that moves favour thin coverage. That's compared
+  with a slow model on generated plans.
+- That the tables and the summary say what the design does, so that a dropped station is listed, with
+  nowhere to stake it. `test/audit.py` checks the saved files with its own arithmetic, for the example,
+  a survey of 12,800 stations and 150 generated plans.
+- That the map is to scale, shades each cell as its legend says for that cell's count, and shows every
+  area and station in its place. The same audit reads that back from the saved SVG. No test renders it.
+- That a kill, a power cut, a failing disk or a second run at the same time never leaves files from two
+  designs side by side, on a simulated machine.
+
+Checked as it runs: the range of each number in the plan, and any index or arithmetic that the compiler
+couldn't show to be safe. A failure of the second kind stops the run with exit code 101. It isn't proved
+that a run never stops that way, or that it finishes in the memory there is.
