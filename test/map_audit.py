@@ -50,9 +50,17 @@ class Map:
         return rest[: next((i for i, row in enumerate(rest) if row.tag != "g"), len(rest))]
 
 
-def audit_scale(sheet):
+def audit_paper(sheet):
+    """A browser shrinks a drawing that doesn't fit within the page's margins, even at 100%."""
     size = [sheet.svg.get(name) for name in ("width", "height", "viewBox")]
     assert size == ["420mm", "297mm", "0 0 420 297"]
+    page = re.search(r"@page *{(.*?)}", sheet.svg.findtext("style", ""))
+    assert page, "the map leaves its paper and margins to the browser"
+    settings = dict(re.findall(r"(\w+): *([^;]*)", page[1]))
+    assert numbers(settings["size"]) == [420, 297] and not any(numbers(settings["margin"])), settings
+
+
+def audit_scale(sheet):
     left, top, width, height = sheet.border
     assert_close(sheet.place(sheet.bounds["east"], sheet.bounds["north"]), [left + width, top])
     legend_left = numbers(sheet.legend.get("transform"))[0]
@@ -192,6 +200,7 @@ def audit_stations(sheet, plan, stations):
 def audit_map(path, plan, cell_size, stations, cells, summary):
     """`cell_size` is in metres, and `stations` and `cells` are the rows of the two tables."""
     sheet = Map(path, plan)
+    audit_paper(sheet)
     audit_scale(sheet)
     audit_layers(sheet)
     audit_shading(sheet, cell_size, cells)
