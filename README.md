@@ -86,7 +86,8 @@ Only tested:
   nowhere to stake it. `test/audit.py` checks the saved files with its own arithmetic, for the example,
   a survey of 12,800 stations and 150 generated plans.
 - That the map is to scale, shades each cell as its legend says for that cell's count, and shows every
-  area and station in its place. The same audit reads that back from the saved SVG. No test renders it.
+  area and station in its place. The same audit reads that back from the saved SVG. `test/print.py`
+  prints the example from Chromium, if that's installed, and measures it. No test looks at its pixels.
 - That a kill, a power cut, a failing disk or a second run at the same time never leaves files from two
   designs side by side, on a simulated machine.
 

@@ -8,6 +8,9 @@ import ./shading
 import ./sheet { fit, panel_left, sheet_height, sheet_width }
 import ./stations
 
+// Without this, a browser shrinks the sheet to fit its own paper and margins, even at 100%.
+const page_setup: Html = "<style>@page \{ size: 420mm 297mm; margin: 0 }</style>"
+
 pub fn draw(survey: Survey) -> Text {
   plan = survey.plan
   sheet = fit(plan.bounds)
@@ -15,6 +18,7 @@ pub fn draw(survey: Survey) -> Text {
     <svg xmlns='http://www.w3.org/2000/svg' width='{sheet_width}mm' height='{sheet_height}mm'
       viewBox='0 0 {sheet_width} {sheet_height}' font-family='Helvetica, Arial, sans-serif' fill='#222'>
     <title>{plan.name}</title>
+    {page_setup}
     <clipPath id='bounds'>{frame.outline(sheet)}</clipPath>
     {obstacles.hatch}
     <rect width='100%' height='100%' fill='#fff'/>
