@@ -29,6 +29,16 @@ test "a moved station is drawn where it stands, and a dropped one where it was p
   expect svg.contains(">R3</text>") and svg.contains(">S4</text>")
 }
 
+// The sensors are a third of a millimetre apart on the sheet, and the sources 13 mm.
+test "close sensors don't shrink the sources, or a dropped sensor, out of sight" {
+  var plan = Plan { ..open_field(), forbidden: [areas.circle("Pond", at(400, 280), 60)] }
+  plan.sensors.station_spacing = 1
+  svg = draw(design(plan))
+  expect between(svg, "class='source kept'", "</g>").contains("h1.3v1.3")
+  cross = between(between(svg, "class='sensor dropped'", "</g>"), "<path d='", "'")
+  expect between(cross, "l", " ").to_float() is some(width) and width >= 0.7
+}
+
 test "a name can't break the file" {
   svg = draw(design(Plan { ..open_field(), name: "<b>&\u{1}" }))
   expect svg.contains("<title>&lt;b&gt;&amp;\u{fffd}</title>") and not svg.contains("<b>")
