@@ -35,8 +35,36 @@ test "close sensors don't shrink the sources, or a dropped sensor, out of sight"
   plan.sensors.station_spacing = 1
   svg = draw(design(plan))
   expect between(svg, "class='source kept'", "</g>").contains("h1.3v1.3")
-  cross = between(between(svg, "class='sensor dropped'", "</g>"), "<path d='", "'")
-  expect between(cross, "l", " ").to_float() is some(width) and width >= 0.7
+  expect symbol_widths(svg, :sensor, :dropped)[0] >= visible_width
+}
+
+// In millimetres on the sheet.
+const visible_width = 0.7
+
+// Each symbol begins by stepping back half its width from the station.
+fn symbol_widths(svg: Str, kind: Kind, outcome: Outcome) -> List<F64> {
+  symbols = between(svg, "class='{kind.name} {outcome.name}'", "</g>").split_text("m-").list()
+  symbols[1..].map(symbol => 2.0 * (symbol.cut(' ').0.to_float() else panic("it's a number")))
+}
+
+type CloseSpacing = Int where 1 <= it <= 12
+
+// At 1:30, a centimetre on the ground is a third of a millimetre on the sheet.
+test "every station can be seen, unless it's one of a row too close to tell apart" (
+  sensor_spacing: CloseSpacing,
+  source_spacing: CloseSpacing,
+) {
+  var plan = Plan { ..open_field(), range: 10, forbidden: [areas.circle("Pond", at(300, 300), 70)] }
+  plan.sensors.station_spacing = sensor_spacing
+  plan.sources.station_spacing = source_spacing
+  svg = draw(design(plan))
+  for kind in Kind.all {
+    apart = F64(plan.lines(kind).station_spacing) / 3.0
+    for outcome in Outcome.all {
+      least = if outcome == :kept { min(visible_width, apart / 3.0) } else { visible_width }
+      expect symbol_widths(svg, kind, outcome).min() is some(width) and width >= least
+    }
+  }
 }
 
 test "a name can't break the file" {
