@@ -38,3 +38,6 @@
 - An area that lies wholly beyond the survey gets a warning, as its coordinates are probably mistyped.
   The run still succeeds. An unknown setting in the plan is refused.
 - The map names only the areas that are at least 6 mm across on the sheet.
+- A kept station's symbol shrinks to half the spacing along its own line, so on a dense survey those run
+  together into the line. A moved or dropped one is at least 0.7 mm wide, or an eighth of the way to
+  the next line if that's less.

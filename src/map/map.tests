@@ -1,6 +1,6 @@
 import /src/areas
 import /src/placement { Outcome }
-import /src/plan { Kind, Plan }
+import /src/plan { Kind, Lines, Plan }
 import /src/samples { SmallPlan, at, open_field }
 import /src/survey { design }
 
@@ -45,6 +45,13 @@ const visible_width = 0.7
 fn symbol_widths(svg: Str, kind: Kind, outcome: Outcome) -> List<F64> {
   symbols = between(svg, "class='{kind.name} {outcome.name}'", "</g>").split_text("m-").list()
   symbols[1..].map(symbol => 2.0 * (symbol.cut(' ').0.to_float() else panic("it's a number")))
+}
+
+// The lines are 2 mm apart on the sheet.
+test "rows of dropped stations leave the coverage between close lines in sight" {
+  var plan = Plan { ..open_field(), range: 10, forbidden: [areas.circle("Pond", at(300, 300), 20)] }
+  plan.sensors = Lines { line_spacing: 6, station_spacing: 1, max_move: 0, search_step: 1 }
+  expect symbol_widths(draw(design(plan)), :sensor, :dropped)[0] < 2.0 / 5.0
 }
 
 type CloseSpacing = Int where 1 <= it <= 12

@@ -3,12 +3,13 @@ import markup
 import /src/geometry { Point, metres_text }
 import /src/layout { Station }
 import /src/placement { Outcome, Placement }
-import /src/plan { Kind }
+import /src/plan { Kind, Lines }
 import /src/survey { Survey }
 import ./sheet { Sheet, mm }
 
-// Half a symbol's width. Symbols shrink where stations are close, so they don't hide the coverage.
+// Half a symbol's width, in full and at the least that's easily seen.
 const full_radius = 0.65
+const visible_radius = 0.35
 
 // Where lines are closer than this many millimetres, only some have their numbers shown.
 const least_label_spacing = 8
@@ -19,23 +20,28 @@ table colour(kind: Kind) -> Str {
 }
 
 pub fn draw(sheet: Sheet, survey: Survey) -> Html {
-  plan = survey.plan
-  closest = min(plan.sensors.station_spacing, plan.sources.station_spacing)
-  radius = min(sheet.length(closest) / 4.0, full_radius)
-
   // The stations that changed go on top.
-  var layers = Kind.all.map(kind => lines(sheet, survey, kind, radius))
+  var layers = Kind.all.map(kind => lines(sheet, survey, kind))
   for outcome in Outcome.all {
     for kind in Kind.all {
       own = survey.placements.filter(
         placement => placement.kind() == kind and placement.outcome() == outcome
       )
+      radius = symbol_radius(sheet, survey.plan.lines(kind), outcome)
       marks = own.map(placement => mark(sheet, placement, radius))
       layers.push(styled(kind, outcome, radius, marks))
     }
   }
 
   Html.join(layers)
+}
+
+// Symbols shrink where a line's stations are close, so they don't hide the coverage. The line still
+// shows where the kept ones are, but one that changed stays visible if there's room between lines.
+fn symbol_radius(sheet: Sheet, own: Lines, outcome: Outcome) -> F64 {
+  radius = min(sheet.length(own.station_spacing) / 4.0, full_radius)
+  if outcome == :kept { return radius }
+  max(radius, min(sheet.length(own.line_spacing) / 16.0, visible_radius))
 }
 
 // The symbol by itself, for the legend.
@@ -89,7 +95,8 @@ fn symbol(kind: Kind, outcome: Outcome, radius: F64) -> Text {
 }
 
 // The planned lines, with their numbers beyond the east and north edges.
-fn lines(sheet: Sheet, survey: Survey, kind: Kind, radius: F64) -> Html {
+fn lines(sheet: Sheet, survey: Survey, kind: Kind) -> Html {
+  radius = symbol_radius(sheet, survey.plan.lines(kind), :kept)
   stations = survey.placements
     .map(placement => placement.station)
     .filter(station => station.number.kind == kind)
