@@ -1,4 +1,6 @@
 import ./areas
+import ./geometry { metres }
+import ./plan_file
 import ./samples { SmallPlan, at, open_field }
 
 test "with nothing in the way, every station is kept" {
@@ -25,4 +27,22 @@ test "the counts add up to the pairs of standing stations within range" (small: 
   }
 
   expect survey.counts.sum() == pairs
+}
+
+// One line of each kind, crossing in the middle of a square, with the default cells. Every pair is
+// in range, and no two have the same midpoint.
+fn crossed_lines(side: Int, sensor_spacing: Int, source_spacing: Int) -> Survey {
+  length = metres(side)
+  design(plan_file.read("""
+    \{
+      "bounds": \{"west": 0, "south": 0, "east": {length}, "north": {length}},
+      "sensors": \{"line_spacing": {length}, "station_spacing": {metres(sensor_spacing)}, "max_move": 0},
+      "sources": \{"line_spacing": {length}, "station_spacing": {metres(source_spacing)}, "max_move": 0},
+      "range": {length}
+    }
+    """))
+}
+
+test "sensors 6.25 m apart leave no stripe of doubled coverage" {
+  expect crossed_lines(300_000, 625, 5000).counts.max() == 1
 }
