@@ -46,3 +46,19 @@ fn crossed_lines(side: Int, sensor_spacing: Int, source_spacing: Int) -> Survey 
 test "sensors 6.25 m apart leave no stripe of doubled coverage" {
   expect crossed_lines(300_000, 625, 5000).counts.max() == 1
 }
+
+type CloseSpacing = Int where 1 <= it <= 20
+
+test "evenly spaced stations cover the default cells evenly, with no stripes or gaps" (
+  sensor_spacing: CloseSpacing,
+  source_spacing: CloseSpacing,
+) {
+  survey = crossed_lines(200, sensor_spacing, source_spacing)
+  columns = survey.plan.grid().columns()
+  first = survey.counts.find_where(count => count > 0) else panic("there are pairs")
+  for cell, count in survey.counts {
+    is_sampled = 0 <= cell % columns - first % columns < survey.total(:sensor, :kept)
+      and 0 <= cell / columns - first / columns < survey.total(:source, :kept)
+    expect count == Int(is_sampled)
+  }
+}
