@@ -32,7 +32,8 @@
 - A pair is worth the square of the share of its cell's coverage that's still missing, with that share
   rounded up to a 1,024th. A spot's gain is the worth of the pairs that it would form. The nearest spot
   with at least 95% of the best gain wins, and ties go to more gain, then south, then west.
-- `moved_by` is rounded down to the centimetre, and default cell sizes and gaps are rounded up.
+- `moved_by` and a cell's centre are rounded down to the centimetre, and the default gap is rounded up.
+  A default cell is exactly half a station spacing, even where that's 3.125 m.
 - A run removes the three files of an earlier run before it saves its own. So a failed save may leave
   some missing, but never leaves a new one beside an old one. Runs that save in one folder take turns.
 - An area that lies wholly beyond the survey gets a warning, as its coordinates are probably mistyped.

@@ -1,12 +1,13 @@
 import ./geometry { Rectangle }
+import ./grid { CellSize }
 import ./layout
 import ./samples { Small, SmallPlan, at, open_field }
 
 // Three columns and two rows.
 const small_grid = Grid {
   bounds: Rectangle { west: -30, south: 0, east: 30, north: 40 },
-  cell_width: 20,
-  cell_height: 20,
+  cell_width: CellSize.centimetres(20),
+  cell_height: CellSize.centimetres(20),
 }
 
 test "a pair at exactly the range counts, and one just beyond it doesn't" {
@@ -72,12 +73,13 @@ test "matches a model that asks each cell about each pair" (
   }
 
   var expected = List<Int>()
-  for bottom in south..north by plan.cell_height {
-    for left in west..east by plan.cell_width {
+  (width, height) = (plan.cell_width.halves, plan.cell_height.halves)
+  for bottom in 2 * south..2 * north by height {
+    for left in 2 * west..2 * east by width {
       expected.push(
         midpoints.count(
-          ((x, y)) => F64(left) <= x < F64(left + plan.cell_width)
-            and F64(bottom) <= y < F64(bottom + plan.cell_height)
+          ((x, y)) => F64(left) <= 2.0 * x < F64(left + width)
+            and F64(bottom) <= 2.0 * y < F64(bottom + height)
         )
       )
     }

@@ -1,16 +1,36 @@
 // Divides the survey into cells, which are numbered row by row from the south-west corner. The last
 // column and the last row may reach past the bounds.
-import ./geometry { Coordinate, Point, Rectangle, Spacing }
+import ./geometry { Coordinate, Point, Rectangle, Spacing, max_centimetres }
 
-pub data Grid { bounds: Rectangle, cell_width: Spacing, cell_height: Spacing }
+// In half centimetres, which is what midpoints fall on. Cells that were rounded to whole ones would
+// drift against the midpoints, and put stripes in even coverage.
+pub data CellSize { halves: Halves }
+
+pub type Halves = Int where 1 <= it <= 2 * max_centimetres
+
+pub fn CellSize.centimetres(length: Spacing) -> CellSize { CellSize { halves: 2 * length } }
+pub fn CellSize.half_of(length: Spacing) -> CellSize { CellSize { halves: length } }
+
+// Such as "3.125 m".
+pub fn CellSize.text(self) -> Text {
+  "{MetresToTheMillimetre.units(5 * @halves).text().without_trailing_zeros().with_commas()} m"
+}
+
+type MetresToTheMillimetre = Decimal(3)
+
+pub data Grid { bounds: Rectangle, cell_width: CellSize, cell_height: CellSize }
 
 pub fn Grid.columns(self) -> Int { cells_between(@bounds.west, @bounds.east, @cell_width) }
 pub fn Grid.rows(self) -> Int { cells_between(@bounds.south, @bounds.north, @cell_height) }
 pub fn Grid.size(self) -> Int { @columns() * @rows() }
 
-// The west edge of a column, and the south edge of a row.
-pub fn Grid.column_edge(self, column: Int) -> Int { @bounds.west + column * @cell_width }
-pub fn Grid.row_edge(self, row: Int) -> Int { @bounds.south + row * @cell_height }
+// The easting of a column's centre, and the northing of a row's, rounded down to the centimetre.
+pub fn Grid.column_centre(self, column: Int) -> Int { centre(@bounds.west, @cell_width, column) }
+pub fn Grid.row_centre(self, row: Int) -> Int { centre(@bounds.south, @cell_height, row) }
+
+fn centre(low: Coordinate, size: CellSize, cell: Int) -> Int {
+  low + (2 * cell + 1) * size.halves / 4
+}
 
 // Returns the cell that holds the point halfway between `a` and `b`.
 pub fn Grid.midpoint_cell(self, a: Point, b: Point) -> Int {
@@ -27,21 +47,21 @@ pub fn Grid.midpoint_cell(self, a: Point, b: Point) -> Int {
 
 // Along one axis, a cell holds its lower edge and not its upper one, unless the survey ends there.
 // Everything is doubled, since a middle can fall on half a centimetre.
-pub spec fn holds_middle(low: Int, high: Int, size: Int, cell: Int, a: Int, b: Int) -> Bool {
-  start = low + cell * size
-  2 * start <= a + b < 2 * (start + size) or a + b == 2 * (start + size) == 2 * high
+pub spec fn holds_middle(low: Int, high: Int, size: CellSize, cell: Int, a: Int, b: Int) -> Bool {
+  start = 2 * low + cell * size.halves
+  start <= a + b < start + size.halves or a + b == start + size.halves == 2 * high
 }
 
-fn cells_between(low: Coordinate, high: Coordinate, size: Spacing) -> Int {
-  claim result >= 1 and result * size >= high - low
+fn cells_between(low: Coordinate, high: Coordinate, size: CellSize) -> Int {
+  claim result >= 1 and result * size.halves >= 2 * (high - low)
 
-  max((high - low + size - 1) / size, 1)
+  max((2 * (high - low) + size.halves - 1) / size.halves, 1)
 }
 
 fn middle_cell(
   low: Coordinate,
   high: Coordinate,
-  size: Spacing,
+  size: CellSize,
   a: Coordinate,
   b: Coordinate,
 ) -> Int {
@@ -50,5 +70,5 @@ fn middle_cell(
   }
 
   if a + b == 2 * high { return cells_between(low, high, size) - 1 }
-  (a + b - 2 * low) / (2 * size)
+  (a + b - 2 * low) / size.halves
 }

@@ -1,7 +1,7 @@
 // What the imaging group asks for.
 import ./areas { Area }
 import ./geometry { Length, Point, Rectangle, Spacing }
-import ./grid { Grid }
+import ./grid { CellSize, Grid }
 
 pub table Kind | heading: Str | letter: Str {
   sensor       | "Sensors"    | "R"  // R is for receiver, as on any seismic crew.
@@ -22,8 +22,8 @@ pub data Plan {
   sensors: Lines,
   sources: Lines,
   range: Length,  // A sensor hears every source that's no farther away than this.
-  cell_width: Spacing,
-  cell_height: Spacing,
+  cell_width: CellSize,
+  cell_height: CellSize,
   min_gap: Spacing,  // A moved station is at least this far from every other.
   forbidden: List<Area>,
 }

@@ -2,6 +2,7 @@
 import json { Json }
 import ./areas { Area }
 import ./geometry { Metres, Point, Rectangle }
+import ./grid { CellSize }
 import ./plan { Lines, Plan }
 
 type Position = Metres where -10_000_000 <= it <= 10_000_000
@@ -53,15 +54,18 @@ pub fn read(contents: [u8]) -> Plan {
     sensors: file.sensors.lines(),
     sources: file.sources.lines(),
     range: file.range.units,
-    cell_width: file.cell_width?.units else file.sensors.midpoint_spacing(),
-    cell_height: file.cell_height?.units else file.sources.midpoint_spacing(),
+    cell_width: cell_size(file.cell_width, file.sensors),
+    cell_height: cell_size(file.cell_height, file.sources),
     min_gap: file.min_gap?.units else closest_spacing.ceil_div(4),
     forbidden: file.forbidden.map(area => area.area()),
   }
 }
 
 // Midpoints lie half as far apart as stations do, which makes that the natural size for a cell.
-fn LinesFile.midpoint_spacing(self) -> Int { @station_spacing.units.ceil_div(2) }
+fn cell_size(given: PositiveDistance?, along: LinesFile) -> CellSize {
+  size = given else return CellSize.half_of(along.station_spacing.units)
+  CellSize.centimetres(size.units)
+}
 
 fn BoundsFile.rectangle(self) -> Rectangle {
   Rectangle { west: @west.units, south: @south.units, east: @east.units, north: @north.units }
@@ -78,7 +82,7 @@ fn LinesFile.lines(self) -> Lines {
 
 // Without the upper limit, allowing longer moves would make the search miss the nearby spots.
 fn LinesFile.default_search_step(self) -> Int {
-  (@max_move.units / 10).clamp(1, @midpoint_spacing())
+  (@max_move.units / 10).clamp(1, @station_spacing.units.ceil_div(2))
 }
 
 fn AreaFile.area(self) -> Area {

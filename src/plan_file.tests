@@ -29,9 +29,10 @@ test "metres become exact centimetres" {
 }
 
 test "a cell is half the station spacings, unless the plan gives its size" {
-  expect read(example).cell_width == 625 and read(example).cell_height == 2500
+  expect read(example).cell_width.text() == "6.25 m" and read(example).cell_height.text() == "25 m"
+  expect read(example.replace("12.5", "6.25")).cell_width.text() == "3.125 m"
   plan = read(example.replace(`"range"`, `"cell_width": 10, "cell_height": 20, "range"`))
-  expect plan.cell_width == 1000 and plan.cell_height == 2000
+  expect plan.cell_width.text() == "10 m" and plan.cell_height.text() == "20 m"
 }
 
 test "the search step and the gap have defaults that the plan can override" {

@@ -1,6 +1,7 @@
 // Plans and places for the tests of every module.
 import ./areas { Area }
 import ./geometry { Point, Rectangle }
+import ./grid { CellSize }
 import ./plan { Lines, Plan }
 
 pub fn at(x: Int, y: Int) -> Point { Point { x, y } }
@@ -13,8 +14,8 @@ pub fn open_field() -> Plan {
     sensors: Lines { line_spacing: 200, station_spacing: 40, max_move: 50, search_step: 5 },
     sources: Lines { line_spacing: 200, station_spacing: 40, max_move: 50, search_step: 5 },
     range: 300,
-    cell_width: 20,
-    cell_height: 20,
+    cell_width: CellSize.centimetres(20),
+    cell_height: CellSize.centimetres(20),
     min_gap: 10,
     forbidden: [],
   }
@@ -24,6 +25,7 @@ pub fn open_field() -> Plan {
 pub type Small = Int where 0 <= it <= 60
 pub type Tiny = Int where 1 <= it <= 6
 pub type Step = Int where 6 <= it <= 30
+pub type CellHalves = Int where 12 <= it <= 60
 
 pub data SmallLines {
   line_spacing: Step,
@@ -39,8 +41,8 @@ pub data SmallPlan {
   sensors: SmallLines,
   sources: SmallLines,
   range: Small,
-  cell_width: Step,
-  cell_height: Step,
+  cell_width: CellHalves,
+  cell_height: CellHalves,
   min_gap: Tiny,
   forbidden: SmallAreas,
 }
@@ -89,8 +91,8 @@ pub fn SmallPlan.plan(self) -> Plan {
     sensors: @sensors.lines(),
     sources: @sources.lines(),
     range: @range,
-    cell_width: @cell_width,
-    cell_height: @cell_height,
+    cell_width: CellSize { halves: @cell_width },
+    cell_height: CellSize { halves: @cell_height },
     min_gap: @min_gap,
     forbidden: @forbidden.map(area => area.area(low)),
   }

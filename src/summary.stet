@@ -38,7 +38,7 @@ pub fn coverage_lines(survey: Survey) -> List<Text> {
   [
     "Pairs within {metres_text(plan.range)}: {survey.counts.sum().with_commas()}",
     "Pairs with no obstacles: {survey.unobstructed_counts.sum().with_commas()}",
-    "Cells: {grid.columns()} by {grid.rows()}, each {metres_text(grid.cell_width)} by {metres_text(grid.cell_height)}",
+    "Cells: {grid.columns()} by {grid.rows()}, each {grid.cell_width.text()} by {grid.cell_height.text()}",
     "Cells that lost over half their pairs: {thin.with_commas()}",
     "Cells that lost all their pairs: {emptied.with_commas()}",
   ]

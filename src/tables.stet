@@ -45,8 +45,8 @@ pub fn cell_counts(survey: Survey) -> Text {
   for cell, count in survey.counts {
     column = cell % grid.columns()
     row = cell / grid.columns()
-    easting = metres(grid.column_edge(column) + grid.cell_width / 2)
-    northing = metres(grid.row_edge(row) + grid.cell_height / 2)
+    easting = metres(grid.column_centre(column))
+    northing = metres(grid.row_centre(row))
     unobstructed = survey.unobstructed_counts[cell]
     text.add("{column + 1},{row + 1},{easting},{northing},{count},{unobstructed}\n")
   }

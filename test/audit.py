@@ -79,8 +79,8 @@ class Rules:
             kind: step or max(1, min(self.max_move[kind] // 10, half[kind]))
             for kind, step in of_each_kind("search_step").items()
         }
-        self.cell_width = setting(plan, "cell_width", half["sensor"])
-        self.cell_height = setting(plan, "cell_height", half["source"])
+        self.cell_width = setting(plan, "cell_width", Fraction(self.spacing["sensor"], 2))
+        self.cell_height = setting(plan, "cell_height", Fraction(self.spacing["source"], 2))
         self.columns = math.ceil((self.east - self.west) / self.cell_width)
         self.rows = math.ceil((self.north - self.south) / self.cell_height)
         self.min_gap = setting(plan, "min_gap", math.ceil(min(self.spacing.values()) / 4))
@@ -159,7 +159,7 @@ def audit_room(rules, rows):
 def audit_counts(rules, rows, place, cells, column):
     sensors, sources = ([place(row) for row in rows if row["kind"] == kind] for kind in KINDS)
     west, south, reach = 2 * rules.west, 2 * rules.south, rules.range
-    width, height = 2 * rules.cell_width, 2 * rules.cell_height
+    width, height = int(2 * rules.cell_width), int(2 * rules.cell_height)
     midpoints = collections.Counter()
     for x, y in sources:
         midpoints.update(
@@ -189,7 +189,7 @@ def audit_grid(rules, cells):
 
 def audit_summary(rules, rows, cells, summary):
     def length(centimetres):
-        return f"{centimetres / 100:,.2f}".rstrip("0").rstrip(".") + " m"
+        return f"{float(centimetres) / 100:,.3f}".rstrip("0").rstrip(".") + " m"
 
     totals = collections.Counter((row["kind"], row["status"]) for row in rows)
     counts = [(int(cell["count"]), int(cell["unobstructed_count"])) for cell in cells]

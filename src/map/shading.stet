@@ -57,6 +57,7 @@ pub fn cells(sheet: Sheet, grid: Grid, counts: [Int]) -> Html {
   }
 
   corner = "{mm(sheet.x(grid.bounds.west))} {mm(sheet.y(grid.bounds.south))}"
-  size = "{sheet.length(grid.cell_width)} {-sheet.length(grid.cell_height)}"
+  size =
+    "{sheet.length(grid.cell_width.halves) / 2.0} {-sheet.length(grid.cell_height.halves) / 2.0}"
   "<g id='cells' shape-rendering='crispEdges' transform='translate({corner}) scale({size})'>\n{paths}</g>\n"
 }

@@ -1,4 +1,5 @@
 import /src/geometry { Rectangle }
+import /src/grid { CellSize }
 
 test "every count is in exactly one band, and no two bands look alike" (highest: u32, count: u32) {
   found = bands([0, highest])
@@ -14,7 +15,12 @@ test "a band's label is its range" {
 
 test "cells are drawn as runs, from the south-west corner" {
   bounds = Rectangle { west: 0, south: 0, east: 2900, north: 2420 }
-  grid = Grid { bounds, cell_width: 1000, cell_height: 1500 }
+  grid = Grid {
+    bounds,
+    cell_width: CellSize.centimetres(1000),
+    cell_height: CellSize.centimetres(1500),
+  }
+
   drawn = cells(sheet.fit(bounds), grid, [2, 2, 0, 0, 1, 2]).into_text()
   expect drawn.contains("translate(26 276) scale(100 -150)")
   expect drawn.contains("fill='#ffffff' d='M2 0h1v1h-1zM0 1h1v1h-1z'")
