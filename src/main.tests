@@ -59,6 +59,16 @@ test "an area with its coordinates swapped gets a warning" with scenarios {
   })
 }
 
+// The road should have crossed the survey, but lost the thousands of one easting.
+test "a mistyped road that passes the survey on a slant gets a warning" with scenarios {
+  circle = `"circle", "name": "Pozo, Ñ", "centre": [1125, 5050], "radius": 8`
+  road = `"corridor", "name": "Ruta", "path": [[100, 4900], [1150, 5300]], "margin": 8`
+  with_plan(small_plan.replace(circle, road), () => {
+    expect run_command("plan.json -o out").stderr
+      == "seismap: warning: \"Ruta\" is outside the survey, so check its coordinates\n"
+  })
+}
+
 test "a name can't send control characters to the terminal" with scenarios {
   with_plan(small_plan.replace("Pozo, Ñ", `a\u001b\nb`), () => {
     expect run_command("plan.json -o out").stdout.ends_with("Dropped R1-3: a\u{fffd}\u{fffd}b\n")
