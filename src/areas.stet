@@ -2,8 +2,8 @@
 part proofs/areas
 
 import ./geometry {
-  Length, Point, Rectangle, found_spot_is_near, is_near_segment, is_near_spot, max_centimetres,
-  near_spot_is_found, near_spot_is_near_box, nearest_spot, side_of,
+  Length, Point, Rectangle, found_spot_is_near, is_near_segment, is_near_spot, is_within,
+  max_centimetres, near_spot_is_found, near_spot_is_near_box, nearest_spot, side_of,
 }
 import ./rays { Ray }
 
@@ -142,6 +142,17 @@ pub fn Area.covers(self, point: Point) -> Bool {
 
   // Counting turns, and not just crossings, keeps ground that an outline circles twice forbidden.
   @is_closed and winding != 0
+}
+
+// Whether the area covers any part of the rectangle. Unless an edge crosses the rectangle, the two
+// are nearest at a corner of one or the other.
+pub fn Area.reaches(self, bounds: Rectangle) -> Bool {
+  for i, to in @outline {
+    if bounds.meets_segment(@edge_start(i), to) { return true }
+    if is_within(to, bounds.nearest_to(to), @margin) { return true }
+  }
+
+  bounds.corners().any(corner => @covers(corner))
 }
 
 spec fn Area.is_near_edge(self, point: Point) -> Bool {

@@ -91,6 +91,26 @@ pub fn Rectangle.is_near(self, other: Rectangle, distance: Length) -> Bool {
     and other.south <= @north + distance
 }
 
+pub fn Rectangle.corners(self) -> [Point; 4] {
+  [
+    Point { x: @west, y: @south },
+    Point { x: @east, y: @south },
+    Point { x: @east, y: @north },
+    Point { x: @west, y: @north },
+  ]
+}
+
+pub fn Rectangle.nearest_to(self, point: Point) -> Point {
+  Point { x: point.x.clamp(@west, @east), y: point.y.clamp(@south, @north) }
+}
+
+// A segment misses only if its box does, or if every corner is on the same side of it.
+pub fn Rectangle.meets_segment(self, from: Point, to: Point) -> Bool {
+  @is_near(Rectangle.at(from).stretched_to(to), 0)
+    and @corners().any(corner => side_of(corner, from, to) >= 0)
+    and @corners().any(corner => side_of(corner, from, to) <= 0)
+}
+
 pub type Metres = Decimal(2)
 
 pub fn metres(centimetres: Int) -> Metres { Metres.units(centimetres) }

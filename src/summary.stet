@@ -47,6 +47,6 @@ pub fn coverage_lines(survey: Survey) -> List<Text> {
 // An area that misses the survey is most often a real one with its coordinates mistyped or swapped.
 pub fn warnings(plan: Plan) -> List<Text> {
   plan.forbidden
-    .filter(area => not area.box.is_near(plan.bounds, area.margin))
+    .filter(area => not area.reaches(plan.bounds))
     .map(area => "\"{area.name}\" is outside the survey, so check its coordinates")
 }
