@@ -1,0 +1,58 @@
+#!/usr/bin/env python3
+"""Checks that obstacles cost the built program, $PROGRAM, little beyond the moves that they cause.
+
+Each check compares the processor time of two runs, so it doesn't depend on the machine's speed.
+"""
+import json
+import os
+import pathlib
+import resource
+import subprocess
+
+
+def survey(side, forbidden):
+    return {
+        "bounds": {"west": 0, "south": 0, "east": side, "north": side},
+        "sensors": {"line_spacing": 200, "station_spacing": 25, "max_move": 40},
+        "sources": {"line_spacing": 200, "station_spacing": 50, "max_move": 150},
+        "range": 300,
+        "forbidden": forbidden,
+    }
+
+
+def diagonal(side, pieces):
+    return [[side * i // pieces, side - side * i // pieces] for i in range(pieces + 1)]
+
+
+def sea(side, pieces=1):
+    """It covers the south-west half of the survey."""
+    return {"shape": "polygon", "name": "Mar", "corners": diagonal(side, pieces) + [[0, 0]]}
+
+
+def run(plan):
+    """Returns the seconds that it took, and the staking list."""
+
+    def seconds_so_far():
+        usage = resource.getrusage(resource.RUSAGE_CHILDREN)
+        return usage.ru_utime + usage.ru_stime
+
+    pathlib.Path("plan.json").write_text(json.dumps(plan))
+    start = seconds_so_far()
+    subprocess.run([os.environ["PROGRAM"], "plan.json", "--out", "out"], check=True, capture_output=True)
+    return seconds_so_far() - start, pathlib.Path("out/stations.csv").read_text()
+
+
+def slowdown_by_detail(plain, detailed):
+    """The two lists of areas give the same design."""
+    (quick, expected), (slow, stations) = (run(survey(8000, areas)) for areas in (plain, detailed))
+    assert stations == expected
+    return slow / quick
+
+
+# Each has the slowdown that was measured, and the most that's allowed.
+slowdowns = {
+    "a coast of 4,000 points": (slowdown_by_detail([sea(8000)], [sea(8000, 4000)]), 24),
+}
+for case, (measured, limit) in slowdowns.items():
+    print(f"{case}: {measured:.1f} times as long, against a limit of {limit}")
+assert all(measured <= limit for measured, limit in slowdowns.values())
