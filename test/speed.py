@@ -29,6 +29,16 @@ def sea(side, pieces=1):
     return {"shape": "polygon", "name": "Mar", "corners": diagonal(side, pieces) + [[0, 0]]}
 
 
+def river(side, pieces=1):
+    return {"shape": "corridor", "name": "Río", "path": diagonal(side, pieces), "margin": 500}
+
+
+def wells(count):
+    """They're all in the sea, and none is on a line, so they change nothing."""
+    centres = ([10 + i % 70, 10 + i // 70] for i in range(count))
+    return [{"shape": "circle", "name": "Pozo", "centre": centre, "radius": 1} for centre in centres]
+
+
 def run(plan):
     """Returns the seconds that it took, and the staking list."""
 
@@ -52,6 +62,9 @@ def slowdown_by_detail(plain, detailed):
 # Each has the slowdown that was measured, and the most that's allowed.
 slowdowns = {
     "a coast of 4,000 points": (slowdown_by_detail([sea(8000)], [sea(8000, 4000)]), 24),
+    "a river of 4,000 points": (slowdown_by_detail([river(8000)], [river(8000, 4000)]), 9),
+    "5,000 areas elsewhere": (slowdown_by_detail([sea(8000)], wells(5000) + [sea(8000)]), 15),
+    "half of 120,000 stations dropped": (run(survey(20_000, [sea(20_000)]))[0] / run(survey(20_000, []))[0], 12),
 }
 for case, (measured, limit) in slowdowns.items():
     print(f"{case}: {measured:.1f} times as long, against a limit of {limit}")
