@@ -9,6 +9,10 @@ import ./rays { Ray }
 
 pub type Outline = List<Point> where it.size > 0
 
+// An outline is cut into stretches of this many edges, each with a box around it, so that testing a
+// point can pass over most of a long coast or river.
+const stretch_size = 64
+
 // Everything within `margin` of the outline, and if it's closed, all that it encloses too. So a
 // circle is one point with a margin, and a corridor is an open outline with one.
 pub type Area {
@@ -17,8 +21,14 @@ pub type Area {
   pub readonly is_closed: Bool,
   pub readonly margin: Length,
   pub readonly box: Rectangle,  // This is around the outline, and leaves out the margin.
+  stretch_boxes: List<Rectangle>,
 }
   claim every point in @outline { @box.has(point) }
+  claim @stretch_boxes.size == @outline.size.ceil_div(stretch_size)
+  claim every edge, to in @outline {
+    box = @stretch_boxes[edge / stretch_size]
+    box.has(@edge_from(edge)) and box.has(to)
+  }
 
 pub fn circle(name: Str, centre: Point, radius: Length) -> Area {
   claim result.outline == [centre] and result.margin == radius and not result.is_closed
@@ -39,18 +49,31 @@ pub fn polygon(name: Str, take corners: Outline, margin: Length) -> Area {
 }
 
 fn area(name: Str, take outline: Outline, is_closed: Bool, margin: Length) -> Area {
-  var box = Rectangle.at(outline[0])
-  for point in outline { box = box.stretched_to(point) }
-  Area { name, outline, is_closed, margin, box }
+  box = box_around(outline[0], outline)
+  stretch_boxes = List.filled_by(outline.size.ceil_div(stretch_size), stretch => {
+    first = stretch * stretch_size
+    ends = outline[first..min(first + stretch_size, outline.size)]
+    box_around(edge_start(outline, is_closed, first), ends)
+  })
+
+  Area { name, outline, is_closed, margin, box, stretch_boxes }
+}
+
+fn box_around(first: Point, others: [Point]) -> Rectangle {
+  claim result.has(first) and every point in others { result.has(point) }
+
+  var box = Rectangle.at(first)
+  for point in others { box = box.stretched_to(point) }
+  box
 }
 
 // Where the edge that ends at this point of the outline begins. An open outline's first edge is
 // just its first point.
-fn Area.edge_start(self, index: Size) -> Point {
-  require index < @outline.size
+fn edge_start(outline: [Point], is_closed: Bool, index: Size) -> Point {
+  require index < outline.size
 
-  if index > 0 { return @outline[index - 1] }
-  if @is_closed { @outline[@outline.size - 1] } else { @outline[0] }
+  if index > 0 { return outline[index - 1] }
+  if is_closed { outline[outline.size - 1] } else { outline[0] }
 }
 
 // Anywhere within the margin of any spot on the outline is covered.
@@ -129,15 +152,32 @@ pub proof fn some_ray_misses_corners(shape: Area, point: Point) {
 // An area includes its edge.
 pub fn Area.covers(self, point: Point) -> Bool {
   claim result == (@is_near_edge(point) or (@is_closed and @turns_to_the_east(point) != 0))
+  claim if result { @box.is_near(Rectangle.at(point), @margin) }
 
   proof box_hides_nothing(self, point)
   if not @box.is_near(Rectangle.at(point), @margin) { return false }
 
+  proof stretches_hide_nothing(self, point)
   var winding = 0
-  for i, to in @outline {
-    from = @edge_start(i)
-    if is_near_segment(point, from, to, @margin) { return true }
-    winding += crossing(point, from, to)
+  for stretch, box in @stretch_boxes {
+    invariant @is_scanned(point, min(stretch * stretch_size, @outline.size), winding)
+
+    is_due_east_or_west = @is_closed and box.south <= point.y < box.north
+    is_near = box.is_near(Rectangle.at(point), @margin)
+    first = stretch * stretch_size
+    end = min(first + stretch_size, @outline.size)
+    if not is_near and not is_due_east_or_west {
+      proof stretch_adds_no_turn(self, point, stretch, end)
+      continue
+    }
+
+    for i in first..end {
+      invariant @is_scanned(point, i, winding)
+
+      (from, to) = (edge_start(@outline, @is_closed, i), @outline[i])
+      if is_near and is_near_segment(point, from, to, @margin) { return true }
+      winding += crossing(point, from, to)
+    }
   }
 
   // Counting turns, and not just crossings, keeps ground that an outline circles twice forbidden.
@@ -148,11 +188,22 @@ pub fn Area.covers(self, point: Point) -> Bool {
 // are nearest at a corner of one or the other.
 pub fn Area.reaches(self, bounds: Rectangle) -> Bool {
   for i, to in @outline {
-    if bounds.meets_segment(@edge_start(i), to) { return true }
+    if bounds.meets_segment(edge_start(@outline, @is_closed, i), to) { return true }
     if is_within(to, bounds.nearest_to(to), @margin) { return true }
   }
 
   bounds.corners().any(corner => @covers(corner))
+}
+
+// Whether none of the first `done` edges is near, and `winding` has the turns that they make.
+spec fn Area.is_scanned(self, point: Point, done: Int, winding: Int) -> Bool {
+  (not @is_closed or winding == @turns_before(point, done)) and every edge in 0..done {
+    not is_near_segment(point, @edge_from(edge), @edge_to(edge), @margin)
+  }
+}
+
+spec fn Area.turns_before(self, point: Point, end: Int) -> Int {
+  range_list(0, end).sum(edge => crossing(point, @edge_from(edge), @edge_to(edge)))
 }
 
 spec fn Area.is_near_edge(self, point: Point) -> Bool {

@@ -84,7 +84,7 @@ pub fn Rectangle.stretched_to(self, point: Point) -> Rectangle {
 }
 
 // Whether the two would touch if one grew by `distance` on every side.
-pub fn Rectangle.is_near(self, other: Rectangle, distance: Length) -> Bool {
+pub fn Rectangle.is_near(self, other: Rectangle, distance: Int) -> Bool {
   @west - distance <= other.east
     and other.west <= @east + distance
     and @south - distance <= other.north

@@ -1,6 +1,6 @@
 // What the imaging group asks for.
 import ./areas { Area }
-import ./geometry { Length, Point, Rectangle, Spacing }
+import ./geometry { Length, Point, Rectangle, Spacing, is_within }
 import ./grid { CellSize, Grid }
 
 pub table Kind | heading: Str | letter: Str {
@@ -33,6 +33,18 @@ pub fn Plan.allows(self, point: Point) -> Bool {
   claim result == (@bounds.has(point) and every area in @forbidden { not area.covers(point) })
 
   @bounds.has(point) and not @forbidden.any(area => area.covers(point))
+}
+
+// Leaves out only areas that cover nothing within `reach` of the centre.
+pub fn Plan.areas_near(self, centre: Point, reach: Length) -> List<Area> {
+  claim every area in result { @forbidden.has(area) }
+  claim every area in @forbidden {
+    every point: Point {
+      if is_within(centre, point, reach) and area.covers(point) { result.has(area) }
+    }
+  }
+
+  @forbidden.filter(area => area.box.is_near(Rectangle.at(centre), area.margin + reach))
 }
 
 // The names of the areas that cover a point.

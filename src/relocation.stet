@@ -42,10 +42,11 @@ pub fn place(plan: Plan, stations: [Station], wanted: [Int]) -> List<Placement> 
     }
 
     if placements[i].spot is not none { continue }
-    partners = partners_in_reach(plan, station, placements)
     candidates = legal_spots(plan, station, placements)
+    if candidates.is_empty() { continue }
+    partners = partners_in_reach(plan, station, placements)
     gains = parallel.map(candidates, spot => gain(plan, spot, partners, counts, wanted))
-    spot = choose(station.planned, candidates, gains) else continue
+    spot = choose(station.planned, candidates, gains)
     add_pairs(edit counts, grid, plan.range, spot, partners)
     placements[i].spot = spot
   }
@@ -82,7 +83,7 @@ fn standing_near(
   found
 }
 
-// Tries a square lattice around the planned place, from south to north and then west to east.
+// The open spots that are at least `min_gap` from every station.
 fn legal_spots(plan: Plan, station: Station, placements: [Placement]) -> List<Point> {
   claim every spot in result {
     is_open_to(plan, station, spot) and not is_crowded(plan, spot, placements)
@@ -92,9 +93,45 @@ fn legal_spots(plan: Plan, station: Station, placements: [Placement]) -> List<Po
     if is_open_to(plan, station, spot) { result.has(spot) or is_crowded(plan, spot, placements) }
   }
 
+  // A station that's deep in a lake is spared the search for neighbours.
+  open = open_spots(plan, station)
+  if open.is_empty() { return [] }
+
+  max_move = plan.lines(station.number.kind).max_move
+  neighbours = standing_near(station.planned, max_move + plan.min_gap, placements, _ => true)
+  var found = List<Point>()
+  for done, spot in open {
+    invariant every tried in open[..done] {
+      found.has(tried) or is_crowded(plan, tried, placements)
+    }
+
+    if neighbours.any(other => squared_distance(spot, other) < plan.min_gap * plan.min_gap) {
+      continue
+    }
+
+    // A station that's too far to be a neighbour is too far to be in the way.
+    prove every other in placements { not other.crowds(spot, plan.min_gap) } by {
+      if other.spot is some(stand) {
+        reaches_add_up(station.planned, spot, stand, max_move, plan.min_gap)
+      }
+    }
+
+    found.push(spot)
+  }
+
+  found
+}
+
+// Tries a square lattice around the planned place, from south to north and then west to east.
+fn open_spots(plan: Plan, station: Station) -> List<Point> {
+  claim every spot in result { is_open_to(plan, station, spot) }
+  claim every spot: Point {
+    if is_open_to(plan, station, spot) { result.has(spot) }
+  }
+
   planned = station.planned
   lines = plan.lines(station.number.kind)
-  neighbours = standing_near(planned, lines.max_move + plan.min_gap, placements, _ => true)
+  nearby = plan.areas_near(planned, lines.max_move)
   bounds = plan.bounds
   eastings = lattice(planned.x, lines, bounds.west, bounds.east)
   northings = lattice(planned.y, lines, bounds.south, bounds.north)
@@ -104,35 +141,21 @@ fn legal_spots(plan: Plan, station: Station, placements: [Placement]) -> List<Po
 
   var found = List<Point>()
   for row, y in northings {
-    // Each open spot that has been tried was either found or crowded.
+    // Each open spot that has been tried was found.
     invariant every spot: Point {
-      if is_open_to(plan, station, spot) and northings[..row].has(spot.y) {
-        found.has(spot) or is_crowded(plan, spot, placements)
-      }
+      if is_open_to(plan, station, spot) and northings[..row].has(spot.y) { found.has(spot) }
     }
 
     for column, x in eastings {
       invariant every spot: Point {
         is_tried = northings[..row].has(spot.y) or (spot.y == y and eastings[..column].has(spot.x))
-        if is_open_to(plan, station, spot) and is_tried {
-          found.has(spot) or is_crowded(plan, spot, placements)
-        }
+        if is_open_to(plan, station, spot) and is_tried { found.has(spot) }
       }
 
       spot = Point { x, y }
-      if not is_within(planned, spot, lines.max_move) or not plan.allows(spot) { continue }
-      if neighbours.any(other => squared_distance(spot, other) < plan.min_gap * plan.min_gap) {
-        continue
+      if is_within(planned, spot, lines.max_move) and not nearby.any(area => area.covers(spot)) {
+        found.push(spot)
       }
-
-      // A station that's too far to be a neighbour is too far to be in the way.
-      prove every other in placements { not other.crowds(spot, plan.min_gap) } by {
-        if other.spot is some(stand) {
-          reaches_add_up(planned, spot, stand, lines.max_move, plan.min_gap)
-        }
-      }
-
-      found.push(spot)
     }
   }
 
@@ -147,7 +170,10 @@ fn lattice(
   high: Coordinate,
 ) -> List<Coordinate> {
   require low <= planned <= high
-  claim every step in result { (step - planned) % lines.search_step == 0 }
+  claim every step in result {
+    (step - planned) % lines.search_step == 0 and low <= step <= high
+  }
+
   claim every step in low..=high {
     if (step - planned) % lines.search_step == 0 and (step - planned).abs() <= lines.max_move {
       result.has(step)
@@ -182,12 +208,11 @@ fn need(count: Int, wanted: Int) -> Int {
 }
 
 // Returns the nearest candidate whose gain is good enough, and among those the one with most gain.
-fn choose(planned: Point, candidates: [Point], gains: [Int]) -> Point? {
-  require gains.size == candidates.size
-  claim (result is none) == candidates.is_empty()
-  claim if result is some(spot) { candidates.has(spot) }
+fn choose(planned: Point, candidates: [Point], gains: [Int]) -> Point {
+  require gains.size == candidates.size, not candidates.is_empty()
+  claim candidates.has(result)
 
-  best = try gains.max()
+  best = gains.max() else panic("there's a candidate")
   var chosen = gains.find(best) else panic("the best gain is one of the gains")
   for i, spot in candidates {
     if gains[i] * 100 < best * good_enough_percent { continue }

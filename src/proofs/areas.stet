@@ -107,6 +107,35 @@ proof fn box_hides_nothing(shape: Area, point: Point) {
   }
 }
 
+// An edge is only near if the box around its stretch is.
+proof fn stretches_hide_nothing(shape: Area, point: Point) {
+  claim every edge, to in shape.outline {
+    if is_near_segment(point, shape.edge_from(edge), to, shape.margin) {
+      shape.stretch_boxes[edge / stretch_size].is_near(Rectangle.at(point), shape.margin)
+    }
+  } by {
+    if is_near_segment(point, shape.edge_from(edge), to, shape.margin) {
+      box = shape.stretch_boxes[edge / stretch_size]
+      (share, whole) = nearest_spot(point, shape.edge_from(edge), to)
+      found_spot_is_near(point, shape.edge_from(edge), to, shape.margin)
+      near_spot_is_near_box(point, shape.edge_from(edge), to, shape.margin, share, whole, box)
+    }
+  }
+}
+
+// The walk to the east crosses no stretch that's wholly north or south of it.
+proof fn stretch_adds_no_turn(shape: Area, point: Point, stretch: Size, end: Int) {
+  spec first = stretch * stretch_size
+
+  require stretch < shape.stretch_boxes.size
+  require first <= end <= min(first + stretch_size, shape.outline.size)
+
+  claim shape.stretch_boxes[stretch].south <= point.y < shape.stretch_boxes[stretch].north
+    or shape.turns_before(point, end) == shape.turns_before(point, first)
+
+  if end > first { stretch_adds_no_turn(shape, point, stretch, end - 1) }
+}
+
 proof fn no_turns_outside_box(shape: Area, point: Point) {
   require shape.is_closed, not shape.box.has(point)
   claim shape.turns_to_the_east(point) == 0
