@@ -54,6 +54,7 @@ pub spec fn holds_middle(low: Int, high: Int, size: CellSize, cell: Int, a: Int,
 
 fn cells_between(low: Coordinate, high: Coordinate, size: CellSize) -> Int {
   claim result >= 1 and result * size.halves >= 2 * (high - low)
+  claim result == 1 or (result - 1) * size.halves < 2 * (high - low)
 
   max((2 * (high - low) + size.halves - 1) / size.halves, 1)
 }

@@ -52,11 +52,18 @@ pub fn Plan.blockers(self, point: Point) -> List<Text> {
   @forbidden.filter_map(area => if area.covers(point) { area.name } else { none })
 }
 
+// The survey's claims go through this and `lines`, so without claims of their own, a slip in either
+// would change the rules along with the code.
 pub fn Plan.grid(self) -> Grid {
+  claim result.bounds == @bounds
+  claim result.cell_width == @cell_width and result.cell_height == @cell_height
+
   Grid { bounds: @bounds, cell_width: @cell_width, cell_height: @cell_height }
 }
 
 pub fn Plan.lines(self, kind: Kind) -> Lines {
+  claim result == if kind == :sensor { @sensors } else { @sources }
+
   match kind {
     :sensor => @sensors
     :source => @sources

@@ -1,7 +1,9 @@
 // Moves each blocked station to the nearby legal spot that best fills thin coverage.
 import parallel
 import ./coverage { add_pairs, count_midpoints }
-import ./geometry { Coordinate, Point, is_within, reaches_add_up, squared_distance }
+import ./geometry {
+  Coordinate, Point, is_within, near_on_both_axes, reaches_add_up, squared_distance,
+}
 import ./layout { Station }
 import ./placement { Placement, has_nowhere_to_go, is_crowded, is_open_to, moves_keep_gap, spots }
 import ./plan { Lines, Plan }
@@ -137,16 +139,21 @@ fn open_spots(plan: Plan, station: Station) -> List<Point> {
   northings = lattice(planned.y, lines, bounds.south, bounds.north)
   prove every spot: Point {
     if is_open_to(plan, station, spot) { eastings.has(spot.x) and northings.has(spot.y) }
+  } by {
+    near_on_both_axes(planned, spot, lines.max_move)
   }
 
   var found = List<Point>()
   for row, y in northings {
+    invariant every spot in found { is_open_to(plan, station, spot) }
+
     // Each open spot that has been tried was found.
     invariant every spot: Point {
       if is_open_to(plan, station, spot) and northings[..row].has(spot.y) { found.has(spot) }
     }
 
     for column, x in eastings {
+      invariant every spot in found { is_open_to(plan, station, spot) }
       invariant every spot: Point {
         is_tried = northings[..row].has(spot.y) or (spot.y == y and eastings[..column].has(spot.x))
         if is_open_to(plan, station, spot) and is_tried { found.has(spot) }
@@ -154,6 +161,9 @@ fn open_spots(plan: Plan, station: Station) -> List<Point> {
 
       spot = Point { x, y }
       if is_within(planned, spot, lines.max_move) and not nearby.any(area => area.covers(spot)) {
+        prove bounds.has(spot)
+        prove plan.allows(spot)
+        prove is_open_to(plan, station, spot)
         found.push(spot)
       }
     }

@@ -194,3 +194,10 @@ proof fn root_keeps_order(a: Int, limit: Int) {
   require limit >= 0, a * a <= limit * limit
   claim -limit <= a <= limit
 }
+
+// A circle fits in the square around it.
+pub proof fn near_on_both_axes(a: Point, b: Point, distance: Length) {
+  claim if is_within(a, b, distance) {
+    (b.x - a.x).abs() <= distance and (b.y - a.y).abs() <= distance
+  }
+}
