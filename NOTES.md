@@ -7,6 +7,19 @@
   obstacles. Every survey tapers off at its edges, and that doesn't attract stations.
 - **May a station move out of the survey's rectangle?** Taken as no, since the permit may end there.
 - **Is the edge of a forbidden area forbidden?** Taken as yes, which is the safer reading.
+- **May a source be planned on the very spot of a sensor?** It is now, with no warning, since a station
+  that isn't blocked never moves. It takes line spacings that aren't whole numbers of station spacings:
+  lines 150 m apart with stations every 20 m share 16 spots in 1,400 m by 1,200 m. The source could be
+  treated as blocked instead.
+- **Should a station be dropped when there's legal ground between its lattice's spots?** It is now. With
+  a `max_move` of 160 m and the default step of 12.5 m, a corridor with a margin of 151 m drops the whole
+  line of sensors along it. A step of 1 m saves 1 of the example's 29. A finer second search would save
+  those without being asked, but cost time for every station that really has nowhere to go.
+- **Should a polygon that crosses itself be refused?** It's taken as drawn, with no warning. So a square
+  whose corners are listed in a Z is a bow tie, and stations stand in half of what was meant. Only the
+  map shows that. Refusing it would also refuse outlines that cross by a sliver.
+- **Should an earlier station give way to save a later one?** It doesn't now. That cost 1 of the 490
+  stations dropped from a survey of 12,800.
 
 ## Rules that must always hold
 1. The cell counts add up exactly to the number of source and sensor pairs within range.
@@ -36,8 +49,10 @@
   A default cell is exactly half a station spacing, even where that's 3.125 m.
 - A run removes the three files of an earlier run before it saves its own. So a failed save may leave
   some missing, but never leaves a new one beside an old one. Runs that save in one folder take turns.
+  If one of the three is a link that leads out of the folder, the run is refused.
 - An area that lies wholly beyond the survey gets a warning, as its coordinates are probably mistyped.
   The run still succeeds. An unknown setting in the plan is refused.
+- A plan's name runs off the map's right edge after about 100 characters.
 - The map names only the areas that are at least 6 mm across on the sheet.
 - A kept station's symbol shrinks to half the spacing along its own line, so on a dense survey those run
   together into the line. A moved or dropped one is at least 0.7 mm wide, or an eighth of the way to

@@ -15,7 +15,7 @@ That prints a summary, which names every dropped station, and saves three files:
 | `coverage.csv` | Each cell's centre and count of midpoints, and the count it would have with no obstacles. |
 
 It exits with 1 for an invalid plan, 2 for a wrong command or an unreadable plan, 3 if it couldn't
-save, and 102 if the plan needs more memory than there is.
+save or print, and 102 if the plan needs more memory than there is.
 
 ## The plan
 
@@ -38,7 +38,8 @@ A point is `[easting, northing]`. Sensor lines run east-west, and source lines n
 ```
 
 A sensor hears every source up to `range` away. A `margin` forbids that much more ground on every
-side of a path or a polygon. `name`, `forbidden` and a polygon's `margin` may be left out, and so may:
+side of a path or a polygon. The plan's `name`, `forbidden` and a polygon's `margin` may be left out,
+and so may:
 
 | Setting | Meaning | Default |
 |-|-|-|
@@ -82,6 +83,8 @@ Only tested:
 - Reading the plan, and its defaults.
 - Which of its legal spots a station picks, and so that moves favour thin coverage. That's compared
   with a slow model on generated plans.
+- That an area gets a warning just if it misses the survey, and that the default cells are covered evenly.
+- That long outlines, many areas and many dropped stations don't make a run much slower, by `test/speed.py`.
 - That the tables and the summary say what the design does, so that a dropped station is listed, with
   nowhere to stake it. `test/audit.py` checks the saved files with its own arithmetic, for the example,
   a survey of 12,800 stations and 150 generated plans.

@@ -87,8 +87,8 @@ pub fn planned_points(stations: [Station], kind: Kind) -> List<Point> {
 }
 
 // Stations begin half a spacing from the edge, and lines begin a whole number of the other kind's
-// station spacings from it. So a line crosses the others halfway between two of their stations,
-// and midpoints land in the middle of their cells.
+// station spacings from it. If the lines are a whole number of those apart too, each crosses the
+// others halfway between two of their stations, and midpoints land in the middle of their cells.
 fn lay_out_kind(plan: Plan, kind: Kind) -> List<Station> {
   claim succeeds == has_room(plan, kind)
   claim if succeeds {
