@@ -36,6 +36,11 @@ pub fn place(plan: Plan, stations: [Station], wanted: [Int]) -> List<Placement> 
 
   // Each move is counted at once, so that the next station goes to what's still thin.
   for i, station in stations {
+    invariant placements.size == stations.size
+    invariant every j, placement in placements {
+      placement.station == stations[j] and placement.obeys(plan)
+    }
+
     invariant moves_keep_gap(placements, plan.min_gap)
 
     // Nothing moves twice, so a station that had nowhere to go at its turn never will have.
@@ -50,6 +55,15 @@ pub fn place(plan: Plan, stations: [Station], wanted: [Int]) -> List<Placement> 
     gains = parallel.map(candidates, spot => gain(plan, spot, partners, counts, wanted))
     spot = choose(station.planned, candidates, gains)
     add_pairs(edit counts, grid, plan.range, spot, partners)
+
+    // Distance is the same both ways, so a spot that no station crowds doesn't crowd any either.
+    prove every other in placements {
+      if other.spot is some(stand) {
+        squared_distance(spot, stand) >= plan.min_gap * plan.min_gap
+          and squared_distance(stand, spot) >= plan.min_gap * plan.min_gap
+      }
+    }
+
     placements[i].spot = spot
   }
 
