@@ -154,6 +154,9 @@ pub fn Area.covers(self, point: Point) -> Bool {
   claim result == (@is_near_edge(point) or (@is_closed and @turns_to_the_east(point) != 0))
   claim if result { @box.is_near(Rectangle.at(point), @margin) }
 
+  // The survey's claims call this, and their proofs need to know that it returns.
+  claim never panics
+
   proof box_hides_nothing(self, point)
   if not @box.is_near(Rectangle.at(point), @margin) { return false }
 
@@ -161,6 +164,7 @@ pub fn Area.covers(self, point: Point) -> Bool {
   var winding = 0
   for stretch, box in @stretch_boxes {
     invariant @is_scanned(point, min(stretch * stretch_size, @outline.size), winding)
+    invariant -stretch * stretch_size <= winding <= stretch * stretch_size
 
     is_due_east_or_west = @is_closed and box.south <= point.y < box.north
     is_near = box.is_near(Rectangle.at(point), @margin)
@@ -173,6 +177,7 @@ pub fn Area.covers(self, point: Point) -> Bool {
 
     for i in first..end {
       invariant @is_scanned(point, i, winding)
+      invariant -i <= winding <= i
 
       (from, to) = (edge_start(@outline, @is_closed, i), @outline[i])
       if is_near and is_near_segment(point, from, to, @margin) { return true }

@@ -8,6 +8,7 @@ pub const max_centimetres = 1_000_000_000
 
 pub type Coordinate = Int where -max_centimetres <= it <= max_centimetres
 pub type Length = Int where 0 <= it <= max_centimetres
+pub type TwoLengths = Int where 0 <= it <= 2 * max_centimetres
 pub type Spacing = Int where 1 <= it <= max_centimetres
 
 // x grows to the east, and y to the north.
@@ -84,7 +85,7 @@ pub fn Rectangle.stretched_to(self, point: Point) -> Rectangle {
 }
 
 // Whether the two would touch if one grew by `distance` on every side.
-pub fn Rectangle.is_near(self, other: Rectangle, distance: Int) -> Bool {
+pub fn Rectangle.is_near(self, other: Rectangle, distance: TwoLengths) -> Bool {
   @west - distance <= other.east
     and other.west <= @east + distance
     and @south - distance <= other.north
