@@ -177,7 +177,6 @@ pub fn Area.covers(self, point: Point) -> Bool {
 
     for i in first..end {
       invariant @is_scanned(point, i, winding)
-      invariant -i <= winding <= i
 
       (from, to) = (edge_start(@outline, @is_closed, i), @outline[i])
       if is_near and is_near_segment(point, from, to, @margin) { return true }

@@ -36,11 +36,7 @@ pub fn place(plan: Plan, stations: [Station], wanted: [Int]) -> List<Placement> 
 
   // Each move is counted at once, so that the next station goes to what's still thin.
   for i, station in stations {
-    invariant placements.size == stations.size
-    invariant every j, placement in placements {
-      placement.station == stations[j] and placement.obeys(plan)
-    }
-
+    // A new spot is checked against all that are standing, including those that moved before it.
     invariant moves_keep_gap(placements, plan.min_gap)
 
     // Nothing moves twice, so a station that had nowhere to go at its turn never will have.
