@@ -1,12 +1,6 @@
 # Notes
 
 ## Open questions about the spec
-- **What shape is a survey?** Taken to be a rectangle on a metric grid such as UTM, with sensor lines
-  that run east-west and source lines that run north-south. Lines at another bearing aren't offered.
-- **What is "thin" coverage?** Taken to be coverage below what the same cell would get with no
-  obstacles. Every survey tapers off at its edges, and that doesn't attract stations.
-- **May a station move out of the survey's rectangle?** Taken as no, since the permit may end there.
-- **Is the edge of a forbidden area forbidden?** Taken as yes, which is the safer reading.
 - **May a source be planned on the very spot of a sensor?** It is now, with no warning, since a station
   that isn't blocked never moves. It takes line spacings that aren't whole numbers of station spacings:
   lines 150 m apart with stations every 20 m share 16 spots in 1,400 m by 1,200 m. The source could be
@@ -18,13 +12,11 @@
 - **Should a polygon that crosses itself be refused?** It's taken as drawn, with no warning. So a square
   whose corners are listed in a Z is a bow tie, and stations stand in half of what was meant. Only the
   map shows that. Refusing it would also refuse outlines that cross by a sliver.
-- **Should an earlier station give way to save a later one?** It doesn't now. That cost 1 of the 490
-  stations dropped from a survey of 12,800.
 
 ## Rules that must always hold
 1. The cell counts add up exactly to the number of source and sensor pairs within range.
 2. Each pair is counted in the cell that lies halfway between where its two stations really stand.
-3. No station stands in a forbidden area, or outside the survey.
+3. No station stands in a forbidden area, on its edge, or outside the survey.
 4. No station moves farther than allowed, and one that isn't blocked doesn't move at all.
 5. A moved station keeps its number, and no two stations share one.
 6. A dropped station is listed, and has no coordinates that the crew could stake by mistake.
@@ -33,6 +25,9 @@
    is legal.
 
 ## Other rules
+- A survey is a north-aligned rectangle. Lines at another bearing aren't offered.
+- Coverage is thin where it's below the same cell's count with no obstacles. So the taper at a survey's
+  edges doesn't attract stations.
 - Stations begin half a station spacing from the west or south edge. The first line is half a line
   spacing from its edge, rounded down to a whole number of the other kind's station spacings.
 - A plan whose bounds hold no sensor or no source is refused.
@@ -40,8 +35,8 @@
   survey's own east or north edge counts in the last cell.
 - Ground that a polygon's outline circles twice in the same direction is still forbidden. Ground that it
   circles once each way is a hole, like an island in a lake, and isn't.
-- Blocked stations are moved one at a time, sensors first, in the order of their numbers. So an
-  earlier one can take the only spot that a later one could reach, and the later one is dropped.
+- Blocked stations are moved one at a time, sensors first, in the order of their numbers. An earlier
+  one doesn't give way to a later one, even if it takes the only spot that the later one could reach.
 - A pair is worth the square of the share of its cell's coverage that's still missing, with that share
   rounded up to a 1,024th. A spot's gain is the worth of the pairs that it would form. The nearest spot
   with at least 95% of the best gain wins, and ties go to more gain, then south, then west.
