@@ -69,6 +69,36 @@ test "a mistyped road that passes the survey on a slant gets a warning" with sce
   })
 }
 
+const muddled_mine = `
+  {
+    "bounds": {"west": 0, "south": 0, "east": 400, "north": 400},
+    "sensors": {"line_spacing": 200, "station_spacing": 50, "max_move": 60},
+    "sources": {"line_spacing": 200, "station_spacing": 50, "max_move": 150},
+    "range": 300,
+    "forbidden": [
+      {"shape": "polygon", "name": "Mina", "corners": [[60, 340], [340, 340], [60, 60], [340, 60]]}
+    ]
+  }
+  `
+
+test "a polygon with its corners in a Z gets a warning, and is taken as drawn" with scenarios {
+  with_plan(muddled_mine, () => {
+    stdout = """
+      Seismic survey
+      Sensors: 8 kept, 8 moved, 0 dropped
+      Sources: 12 kept, 4 moved, 0 dropped
+      Pairs within 300 m: 220
+      Pairs with no obstacles: 224
+      Cells: 16 by 16, each 25 m by 25 m
+      Cells that lost over half their pairs: 8
+      Cells that lost all their pairs: 8
+
+      """
+    stderr = "seismap: warning: \"Mina\" crosses itself, so check the order of its corners\n"
+    expect run_command("plan.json --out out") == CommandResult { stdout, stderr }
+  })
+}
+
 test "a name can't send control characters to the terminal" with scenarios {
   with_plan(small_plan.replace("Pozo, Ñ", `a\u001b\nb`), () => {
     expect run_command("plan.json -o out").stdout.ends_with("Dropped R1-3: a\u{fffd}\u{fffd}b\n")
