@@ -1,5 +1,5 @@
 import ./areas { Area }
-import ./geometry { Rectangle }
+import ./geometry { Point, Rectangle, max_centimetres }
 import ./samples { SmallArea, Step, Tiny, at, open_field }
 
 fn covers_a_place(area: Area, bounds: Rectangle) -> Bool {
@@ -37,4 +37,48 @@ test "an area gets a warning just if it misses the survey" (
       }
     }
   }
+}
+
+fn warnings_of(areas: [Area]) -> List<Text> {
+  far = max_centimetres
+  bounds = Rectangle { west: -far, south: -far, east: far, north: far }
+  warnings(Plan { ..open_field(), bounds, forbidden: copy areas })
+}
+
+// Solves for where the lines of each two edges meet, as a share of the way along each.
+fn model_crosses(corners: [(Int, Int)]) -> Bool {
+  for i, (ax, ay) in corners {
+    for j, (cx, cy) in corners {
+      (bx, by) = corners[(i + 1) % corners.size]
+      (dx, dy) = corners[(j + 1) % corners.size]
+      whole = (bx - ax) * (dy - cy) - (by - ay) * (dx - cx)
+      first = (cx - ax) * (dy - cy) - (cy - ay) * (dx - cx)
+      second = (cx - ax) * (by - ay) - (cy - ay) * (bx - ax)
+      if 0 < first < whole and 0 < second < whole { return true }
+    }
+  }
+
+  false
+}
+
+// On so few pegs, edges often touch or run along each other. A corner that's given many times over
+// makes the outline long, and puts the edges that matter anywhere in it.
+type Peg = Int where -2 <= it <= 2
+type Repeats = Int where 1 <= it <= 70
+type PeggedOutline = List<(Peg, Peg, Repeats)> where 3 <= it.size <= 7
+
+test "a polygon gets a warning just if it crosses itself, and a corridor never does" (
+  pegs: PeggedOutline,
+  is_huge: Bool,
+) {
+  unit = if is_huge { max_centimetres / 2 } else { 1 }
+  outline = pegs.flat_map(((x, y, repeats)) => List.filled(repeats, at(x * unit, y * unit)))
+  expected: List<Text> = if model_crosses(pegs.map(((x, y, _)) => (Int(x), Int(y)))) {
+    ["\"Mina\" crosses itself, so check the order of its corners"]
+  } else {
+    []
+  }
+
+  expect warnings_of([areas.polygon("Mina", outline, 0)]) == expected
+  expect warnings_of([areas.corridor("Ruta", outline, 1)]).is_empty()
 }

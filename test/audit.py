@@ -5,6 +5,7 @@ The arithmetic is in whole centimetres and exact fractions, so that a station on
 """
 import collections
 import csv
+import itertools
 import json
 import math
 import os
@@ -55,6 +56,15 @@ class Area:
             if (x1 > x) != (x2 > x) and y > y1 + Fraction((x - x1) * dy, dx):
                 turns += 1 if dx > 0 else -1
         return self.is_closed and turns != 0
+
+    def crosses_itself(self):
+        for ((x1, y1), (x2, y2)), ((x3, y3), (x4, y4)) in itertools.combinations(self.edges, 2):
+            if whole := (x2 - x1) * (y4 - y3) - (y2 - y1) * (x4 - x3):
+                first = Fraction((x3 - x1) * (y4 - y3) - (y3 - y1) * (x4 - x3), whole)
+                second = Fraction((x3 - x1) * (y2 - y1) - (y3 - y1) * (x2 - x1), whole)
+                if 0 < first < 1 and 0 < second < 1:
+                    return self.is_closed
+        return False
 
 
 class Rules:
@@ -207,6 +217,16 @@ def audit_summary(rules, rows, cells, summary):
     ]
 
 
+def audit_warnings(rules, stderr):
+    """After those of areas outside the survey, there's one for each polygon that crosses itself."""
+    rest = itertools.dropwhile(lambda line: "is outside the survey" in line, stderr.splitlines())
+    assert list(rest) == [
+        f'seismap: warning: "{area.name}" crosses itself, so check the order of its corners'
+        for area in rules.areas
+        if area.crosses_itself()
+    ]
+
+
 def read_rows(path):
     with open(path, encoding="utf-8") as table:
         return list(csv.DictReader(table))
@@ -226,6 +246,7 @@ def audit(plan):
     audit_counts(rules, standing, staked_place, cells, "count")
     audit_counts(rules, stations, planned_place, cells, "unobstructed_count")
     audit_summary(rules, stations, cells, run.stdout)
+    audit_warnings(rules, run.stderr)
     cell_size = rules.cell_width / 100, rules.cell_height / 100
     audit_map("out/map.svg", plan, cell_size, stations, cells, run.stdout)
     return {row["status"] for row in stations}
