@@ -9,9 +9,6 @@
   a `max_move` of 160 m and the default step of 12.5 m, a corridor with a margin of 151 m drops the whole
   line of sensors along it. A step of 1 m saves 1 of the example's 29. A finer second search would save
   those without being asked, but cost time for every station that really has nowhere to go.
-- **Should a polygon that crosses itself be refused?** It's taken as drawn, with no warning. So a square
-  whose corners are listed in a Z is a bow tie, and stations stand in half of what was meant. Only the
-  map shows that. Refusing it would also refuse outlines that cross by a sliver.
 
 ## Rules that must always hold
 1. The cell counts add up exactly to the number of source and sensor pairs within range.
@@ -23,6 +20,7 @@
 7. The map is true to its stated scale, and shows the design's own counts, areas and stations.
 8. A moved station keeps `min_gap` from every other, and one is dropped only if no spot on its lattice
    is legal.
+9. A polygon gets the warning that it crosses itself just if it does.
 
 ## Other rules
 - A survey is a north-aligned rectangle. Lines at another bearing aren't offered.
@@ -47,6 +45,8 @@
   If one of the three is a link that leads out of the folder, the run is refused.
 - An area that lies wholly beyond the survey gets a warning, as its coordinates are probably mistyped.
   The run still succeeds. An unknown setting in the plan is refused.
+- Each polygon that crosses itself gets one warning, in the plan's order, after those of areas beyond the
+  survey. One polygon can get both.
 - A plan's name runs off the map's right edge after about 100 characters.
 - The map names only the areas that are at least 6 mm across on the sheet.
 - A kept station's symbol shrinks to half the spacing along its own line, so on a dense survey those run

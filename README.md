@@ -47,6 +47,12 @@ and so may:
 | `min_gap` | How close a moved station may come to any other | A quarter of the smaller station spacing |
 | `search_step`, in `sensors` or `sources` | How far apart the spots are that a blocked station tries | A tenth of `max_move`, but at most half the station spacing |
 
+List a polygon's corners in order around it. If two of its edges pass through each other, at a point
+that's an end of neither, it's still taken as drawn, but you get a warning on standard error. Edges that
+only touch or run along each other get none, so an island can be joined to its shore. So the warning
+misses an outline that crosses itself exactly at a corner, or along a piece that two edges share. It
+also misses corners in a wrong order that makes no edges cross. Check each area on the map.
+
 ## How a station moves
 
 A blocked station tries a square lattice of spots within `max_move`. Each legal one is scored by the
@@ -83,7 +89,8 @@ Only tested:
 - Reading the plan, and its defaults.
 - Which of its legal spots a station picks, and so that moves favour thin coverage. That's compared
   with a slow model on generated plans.
-- That an area gets a warning just if it misses the survey, and that the default cells are covered evenly.
+- That an area gets one warning just if it misses the survey, and another just if it crosses itself.
+- That the default cells are covered evenly.
 - That long outlines, many areas and many dropped stations don't make a run much slower, by `test/speed.py`.
 - That the tables and the summary say what the design does, so that a dropped station is listed, with
   nowhere to stake it. `test/audit.py` checks the saved files with its own arithmetic, for the example,

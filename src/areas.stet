@@ -3,7 +3,7 @@ part proofs/areas
 
 import ./geometry {
   Length, Point, Rectangle, found_spot_is_near, is_near_segment, is_near_spot, is_within,
-  max_centimetres, near_spot_is_found, near_spot_is_near_box, nearest_spot, side_of,
+  max_centimetres, near_spot_is_found, near_spot_is_near_box, nearest_spot, segments_cross, side_of,
 }
 import ./rays { Ray }
 
@@ -197,6 +197,30 @@ pub fn Area.reaches(self, bounds: Rectangle) -> Bool {
   }
 
   bounds.corners().any(corner => @covers(corner))
+}
+
+// Whether it's a polygon with two edges that pass through each other. Touching doesn't count.
+pub fn Area.crosses_itself(self) -> Bool {
+  if not @is_closed { return false }
+  for stretch, box in @stretch_boxes {
+    for other in stretch..@stretch_boxes.size {
+      if box.is_near(@stretch_boxes[other], 0) and @stretches_cross(stretch, other) { return true }
+    }
+  }
+
+  false
+}
+
+fn Area.stretches_cross(self, stretch: Size, other: Size) -> Bool {
+  for i in stretch * stretch_size..min((stretch + 1) * stretch_size, @outline.size) {
+    (from, to) = (edge_start(@outline, @is_closed, i), @outline[i])
+    if not @stretch_boxes[other].is_near(Rectangle.at(from).stretched_to(to), 0) { continue }
+    for j in other * stretch_size..min((other + 1) * stretch_size, @outline.size) {
+      if segments_cross(from, to, edge_start(@outline, @is_closed, j), @outline[j]) { return true }
+    }
+  }
+
+  false
 }
 
 // Whether none of the first `done` edges is near, and `winding` has the turns that they make.

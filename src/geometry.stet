@@ -60,6 +60,18 @@ pub fn is_near_segment(point: Point, from: Point, to: Point, distance: Length) -
   side * side <= i128(distance * distance) * squared_length
 }
 
+// Whether the two pass through each other, at a point that's an end of neither.
+pub fn segments_cross(a: Point, b: Point, c: Point, d: Point) -> Bool {
+  are_across(a, b, c, d) and are_across(c, d, a, b)
+}
+
+// Whether `a` and `b` are on opposite sides of the line through `from` and `to`, and neither is on
+// it.
+fn are_across(a: Point, b: Point, from: Point, to: Point) -> Bool {
+  (first, second) = (side_of(a, from, to), side_of(b, from, to))
+  first < 0 < second or second < 0 < first
+}
+
 // Includes its edges.
 pub data Rectangle { west: Coordinate, south: Coordinate, east: Coordinate, north: Coordinate }
   where west <= east and south <= north

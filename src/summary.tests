@@ -1,5 +1,5 @@
 import ./areas { Area }
-import ./geometry { Point, Rectangle, max_centimetres }
+import ./geometry { Rectangle, max_centimetres }
 import ./samples { SmallArea, Step, Tiny, at, open_field }
 
 fn covers_a_place(area: Area, bounds: Rectangle) -> Bool {
@@ -13,7 +13,7 @@ fn covers_a_place(area: Area, bounds: Rectangle) -> Bool {
 }
 
 // An area can clip the survey between two whole centimetres, but then a wider one covers one.
-test "an area gets a warning just if it misses the survey" (
+test "an area is said to be outside the survey just if it misses it" (
   small: SmallArea,
   short: Tiny,
   long: Step,
@@ -30,7 +30,8 @@ test "an area gets a warning just if it misses the survey" (
   for west in -16..76 by 4 {
     for south in -16..76 by 4 {
       bounds = Rectangle { west, south, east: west + width, north: south + height }
-      if warnings(Plan { ..open_field(), bounds, forbidden: [area] }).is_empty() {
+      given = warnings(Plan { ..open_field(), bounds, forbidden: [area] })
+      if given.all(warning => warning.contains("crosses itself")) {
         expect covers_a_place(wider, bounds)
       } else {
         expect not covers_a_place(area, bounds)
@@ -81,4 +82,25 @@ test "a polygon gets a warning just if it crosses itself, and a corridor never d
 
   expect warnings_of([areas.polygon("Mina", outline, 0)]) == expected
   expect warnings_of([areas.corridor("Ruta", outline, 1)]).is_empty()
+}
+
+test "an island that's joined to its shore gets no warning" {
+  shore = [at(0, 0), at(90, 0), at(90, 90), at(0, 90), at(0, 0)]
+  island = [at(30, 30), at(30, 60), at(60, 60), at(60, 30), at(30, 30)]
+  expect warnings_of([areas.polygon("Lake", shore[..] + island[..], 0)]).is_empty()
+}
+
+test "crossed polygons are named once each, in order, after the areas outside the survey" {
+  star = [at(0, 100), at(59, -81), at(-95, 31), at(95, 31), at(-59, -81)]
+  forbidden = [
+    areas.polygon("Star", copy star[..], 0),
+    areas.polygon("Far star", star.map(corner => at(corner.x - 500, corner.y)), 0),
+    areas.circle("Well", at(-50, -50), 1),
+  ]
+  expect warnings(Plan { ..open_field(), forbidden }) == [
+    `"Far star" is outside the survey, so check its coordinates`,
+    `"Well" is outside the survey, so check its coordinates`,
+    `"Star" crosses itself, so check the order of its corners`,
+    `"Far star" crosses itself, so check the order of its corners`,
+  ]
 }

@@ -59,10 +59,18 @@ def slowdown_by_detail(plain, detailed):
     return slow / quick
 
 
+def slowdown_by_crossing_check(pieces):
+    """The same points are a polygon, which is checked for crossings, and a corridor, which isn't."""
+    coast = sea(1_000_000, pieces)
+    path = {"shape": "corridor", "name": "Mar", "path": coast["corners"], "margin": 1}
+    return run(survey(100, [coast]))[0] / run(survey(100, [path]))[0]
+
+
 # Each has the slowdown that was measured, and the most that's allowed.
 slowdowns = {
     "a coast of 4,000 points": (slowdown_by_detail([sea(8000)], [sea(8000, 4000)]), 24),
     "a river of 4,000 points": (slowdown_by_detail([river(8000)], [river(8000, 4000)]), 9),
+    "checking 200,000 edges for crossings": (slowdown_by_crossing_check(200_000), 4),
     "5,000 areas elsewhere": (slowdown_by_detail([sea(8000)], wells(5000) + [sea(8000)]), 15),
     "half of 120,000 stations dropped": (run(survey(20_000, [sea(20_000)]))[0] / run(survey(20_000, []))[0], 12),
 }
