@@ -115,6 +115,110 @@ test "a moved station is listed under its own number" with scenarios {
   })
 }
 
+// R2-11 and S2-11 are both planned at (210, 210). Three more sources are 10 m from a sensor.
+fn clashing_lines(sensor_move: Int, source_move: Int, settings: Str = "") -> Text {
+  """
+    \{
+      "bounds": \{"west": 0, "south": 0, "east": 300, "north": 300},
+      "sensors": \{"line_spacing": 150, "station_spacing": 20, "max_move": {sensor_move}},
+      "sources": \{"line_spacing": 150, "station_spacing": 20, "max_move": {source_move}},
+      {settings}
+      "range": 200
+    }
+    """
+}
+
+test "a source that's planned on a sensor moves off it" with scenarios {
+  with_plan(clashing_lines(30, 60), () => {
+    stdout = """
+      Seismic survey
+      Sensors: 30 kept, 0 moved, 0 dropped
+      Sources: 29 kept, 1 moved, 0 dropped
+      Pairs within 200 m: 661
+      Pairs with no obstacles: 662
+      Cells: 30 by 30, each 10 m by 10 m
+      Cells that lost over half their pairs: 0
+      Cells that lost all their pairs: 0
+
+      """
+    expect run_command("plan.json --out out") == CommandResult { stdout }
+    list = read_file("out/stations.csv") else panic("it was saved")
+    expect list.lines()[56].starts_with("S2-11,source,2,11,moved,")
+    expect list.lines()[56].ends_with(",210.00,210.00,R2-11")
+    expect (read_file("out/map.svg") else panic("it was saved")).contains("<title>S2-11, moved ")
+  })
+}
+
+test "a source that can't move off a sensor is dropped, and one at exactly the gap is kept"
+    with scenarios {
+  with_plan(clashing_lines(30, 0, each("", `"min_gap": 10,`)), () => {
+    stdout = """
+      Seismic survey
+      Sensors: 30 kept, 0 moved, 0 dropped
+      Sources: 29 kept, 0 moved, 1 dropped
+      Pairs within 200 m: 636
+      Pairs with no obstacles: 662
+      Cells: 30 by 30, each 10 m by 10 m
+      Cells that lost over half their pairs: 10
+      Cells that lost all their pairs: 10
+      Dropped S2-11: R2-11
+
+      """
+    expect run_command("plan.json --out out") == CommandResult { stdout }
+  })
+}
+
+test "a dropped source names each sensor that's too close" with scenarios {
+  with_plan(clashing_lines(30, 0, `"min_gap": 10.01,`), () => {
+    stdout = """
+      Seismic survey
+      Sensors: 30 kept, 0 moved, 0 dropped
+      Sources: 26 kept, 0 moved, 4 dropped
+      Pairs within 200 m: 562
+      Pairs with no obstacles: 662
+      Cells: 30 by 30, each 10 m by 10 m
+      Cells that lost over half their pairs: 57
+      Cells that lost all their pairs: 57
+      Dropped S1-11: R2-3; R2-4
+      Dropped S2-3: R1-11
+      Dropped S2-4: R1-11
+      Dropped S2-11: R2-11
+
+      """
+    expect run_command("plan.json --out out") == CommandResult { stdout }
+  })
+}
+
+test "a blocked sensor blocks nothing, and a source in an area names only areas" with scenarios {
+  settings = `
+    "min_gap": 10.01,
+    "forbidden": [
+      {"shape": "circle", "name": "Pozo", "centre": [210, 210], "radius": 1},
+      {"shape": "circle", "name": "Noria", "centre": [50, 210], "radius": 1}
+    ],
+    `
+  with_plan(clashing_lines(0, 0, settings), () => {
+    stdout = """
+      Seismic survey
+      Sensors: 28 kept, 0 moved, 2 dropped
+      Sources: 26 kept, 0 moved, 4 dropped
+      Pairs within 200 m: 517
+      Pairs with no obstacles: 662
+      Cells: 30 by 30, each 10 m by 10 m
+      Cells that lost over half their pairs: 86
+      Cells that lost all their pairs: 86
+      Dropped R2-3: Noria
+      Dropped R2-11: Pozo
+      Dropped S1-11: R2-4
+      Dropped S2-3: R1-11
+      Dropped S2-4: R1-11
+      Dropped S2-11: Pozo
+
+      """
+    expect run_command("plan.json --out out") == CommandResult { stdout }
+  })
+}
+
 test "allowing a very long move doesn't get a station dropped" with scenarios {
   with_plan(small_plan.replace(`"max_move": 5`, `"max_move": 10000000`), () => {
     expect run_command("plan.json -o out").stdout.contains("Sensors: 3 kept, 1 moved, 0 dropped")
