@@ -64,6 +64,14 @@ pub type Survey {
   }
   // A moved station keeps its distance from every other.
   claim moves_keep_gap(@placements, @plan.min_gap)
+  // No source stands too close to a sensor, whether either has moved or not.
+  claim every source in @placements {
+    every sensor in @placements {
+      if source.kind() == :source and sensor.kind() == :sensor and source.spot is some(spot) {
+        not sensor.crowds(spot, @plan.min_gap)
+      }
+    }
+  }
   // A station is only dropped if no spot on its lattice is legal.
   claim every placement in @placements {
     if placement.spot is none { has_nowhere_to_go(@plan, placement.station, @placements) }

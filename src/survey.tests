@@ -29,6 +29,15 @@ test "the counts add up to the pairs of standing stations within range" (small: 
   expect survey.counts.sum() == pairs
 }
 
+test "no source stands too close to a sensor, whether either has moved or not" (small: SmallPlan) {
+  placements = design(small.plan()).placements
+  for a in spots(placements, :source) {
+    for b in spots(placements, :sensor) {
+      expect (a.x - b.x).pow(2) + (a.y - b.y).pow(2) >= small.min_gap.pow(2)
+    }
+  }
+}
+
 // One line of each kind, crossing in the middle of a square, with the default cells. Every pair is
 // in range, and no two have the same midpoint.
 fn crossed_lines(side: Int, sensor_spacing: Int, source_spacing: Int) -> Survey {
