@@ -1,10 +1,6 @@
 # Notes
 
 ## Open questions about the spec
-- **May a source be planned on the very spot of a sensor?** It is now, with no warning, since a station
-  that isn't blocked never moves. It takes line spacings that aren't whole numbers of station spacings:
-  lines 150 m apart with stations every 20 m share 16 spots in 1,400 m by 1,200 m. The source could be
-  treated as blocked instead.
 - **Should a station be dropped when there's legal ground between its lattice's spots?** It is now. With
   a `max_move` of 160 m and the default step of 12.5 m, a corridor with a margin of 151 m drops the whole
   line of sensors along it. A step of 1 m saves 1 of the example's 29. A finer second search would save
@@ -21,6 +17,7 @@
 8. A moved station keeps `min_gap` from every other, and one is dropped only if no spot on its lattice
    is legal.
 9. A polygon gets the warning that it crosses itself just if it does.
+10. No source stands less than `min_gap` from a sensor, whether either has moved or not.
 
 ## Other rules
 - A survey is a north-aligned rectangle. Lines at another bearing aren't offered.
@@ -35,6 +32,10 @@
   circles once each way is a hole, like an island in a lake, and isn't.
 - Blocked stations are moved one at a time, sensors first, in the order of their numbers. An earlier
   one doesn't give way to a later one, even if it takes the only spot that the later one could reach.
+- A blocked source's `blocked_by`, and its "Dropped" line, name only areas if any covers it. Otherwise
+  they name the kept sensors that are too close, in the order of their numbers.
+- A sensor that has to move keeps `min_gap` from the kept sources, and may be dropped for want of room.
+  It pays no heed to where a blocked source was planned.
 - A pair is worth the square of the share of its cell's coverage that's still missing, with that share
   rounded up to a 1,024th. A spot's gain is the worth of the pairs that it would form. The nearest spot
   with at least 95% of the best gain wins, and ties go to more gain, then south, then west.

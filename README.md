@@ -44,7 +44,7 @@ and so may:
 | Setting | Meaning | Default |
 |-|-|-|
 | `cell_width`, `cell_height` | The size of a cell | Half the sensors' station spacing, by half the sources' |
-| `min_gap` | How close a moved station may come to any other | A quarter of the smaller station spacing |
+| `min_gap` | How close a source may be to a sensor, and a moved station to any other | A quarter of the smaller station spacing |
 | `search_step`, in `sensors` or `sources` | How far apart the spots are that a blocked station tries | A tenth of `max_move`, but at most half the station spacing |
 
 List a polygon's corners in order around it. If two of its edges pass through each other, at a point
@@ -54,6 +54,10 @@ misses an outline that crosses itself exactly at a corner, or along a piece that
 also misses corners in a wrong order that makes no edges cross. Check each area on the map.
 
 ## How a station moves
+
+A station is blocked if it's planned in a forbidden area. So is a source that's planned less than
+`min_gap` from a kept sensor. A sensor never gives way to a source, and one that's blocked itself blocks
+nothing.
 
 A blocked station tries a square lattice of spots within `max_move`. Each legal one is scored by the
 cells that it would sample, and a cell is worth more the further it has fallen below its count with no

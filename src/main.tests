@@ -189,6 +189,15 @@ test "a dropped source names each sensor that's too close" with scenarios {
   })
 }
 
+// S2-7 is planned at (210, 130), between the sensor lines at 60 and 210.
+test "the sensors are named by line and then by station, and not as text sorts" with scenarios {
+  with_plan(clashing_lines(0, 0, `"min_gap": 90,`), () => {
+    expect run_command("plan.json --out out").stdout
+      .lines()
+      .has("Dropped S2-7: R1-9; R1-10; R1-11; R1-12; R1-13; R2-9; R2-10; R2-11; R2-12; R2-13")
+  })
+}
+
 test "a blocked sensor blocks nothing, and a source in an area names only areas" with scenarios {
   settings = `
     "min_gap": 10.01,

@@ -1,4 +1,5 @@
 // What became of a station.
+import ./blocking { may_stay }
 import ./geometry { Point, is_within, squared_distance }
 import ./layout { Station }
 import ./plan { Kind, Plan }
@@ -16,9 +17,9 @@ pub fn Placement.outcome(self) -> Outcome {
 }
 
 // A station that isn't blocked stays put. Any other is dropped, or makes a legal move.
-pub spec fn Placement.obeys(self, plan: Plan) -> Bool {
+pub spec fn Placement.obeys(self, plan: Plan, stations: [Station]) -> Bool {
   planned = @station.planned
-  if plan.allows(planned) { return @spot == planned }
+  if may_stay(plan, @station, stations) { return @spot == planned }
   spot = @spot else return true
   plan.allows(spot) and is_within(planned, spot, plan.lines(@kind()).max_move)
 }

@@ -24,7 +24,7 @@ pub data Plan {
   range: Length,  // A sensor hears every source that's no farther away than this.
   cell_width: CellSize,
   cell_height: CellSize,
-  min_gap: Spacing,  // A moved station is at least this far from every other.
+  min_gap: Spacing,  // A source keeps this far from every sensor, and a moved station from all.
   forbidden: List<Area>,
 }
 

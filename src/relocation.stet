@@ -1,5 +1,6 @@
 // Moves each blocked station to the nearby legal spot that best fills thin coverage.
 import parallel
+import ./blocking { is_blocked }
 import ./coverage { add_pairs, count_midpoints }
 import ./geometry {
   Coordinate, Point, is_within, near_on_both_axes, reaches_add_up, squared_distance,
@@ -7,6 +8,7 @@ import ./geometry {
 import ./layout { Station }
 import ./placement { Placement, has_nowhere_to_go, is_crowded, is_open_to, moves_keep_gap, spots }
 import ./plan { Lines, Plan }
+import ./station_index { StationIndex }
 
 // A longer move has to earn its length, so the nearest spot wins among those that fill at least
 // this share of what the best one would.
@@ -17,17 +19,21 @@ const parts = 1024
 
 // Returns a placement for each station, in the same order. `wanted` has the count that each cell
 // would get with no obstacles.
-pub fn place(plan: Plan, stations: [Station], wanted: [Int]) -> List<Placement> {
-  claim result.size == stations.size
-  claim every i, placement in result { placement.station == stations[i] and placement.obeys(plan) }
+pub fn place(plan: Plan, index: StationIndex, wanted: [Int]) -> List<Placement> {
+  claim result.size == index.stations.size
+  claim every i, placement in result {
+    placement.station == index.stations[i] and placement.obeys(plan, index.stations)
+  }
+
   claim moves_keep_gap(result, plan.min_gap)
   claim every placement in result {
     if placement.spot is none { has_nowhere_to_go(plan, placement.station, result) }
   }
 
+  stations = index.stations
   var placements = stations.map(station => Placement {
     station,
-    spot: if plan.allows(station.planned) { station.planned } else { none },
+    spot: if is_blocked(plan, station, index) { none } else { station.planned },
   })
 
   grid = plan.grid()

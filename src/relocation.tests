@@ -25,10 +25,10 @@ test "a station never leaves the survey" {
 
 test "a station goes farther to fill a hole, and to the nearest spot if nothing is thin" {
   plan = field_with(areas.circle("Rock", at(100, 100), 3))
-  stations = [
+  stations = StationIndex([
     Station { number: Number { kind: :sensor, line: 1, station: 1 }, planned: at(100, 300) },
     Station { number: Number { kind: :source, line: 1, station: 1 }, planned: at(100, 100) },
-  ]
+  ])
   var wanted = List.filled(plan.grid().size(), 0)
   expect place(plan, stations, wanted)[1].spot == at(100, 95)
 
@@ -52,7 +52,7 @@ test "favouring thin coverage leaves fewer thin cells than the nearest spots wou
   plan = field_with(areas.circle("Pond", at(290, 290), 70))
   survey = design(plan)
   wanted = survey.unobstructed_counts
-  nearest = place(plan, layout.lay_out(plan), List.filled(wanted.size, 0))
+  nearest = place(plan, StationIndex(layout.lay_out(plan)), List.filled(wanted.size, 0))
   counts =
     count_midpoints(plan.grid(), plan.range, spots(nearest, :source), spots(nearest, :sensor))
   expect thin_cells(survey.counts, wanted) < thin_cells(counts, wanted)
@@ -82,6 +82,14 @@ fn model_spots(plan: Plan, stations: [Station]) -> List<Point?> {
   wanted = model_counts(plan, stations, standing)
   for edit spot in standing {
     if spot is some(planned) and not plan.allows(planned) { spot = none }
+  }
+
+  for i, source in stations {
+    for j, sensor in stations {
+      if source.number.kind != :source or sensor.number.kind != :sensor { continue }
+      (some(a), some(b)) = (standing[i], standing[j]) else continue
+      if (a.x - b.x).pow(2) + (a.y - b.y).pow(2) < plan.min_gap.pow(2) { standing[i] = none }
+    }
   }
 
   for i, station in stations {

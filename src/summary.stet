@@ -11,8 +11,7 @@ pub fn text(survey: Survey) -> Text {
   lines.append(coverage_lines(survey))
   for placement in survey.placements {
     if placement.outcome() != :dropped { continue }
-    blockers = survey.plan.blockers(placement.station.planned).join("; ")
-    lines.push("Dropped {placement.station.number.text()}: {blockers}")
+    lines.push("Dropped {placement.station.number.text()}: {survey.blocked_by(placement.station)}")
   }
 
   // The names come from the plan, and are going to a terminal.

@@ -1,18 +1,21 @@
 // A finished design. Every output is made from a Survey, so the rules on it hold for all of them.
 import ./areas { Area, inside_is_covered }
+import ./blocking
 import ./coverage { count_midpoints, pairs_in_cell, pairs_in_range }
 import ./geometry { Point, is_within }
-import ./layout { has_room, lay_out, planned_points }
+import ./layout { Station, has_room, lay_out, planned_points }
 import ./placement { Outcome, Placement, has_nowhere_to_go, moves_keep_gap, spots }
 import ./plan { Kind, Plan }
 import ./rays { Ray }
 import ./relocation
+import ./station_index { StationIndex }
 
 pub type Survey {
   pub readonly plan: Plan,
   pub readonly placements: List<Placement>,
   pub readonly counts: List<Int>,
   pub readonly unobstructed_counts: List<Int>,  // The counts if nothing were in the way.
+  index: StationIndex,
 }
   claim @counts.size == @plan.grid().size() and @unobstructed_counts.size == @counts.size
   // The cell counts add up to the pairs within range, and each pair is in its midpoint's cell.
@@ -58,9 +61,16 @@ pub type Survey {
       is_within(placement.station.planned, spot, @plan.lines(placement.kind()).max_move)
     }
   }
-  // A station that isn't blocked stays where it was planned.
+  // A station that no area blocks stays where it was planned, unless it's a source that a kept
+  // sensor is too close to.
   claim every placement in @placements {
-    if @plan.allows(placement.station.planned) { placement.spot == placement.station.planned }
+    if @plan.allows(placement.station.planned) and placement.spot != placement.station.planned {
+      placement.kind() == :source and any sensor in @placements {
+        sensor.kind() == :sensor
+          and sensor.spot == sensor.station.planned
+          and sensor.crowds(placement.station.planned, @plan.min_gap)
+      }
+    }
   }
   // A moved station keeps its distance from every other.
   claim moves_keep_gap(@placements, @plan.min_gap)
@@ -113,7 +123,8 @@ pub fn design(plan: Plan) -> Survey {
     }
   }
 
-  stations = lay_out(plan)
+  index = StationIndex(lay_out(plan))
+  stations = index.stations
   grid = plan.grid()
   unobstructed_counts = count_midpoints(
     grid,
@@ -121,14 +132,19 @@ pub fn design(plan: Plan) -> Survey {
     planned_points(stations, :source),
     planned_points(stations, :sensor),
   )
-  placements = relocation.place(plan, stations, unobstructed_counts)
+  placements = relocation.place(plan, index, unobstructed_counts)
   counts = count_midpoints(grid, plan.range, spots(placements, :source), spots(placements, :sensor))
 
   // Placing keeps the stations, so the first count was taken where these placements were planned.
   prove placements.map(placement => placement.station) == stations
   prove planned(placements, :source) == planned_points(stations, :source)
   prove planned(placements, :sensor) == planned_points(stations, :sensor)
-  Survey { plan, placements, counts, unobstructed_counts }
+  Survey { plan, placements, counts, unobstructed_counts, index }
+}
+
+// What blocked a station, as the staking list and the summary give it.
+pub fn Survey.blocked_by(self, station: Station) -> Text {
+  blocking.blockers(@plan, station, @index).join("; ")
 }
 
 pub fn Survey.total(self, kind: Kind, outcome: Outcome) -> Int {

@@ -64,10 +64,18 @@ test "evenly spaced stations cover the default cells evenly, with no stripes or 
 ) {
   survey = crossed_lines(200, sensor_spacing, source_spacing)
   columns = survey.plan.grid().columns()
-  first = survey.counts.find_where(count => count > 0) else panic("there are pairs")
-  for cell, count in survey.counts {
-    is_sampled = 0 <= cell % columns - first % columns < survey.total(:sensor, :kept)
-      and 0 <= cell / columns - first / columns < survey.total(:source, :kept)
+  (sensors, sources) =
+    (survey.total(:sensor, :kept), planned_points(survey.index.stations, :source).size)
+
+  // Where the lines cross, a source may be dropped for a sensor, so this goes by the planned
+  // counts.
+  counts = survey.unobstructed_counts
+  first = counts.find_where(count => count > 0) else panic("there are pairs")
+  for cell, count in counts {
+    is_sampled = 0 <= cell % columns - first % columns < sensors
+      and 0 <= cell / columns - first / columns < sources
     expect count == Int(is_sampled)
   }
+
+  expect survey.total(:source, :dropped) > 0 or survey.counts == counts
 }

@@ -2,7 +2,6 @@
 import csv
 import ./geometry { metres }
 import ./placement { Placement }
-import ./plan { Plan }
 import ./survey { Survey }
 
 // The staking crew's list, with a row for each station, even if it was dropped.
@@ -12,11 +11,11 @@ pub fn staking_list(survey: Survey) -> Text {
     "id", "kind", "line", "station", "status", "easting", "northing", "moved_by", "planned_easting",
     "planned_northing", "blocked_by",
   ])
-  for placement in survey.placements { writer.write_row(staking_row(survey.plan, placement)) }
+  for placement in survey.placements { writer.write_row(staking_row(survey, placement)) }
   writer.take_text()
 }
 
-fn staking_row(plan: Plan, placement: Placement) -> List<Text> {
+fn staking_row(survey: Survey, placement: Placement) -> List<Text> {
   number = placement.station.number
   planned = placement.station.planned
   [
@@ -30,7 +29,7 @@ fn staking_row(plan: Plan, placement: Placement) -> List<Text> {
     metres_or_blank(placement.distance_moved()),
     "{metres(planned.x)}",
     "{metres(planned.y)}",
-    plan.blockers(planned).join("; "),
+    survey.blocked_by(placement.station),
   ]
 }
 

@@ -120,13 +120,25 @@ def staked_place(row):
     return point(row["easting"], row["northing"])
 
 
+def sensors_too_close(rules, place, sensors):
+    """`sensors` has the place of each, by its id."""
+    return [
+        number
+        for number, other in sensors.items()
+        if abs(other[0] - place[0]) < rules.min_gap and squared_distance(place, other) < rules.min_gap**2
+    ]
+
+
 def audit_stations(rules, rows):
     assert len({row["id"] for row in rows}) == len(rows)
+    kept = {row["id"]: staked_place(row) for row in rows if (row["kind"], row["status"]) == ("sensor", "kept")}
     for row, (kind, line, station, planned) in zip(rows, rules.layout(), strict=True):
         assert row["id"] == f"{'R' if kind == 'sensor' else 'S'}{line}-{station}", row
         assert (row["kind"], row["line"], row["station"]) == (kind, str(line), str(station)), row
         assert planned_place(row) == planned, row
         blockers = [area.name for area in rules.areas if area.covers(*planned)]
+        if kind == "source" and not blockers:
+            blockers = sensors_too_close(rules, planned, kept)
         assert row["blocked_by"] == "; ".join(blockers), row
         assert row["status"] in (("moved", "dropped") if blockers else ("kept",)), row
         if row["status"] == "dropped":
