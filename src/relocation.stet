@@ -3,7 +3,7 @@ import parallel
 import ./blocking { is_blocked }
 import ./coverage { add_pairs, count_midpoints }
 import ./geometry {
-  Coordinate, Point, is_within, near_on_both_axes, reaches_add_up, squared_distance,
+  Coordinate, Point, TwoLengths, is_within, near_on_both_axes, reaches_add_up, squared_distance,
 }
 import ./layout { Station }
 import ./placement { Placement, has_nowhere_to_go, is_crowded, is_open_to, moves_keep_gap, spots }
@@ -51,9 +51,9 @@ pub fn place(plan: Plan, index: StationIndex, wanted: [Int]) -> List<Placement> 
     }
 
     if placements[i].spot is not none { continue }
-    candidates = legal_spots(plan, station, placements)
+    candidates = legal_spots(plan, station, placements, index)
     if candidates.is_empty() { continue }
-    partners = partners_in_reach(plan, station, placements)
+    partners = partners_in_reach(plan, station, placements, index)
     gains = parallel.map(candidates, spot => gain(plan, spot, partners, counts, wanted))
     spot = choose(station.planned, candidates, gains)
     add_pairs(edit counts, grid, plan.range, spot, partners)
@@ -73,16 +73,30 @@ pub fn place(plan: Plan, index: StationIndex, wanted: [Int]) -> List<Placement> 
 }
 
 // The stations of the other kind that could be in range, wherever this one ends up.
-fn partners_in_reach(plan: Plan, station: Station, placements: [Placement]) -> List<Point> {
+fn partners_in_reach(
+  plan: Plan,
+  station: Station,
+  placements: [Placement],
+  index: StationIndex,
+) -> List<Point> {
   kind = station.number.kind
   reach = plan.range + plan.lines(kind).max_move
-  standing_near(station.planned, reach, placements, placement => placement.kind() != kind)
+  standing_near(
+    plan,
+    station.planned,
+    reach,
+    placements,
+    index,
+    placement => placement.kind() != kind,
+  )
 }
 
 fn standing_near(
+  plan: Plan,
   centre: Point,
-  reach: Int,
+  reach: TwoLengths,
   placements: [Placement],
+  index: StationIndex,
   is_wanted: fn(Placement) -> Bool,
 ) -> List<Point> {
   claim every spot in result { placements.any(placement => placement.spot == spot) }
@@ -92,8 +106,11 @@ fn standing_near(
     }
   }
 
+  // The index knows where each station was planned, and none has gone farther than this from there.
+  longest_move = max(plan.sensors.max_move, plan.sources.max_move)
   var found = List<Point>()
-  for placement in placements {
+  for position in index.near(centre, reach + longest_move) {
+    placement = placements[position]
     spot = placement.spot else continue
     if is_wanted(placement) and squared_distance(centre, spot) <= reach * reach { found.push(spot) }
   }
@@ -102,7 +119,12 @@ fn standing_near(
 }
 
 // The open spots that are at least `min_gap` from every station.
-fn legal_spots(plan: Plan, station: Station, placements: [Placement]) -> List<Point> {
+fn legal_spots(
+  plan: Plan,
+  station: Station,
+  placements: [Placement],
+  index: StationIndex,
+) -> List<Point> {
   claim every spot in result {
     is_open_to(plan, station, spot) and not is_crowded(plan, spot, placements)
   }
@@ -116,7 +138,8 @@ fn legal_spots(plan: Plan, station: Station, placements: [Placement]) -> List<Po
   if open.is_empty() { return [] }
 
   max_move = plan.lines(station.number.kind).max_move
-  neighbours = standing_near(station.planned, max_move + plan.min_gap, placements, _ => true)
+  neighbours =
+    standing_near(plan, station.planned, max_move + plan.min_gap, placements, index, _ => true)
   var found = List<Point>()
   for done, spot in open {
     invariant every tried in open[..done] {

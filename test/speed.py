@@ -66,12 +66,20 @@ def slowdown_by_crossing_check(pieces):
     return run(survey(100, [coast]))[0] / run(survey(100, [path]))[0]
 
 
+def slowdown_by_sources_on_sensors():
+    """A source is 27.95 m from the sensors where its line crosses theirs, so the wider gap moves it."""
+    plan = survey(20_000, [])
+    plan["sources"]["max_move"] = 20
+    return run(plan | {"min_gap": 28})[0] / run(plan | {"min_gap": 27})[0]
+
+
 # Each has the slowdown that was measured, and the most that's allowed.
 slowdowns = {
     "a coast of 4,000 points": (slowdown_by_detail([sea(8000)], [sea(8000, 4000)]), 24),
     "a river of 4,000 points": (slowdown_by_detail([river(8000)], [river(8000, 4000)]), 9),
     "checking 200,000 edges for crossings": (slowdown_by_crossing_check(200_000), 4),
     "5,000 areas elsewhere": (slowdown_by_detail([sea(8000)], wells(5000) + [sea(8000)]), 15),
+    "20,000 sources moved off sensors": (slowdown_by_sources_on_sensors(), 10),
     "half of 120,000 stations dropped": (run(survey(20_000, [sea(20_000)]))[0] / run(survey(20_000, []))[0], 12),
 }
 for case, (measured, limit) in slowdowns.items():
