@@ -2,7 +2,7 @@
 import ./blocking { may_stay }
 import ./geometry { Point, is_within, squared_distance }
 import ./layout { Station }
-import ./plan { Kind, Plan }
+import ./plan { Kind, Lines, Plan }
 
 pub type Outcome = kept | moved | dropped
 
@@ -44,11 +44,27 @@ pub spec fn moves_keep_gap(placements: [Placement], gap: Int) -> Bool {
   }
 }
 
-// Whether the station could move to this spot, if no other station were in the way.
-pub spec fn is_open_to(plan: Plan, station: Station, spot: Point) -> Bool {
+// The spots that a station tries: its lattice, and failing that, the ends of its rows and columns.
+pub type Search = lattice | ends
+
+// Whether the search takes in the spot that's this far from the planned place.
+pub spec fn Search.has(self, lines: Lines, east: Int, north: Int) -> Bool {
+  match self {
+    :lattice => east % lines.search_step == 0 and north % lines.search_step == 0
+    :ends => is_end(lines, east, north) or is_end(lines, north, east)
+  }
+}
+
+// The row or column is whole steps away, and one more centimetre along it would be out of reach.
+pub spec fn is_end(lines: Lines, along: Int, across: Int) -> Bool {
+  across % lines.search_step == 0
+    and (along.abs() + 1) * (along.abs() + 1) + across * across > lines.max_move * lines.max_move
+}
+
+// Whether the search could move the station to this spot, if no other station were in the way.
+pub spec fn is_open_to(plan: Plan, station: Station, search: Search, spot: Point) -> Bool {
   lines = plan.lines(station.number.kind)
-  (spot.x - station.planned.x) % lines.search_step == 0
-    and (spot.y - station.planned.y) % lines.search_step == 0
+  search.has(lines, spot.x - station.planned.x, spot.y - station.planned.y)
     and is_within(station.planned, spot, lines.max_move)
     and plan.allows(spot)
 }
@@ -56,7 +72,7 @@ pub spec fn is_open_to(plan: Plan, station: Station, spot: Point) -> Bool {
 // Whether every spot that's open to the station is too near one of those that are standing.
 pub spec fn has_nowhere_to_go(plan: Plan, station: Station, placements: [Placement]) -> Bool {
   every spot: Point {
-    if is_open_to(plan, station, spot) { is_crowded(plan, spot, placements) }
+    if is_open_to(plan, station, :lattice, spot) or is_open_to(plan, station, :ends, spot) { is_crowded(plan, spot, placements) }
   }
 }
 

@@ -126,11 +126,13 @@ fn legal_spots(
   index: StationIndex,
 ) -> List<Point> {
   claim every spot in result {
-    is_open_to(plan, station, spot) and not is_crowded(plan, spot, placements)
+    is_open_to(plan, station, :lattice, spot) and not is_crowded(plan, spot, placements)
   }
 
   claim every spot: Point {
-    if is_open_to(plan, station, spot) { result.has(spot) or is_crowded(plan, spot, placements) }
+    if is_open_to(plan, station, :lattice, spot) {
+      result.has(spot) or is_crowded(plan, spot, placements)
+    }
   }
 
   // A station that's deep in a lake is spared the search for neighbours.
@@ -165,9 +167,9 @@ fn legal_spots(
 
 // Tries a square lattice around the planned place, from south to north and then west to east.
 fn open_spots(plan: Plan, station: Station) -> List<Point> {
-  claim every spot in result { is_open_to(plan, station, spot) }
+  claim every spot in result { is_open_to(plan, station, :lattice, spot) }
   claim every spot: Point {
-    if is_open_to(plan, station, spot) { result.has(spot) }
+    if is_open_to(plan, station, :lattice, spot) { result.has(spot) }
   }
 
   planned = station.planned
@@ -177,32 +179,34 @@ fn open_spots(plan: Plan, station: Station) -> List<Point> {
   eastings = lattice(planned.x, lines, bounds.west, bounds.east)
   northings = lattice(planned.y, lines, bounds.south, bounds.north)
   prove every spot: Point {
-    if is_open_to(plan, station, spot) { eastings.has(spot.x) and northings.has(spot.y) }
+    if is_open_to(plan, station, :lattice, spot) { eastings.has(spot.x) and northings.has(spot.y) }
   } by {
     near_on_both_axes(planned, spot, lines.max_move)
   }
 
   var found = List<Point>()
   for row, y in northings {
-    invariant every spot in found { is_open_to(plan, station, spot) }
+    invariant every spot in found { is_open_to(plan, station, :lattice, spot) }
 
     // Each open spot that has been tried was found.
     invariant every spot: Point {
-      if is_open_to(plan, station, spot) and northings[..row].has(spot.y) { found.has(spot) }
+      if is_open_to(plan, station, :lattice, spot) and northings[..row].has(spot.y) {
+        found.has(spot)
+      }
     }
 
     for column, x in eastings {
-      invariant every spot in found { is_open_to(plan, station, spot) }
+      invariant every spot in found { is_open_to(plan, station, :lattice, spot) }
       invariant every spot: Point {
         is_tried = northings[..row].has(spot.y) or (spot.y == y and eastings[..column].has(spot.x))
-        if is_open_to(plan, station, spot) and is_tried { found.has(spot) }
+        if is_open_to(plan, station, :lattice, spot) and is_tried { found.has(spot) }
       }
 
       spot = Point { x, y }
       if is_within(planned, spot, lines.max_move) and not nearby.any(area => area.covers(spot)) {
         prove bounds.has(spot)
         prove plan.allows(spot)
-        prove is_open_to(plan, station, spot)
+        prove is_open_to(plan, station, :lattice, spot)
         found.push(spot)
       }
     }

@@ -96,12 +96,16 @@ fn model_spots(plan: Plan, stations: [Station]) -> List<Point?> {
     if standing[i] is not none { continue }
     counts = model_counts(plan, stations, standing)
     lines = plan.lines(station.number.kind)
-    var options = List<(Int, Int, Point)>()
+    var on_lattice = List<(Int, Int, Point)>(), at_ends = List<(Int, Int, Point)>()
     for y in plan.bounds.south..=plan.bounds.north {
       for x in plan.bounds.west..=plan.bounds.east {
         (east, north) = (x - station.planned.x, y - station.planned.y)
         distance = east * east + north * north
-        if east % lines.search_step != 0 or north % lines.search_step != 0 { continue }
+        (is_in_column, is_in_row) = (east % lines.search_step == 0, north % lines.search_step == 0)
+        is_on_lattice = is_in_row and is_in_column
+        is_at_end = (is_in_row and (east.abs() + 1).pow(2) + north.pow(2) > lines.max_move.pow(2))
+          or (is_in_column and east.pow(2) + (north.abs() + 1).pow(2) > lines.max_move.pow(2))
+        if not is_on_lattice and not is_at_end { continue }
         if distance > lines.max_move.pow(2) or not plan.allows(at(x, y)) { continue }
         if standing.any(
           other => other is some(p) and (p.x - x).pow(2) + (p.y - y).pow(2) < plan.min_gap.pow(2)
@@ -115,10 +119,12 @@ fn model_spots(plan: Plan, stations: [Station]) -> List<Point?> {
           worth += ((wanted[cell] - counts[cell]) * 1024).ceil_div(wanted[cell]).pow(2)
         }
 
-        options.push((distance, -worth, at(x, y)))
+        if is_on_lattice { on_lattice.push((distance, -worth, at(x, y))) }
+        if is_at_end { at_ends.push((distance, -worth, at(x, y))) }
       }
     }
 
+    var options = if on_lattice.is_empty() { at_ends } else { on_lattice }
     best = options.map(option => -option.1).max() else continue
     options.retain(option => -option.1 * 20 >= best * 19)
     standing[i] = options.sorted_by(option => (option.0, option.1))[0].2

@@ -82,7 +82,7 @@ pub type Survey {
       }
     }
   }
-  // A station is only dropped if no spot on its lattice is legal.
+  // A station is only dropped if no spot on its lattice, and no end of a row or column, is legal.
   claim every placement in @placements {
     if placement.spot is none { has_nowhere_to_go(@plan, placement.station, @placements) }
   }

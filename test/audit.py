@@ -166,6 +166,8 @@ def audit_room(rules, rows):
         ]
         offsets = range(-(limit // step) * step, limit + 1, step)
         lattice = [(x + u, y + v) for u in offsets for v in offsets if u * u + v * v <= limit**2]
+        chords = [(u, sign * math.isqrt(limit**2 - u * u)) for u in offsets for sign in (-1, 1)]
+        ends = [(x + u, y + v) for u, v in chords] + [(x + v, y + u) for u, v in chords]
 
         def is_free(spot):
             return rules.allows(*spot) and all(
@@ -173,9 +175,11 @@ def audit_room(rules, rows):
             )
 
         if row["status"] == "moved":
-            assert staked_place(row) in lattice and is_free(staked_place(row)), row
+            spot = staked_place(row)
+            assert is_free(spot), row
+            assert spot in lattice or (spot in ends and not any(map(is_free, lattice))), row
         else:
-            assert not any(map(is_free, lattice)), row
+            assert not any(map(is_free, lattice + ends)), row
 
 
 def audit_counts(rules, rows, place, cells, column):
