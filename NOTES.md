@@ -1,10 +1,7 @@
 # Notes
 
 ## Open questions about the spec
-- **Should a station be dropped when there's legal ground between its lattice's spots?** It is now. With
-  a `max_move` of 160 m and the default step of 12.5 m, a corridor with a margin of 151 m drops the whole
-  line of sensors along it. A step of 1 m saves 1 of the example's 29. A finer second search would save
-  those without being asked, but cost time for every station that really has nowhere to go.
+None.
 
 ## Rules that must always hold
 1. The cell counts add up exactly to the number of source and sensor pairs within range.
@@ -14,8 +11,8 @@
 5. A moved station keeps its number, and no two stations share one.
 6. A dropped station is listed, and has no coordinates that the crew could stake by mistake.
 7. The map is true to its stated scale, and shows the design's own counts, areas and stations.
-8. A moved station keeps `min_gap` from every other, and one is dropped only if no spot on its lattice
-   is legal.
+8. A moved station keeps `min_gap` from every other, and one is dropped only if no spot on its lattice,
+   and no end of a row or column, is legal.
 9. A polygon gets the warning that it crosses itself just if it does.
 10. No source stands less than `min_gap` from a sensor, whether either has moved or not.
 

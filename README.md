@@ -61,9 +61,15 @@ nothing.
 
 A blocked station tries a square lattice of spots within `max_move`. Each legal one is scored by the
 cells that it would sample, and a cell is worth more the further it has fallen below its count with no
-obstacles. The station takes the nearest spot that scores at least 95% of the best. If no spot on the
-lattice is legal, it's dropped, so a smaller `search_step` may save one that just misses. Stations move
-one at a time, which gives a good design but not always the best possible one.
+obstacles. The station takes the nearest spot that scores at least 95% of the best.
+
+If no spot on the lattice is legal, it tries the ends of the lattice's rows and columns, and chooses
+among those in the same way. A row or column lies a whole number of `search_step`s from the planned
+place, and its ends are its farthest whole centimetres within `max_move`. An end beyond the bounds is
+passed over. If no end is legal either, the station is dropped. A narrow gap between spots can still be
+missed, so a smaller `search_step` may save it.
+
+Stations move one at a time, which gives a good design but not always the best possible one.
 
 On four cores, the example takes a fraction of a second. A survey of 20 km by 20 km, with 160,000
 stations, 1,000 obstacles and 380 million pairs, takes about a minute and 200 MB.

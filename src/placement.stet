@@ -72,7 +72,9 @@ pub spec fn is_open_to(plan: Plan, station: Station, search: Search, spot: Point
 // Whether every spot that's open to the station is too near one of those that are standing.
 pub spec fn has_nowhere_to_go(plan: Plan, station: Station, placements: [Placement]) -> Bool {
   every spot: Point {
-    if is_open_to(plan, station, :lattice, spot) or is_open_to(plan, station, :ends, spot) { is_crowded(plan, spot, placements) }
+    if is_open_to(plan, station, :lattice, spot) or is_open_to(plan, station, :ends, spot) {
+      is_crowded(plan, spot, placements)
+    }
   }
 }
 

@@ -1,5 +1,6 @@
 // Moves each blocked station to the nearby legal spot that best fills thin coverage.
 import parallel
+import ./areas { Area }
 import ./blocking { is_blocked }
 import ./coverage { add_pairs, count_midpoints }
 import ./geometry {
@@ -118,7 +119,8 @@ fn standing_near(
   found
 }
 
-// The open spots that are at least `min_gap` from every station.
+// The legal spots on the station's lattice, or if there's none, at the ends of its rows and
+// columns.
 fn legal_spots(
   plan: Plan,
   station: Station,
@@ -126,17 +128,36 @@ fn legal_spots(
   index: StationIndex,
 ) -> List<Point> {
   claim every spot in result {
-    is_open_to(plan, station, :lattice, spot) and not is_crowded(plan, spot, placements)
+    (is_open_to(plan, station, :lattice, spot) or is_open_to(plan, station, :ends, spot))
+      and not is_crowded(plan, spot, placements)
   }
 
   claim every spot: Point {
-    if is_open_to(plan, station, :lattice, spot) {
-      result.has(spot) or is_crowded(plan, spot, placements)
+    if is_open_to(plan, station, :lattice, spot) and not is_crowded(plan, spot, placements) {
+      result.has(spot) and every other in result { is_open_to(plan, station, :lattice, other) }
     }
   }
 
+  claim if result.is_empty() { has_nowhere_to_go(plan, station, placements) }
+
+  nearby = plan.areas_near(station.planned, plan.lines(station.number.kind).max_move)
+  on_lattice = uncrowded(plan, station, open_spots(plan, station, nearby), placements, index)
+  if not on_lattice.is_empty() { return on_lattice }
+  uncrowded(plan, station, open_ends(plan, station, nearby), placements, index)
+}
+
+// Those of the open spots that are at least `min_gap` from every station.
+fn uncrowded(
+  plan: Plan,
+  station: Station,
+  open: [Point],
+  placements: [Placement],
+  index: StationIndex,
+) -> List<Point> {
+  claim every spot in result { open.has(spot) and not is_crowded(plan, spot, placements) }
+  claim every spot in open { result.has(spot) or is_crowded(plan, spot, placements) }
+
   // A station that's deep in a lake is spared the search for neighbours.
-  open = open_spots(plan, station)
   if open.is_empty() { return [] }
 
   max_move = plan.lines(station.number.kind).max_move
@@ -165,8 +186,8 @@ fn legal_spots(
   found
 }
 
-// Tries a square lattice around the planned place, from south to north and then west to east.
-fn open_spots(plan: Plan, station: Station) -> List<Point> {
+// Tries a square lattice around the planned place.
+fn open_spots(plan: Plan, station: Station, nearby: [Area]) -> List<Point> {
   claim every spot in result { is_open_to(plan, station, :lattice, spot) }
   claim every spot: Point {
     if is_open_to(plan, station, :lattice, spot) { result.has(spot) }
@@ -174,7 +195,6 @@ fn open_spots(plan: Plan, station: Station) -> List<Point> {
 
   planned = station.planned
   lines = plan.lines(station.number.kind)
-  nearby = plan.areas_near(planned, lines.max_move)
   bounds = plan.bounds
   eastings = lattice(planned.x, lines, bounds.west, bounds.east)
   northings = lattice(planned.y, lines, bounds.south, bounds.north)
@@ -212,6 +232,50 @@ fn open_spots(plan: Plan, station: Station) -> List<Point> {
     }
   }
 
+  found
+}
+
+// Tries both ends of each of the lattice's rows and columns. A spot may be in the result twice.
+fn open_ends(plan: Plan, station: Station, nearby: [Area]) -> List<Point> {
+  claim every spot in result { is_open_to(plan, station, :ends, spot) }
+  claim every spot: Point {
+    if is_open_to(plan, station, :ends, spot) { result.has(spot) }
+  }
+
+  planned = station.planned
+  lines = plan.lines(station.number.kind)
+  bounds = plan.bounds
+  var found = List<Point>()
+  for y in lattice(planned.y, lines, bounds.south, bounds.north) {
+    for x in ends(planned.x, y - planned.y, lines, bounds.west, bounds.east) {
+      found.push(Point { x, y })
+    }
+  }
+
+  for x in lattice(planned.x, lines, bounds.west, bounds.east) {
+    for y in ends(planned.y, x - planned.x, lines, bounds.south, bounds.north) {
+      found.push(Point { x, y })
+    }
+  }
+
+  found.filter(spot => not nearby.any(area => area.covers(spot)))
+}
+
+// The farthest coordinates in reach along a row or column that's `across` from the planned place.
+// One that's beyond `low` or `high` is left out.
+fn ends(
+  planned: Coordinate,
+  across: Int,
+  lines: Lines,
+  low: Coordinate,
+  high: Coordinate,
+) -> List<Coordinate> {
+  require low <= planned <= high, across.abs() <= lines.max_move
+
+  along = (lines.max_move * lines.max_move - across * across).isqrt()
+  var found = List<Coordinate>()
+  if planned - along >= low { found.push(planned - along) }
+  if planned + along <= high { found.push(planned + along) }
   found
 }
 
@@ -260,7 +324,8 @@ fn need(count: Int, wanted: Int) -> Int {
   missing * missing
 }
 
-// Returns the nearest candidate whose gain is good enough, and among those the one with most gain.
+// Returns the nearest candidate whose gain is good enough. Ties go to more gain, then south, then
+// west.
 fn choose(planned: Point, candidates: [Point], gains: [Int]) -> Point {
   require gains.size == candidates.size, not candidates.is_empty()
   claim candidates.has(result)
@@ -269,9 +334,14 @@ fn choose(planned: Point, candidates: [Point], gains: [Int]) -> Point {
   var chosen = gains.find(best) else panic("the best gain is one of the gains")
   for i, spot in candidates {
     if gains[i] * 100 < best * good_enough_percent { continue }
-    rank = (squared_distance(planned, spot), -gains[i])
-    if rank < (squared_distance(planned, candidates[chosen]), -gains[chosen]) { chosen = i }
+    if rank(planned, spot, gains[i]) < rank(planned, candidates[chosen], gains[chosen]) {
+      chosen = i
+    }
   }
 
   candidates[chosen]
+}
+
+fn rank(planned: Point, spot: Point, spot_gain: Int) -> (Int, Int, Int, Int) {
+  (squared_distance(planned, spot), -spot_gain, spot.y, spot.x)
 }

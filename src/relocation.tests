@@ -23,6 +23,25 @@ test "a station never leaves the survey" {
   expect spot_of(field_with(yard), "S2-1") is none
 }
 
+test "a row's ends are its farthest centimetres in reach, and aren't pulled into the bounds" {
+  lines = Lines { line_spacing: 1, station_spacing: 1, max_move: 16_000, search_step: 1250 }
+  expect ends(0, 5000, lines, -15_198, 15_198) == [-15_198, 15_198]
+  expect ends(0, 5000, lines, -15_197, 20_000) == [15_198]
+  expect ends(0, -16_000, lines, 0, 0).has(0)
+}
+
+// S2-8 is planned at (280, 300). With a step of 40, its lattice has four other spots, and the
+// sources beside it stand on those to the north and south.
+test "a station tries the ends if its lattice's open spots are crowded, and not if one is legal" {
+  var plan = field_with(areas.circle("Rock", at(280, 300), 1))
+  plan.sources.search_step = 40
+  expect spot_of(plan, "S2-8") == at(240, 300) or spot_of(plan, "S2-8") == at(320, 300)
+
+  plan.forbidden.push(areas.corridor("Ditch", [at(240, 300), at(320, 300)], 1))
+  moved = spot_of(plan, "S2-8") else panic("dropped")
+  expect squared_distance(moved, at(280, 300)) == 50 * 50
+}
+
 test "a station goes farther to fill a hole, and to the nearest spot if nothing is thin" {
   plan = field_with(areas.circle("Rock", at(100, 100), 3))
   stations = StationIndex([
@@ -41,6 +60,10 @@ test "a move has to gain more than a twentieth to beat a shorter one" {
   expect choose(at(0, 0), candidates, [100, 95, 0]) == at(1, 0)
   expect choose(at(0, 0), candidates, [100, 94, 0]) == at(9, 0)
   expect choose(at(0, 0), candidates, [100, 95, 96]) == at(0, 1)
+}
+
+test "a tie goes south and then west, in whatever order the spots come" {
+  expect choose(at(0, 0), [at(-5, 0), at(3, -4), at(-3, -4), at(0, 5)], [7, 7, 7, 7]) == at(-3, -4)
 }
 
 test "a hole matters more than two cells that are half full, however large the counts" {

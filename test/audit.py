@@ -326,6 +326,8 @@ def generated_plan(seed):
 
 example = pathlib.Path(__file__).parent.parent / "examples" / "quebrada.json"
 assert audit(json.loads(example.read_text(encoding="utf-8"))) == set(STATUSES)
+(saved,) = (row for row in read_rows("out/stations.csv") if row["id"] == "R8-24")
+assert (saved["easting"], saved["northing"]) == ("513232.23", "7432482.00"), saved
 assert audit(large_plan()) == set(STATUSES)
 
 seen = collections.Counter()
