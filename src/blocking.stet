@@ -1,5 +1,5 @@
 // What keeps a station from standing where it was planned.
-import ./geometry { squared_distance }
+import ./geometry { near_on_both_axes, squared_distance }
 import ./layout { Station }
 import ./plan { Plan }
 import ./station_index { StationIndex }
@@ -32,7 +32,24 @@ pub fn blockers(plan: Plan, station: Station, index: StationIndex) -> List<Text>
 // The kept sensors that are less than `min_gap` from a source. Their lines are numbered from south
 // to north, so the index gives them in the order of their numbers.
 fn sensors_in_the_way(plan: Plan, station: Station, index: StationIndex) -> List<Station> {
+  claim every other in result {
+    index.stations.has(other) and gives_way(plan, station, other)
+  }
+
+  claim every other in index.stations {
+    if gives_way(plan, station, other) { result.has(other) }
+  }
+
   if station.number.kind == :sensor { return [] }
+  prove every other in index.stations {
+    if gives_way(plan, station, other) {
+      (other.planned.x - station.planned.x).abs() <= plan.min_gap
+        and (other.planned.y - station.planned.y).abs() <= plan.min_gap
+    }
+  } by {
+    near_on_both_axes(station.planned, other.planned, plan.min_gap)
+  }
+
   var found = List<Station>()
   for position in index.near(station.planned, plan.min_gap) {
     other = index.stations[position]

@@ -21,7 +21,7 @@ pub spec fn Placement.obeys(self, plan: Plan, stations: [Station]) -> Bool {
   planned = @station.planned
   if may_stay(plan, @station, stations) { return @spot == planned }
   spot = @spot else return true
-  plan.allows(spot) and is_within(planned, spot, plan.lines(@kind()).max_move)
+  spot != planned and plan.allows(spot) and is_within(planned, spot, plan.lines(@kind()).max_move)
 }
 
 // Whether a station is standing less than `gap` from the point.
@@ -44,6 +44,39 @@ pub spec fn moves_keep_gap(placements: [Placement], gap: Int) -> Bool {
   }
 }
 
+// No source stands less than `gap` from a sensor, whether either has moved or not.
+pub spec fn kinds_keep_gap(placements: [Placement], gap: Int) -> Bool {
+  every source in placements {
+    every sensor in placements {
+      if source.kind() == :source and sensor.kind() == :sensor and source.spot is some(spot) {
+        not sensor.crowds(spot, gap)
+      }
+    }
+  }
+}
+
+// A source that's too close to a kept sensor isn't kept, and any other pair has one that moved.
+pub proof fn kinds_are_apart(plan: Plan, stations: [Station], placements: [Placement]) {
+  require placements.size == stations.size, moves_keep_gap(placements, plan.min_gap)
+  require every i, placement in placements {
+    placement.station == stations[i] and placement.obeys(plan, stations)
+  }
+
+  claim kinds_keep_gap(placements, plan.min_gap)
+
+  prove every source in placements {
+    every sensor in placements {
+      if source.kind() == :source and sensor.kind() == :sensor and source.spot is some(spot) {
+        not sensor.crowds(spot, plan.min_gap)
+      }
+    }
+  } by {
+    if source.spot is some(a) and sensor.spot is some(b) {
+      prove squared_distance(a, b) == squared_distance(b, a)
+    }
+  }
+}
+
 // The spots that a station tries: its lattice, and failing that, the ends of its rows and columns.
 pub type Search = lattice | ends
 
@@ -55,10 +88,17 @@ pub spec fn Search.has(self, lines: Lines, east: Int, north: Int) -> Bool {
   }
 }
 
-// The row or column is whole steps away, and one more centimetre along it would be out of reach.
+// Whether a spot ends the row or column that's `across` from the planned place.
 pub spec fn is_end(lines: Lines, along: Int, across: Int) -> Bool {
   across % lines.search_step == 0
-    and (along.abs() + 1) * (along.abs() + 1) + across * across > lines.max_move * lines.max_move
+    and across.abs() <= lines.max_move
+    and is_farthest(lines, along, across)
+}
+
+// It's within reach, and one more centimetre along wouldn't be.
+pub spec fn is_farthest(lines: Lines, along: Int, across: Int) -> Bool {
+  room = lines.max_move * lines.max_move - across * across
+  along * along <= room < (along.abs() + 1) * (along.abs() + 1)
 }
 
 // Whether the search could move the station to this spot, if no other station were in the way.

@@ -4,10 +4,13 @@ import ./areas { Area }
 import ./blocking { is_blocked }
 import ./coverage { add_pairs, count_midpoints }
 import ./geometry {
-  Coordinate, Point, TwoLengths, is_within, near_on_both_axes, reaches_add_up, squared_distance,
+  Coordinate, Point, Rectangle, TwoLengths, began_nearby, is_within, near_on_both_axes,
+  reaches_add_up, squared_distance,
 }
 import ./layout { Station }
-import ./placement { Placement, has_nowhere_to_go, is_crowded, is_open_to, moves_keep_gap, spots }
+import ./placement {
+  Placement, has_nowhere_to_go, is_crowded, is_end, is_farthest, is_open_to, moves_keep_gap, spots,
+}
 import ./plan { Lines, Plan }
 import ./station_index { StationIndex }
 
@@ -43,6 +46,8 @@ pub fn place(plan: Plan, index: StationIndex, wanted: [Int]) -> List<Placement> 
 
   // Each move is counted at once, so that the next station goes to what's still thin.
   for i, station in stations {
+    invariant is_indexed(plan, placements, index)
+
     // A new spot is checked against all that are standing, including those that moved before it.
     invariant moves_keep_gap(placements, plan.min_gap)
 
@@ -73,6 +78,25 @@ pub fn place(plan: Plan, index: StationIndex, wanted: [Int]) -> List<Placement> 
   placements
 }
 
+// Whether the index can find these placements, as each is within one move of its station there.
+spec fn is_indexed(plan: Plan, placements: [Placement], index: StationIndex) -> Bool {
+  placements.size == index.stations.size and every i, placement in placements {
+    placement.station == index.stations[i]
+      and if placement.spot is some(spot) {
+        is_within(placement.station.planned, spot, plan.lines(placement.kind()).max_move)
+      }
+  }
+}
+
+// Whether these areas forbid just what the plan's do, as far as the station can reach.
+spec fn are_all_in_reach(plan: Plan, station: Station, nearby: [Area]) -> Bool {
+  every spot: Point {
+    if is_within(station.planned, spot, plan.lines(station.number.kind).max_move) {
+      nearby.any(area => area.covers(spot)) == plan.forbidden.any(area => area.covers(spot))
+    }
+  }
+}
+
 // The stations of the other kind that could be in range, wherever this one ends up.
 fn partners_in_reach(
   plan: Plan,
@@ -80,6 +104,8 @@ fn partners_in_reach(
   placements: [Placement],
   index: StationIndex,
 ) -> List<Point> {
+  proved require is_indexed(plan, placements, index)
+
   kind = station.number.kind
   reach = plan.range + plan.lines(kind).max_move
   standing_near(
@@ -100,6 +126,7 @@ fn standing_near(
   index: StationIndex,
   is_wanted: fn(Placement) -> Bool,
 ) -> List<Point> {
+  proved require is_indexed(plan, placements, index)
   claim every spot in result { placements.any(placement => placement.spot == spot) }
   claim every placement in placements {
     if placement.spot is some(spot) and is_wanted(placement) {
@@ -109,8 +136,25 @@ fn standing_near(
 
   // The index knows where each station was planned, and none has gone farther than this from there.
   longest_move = max(plan.sensors.max_move, plan.sources.max_move)
+  positions = index.near(centre, reach + longest_move)
+  prove every i, placement in placements {
+    if placement.spot is some(spot) and squared_distance(centre, spot) <= reach * reach {
+      positions.has(i)
+    }
+  } by {
+    if placement.spot is some(spot) {
+      began_nearby(
+        centre,
+        placement.station.planned,
+        spot,
+        reach,
+        plan.lines(placement.kind()).max_move,
+      )
+    }
+  }
+
   var found = List<Point>()
-  for position in index.near(centre, reach + longest_move) {
+  for position in positions {
     placement = placements[position]
     spot = placement.spot else continue
     if is_wanted(placement) and squared_distance(centre, spot) <= reach * reach { found.push(spot) }
@@ -127,6 +171,7 @@ fn legal_spots(
   placements: [Placement],
   index: StationIndex,
 ) -> List<Point> {
+  proved require is_indexed(plan, placements, index)
   claim every spot in result {
     (is_open_to(plan, station, :lattice, spot) or is_open_to(plan, station, :ends, spot))
       and not is_crowded(plan, spot, placements)
@@ -154,6 +199,11 @@ fn uncrowded(
   placements: [Placement],
   index: StationIndex,
 ) -> List<Point> {
+  proved require is_indexed(plan, placements, index)
+  proved require every spot in open {
+    is_within(station.planned, spot, plan.lines(station.number.kind).max_move)
+  }
+
   claim every spot in result { open.has(spot) and not is_crowded(plan, spot, placements) }
   claim every spot in open { result.has(spot) or is_crowded(plan, spot, placements) }
 
@@ -188,6 +238,7 @@ fn uncrowded(
 
 // Tries a square lattice around the planned place.
 fn open_spots(plan: Plan, station: Station, nearby: [Area]) -> List<Point> {
+  proved require are_all_in_reach(plan, station, nearby)
   claim every spot in result { is_open_to(plan, station, :lattice, spot) }
   claim every spot: Point {
     if is_open_to(plan, station, :lattice, spot) { result.has(spot) }
@@ -237,6 +288,7 @@ fn open_spots(plan: Plan, station: Station, nearby: [Area]) -> List<Point> {
 
 // Tries both ends of each of the lattice's rows and columns. A spot may be in the result twice.
 fn open_ends(plan: Plan, station: Station, nearby: [Area]) -> List<Point> {
+  proved require are_all_in_reach(plan, station, nearby)
   claim every spot in result { is_open_to(plan, station, :ends, spot) }
   claim every spot: Point {
     if is_open_to(plan, station, :ends, spot) { result.has(spot) }
@@ -244,21 +296,52 @@ fn open_ends(plan: Plan, station: Station, nearby: [Area]) -> List<Point> {
 
   planned = station.planned
   lines = plan.lines(station.number.kind)
-  bounds = plan.bounds
-  var found = List<Point>()
-  for y in lattice(planned.y, lines, bounds.south, bounds.north) {
-    for x in ends(planned.x, y - planned.y, lines, bounds.west, bounds.east) {
-      found.push(Point { x, y })
-    }
-  }
-
-  for x in lattice(planned.x, lines, bounds.west, bounds.east) {
-    for y in ends(planned.y, x - planned.x, lines, bounds.south, bounds.north) {
-      found.push(Point { x, y })
-    }
-  }
-
+  found = row_ends(planned, lines, plan.bounds) + column_ends(planned, lines, plan.bounds)
   found.filter(spot => not nearby.any(area => area.covers(spot)))
+}
+
+fn row_ends(planned: Point, lines: Lines, bounds: Rectangle) -> List<Point> {
+  claim every spot: Point {
+    result.has(spot) == (bounds.has(spot) and is_end(lines, spot.x - planned.x, spot.y - planned.y))
+  }
+
+  northings = lattice(planned.y, lines, bounds.south, bounds.north)
+  var found = List<Point>()
+  for row, y in northings {
+    invariant every spot: Point {
+      found.has(spot)
+        == (northings[..row].has(spot.y)
+          and bounds.has(spot)
+          and is_farthest(lines, spot.x - planned.x, spot.y - planned.y))
+    }
+
+    eastings = ends(planned.x, y - planned.y, lines, bounds.west, bounds.east)
+    found.append(eastings.map(x => Point { x, y }))
+  }
+
+  found
+}
+
+fn column_ends(planned: Point, lines: Lines, bounds: Rectangle) -> List<Point> {
+  claim every spot: Point {
+    result.has(spot) == (bounds.has(spot) and is_end(lines, spot.y - planned.y, spot.x - planned.x))
+  }
+
+  eastings = lattice(planned.x, lines, bounds.west, bounds.east)
+  var found = List<Point>()
+  for column, x in eastings {
+    invariant every spot: Point {
+      found.has(spot)
+        == (eastings[..column].has(spot.x)
+          and bounds.has(spot)
+          and is_farthest(lines, spot.y - planned.y, spot.x - planned.x))
+    }
+
+    northings = ends(planned.y, x - planned.x, lines, bounds.south, bounds.north)
+    found.append(northings.map(y => Point { x, y }))
+  }
+
+  found
 }
 
 // The farthest coordinates in reach along a row or column that's `across` from the planned place.
@@ -271,6 +354,13 @@ fn ends(
   high: Coordinate,
 ) -> List<Coordinate> {
   require low <= planned <= high, across.abs() <= lines.max_move
+  claim every end in result {
+    low <= end <= high and is_farthest(lines, end - planned, across)
+  }
+
+  claim every end in low..=high {
+    if is_farthest(lines, end - planned, across) { result.has(end) }
+  }
 
   along = (lines.max_move * lines.max_move - across * across).isqrt()
   var found = List<Coordinate>()
@@ -288,7 +378,9 @@ fn lattice(
 ) -> List<Coordinate> {
   require low <= planned <= high
   claim every step in result {
-    (step - planned) % lines.search_step == 0 and low <= step <= high
+    (step - planned) % lines.search_step == 0
+      and low <= step <= high
+      and (step - planned).abs() <= lines.max_move
   }
 
   claim every step in low..=high {

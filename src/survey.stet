@@ -4,7 +4,9 @@ import ./blocking
 import ./coverage { count_midpoints, pairs_in_cell, pairs_in_range }
 import ./geometry { Point, is_within }
 import ./layout { Station, has_room, lay_out, planned_points }
-import ./placement { Outcome, Placement, has_nowhere_to_go, moves_keep_gap, spots }
+import ./placement {
+  Outcome, Placement, has_nowhere_to_go, kinds_are_apart, kinds_keep_gap, moves_keep_gap, spots,
+}
 import ./plan { Kind, Plan }
 import ./rays { Ray }
 import ./relocation
@@ -75,13 +77,7 @@ pub type Survey {
   // A moved station keeps its distance from every other.
   claim moves_keep_gap(@placements, @plan.min_gap)
   // No source stands too close to a sensor, whether either has moved or not.
-  claim every source in @placements {
-    every sensor in @placements {
-      if source.kind() == :source and sensor.kind() == :sensor and source.spot is some(spot) {
-        not sensor.crowds(spot, @plan.min_gap)
-      }
-    }
-  }
+  claim kinds_keep_gap(@placements, @plan.min_gap)
   // A station is only dropped if no spot on its lattice, and no end of a row or column, is legal.
   claim every placement in @placements {
     if placement.spot is none { has_nowhere_to_go(@plan, placement.station, @placements) }
@@ -135,10 +131,18 @@ pub fn design(plan: Plan) -> Survey {
   placements = relocation.place(plan, index, unobstructed_counts)
   counts = count_midpoints(grid, plan.range, spots(placements, :source), spots(placements, :sensor))
 
+  proof kinds_are_apart(plan, stations, placements)
+
   // Placing keeps the stations, so the first count was taken where these placements were planned.
   prove placements.map(placement => placement.station) == stations
   prove planned(placements, :source) == planned_points(stations, :source)
   prove planned(placements, :sensor) == planned_points(stations, :sensor)
+  prove every j in 0..placements.size {
+    every i in 0..j {
+      placements[i].station.number.is_before(placements[j].station.number)
+    }
+  }
+
   Survey { plan, placements, counts, unobstructed_counts, index }
 }
 

@@ -201,3 +201,19 @@ pub proof fn near_on_both_axes(a: Point, b: Point, distance: Length) {
     (b.x - a.x).abs() <= distance and (b.y - a.y).abs() <= distance
   }
 }
+
+// Whatever has moved to within `reach` of the centre began in a square that's one move wider.
+pub proof fn began_nearby(
+  centre: Point,
+  start: Point,
+  end: Point,
+  reach: TwoLengths,
+  move: Length,
+) {
+  require squared_distance(centre, end) <= reach * reach, is_within(start, end, move)
+  claim (start.x - centre.x).abs() <= reach + move and (start.y - centre.y).abs() <= reach + move
+
+  near_on_both_axes(start, end, move)
+  root_keeps_order(centre.x - end.x, reach)
+  root_keeps_order(centre.y - end.y, reach)
+}
