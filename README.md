@@ -95,6 +95,9 @@ Proved for every design that the program finishes:
 - Every station is in the design under its own number, even if it moved or was dropped. No two share a
   number, and no two numbers are written alike.
 
+Proved for every area: it's found to cross itself just if it's a polygon with two edges that pass through
+each other, at a point that's an end of neither. Printing the warning for it is only tested.
+
 Only tested:
 - Reading the plan, and its defaults.
 - Which of its legal spots a station picks, and so that moves favour thin coverage. That's compared

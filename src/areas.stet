@@ -2,7 +2,8 @@
 part proofs/areas
 
 import ./geometry {
-  Length, Point, Rectangle, found_spot_is_near, is_near_segment, is_near_spot, is_within,
+  Length, Point, Rectangle, cross_at, crossing_is_found, crossing_joins_boxes, crossing_spot,
+  found_crossing_is_real, found_spot_is_near, is_near_segment, is_near_spot, is_within,
   max_centimetres, near_spot_is_found, near_spot_is_near_box, nearest_spot, segments_cross, side_of,
 }
 import ./rays { Ray }
@@ -201,9 +202,27 @@ pub fn Area.reaches(self, bounds: Rectangle) -> Bool {
 
 // Whether it's a polygon with two edges that pass through each other. Touching doesn't count.
 pub fn Area.crosses_itself(self) -> Bool {
+  claim result
+    == (@is_closed and any i in 0..@outline.size {
+      any j in 0..@outline.size { @edges_cross(i, j) }
+    })
+
   if not @is_closed { return false }
+  proof stretches_hide_no_crossing(self)
   for stretch, box in @stretch_boxes {
+    invariant every i in 0..@outline.size {
+      every j in i..@outline.size {
+        if i / stretch_size < stretch { not @edges_cross(i, j) }
+      }
+    }
+
     for other in stretch..@stretch_boxes.size {
+      invariant every i in 0..@outline.size {
+        every j in i..@outline.size {
+          if i / stretch_size == stretch and j / stretch_size < other { not @edges_cross(i, j) }
+        }
+      }
+
       if box.is_near(@stretch_boxes[other], 0) and @stretches_cross(stretch, other) { return true }
     }
   }
@@ -212,15 +231,95 @@ pub fn Area.crosses_itself(self) -> Bool {
 }
 
 fn Area.stretches_cross(self, stretch: Size, other: Size) -> Bool {
+  require stretch < @stretch_boxes.size, other < @stretch_boxes.size
+  claim result == any i in 0..@outline.size {
+    any j in 0..@outline.size {
+      i / stretch_size == stretch and j / stretch_size == other and @edges_cross(i, j)
+    }
+  }
+
+  proof stretches_hide_no_crossing(self)
   for i in stretch * stretch_size..min((stretch + 1) * stretch_size, @outline.size) {
+    invariant every done in stretch * stretch_size..i {
+      every j in 0..@outline.size {
+        if j / stretch_size == other { not @edges_cross(done, j) }
+      }
+    }
+
     (from, to) = (edge_start(@outline, @is_closed, i), @outline[i])
     if not @stretch_boxes[other].is_near(Rectangle.at(from).stretched_to(to), 0) { continue }
     for j in other * stretch_size..min((other + 1) * stretch_size, @outline.size) {
-      if segments_cross(from, to, edge_start(@outline, @is_closed, j), @outline[j]) { return true }
+      invariant every done in other * stretch_size..j { not @edges_cross(i, done) }
+
+      if segments_cross(from, to, edge_start(@outline, @is_closed, j), @outline[j]) {
+        prove @edges_cross(i, j)
+        return true
+      }
     }
   }
 
   false
+}
+
+// Wherever two edges of a polygon pass through each other, it's found to cross itself.
+pub proof fn no_crossing_is_missed(
+  shape: Area,
+  i: Size,
+  j: Size,
+  first: Int,
+  second: Int,
+  whole: Int,
+) {
+  require shape.is_closed, i < shape.outline.size, j < shape.outline.size
+  require shape.edges_cross_at(i, j, first, second, whole)
+
+  claim shape.crosses_itself()
+
+  crossing_is_found(
+    shape.edge_from(i),
+    shape.edge_to(i),
+    shape.edge_from(j),
+    shape.edge_to(j),
+    first,
+    second,
+    whole,
+  )
+  prove shape.edges_cross(i, j)
+}
+
+// And nothing else is.
+pub proof fn no_crossing_is_made_up(shape: Area) {
+  require shape.crosses_itself()
+  claim shape.is_closed and any i in 0..shape.outline.size {
+    any j in 0..shape.outline.size { shape.has_crossing(i, j) }
+  }
+
+  prove every i in 0..shape.outline.size {
+    every j in 0..shape.outline.size {
+      if shape.edges_cross(i, j) { shape.has_crossing(i, j) }
+    }
+  } by {
+    found_crossing_is_real(
+      shape.edge_from(i),
+      shape.edge_to(i),
+      shape.edge_from(j),
+      shape.edge_to(j),
+    )
+  }
+}
+
+spec fn Area.edges_cross_at(self, i: Int, j: Int, first: Int, second: Int, whole: Int) -> Bool {
+  cross_at(@edge_from(i), @edge_to(i), @edge_from(j), @edge_to(j), first, second, whole)
+}
+
+spec fn Area.has_crossing(self, i: Int, j: Int) -> Bool {
+  (first, second, whole) = crossing_spot(@edge_from(i), @edge_to(i), @edge_from(j), @edge_to(j))
+  @edges_cross_at(i, j, first, second, whole)
+}
+
+spec fn Area.edges_cross(self, i: Int, j: Int) -> Bool {
+  opaque
+  segments_cross(@edge_from(i), @edge_to(i), @edge_from(j), @edge_to(j))
 }
 
 // Whether none of the first `done` edges is near, and `winding` has the turns that they make.

@@ -60,6 +60,24 @@ pub fn is_near_segment(point: Point, from: Point, to: Point, distance: Length) -
   side * side <= i128(distance * distance) * squared_length
 }
 
+// Whether the spot that's `first` / `whole` of the way from `a` to `b` is also `second` / `whole`
+// of the way from `c` to `d`. It's an end of neither, and they don't run along each other.
+pub spec fn cross_at(
+  a: Point,
+  b: Point,
+  c: Point,
+  d: Point,
+  first: Int,
+  second: Int,
+  whole: Int,
+) -> Bool {
+  0 < first < whole
+    and 0 < second < whole
+    and whole * a.x + first * (b.x - a.x) == whole * c.x + second * (d.x - c.x)
+    and whole * a.y + first * (b.y - a.y) == whole * c.y + second * (d.y - c.y)
+    and (b.x - a.x) * (d.y - c.y) != (b.y - a.y) * (d.x - c.x)
+}
+
 // Whether the two pass through each other, at a point that's an end of neither.
 pub fn segments_cross(a: Point, b: Point, c: Point, d: Point) -> Bool {
   are_across(a, b, c, d) and are_across(c, d, a, b)

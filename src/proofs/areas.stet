@@ -162,3 +162,23 @@ proof fn odd_crossings_leave_a_turn(shape: Area, ray: Ray) {
         + 2 * edges.count(edge => ray.crossing(shape.edge_from(edge), shape.edge_to(edge)) == -1)
   }
 }
+
+// An edge only crosses another if its own box, and its stretch's, touch that of the other's
+// stretch.
+proof fn stretches_hide_no_crossing(shape: Area) {
+  claim every i in 0..shape.outline.size {
+    every j in 0..shape.outline.size {
+      if shape.edges_cross(i, j) {
+        other = shape.stretch_boxes[j / stretch_size]
+        shape.edges_cross(j, i)
+          and shape.stretch_boxes[i / stretch_size].is_near(other, 0)
+          and other.is_near(Rectangle.at(shape.edge_from(i)).stretched_to(shape.edge_to(i)), 0)
+      }
+    }
+  } by {
+    (a, b, c, d) = (shape.edge_from(i), shape.edge_to(i), shape.edge_from(j), shape.edge_to(j))
+    (box, around) = (shape.stretch_boxes[i / stretch_size], shape.stretch_boxes[j / stretch_size])
+    crossing_joins_boxes(a, b, c, d, box, around)
+    crossing_joins_boxes(a, b, c, d, Rectangle.at(a).stretched_to(b), around)
+  }
+}

@@ -217,3 +217,90 @@ pub proof fn began_nearby(
   root_keeps_order(centre.x - end.x, reach)
   root_keeps_order(centre.y - end.y, reach)
 }
+
+// `segments_cross` misses no crossing.
+pub proof fn crossing_is_found(
+  a: Point,
+  b: Point,
+  c: Point,
+  d: Point,
+  first: Int,
+  second: Int,
+  whole: Int,
+) {
+  require cross_at(a, b, c, d, first, second, whole)
+  claim segments_cross(a, b, c, d)
+
+  ends_are_across(a, b, c, d, first, second, whole)
+  ends_are_across(c, d, a, b, second, first, whole)
+}
+
+proof fn ends_are_across(
+  a: Point,
+  b: Point,
+  c: Point,
+  d: Point,
+  first: Int,
+  second: Int,
+  whole: Int,
+) {
+  require cross_at(a, b, c, d, first, second, whole)
+  claim are_across(a, b, c, d)
+
+  turn = (b.x - a.x) * (d.y - c.y) - (b.y - a.y) * (d.x - c.x)
+  prove whole * side_of(a, c, d) == first * turn
+  prove side_of(b, c, d) == side_of(a, c, d) - turn
+  share_is_between(side_of(a, c, d), turn, first, whole)
+}
+
+proof fn share_is_between(piece: Int, total: Int, share: Int, whole: Int) {
+  require 0 < share < whole, total != 0, whole * piece == share * total
+  claim 0 < piece < total or total < piece < 0
+}
+
+// The two shares and the whole for the spot where the segments cross, if they do.
+pub spec fn crossing_spot(a: Point, b: Point, c: Point, d: Point) -> (Int, Int, Int) {
+  (first, second) = (side_of(a, c, d), -side_of(c, a, b))
+  whole = (b.x - a.x) * (d.y - c.y) - (b.y - a.y) * (d.x - c.x)
+  if whole > 0 { (first, second, whole) } else { (-first, -second, -whole) }
+}
+
+// `segments_cross` finds no crossing that isn't there.
+pub proof fn found_crossing_is_real(a: Point, b: Point, c: Point, d: Point) {
+  spec spot = crossing_spot(a, b, c, d)
+
+  require segments_cross(a, b, c, d)
+
+  claim cross_at(a, b, c, d, spot.0, spot.1, spot.2)
+
+  turn = (b.x - a.x) * (d.y - c.y) - (b.y - a.y) * (d.x - c.x)
+  prove side_of(b, c, d) == side_of(a, c, d) - turn
+  prove side_of(d, a, b) == side_of(c, a, b) + turn
+  prove turn * a.x + side_of(a, c, d) * (b.x - a.x) == turn * c.x - side_of(c, a, b) * (d.x - c.x)
+  prove turn * a.y + side_of(a, c, d) * (b.y - a.y) == turn * c.y - side_of(c, a, b) * (d.y - c.y)
+}
+
+// A crossing is inside any rectangle that holds either segment, so two such rectangles touch.
+pub proof fn crossing_joins_boxes(
+  a: Point,
+  b: Point,
+  c: Point,
+  d: Point,
+  box: Rectangle,
+  other: Rectangle,
+) {
+  require segments_cross(a, b, c, d), box.has(a), box.has(b), other.has(c), other.has(d)
+  claim box.is_near(other, 0)
+
+  found_crossing_is_real(a, b, c, d)
+  (first, second, whole) = crossing_spot(a, b, c, d)
+  spot_is_between(a.x, b.x, box.west, box.east, first, whole)
+  spot_is_between(a.y, b.y, box.south, box.north, first, whole)
+  spot_is_between(c.x, d.x, other.west, other.east, second, whole)
+  spot_is_between(c.y, d.y, other.south, other.north, second, whole)
+}
+
+proof fn spot_is_between(from: Int, to: Int, low: Int, high: Int, share: Int, whole: Int) {
+  require 0 <= share <= whole, low <= from <= high, low <= to <= high
+  claim whole * low <= whole * from + share * (to - from) <= whole * high
+}
