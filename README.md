@@ -85,11 +85,13 @@ Proved for every design that the program finishes:
 - No station stands outside the bounds, in a circle, on or within the margin of a corridor's path or a
   polygon's edge, or inside a polygon. A place is inside if a straight walk from it, in any direction
   that misses the corners, crosses the outline an odd number of times, or more often one way than the other.
-- An area blocks nothing else, and a station that isn't blocked doesn't move.
+- An area blocks nothing else. A station that no area blocks stays where it was planned, unless it's a
+  source that's less than `min_gap` from a kept sensor.
+- No source stands less than `min_gap` from a sensor, whether either has moved or not.
 - No station moves farther than allowed, and a moved one is at least `min_gap` from every other.
-- A station is dropped only if every spot on its lattice within `max_move` is out of bounds, forbidden,
-  or closer than `min_gap` to a standing station. That says nothing of the ground between those spots,
-  or of whether moving the others differently would have made room.
+- A station is dropped only if every spot on its lattice within `max_move`, and every end of a row or
+  column, is out of bounds, forbidden, or closer than `min_gap` to a standing station. That says nothing
+  of the ground between those spots, or of whether moving the others differently would have made room.
 - The lines fill the bounds at their spacings, with each station planned where its number says. A plan
   that was read is refused only if it has no room for a sensor or for a source.
 - Every station is in the design under its own number, even if it moved or was dropped. No two share a
@@ -102,12 +104,12 @@ Only tested:
 - Reading the plan, and its defaults.
 - Which of its legal spots a station picks, and so that moves favour thin coverage. That's compared
   with a slow model on generated plans.
-- That an area gets one warning just if it misses the survey, and another just if it crosses itself.
+- The warnings and their order, and that an area is said to be outside the survey just if it misses it.
 - That the default cells are covered evenly.
-- That long outlines, many areas and many dropped stations don't make a run much slower, by `test/speed.py`.
+- That long outlines, many areas and many blocked stations don't make a run much slower, by `test/speed.py`.
 - That the tables and the summary say what the design does, so that a dropped station is listed, with
-  nowhere to stake it. `test/audit.py` checks the saved files with its own arithmetic, for the example,
-  a survey of 12,800 stations and 150 generated plans.
+  what blocked it and nowhere to stake it. `test/audit.py` checks the saved files with its own arithmetic,
+  for the example, a survey of 12,800 stations and 150 generated plans.
 - That the map is to scale, shades each cell as its legend says for that cell's count, and shows every
   area and station in its place. The same audit reads that back from the saved SVG. `test/print.py`
   prints the example from Chromium, if that's installed, and measures it. No test looks at its pixels.

@@ -284,7 +284,6 @@ pub proof fn no_crossing_is_missed(
     second,
     whole,
   )
-  prove shape.edges_cross(i, j)
 }
 
 // And nothing else is.

@@ -70,10 +70,6 @@ pub proof fn kinds_are_apart(plan: Plan, stations: [Station], placements: [Place
         not sensor.crowds(spot, plan.min_gap)
       }
     }
-  } by {
-    if source.spot is some(a) and sensor.spot is some(b) {
-      prove squared_distance(a, b) == squared_distance(b, a)
-    }
   }
 }
 

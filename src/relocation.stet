@@ -46,6 +46,7 @@ pub fn place(plan: Plan, index: StationIndex, wanted: [Int]) -> List<Placement> 
 
   // Each move is counted at once, so that the next station goes to what's still thin.
   for i, station in stations {
+    // No move takes a station so far that the index would lose it.
     invariant is_indexed(plan, placements, index)
 
     // A new spot is checked against all that are standing, including those that moved before it.
@@ -214,11 +215,7 @@ fn uncrowded(
   neighbours =
     standing_near(plan, station.planned, max_move + plan.min_gap, placements, index, _ => true)
   var found = List<Point>()
-  for done, spot in open {
-    invariant every tried in open[..done] {
-      found.has(tried) or is_crowded(plan, tried, placements)
-    }
-
+  for spot in open {
     if neighbours.any(other => squared_distance(spot, other) < plan.min_gap * plan.min_gap) {
       continue
     }
@@ -257,8 +254,6 @@ fn open_spots(plan: Plan, station: Station, nearby: [Area]) -> List<Point> {
 
   var found = List<Point>()
   for row, y in northings {
-    invariant every spot in found { is_open_to(plan, station, :lattice, spot) }
-
     // Each open spot that has been tried was found.
     invariant every spot: Point {
       if is_open_to(plan, station, :lattice, spot) and northings[..row].has(spot.y) {
@@ -275,9 +270,9 @@ fn open_spots(plan: Plan, station: Station, nearby: [Area]) -> List<Point> {
 
       spot = Point { x, y }
       if is_within(planned, spot, lines.max_move) and not nearby.any(area => area.covers(spot)) {
+        // The lattice keeps to the bounds, and no other area comes this close.
         prove bounds.has(spot)
         prove plan.allows(spot)
-        prove is_open_to(plan, station, :lattice, spot)
         found.push(spot)
       }
     }

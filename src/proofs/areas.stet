@@ -178,6 +178,8 @@ proof fn stretches_hide_no_crossing(shape: Area) {
   } by {
     (a, b, c, d) = (shape.edge_from(i), shape.edge_to(i), shape.edge_from(j), shape.edge_to(j))
     (box, around) = (shape.stretch_boxes[i / stretch_size], shape.stretch_boxes[j / stretch_size])
+
+    // The stretch's box and the edge's own both hold the edge.
     crossing_joins_boxes(a, b, c, d, box, around)
     crossing_joins_boxes(a, b, c, d, Rectangle.at(a).stretched_to(b), around)
   }

@@ -249,13 +249,6 @@ proof fn ends_are_across(
 
   turn = (b.x - a.x) * (d.y - c.y) - (b.y - a.y) * (d.x - c.x)
   prove whole * side_of(a, c, d) == first * turn
-  prove side_of(b, c, d) == side_of(a, c, d) - turn
-  share_is_between(side_of(a, c, d), turn, first, whole)
-}
-
-proof fn share_is_between(piece: Int, total: Int, share: Int, whole: Int) {
-  require 0 < share < whole, total != 0, whole * piece == share * total
-  claim 0 < piece < total or total < piece < 0
 }
 
 // The two shares and the whole for the spot where the segments cross, if they do.
@@ -272,12 +265,6 @@ pub proof fn found_crossing_is_real(a: Point, b: Point, c: Point, d: Point) {
   require segments_cross(a, b, c, d)
 
   claim cross_at(a, b, c, d, spot.0, spot.1, spot.2)
-
-  turn = (b.x - a.x) * (d.y - c.y) - (b.y - a.y) * (d.x - c.x)
-  prove side_of(b, c, d) == side_of(a, c, d) - turn
-  prove side_of(d, a, b) == side_of(c, a, b) + turn
-  prove turn * a.x + side_of(a, c, d) * (b.x - a.x) == turn * c.x - side_of(c, a, b) * (d.x - c.x)
-  prove turn * a.y + side_of(a, c, d) * (b.y - a.y) == turn * c.y - side_of(c, a, b) * (d.y - c.y)
 }
 
 // A crossing is inside any rectangle that holds either segment, so two such rectangles touch.
@@ -294,6 +281,8 @@ pub proof fn crossing_joins_boxes(
 
   found_crossing_is_real(a, b, c, d)
   (first, second, whole) = crossing_spot(a, b, c, d)
+
+  // On each axis, the crossing is within both rectangles.
   spot_is_between(a.x, b.x, box.west, box.east, first, whole)
   spot_is_between(a.y, b.y, box.south, box.north, first, whole)
   spot_is_between(c.x, d.x, other.west, other.east, second, whole)
