@@ -72,7 +72,8 @@ missed, so a smaller `search_step` may save it.
 Stations move one at a time, which gives a good design but not always the best possible one.
 
 On four cores, the example takes a fraction of a second. A survey of 20 km by 20 km, with 160,000
-stations, 1,000 obstacles and 380 million pairs, takes about a minute and 200 MB.
+stations, 1,000 obstacles and 380 million pairs, takes under a minute and 200 MB. Much of that goes on
+scoring moves, so a plan takes longer if its lines put thousands of sources on sensors.
 
 ## What's proved, and what's tested
 
@@ -106,7 +107,8 @@ Only tested:
   with a slow model on generated plans.
 - The warnings and their order, and that an area is said to be outside the survey just if it misses it.
 - That the default cells are covered evenly.
-- That long outlines, many areas and many blocked stations don't make a run much slower, by `test/speed.py`.
+- That long outlines, many areas and many blocked stations cost little beyond the moves that they cause,
+  by `test/speed.py`.
 - That the tables and the summary say what the design does, so that a dropped station is listed, with
   what blocked it and nowhere to stake it. `test/audit.py` checks the saved files with its own arithmetic,
   for the example, a survey of 12,800 stations and 150 generated plans.
