@@ -7,14 +7,21 @@ None.
 1. The cell counts add up exactly to the number of source and sensor pairs within range.
 2. Each pair is counted in the cell that lies halfway between where its two stations really stand.
 3. No station stands in a forbidden area, on its edge, or outside the survey.
-4. No station moves farther than allowed, and one that isn't blocked doesn't move at all.
+4. No station moves farther than allowed, and one that isn't blocked doesn't move at all, unless it's
+   to a held stake.
 5. A moved station keeps its number, and no two stations share one.
 6. A dropped station is listed, and has no coordinates that the crew could stake by mistake.
-7. The map is true to its stated scale, and shows the design's own counts, areas and stations.
+7. The map is true to its stated scale, and shows the design's own counts, areas, stations and pulled
+   stakes.
 8. A moved station keeps `min_gap` from every other, and one is dropped only if no spot on its lattice,
    and no end of a row or column, is legal.
 9. A polygon gets the warning that it crosses itself just if it does.
 10. No source stands less than `min_gap` from a sensor, whether either has moved or not.
+11. A stake is pulled only if an area covers it, it's out of bounds, it's beyond `max_move`, or it clashes
+    with one that's already held. Otherwise its station stands exactly on it.
+12. Given the same plan and its own `stations.csv`, a design pulls nothing, and no station's place or
+    status changes.
+13. Rules 1 to 10 hold whatever the list of stakes says, so no two stations clash.
 
 ## Other rules
 - A survey is a north-aligned rectangle. Lines at another bearing aren't offered.
@@ -29,8 +36,17 @@ None.
   circles once each way is a hole, like an island in a lake, and isn't.
 - Blocked stations are moved one at a time, sensors first, in the order of their numbers. An earlier
   one doesn't give way to a later one, even if it takes the only spot that the later one could reach.
-- A blocked source's `blocked_by`, and its "Dropped" line, name only areas if any covers it. Otherwise
-  they name the kept sensors that are too close, in the order of their numbers.
+- A station's `blocked_by`, and its "Dropped" line, name only areas if any covers its planned place.
+  Otherwise they name the other held stations and the kept sensors that it would clash with there, sensors
+  first, in the order of their numbers. So a station that's held off a free planned place names nothing.
+- Held stations count in the coverage from the start. The counts with no obstacles ignore stakes.
+- A stake gives way only to held stakes, and never to a station that has none, or whose own was pulled.
+- In the list of stakes, spaces around a cell are ignored, and the cells that a short row lacks are blank.
+  A row with no id and no coordinates is empty, whatever its other columns have. Those needn't be UTF-8.
+- An id has to be written as in `stations.csv`. One that's unknown or repeated is refused even in a row
+  that stakes nothing.
+- A list is refused if it isn't CSV, or if a row has something beyond the header's last column, since a
+  decimal comma would otherwise be read as two coordinates.
 - A sensor that has to move keeps `min_gap` from the kept sources, and may be dropped for want of room.
   It pays no heed to where a blocked source was planned.
 - A pair is worth the square of the share of its cell's coverage that's still missing, with that share
@@ -50,3 +66,5 @@ None.
 - A kept station's symbol shrinks to half the spacing along its own line, so on a dense survey those run
   together into the line. A moved or dropped one is at least 0.7 mm wide, or an eighth of the way to
   the next line if that's less.
+- A pulled stake's mark is hollow and larger than a moved station's symbol, so a station at the same place
+  shows through it. A stake beyond the bounds isn't marked, but the legend counts it.
