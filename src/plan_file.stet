@@ -5,7 +5,7 @@ import ./geometry { Metres, Point, Rectangle }
 import ./grid { CellSize }
 import ./plan { Lines, Plan }
 
-type Position = Metres where -10_000_000 <= it <= 10_000_000
+pub type Position = Metres where -10_000_000 <= it <= 10_000_000
 type Distance = Metres where 0 <= it <= 10_000_000
 type PositiveDistance = Metres where 0.01 <= it <= 10_000_000
 
