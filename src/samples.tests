@@ -2,6 +2,7 @@
 import ./areas { Area }
 import ./geometry { Point, Rectangle }
 import ./grid { CellSize }
+import ./layout { Number, lay_out }
 import ./plan { Lines, Plan }
 
 pub fn at(x: Int, y: Int) -> Point { Point { x, y } }
@@ -19,6 +20,19 @@ pub fn open_field() -> Plan {
     min_gap: 10,
     forbidden: [],
   }
+}
+
+// A list of stakes, from the stations' numbers as they're written.
+pub fn stakes_of(plan: Plan, list: [(Str, Point)]) -> Map<Number, Point> {
+  stations = lay_out(plan)
+  var stakes = Map<Number, Point>()
+  for (id, stake) in list {
+    station =
+      stations.first_where(each_one => each_one.number.text() == id) else panic("no such station")
+    stakes[station.number] = stake
+  }
+
+  stakes
 }
 
 // Generated plans are a few metres across, so that ties and exact hits are common.

@@ -1,0 +1,152 @@
+// Judges the stakes that are already in the ground. Each is either held or pulled.
+import ./geometry { Point, is_within, near_on_both_axes, squared_distance }
+import ./layout { Number, Station }
+import ./plan { Plan }
+import ./point_index { PointIndex }
+
+pub type Verdict = unstaked | held(Point) | pulled(Point, Reason)
+
+// The first holds the areas' names, and the last the held stakes' numbers.
+pub type Reason = covered(List<Text>) | outside | too_far | clashing(List<Number>)
+
+// There's a verdict for each station, in the stations' order.
+pub type Stakes { pub readonly verdicts: List<Verdict>, index: PointIndex }
+  claim is_indexed(@verdicts, @index)
+
+// Where the stake is, whether it's held or pulled.
+pub fn Verdict.stake(self) -> Point? {
+  match self {
+    :unstaked => none
+    :held(spot) | :pulled(spot, _) => spot
+  }
+}
+
+pub fn Reason.text(self) -> Text {
+  match self {
+    :covered(names) => names.join("; ")
+    :outside => "outside the survey"
+    :too_far => "too far"
+    :clashing(numbers) => numbers.map(number => number.text()).join("; ")
+  }
+}
+
+// Two stations clash if they'd stand less than `min_gap` apart, unless they're of one kind and both
+// at their planned places.
+pub spec fn clash(plan: Plan, a: Station, at_a: Point, b: Station, at_b: Point) -> Bool {
+  squared_distance(at_a, at_b) < plan.min_gap * plan.min_gap
+    and not (a.number.kind == b.number.kind and at_a == a.planned and at_b == b.planned)
+}
+
+// Whether station `i`, if it stood at the spot, would clash with another one, `j`, that's held.
+pub spec fn clashes_with_held(
+  plan: Plan,
+  stations: [Station],
+  verdicts: [Verdict],
+  i: Int,
+  spot: Point,
+  j: Int,
+) -> Bool {
+  i != j
+    and stations.get(i) is some(station)
+    and stations.get(j) is some(other)
+    and verdicts.get(j) is some(:held(stake))
+    and clash(plan, station, spot, other, stake)
+}
+
+// A stake is pulled for the first reason that applies, and is held if none does.
+pub spec fn is_fair(plan: Plan, stations: [Station], verdicts: [Verdict], i: Int) -> Bool {
+  (some(station), some(verdict)) = (stations.get(i), verdicts.get(i)) else return false
+  stake = verdict.stake() else return true
+  if plan.forbidden.any(area => area.covers(stake)) { return verdict is :pulled(_, :covered(_)) }
+  if not plan.bounds.has(stake) { return verdict is :pulled(_, :outside) }
+  if not is_within(station.planned, stake, plan.lines(station.number.kind).max_move) {
+    return verdict is :pulled(_, :too_far)
+  }
+
+  if any j in 0..i { clashes_with_held(plan, stations, verdicts, i, stake, j) } {
+    verdict is :pulled(_, :clashing(_))
+  } else {
+    verdict is :held(_)
+  }
+}
+
+spec fn is_indexed(verdicts: [Verdict], index: PointIndex) -> Bool {
+  verdicts.size <= index.points.size
+    and every i, verdict in verdicts { index.points[i] == verdict.stake() }
+}
+
+// Judges the stakes in the stations' order.
+pub fn judge(plan: Plan, stations: [Station], list: Map<Number, Point>) -> Stakes {
+  claim result.verdicts.size == stations.size
+  claim every i, station in stations {
+    result.verdicts[i].stake() == list.get(station.number)
+      and is_fair(plan, stations, result.verdicts, i)
+  }
+
+  index = PointIndex(stations.map(station => list.get(station.number)))
+  var verdicts = List<Verdict>()
+  for i, slot in index.points {
+    verdicts.push(
+      if slot is some(stake) {
+        judge_one(plan, stations, verdicts, index, i, stake)
+      } else {
+        :unstaked
+      }
+    )
+  }
+
+  Stakes { verdicts, index }
+}
+
+// `earlier` has the verdicts of the stations before this one.
+fn judge_one(
+  plan: Plan,
+  stations: [Station],
+  earlier: [Verdict],
+  index: PointIndex,
+  i: Size,
+  stake: Point,
+) -> Verdict {
+  station = stations[i]
+  areas = plan.blockers(stake)
+  if not areas.is_empty() { return :pulled(stake, :covered(areas)) }
+  if not plan.bounds.has(stake) { return :pulled(stake, :outside) }
+  if not is_within(station.planned, stake, plan.lines(station.number.kind).max_move) {
+    return :pulled(stake, :too_far)
+  }
+
+  others = find_clashes(plan, stations, earlier, index, i, stake)
+  if others.is_empty() { return :held(stake) }
+  :pulled(stake, :clashing(others.sorted().map(j => stations[j].number)))
+}
+
+// The positions of the held stations that station `i` would clash with at the spot. Those that are
+// beyond the end of `verdicts` haven't been judged yet.
+fn find_clashes(
+  plan: Plan,
+  stations: [Station],
+  verdicts: [Verdict],
+  index: PointIndex,
+  i: Size,
+  spot: Point,
+) -> List<Size> {
+  proved require is_indexed(verdicts, index)
+  claim every j in result { clashes_with_held(plan, stations, verdicts, i, spot, j) }
+  claim every j in 0..verdicts.size {
+    if clashes_with_held(plan, stations, verdicts, i, spot, j) { result.has(j) }
+  }
+
+  station = stations[i]
+  var found = List<Size>()
+  for j in index.near(spot, plan.min_gap) {
+    some(:held(stake)) = verdicts.get(j) else continue
+    other = stations[j]
+    is_close = squared_distance(spot, stake) < plan.min_gap * plan.min_gap
+    are_as_planned = spot == station.planned and stake == other.planned
+    if j != i and is_close and not (are_as_planned and other.number.kind == station.number.kind) {
+      found.push(j)
+    }
+  }
+
+  found
+}
