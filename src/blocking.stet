@@ -1,48 +1,74 @@
-// What keeps a station from standing where it was planned.
+// What keeps a station from standing where it was planned. A station is given by its position.
 import ./geometry { near_on_both_axes, squared_distance }
 import ./layout { Station }
 import ./plan { Plan }
+import ./stakes { Stakes, Verdict, clashes_with_held }
 import ./station_index { StationIndex }
 
-// A source gives way to a kept sensor that's less than `min_gap` from it.
-pub spec fn gives_way(plan: Plan, source: Station, sensor: Station) -> Bool {
+// Whether its planned place is on open ground, and clashes with no held station.
+pub spec fn is_clear(plan: Plan, stations: [Station], verdicts: [Verdict], i: Int) -> Bool {
+  station = stations.get(i) else return false
+  plan.allows(station.planned) and every j in 0..verdicts.size {
+    not clashes_with_held(plan, stations, verdicts, i, station.planned, j)
+  }
+}
+
+// A source, `i`, also gives way to a sensor, `j`, that's kept with no stake to hold it, and is less
+// than `min_gap` away.
+pub spec fn gives_way(
+  plan: Plan,
+  stations: [Station],
+  verdicts: [Verdict],
+  i: Int,
+  j: Int,
+) -> Bool {
+  (some(source), some(sensor)) = (stations.get(i), stations.get(j)) else return false
   source.number.kind == :source
     and sensor.number.kind == :sensor
-    and plan.allows(sensor.planned)
+    and verdicts.get(j) is not some(:held(_))
+    and is_clear(plan, stations, verdicts, j)
     and squared_distance(source.planned, sensor.planned) < plan.min_gap * plan.min_gap
 }
 
-pub spec fn may_stay(plan: Plan, station: Station, stations: [Station]) -> Bool {
-  plan.allows(station.planned) and every other in stations { not gives_way(plan, station, other) }
+pub spec fn may_stay(plan: Plan, stations: [Station], verdicts: [Verdict], i: Int) -> Bool {
+  is_clear(plan, stations, verdicts, i)
+    and every j in 0..stations.size { not gives_way(plan, stations, verdicts, i, j) }
 }
 
-pub fn is_blocked(plan: Plan, station: Station, index: StationIndex) -> Bool {
-  claim result == not may_stay(plan, station, index.stations)
+pub fn is_blocked(plan: Plan, index: StationIndex, stakes: Stakes, i: Size) -> Bool {
+  claim result == not may_stay(plan, index.stations, stakes.verdicts, i)
 
-  not plan.allows(station.planned) or not sensors_in_the_way(plan, station, index).is_empty()
+  is_obstructed(plan, index, stakes, i) or not sensors_in_the_way(plan, index, stakes, i).is_empty()
 }
 
-// The names of the areas that block a station, or if there are none, the numbers of the sensors.
-pub fn blockers(plan: Plan, station: Station, index: StationIndex) -> List<Text> {
-  areas = plan.blockers(station.planned)
+// The names of the areas that block a station, or if there are none, the numbers of the stations.
+pub fn blockers(plan: Plan, index: StationIndex, stakes: Stakes, i: Size) -> List<Text> {
+  planned = index.stations[i].planned
+  areas = plan.blockers(planned)
   if not areas.is_empty() { return areas }
-  sensors_in_the_way(plan, station, index).map(sensor => sensor.number.text())
+  others =
+    stakes.clashes(plan, index.stations, i, planned) + sensors_in_the_way(plan, index, stakes, i)
+  others.sorted().map(j => index.stations[j].number.text())
 }
 
-// The kept sensors that are less than `min_gap` from a source. Their lines are numbered from south
-// to north, so the index gives them in the order of their numbers.
-fn sensors_in_the_way(plan: Plan, station: Station, index: StationIndex) -> List<Station> {
-  claim every other in result {
-    index.stations.has(other) and gives_way(plan, station, other)
+fn is_obstructed(plan: Plan, index: StationIndex, stakes: Stakes, i: Size) -> Bool {
+  claim result == not is_clear(plan, index.stations, stakes.verdicts, i)
+
+  planned = index.stations[i].planned
+  not plan.allows(planned) or not stakes.clashes(plan, index.stations, i, planned).is_empty()
+}
+
+// The kept sensors that are less than `min_gap` from a source, apart from those that are held.
+fn sensors_in_the_way(plan: Plan, index: StationIndex, stakes: Stakes, i: Size) -> List<Size> {
+  claim every j in result { gives_way(plan, index.stations, stakes.verdicts, i, j) }
+  claim every j in 0..index.stations.size {
+    if gives_way(plan, index.stations, stakes.verdicts, i, j) { result.has(j) }
   }
 
-  claim every other in index.stations {
-    if gives_way(plan, station, other) { result.has(other) }
-  }
-
+  station = index.stations[i]
   if station.number.kind == :sensor { return [] }
-  prove every other in index.stations {
-    if gives_way(plan, station, other) {
+  prove every j, other in index.stations {
+    if gives_way(plan, index.stations, stakes.verdicts, i, j) {
       (other.planned.x - station.planned.x).abs() <= plan.min_gap
         and (other.planned.y - station.planned.y).abs() <= plan.min_gap
     }
@@ -50,13 +76,12 @@ fn sensors_in_the_way(plan: Plan, station: Station, index: StationIndex) -> List
     near_on_both_axes(station.planned, other.planned, plan.min_gap)
   }
 
-  var found = List<Station>()
-  for position in index.near(station.planned, plan.min_gap) {
-    other = index.stations[position]
+  var found = List<Size>()
+  for j in index.near(station.planned, plan.min_gap) {
+    other = index.stations[j]
+    if other.number.kind != :sensor or stakes.verdicts[j] is :held(_) { continue }
     is_close = squared_distance(station.planned, other.planned) < plan.min_gap * plan.min_gap
-    if is_close and other.number.kind == :sensor and plan.allows(other.planned) {
-      found.push(other)
-    }
+    if is_close and not is_obstructed(plan, index, stakes, j) { found.push(j) }
   }
 
   found

@@ -3,6 +3,7 @@ import ./blocking { may_stay }
 import ./geometry { Point, is_within, squared_distance }
 import ./layout { Station }
 import ./plan { Kind, Lines, Plan }
+import ./stakes { Verdict, are_judged }
 
 pub type Outcome = kept | moved | dropped
 
@@ -16,12 +17,20 @@ pub fn Placement.outcome(self) -> Outcome {
   if spot == @station.planned { :kept } else { :moved }
 }
 
-// A station that isn't blocked stays put. Any other is dropped, or makes a legal move.
-pub spec fn Placement.obeys(self, plan: Plan, stations: [Station]) -> Bool {
-  planned = @station.planned
-  if may_stay(plan, @station, stations) { return @spot == planned }
+// A held station stands on its stake, and one that isn't blocked stays put. Any other is dropped,
+// or makes a legal move. `i` is its position.
+pub spec fn Placement.obeys(
+  self,
+  plan: Plan,
+  stations: [Station],
+  verdicts: [Verdict],
+  i: Int,
+) -> Bool {
+  if verdicts.get(i) is some(:held(stake)) { return @spot == stake }
+  if may_stay(plan, stations, verdicts, i) { return @spot == @station.planned }
   spot = @spot else return true
-  spot != planned and plan.allows(spot) and is_within(planned, spot, plan.lines(@kind()).max_move)
+  spot != @station.planned
+    and (is_open_to(plan, @station, :lattice, spot) or is_open_to(plan, @station, :ends, spot))
 }
 
 // Whether a station is standing less than `gap` from the point.
@@ -55,11 +64,17 @@ pub spec fn kinds_keep_gap(placements: [Placement], gap: Int) -> Bool {
   }
 }
 
-// A source that's too close to a kept sensor isn't kept, and any other pair has one that moved.
-pub proof fn kinds_are_apart(plan: Plan, stations: [Station], placements: [Placement]) {
+// A source and a sensor that are too close aren't both kept, and any other pair has one that moved.
+pub proof fn kinds_are_apart(
+  plan: Plan,
+  stations: [Station],
+  verdicts: [Verdict],
+  placements: [Placement],
+) {
+  require are_judged(plan, stations, verdicts)
   require placements.size == stations.size, moves_keep_gap(placements, plan.min_gap)
   require every i, placement in placements {
-    placement.station == stations[i] and placement.obeys(plan, stations)
+    placement.station == stations[i] and placement.obeys(plan, stations, verdicts, i)
   }
 
   claim kinds_keep_gap(placements, plan.min_gap)

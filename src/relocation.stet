@@ -12,6 +12,7 @@ import ./placement {
   Placement, has_nowhere_to_go, is_crowded, is_end, is_farthest, is_open_to, moves_keep_gap, spots,
 }
 import ./plan { Lines, Plan }
+import ./stakes { Stakes, are_judged }
 import ./station_index { StationIndex }
 
 // A longer move has to earn its length, so the nearest spot wins among those that fill at least
@@ -23,10 +24,12 @@ const parts = 1024
 
 // Returns a placement for each station, in the same order. `wanted` has the count that each cell
 // would get with no obstacles.
-pub fn place(plan: Plan, index: StationIndex, wanted: [Int]) -> List<Placement> {
+pub fn place(plan: Plan, index: StationIndex, stakes: Stakes, wanted: [Int]) -> List<Placement> {
+  proved require are_judged(plan, index.stations, stakes.verdicts)
   claim result.size == index.stations.size
   claim every i, placement in result {
-    placement.station == index.stations[i] and placement.obeys(plan, index.stations)
+    placement.station == index.stations[i]
+      and placement.obeys(plan, index.stations, stakes.verdicts, i)
   }
 
   claim moves_keep_gap(result, plan.min_gap)
@@ -35,9 +38,9 @@ pub fn place(plan: Plan, index: StationIndex, wanted: [Int]) -> List<Placement> 
   }
 
   stations = index.stations
-  var placements = stations.map(station => Placement {
-    station,
-    spot: if is_blocked(plan, station, index) { none } else { station.planned },
+  var placements = List.filled_by(stations.size, i => Placement {
+    station: stations[i],
+    spot: first_spot(plan, index, stakes, i),
   })
 
   grid = plan.grid()
@@ -77,6 +80,12 @@ pub fn place(plan: Plan, index: StationIndex, wanted: [Int]) -> List<Placement> 
   }
 
   placements
+}
+
+// Where a station stands before any is moved. It's none if the station is blocked, and not held.
+fn first_spot(plan: Plan, index: StationIndex, stakes: Stakes, i: Size) -> Point? {
+  if stakes.verdicts[i] is :held(stake) { return stake }
+  if is_blocked(plan, index, stakes, i) { none } else { index.stations[i].planned }
 }
 
 // Whether the index can find these placements, as each is within one move of its station there.

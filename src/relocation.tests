@@ -1,6 +1,7 @@
 import ./areas { Area }
 import ./layout { Number }
-import ./samples { SmallPlan, at, open_field }
+import ./samples { SmallPlan, SmallStakes, at, open_field, stakes_near }
+import ./stakes { judge }
 import ./survey { design }
 
 fn spot_of(plan: Plan, number: Str) -> Point? {
@@ -48,11 +49,12 @@ test "a station goes farther to fill a hole, and to the nearest spot if nothing 
     Station { number: Number { kind: :sensor, line: 1, station: 1 }, planned: at(100, 300) },
     Station { number: Number { kind: :source, line: 1, station: 1 }, planned: at(100, 100) },
   ])
+  no_stakes = judge(plan, stations.stations, Map())
   var wanted = List.filled(plan.grid().size(), 0)
-  expect place(plan, stations, wanted)[1].spot == at(100, 95)
+  expect place(plan, stations, no_stakes, wanted)[1].spot == at(100, 95)
 
   wanted[10 * 40 + 6] = 1  // This cell begins at (120, 200).
-  expect place(plan, stations, wanted)[1].spot == at(140, 100)
+  expect place(plan, stations, no_stakes, wanted)[1].spot == at(140, 100)
 }
 
 test "a move has to gain more than a twentieth to beat a shorter one" {
@@ -75,7 +77,8 @@ test "favouring thin coverage leaves fewer thin cells than the nearest spots wou
   plan = field_with(areas.circle("Pond", at(290, 290), 70))
   survey = design(plan)
   wanted = survey.unobstructed_counts
-  nearest = place(plan, StationIndex(layout.lay_out(plan)), List.filled(wanted.size, 0))
+  nearest =
+    place(plan, StationIndex(layout.lay_out(plan)), survey.stakes, List.filled(wanted.size, 0))
   counts =
     count_midpoints(plan.grid(), plan.range, spots(nearest, :source), spots(nearest, :sensor))
   expect thin_cells(survey.counts, wanted) < thin_cells(counts, wanted)
@@ -98,13 +101,47 @@ test "a moved station keeps its distance from every other" (small: SmallPlan) {
   }
 }
 
+// Whether station `i`, at this spot, would clash with any of those that are standing.
+fn model_clashes(plan: Plan, stations: [Station], standing: [Point?], i: Int, a: Point) -> Bool {
+  for j, other in stations {
+    b = standing[j] else continue
+    if other.number.kind == stations[i].number.kind
+        and a == stations[i].planned
+        and b == other.planned {
+      continue
+    }
+
+    if (a.x - b.x).pow(2) + (a.y - b.y).pow(2) < plan.min_gap.pow(2) { return true }
+  }
+
+  false
+}
+
+// Where each station is held, if it is.
+fn model_held(plan: Plan, stations: [Station], list: Map<Number, Point>) -> List<Point?> {
+  var held: List<Point?> = stations.map(_ => none)
+  for i, station in stations {
+    stake = list.get(station.number) else continue
+    distance = (stake.x - station.planned.x).pow(2) + (stake.y - station.planned.y).pow(2)
+    if not plan.allows(stake) or distance > plan.lines(station.number.kind).max_move.pow(2) {
+      continue
+    }
+
+    if not model_clashes(plan, stations, held, i, stake) { held[i] = stake }
+  }
+
+  held
+}
+
 // Follows the rule as NOTES.md and README.md word it. It recounts the whole survey for each
 // station, and looks at every centimetre of the survey for spots.
-fn model_spots(plan: Plan, stations: [Station]) -> List<Point?> {
+fn model_spots(plan: Plan, stations: [Station], held: [Point?]) -> List<Point?> {
   var standing: List<Point?> = stations.map(station => station.planned)
   wanted = model_counts(plan, stations, standing)
-  for edit spot in standing {
-    if spot is some(planned) and not plan.allows(planned) { spot = none }
+  for i, station in stations {
+    is_free =
+      plan.allows(station.planned) and not model_clashes(plan, stations, held, i, station.planned)
+    if held[i] is not none or not is_free { standing[i] = held[i] }
   }
 
   for i, source in stations {
@@ -186,8 +223,15 @@ fn model_cells(
   cells
 }
 
-test "matches a slow model" (small: SmallPlan) {
+fn expect_matches_model(plan: Plan, list: Map<Number, Point>) {
+  stations = layout.lay_out(plan)
+  expect design(plan, list).placements.map(placement => placement.spot)
+    == model_spots(plan, stations, model_held(plan, stations, list))
+}
+
+test "matches a slow model" (small: SmallPlan) { expect_matches_model(small.plan(), Map()) }
+
+test "matches a slow model around stakes" (small: SmallPlan, stakes: SmallStakes) {
   plan = small.plan()
-  expect design(plan).placements.map(placement => placement.spot)
-    == model_spots(plan, layout.lay_out(plan))
+  expect_matches_model(plan, stakes_near(plan, stakes))
 }

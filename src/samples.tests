@@ -1,6 +1,6 @@
 // Plans and places for the tests of every module.
 import ./areas { Area }
-import ./geometry { Point, Rectangle }
+import ./geometry { Coordinate, Point, Rectangle }
 import ./grid { CellSize }
 import ./layout { Number, lay_out }
 import ./plan { Lines, Plan }
@@ -110,4 +110,25 @@ pub fn SmallPlan.plan(self) -> Plan {
     min_gap: @min_gap,
     forbidden: @forbidden.map(area => area.area(low)),
   }
+}
+
+// A generated stake is near its station's planned place, or exactly on it.
+pub type Offset = Int where -9 <= it <= 9
+pub type SmallStakes = List<(Small, (Offset, Offset)?)>
+
+pub fn stakes_near(plan: Plan, small: SmallStakes) -> Map<Number, Point> {
+  stations = lay_out(plan)
+  var stakes = Map<Number, Point>()
+  for (which, offset) in small {
+    station = stations[which % stations.size]
+    (east, north) = offset else (0, 0)
+
+    // The list's reader refuses a place that's beyond the coordinates' range.
+    if (Coordinate.of(station.planned.x + east), Coordinate.of(station.planned.y + north))
+        is (some(x), some(y)) {
+      stakes[station.number] = at(x, y)
+    }
+  }
+
+  stakes
 }

@@ -70,6 +70,11 @@ pub spec fn is_fair(plan: Plan, stations: [Station], verdicts: [Verdict], i: Int
   }
 }
 
+pub spec fn are_judged(plan: Plan, stations: [Station], verdicts: [Verdict]) -> Bool {
+  verdicts.size == stations.size
+    and every i in 0..stations.size { is_fair(plan, stations, verdicts, i) }
+}
+
 spec fn is_indexed(verdicts: [Verdict], index: PointIndex) -> Bool {
   verdicts.size <= index.points.size
     and every i, verdict in verdicts { index.points[i] == verdict.stake() }
@@ -77,11 +82,8 @@ spec fn is_indexed(verdicts: [Verdict], index: PointIndex) -> Bool {
 
 // Judges the stakes in the stations' order.
 pub fn judge(plan: Plan, stations: [Station], list: Map<Number, Point>) -> Stakes {
-  claim result.verdicts.size == stations.size
-  claim every i, station in stations {
-    result.verdicts[i].stake() == list.get(station.number)
-      and is_fair(plan, stations, result.verdicts, i)
-  }
+  claim are_judged(plan, stations, result.verdicts)
+  claim every i, station in stations { result.verdicts[i].stake() == list.get(station.number) }
 
   index = PointIndex(stations.map(station => list.get(station.number)))
   var verdicts = List<Verdict>()
@@ -120,8 +122,17 @@ fn judge_one(
   :pulled(stake, :clashing(others.sorted().map(j => stations[j].number)))
 }
 
-// The positions of the held stations that station `i` would clash with at the spot. Those that are
-// beyond the end of `verdicts` haven't been judged yet.
+// The positions of the held stations that station `i` would clash with at the spot.
+pub fn Stakes.clashes(self, plan: Plan, stations: [Station], i: Size, spot: Point) -> List<Size> {
+  claim every j in result { clashes_with_held(plan, stations, @verdicts, i, spot, j) }
+  claim every j in 0..@verdicts.size {
+    if clashes_with_held(plan, stations, @verdicts, i, spot, j) { result.has(j) }
+  }
+
+  find_clashes(plan, stations, @verdicts, @index, i, spot)
+}
+
+// The stakes beyond the end of `verdicts` haven't been judged yet.
 fn find_clashes(
   plan: Plan,
   stations: [Station],

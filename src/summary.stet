@@ -9,9 +9,9 @@ pub fn text(survey: Survey) -> Text {
   var lines: List<Text> = [survey.plan.name]
   for kind in Kind.all { lines.push("{kind.heading}: {station_totals(survey, kind)}") }
   lines.append(coverage_lines(survey))
-  for placement in survey.placements {
+  for i, placement in survey.placements {
     if placement.outcome() != :dropped { continue }
-    lines.push("Dropped {placement.station.number.text()}: {survey.blocked_by(placement.station)}")
+    lines.push("Dropped {placement.station.number.text()}: {survey.blocked_by(i)}")
   }
 
   // The names come from the plan, and are going to a terminal.

@@ -3,13 +3,14 @@ import ./areas { Area, inside_is_covered }
 import ./blocking
 import ./coverage { count_midpoints, pairs_in_cell, pairs_in_range }
 import ./geometry { Point, is_within }
-import ./layout { Station, has_room, lay_out, planned_points }
+import ./layout { Number, has_room, lay_out, planned_points }
 import ./placement {
   Outcome, Placement, has_nowhere_to_go, kinds_are_apart, kinds_keep_gap, moves_keep_gap, spots,
 }
 import ./plan { Kind, Plan }
 import ./rays { Ray }
 import ./relocation
+import ./stakes { Stakes, are_judged, clash, judge }
 import ./station_index { StationIndex }
 
 pub type Survey {
@@ -17,6 +18,7 @@ pub type Survey {
   pub readonly placements: List<Placement>,
   pub readonly counts: List<Int>,
   pub readonly unobstructed_counts: List<Int>,  // The counts if nothing were in the way.
+  pub readonly stakes: Stakes,
   index: StationIndex,
 }
   claim @counts.size == @plan.grid().size() and @unobstructed_counts.size == @counts.size
@@ -63,14 +65,24 @@ pub type Survey {
       is_within(placement.station.planned, spot, @plan.lines(placement.kind()).max_move)
     }
   }
-  // A station that no area blocks stays where it was planned, unless it's a source that a kept
-  // sensor is too close to.
-  claim every placement in @placements {
-    if @plan.allows(placement.station.planned) and placement.spot != placement.station.planned {
-      placement.kind() == :source and any sensor in @placements {
-        sensor.kind() == :sensor
-          and sensor.spot == sensor.station.planned
-          and sensor.crowds(placement.station.planned, @plan.min_gap)
+  // A stake is pulled only for one of the four reasons. Otherwise its station stands exactly on it.
+  claim are_judged(@plan, @placements.map(placement => placement.station), @stakes.verdicts)
+  claim every i, placement in @placements {
+    if @stakes.verdicts.get(i) is some(:held(stake)) { placement.spot == stake }
+  }
+  // Any other station that no area blocks stays where it was planned, unless it would clash there
+  // with a held station or a kept sensor.
+  claim every i, placement in @placements {
+    planned = placement.station.planned
+    if @stakes.verdicts.get(i) is not some(:held(_))
+        and @plan.allows(planned)
+        and placement.spot != planned {
+      any j, other in @placements {
+        other.spot is some(spot)
+          and clash(@plan, placement.station, planned, other.station, spot)
+          and i != j
+          and (@stakes.verdicts.get(j) is some(:held(_))
+            or (other.kind() == :sensor and spot == other.station.planned))
       }
     }
   }
@@ -102,7 +114,8 @@ spec fn planned(placements: [Placement], kind: Kind) -> [Point] {
     .map(station => station.planned)
 }
 
-pub fn design(plan: Plan) -> Survey {
+// `list` has the stakes that are already in the ground.
+pub fn design(plan: Plan, list: Map<Number, Point> = Map()) -> Survey {
   // A plan is only refused if it has no room for a sensor, or for a source.
   claim succeeds == (has_room(plan, :sensor) and has_room(plan, :source))
 
@@ -112,9 +125,16 @@ pub fn design(plan: Plan) -> Survey {
       and result.placements.map(placement => placement.station) == lay_out(plan)
   }
 
+  // Each station has the stake that the list gives it.
+  claim if succeeds {
+    every i, placement in result.placements {
+      result.stakes.verdicts[i].stake() == list.get(placement.station.number)
+    }
+  }
+
   // The moves are steered by those same counts with no obstacles.
   claim if succeeds {
-    any relocation.place(_, _, wanted) returned placed {
+    any relocation.place(_, _, _, wanted) returned placed {
       wanted == result.unobstructed_counts and placed == result.placements
     }
   }
@@ -128,10 +148,11 @@ pub fn design(plan: Plan) -> Survey {
     planned_points(stations, :source),
     planned_points(stations, :sensor),
   )
-  placements = relocation.place(plan, index, unobstructed_counts)
+  stakes = judge(plan, stations, list)
+  placements = relocation.place(plan, index, stakes, unobstructed_counts)
   counts = count_midpoints(grid, plan.range, spots(placements, :source), spots(placements, :sensor))
 
-  proof kinds_are_apart(plan, stations, placements)
+  proof kinds_are_apart(plan, stations, stakes.verdicts, placements)
 
   // Placing keeps the stations, so the first count was taken where these placements were planned.
   prove placements.map(placement => placement.station) == stations
@@ -143,12 +164,15 @@ pub fn design(plan: Plan) -> Survey {
     }
   }
 
-  Survey { plan, placements, counts, unobstructed_counts, index }
+  Survey { plan, placements, counts, unobstructed_counts, stakes, index }
 }
 
-// What blocked a station, as the staking list and the summary give it.
-pub fn Survey.blocked_by(self, station: Station) -> Text {
-  blocking.blockers(@plan, station, @index).join("; ")
+// What blocks the planned place of the station at this position, as the staking list and the
+// summary give it.
+pub fn Survey.blocked_by(self, i: Size) -> Text {
+  // A kept station is on open ground and clashes with none, so most stations need no search.
+  if @placements[i].outcome() == :kept { return "" }
+  blocking.blockers(@plan, @index, @stakes, i).join("; ")
 }
 
 pub fn Survey.total(self, kind: Kind, outcome: Outcome) -> Int {

@@ -1,7 +1,7 @@
 import ./areas
 import ./geometry { metres }
 import ./plan_file
-import ./samples { SmallPlan, at, open_field }
+import ./samples { SmallPlan, SmallStakes, at, open_field, stakes_near, stakes_of }
 
 test "with nothing in the way, every station is kept" {
   survey = design(open_field())
@@ -36,6 +36,51 @@ test "no source stands too close to a sensor, whether either has moved or not" (
       expect (a.x - b.x).pow(2) + (a.y - b.y).pow(2) >= small.min_gap.pow(2)
     }
   }
+}
+
+test "given its own places as stakes, a design pulls nothing and changes nothing" (
+  small: SmallPlan,
+  stakes: SmallStakes,
+) {
+  plan = small.plan()
+  first = design(plan, stakes_near(plan, stakes))
+  var list = Map<Number, Point>()
+  for placement in first.placements {
+    if placement.spot is some(spot) { list[placement.station.number] = spot }
+  }
+
+  second = design(plan, list)
+  expect second.placements == first.placements
+  expect not second.stakes.verdicts.any(verdict => verdict is :pulled(_, _))
+}
+
+// What became of a station in the open field, and what blocks its planned place.
+fn fate(id: Str, list: [(Str, Point)], min_gap: Int = 10) -> (Outcome, Text) {
+  plan = Plan { ..open_field(), min_gap }
+  survey = design(plan, stakes_of(plan, list))
+  i = survey.placements.find_where(placement => placement.station.number.text() == id)
+    else panic("no such station")
+  (survey.placements[i].outcome(), survey.blocked_by(i))
+}
+
+// R1-1 is planned at (20, 80), R1-2 at (60, 80), R1-3 at (100, 80), S1-2 at (80, 60) and S1-3 at
+// (80, 100).
+test "a station is held off its free planned place, and isn't in its own way" {
+  expect fate("R1-2", [("R1-2", at(61, 80))]) == (:moved, "")
+  expect fate("R1-2", [("R1-2", at(60, 80))]) == (:kept, "")
+}
+
+test "a station gives way to a held one of either kind, and not to a pulled stake" {
+  expect fate("R1-2", [("S1-2", at(60, 71)), ("R1-3", at(60, 89))]) == (:moved, "R1-3; S1-2")
+  expect fate("R1-2", [("S1-2", at(60, 70))]) == (:kept, "")
+  expect fate("R1-2", [("S1-9", at(60, 80))]) == (:kept, "")
+}
+
+test "a source gives way to the sensors that stay, held or not, and to no others" {
+  expect fate("S1-2", [("R1-3", at(100, 80))], min_gap: 29).1 == "R1-2; R1-3"
+  expect fate("S1-2", [("R1-3", at(100, 120))], min_gap: 29).1 == "R1-2"
+  expect fate("S1-2", [("S1-3", at(80, 100))], min_gap: 29) == (:kept, "")
+  expect fate("S1-2", [("S1-2", at(30, 60))], min_gap: 29) == (:moved, "R1-2; R1-3")
 }
 
 // One line of each kind, crossing in the middle of a square, with the default cells. Every pair is

@@ -1,7 +1,6 @@
 // The CSV files. Coordinates and distances are in metres.
 import csv
 import ./geometry { metres }
-import ./placement { Placement }
 import ./survey { Survey }
 
 // The staking crew's list, with a row for each station, even if it was dropped.
@@ -11,11 +10,12 @@ pub fn staking_list(survey: Survey) -> Text {
     "id", "kind", "line", "station", "status", "easting", "northing", "moved_by", "planned_easting",
     "planned_northing", "blocked_by",
   ])
-  for placement in survey.placements { writer.write_row(staking_row(survey, placement)) }
+  for i in 0..survey.placements.size { writer.write_row(staking_row(survey, i)) }
   writer.take_text()
 }
 
-fn staking_row(survey: Survey, placement: Placement) -> List<Text> {
+fn staking_row(survey: Survey, i: Size) -> List<Text> {
+  placement = survey.placements[i]
   number = placement.station.number
   planned = placement.station.planned
   [
@@ -29,7 +29,7 @@ fn staking_row(survey: Survey, placement: Placement) -> List<Text> {
     metres_or_blank(placement.distance_moved()),
     "{metres(planned.x)}",
     "{metres(planned.y)}",
-    survey.blocked_by(placement.station),
+    survey.blocked_by(i),
   ]
 }
 
