@@ -1,30 +1,38 @@
-// seismap PLAN --out FOLDER
+// seismap PLAN --out FOLDER [--staked LIST]
 //
-// Reads the plan, designs the survey and saves its files. This is the only module that uses ports.
+// Reads the plan and any stakes, designs the survey and saves its files. This is the only module
+// that uses ports.
 import cli
 import io
 import system
+import ./geometry { Point }
+import ./layout { NoRoom, Number, lay_out }
 import ./map/map
+import ./plan { Plan }
 import ./plan_file
+import ./stakes_file
 import ./summary
 import ./survey { design }
 import ./tables
 
 // Lays out a seismic survey, and saves stations.csv, map.svg and coverage.csv.
 data Options {
-  plan: cli.File,  // the survey's plan, in JSON
-  out: cli.File,   // the folder to save in, which is made if it's missing
+  plan: cli.File,     // the survey's plan, in JSON
+  out: cli.File,      // the folder to save in, which is made if it's missing
+  staked: cli.File?,  // the stakes that are already in the ground, in CSV
 }
 
-Options is cli.Cli { plan as "PLAN", out as "-o --out FOLDER" }
+Options is cli.Cli {
+  plan as "PLAN", out as "-o --out FOLDER", staked as "--staked LIST"
+}
 
 // The ways that a run can fail. Each one holds the message for the user.
-type Failure = invalid_plan(Text) | read_failed(Text) | write_failed(Text)
+type Failure = invalid_plan(Text) | invalid_stakes(Text) | read_failed(Text) | write_failed(Text)
 
 fn run(options: Options) {
   contents = io.read(options.plan.path()) catch e { fail Failure.read_failed("{e}") }
   plan = plan_file.read(contents) catch e { fail Failure.invalid_plan("{e}") }
-  survey = design(plan) catch e {
+  survey = design(plan, read_stakes(options, plan)) catch NoRoom(e) {
     fail Failure.invalid_plan("the bounds have no room for a {e.kind.name} at these spacings")
   }
 
@@ -41,6 +49,13 @@ fn run(options: Options) {
   io.with_stdout(print => print(summary.text(survey))) catch e { fail Failure.write_failed("{e}") }
 }
 
+fn read_stakes(options: Options, plan: Plan) -> Map<Number, Point>? {
+  file = try options.staked
+  contents = io.read(file.path()) catch e { fail Failure.read_failed("{e}") }
+  stations = lay_out(plan)
+  stakes_file.read(contents, stations) catch e { fail Failure.invalid_stakes(e.message) }
+}
+
 fn save_all(options: Options, files: [(Str, Text)]) {
   folder = options.out.path()
   io.make_folders(folder)
@@ -50,6 +65,10 @@ fn save_all(options: Options, files: [(Str, Text)]) {
   for (name, _) in files {
     if io.is_same_file(options.plan.path(), "{folder}/{name}") {
       fail Failure.write_failed("saving {name} would overwrite the plan")
+    }
+
+    if options.staked is some(list) and io.is_same_file(list.path(), "{folder}/{name}") {
+      fail Failure.write_failed("saving {name} would overwrite the list of stakes")
     }
   }
 
@@ -68,6 +87,7 @@ fn main() -> u8 {
   run(options) catch failure {
     return match failure {
       :invalid_plan(message) => report_error(1, "invalid plan: {message}")
+      :invalid_stakes(message) => report_error(1, "invalid stakes: {message}")
       :read_failed(message) => report_error(2, message)
       :write_failed(message) => report_error(3, message)
     }

@@ -399,3 +399,191 @@ test "the plan is never overwritten" with scenarios {
     expect read_file("stations.csv") == small_plan
   })
 }
+
+const pozo = `{"shape": "circle", "name": "Pozo", "centre": [300, 300], "radius": 100}`
+const tumba = `{"shape": "circle", "name": "Tumba", "centre": [520, 300], "radius": 50}`
+const ruta = `{"shape": "corridor", "name": "Ruta", "path": [[300, 180], [300, 240]], "margin": 10}`
+
+fn llano(forbidden: Str) -> Text {
+  """
+    \{
+      "name": "Llano",
+      "bounds": \{"west": 0, "south": 0, "east": 800, "north": 600},
+      "sensors": \{"line_spacing": 200, "station_spacing": 50, "max_move": 60},
+      "sources": \{"line_spacing": 200, "station_spacing": 50, "max_move": 150},
+      "range": 400,
+      "forbidden": [{forbidden}]
+    }
+    """
+}
+
+test "given its own list, a design holds every stake and changes nothing" with scenarios {
+  with_plan(llano(pozo), () => {
+    stdout = """
+      Llano
+      Sensors: 44 kept, 2 moved, 2 dropped
+      Sources: 44 kept, 4 moved, 0 dropped
+      Stakes: 94 held, 0 pulled
+      Pairs within 400 m: 1,314
+      Pairs with no obstacles: 1,392
+      Cells: 32 by 24, each 25 m by 25 m
+      Cells that lost over half their pairs: 6
+      Cells that lost all their pairs: 2
+      Dropped R2-6: Pozo
+      Dropped R2-7: Pozo
+
+      """
+    expect run_command("plan.json --out first")
+      == CommandResult { stdout: stdout.replace("Stakes: 94 held, 0 pulled\n", "") }
+    expect run_command("plan.json --staked first/stations.csv --out again")
+      == CommandResult { stdout }
+    expect read_file("again/coverage.csv") == read_file("first/coverage.csv")
+  })
+}
+
+test "a new obstacle pulls only the stakes that it covers" with scenarios {
+  with_plan(llano(pozo), () => {
+    write_file("later.json", llano("{pozo}, {tumba}"))
+    expect run_command("plan.json --out first").exit_code == 0
+    stdout = """
+      Llano
+      Sensors: 42 kept, 4 moved, 2 dropped
+      Sources: 42 kept, 6 moved, 0 dropped
+      Stakes: 90 held, 4 pulled
+      Pairs within 400 m: 1,319
+      Pairs with no obstacles: 1,392
+      Cells: 32 by 24, each 25 m by 25 m
+      Cells that lost over half their pairs: 4
+      Cells that lost all their pairs: 2
+      Dropped R2-6: Pozo
+      Dropped R2-7: Pozo
+      Pull R2-10: Tumba
+      Pull R2-11: Tumba
+      Pull S3-6: Tumba
+      Pull S3-7: Tumba
+
+      """
+    expect run_command("later.json --staked first/stations.csv --out second")
+      == CommandResult { stdout }
+  })
+}
+
+test "a crew's spreadsheet is judged in order, and each pull has its reason" with scenarios {
+  with_plan(llano("{pozo}, {ruta}"), () => {
+    list = """
+      \u{feff}northing,note,id,easting
+      100,"beside R1-4, and R1-5",S1-2,180
+      100,exactly min_gap from R1-4,R1-5,187.5
+      100,,R1-4,175
+      160,exactly max_move,R1-8,375
+      160.01,,R1-10,475
+      100,,R1-1,-0.01
+      205,,S2-5,300
+      ,not reached yet,R3-3,
+      100,,R1-14,700
+      100,12.49 from R1-14,R1-15,712.49
+      100,R1-15 is pulled,S4-3,724
+      ,,,
+
+      """
+    write_file("crew.csv", list.replace("\n", "\r\n"))
+    stdout = """
+      Llano
+      Sensors: 40 kept, 6 moved, 2 dropped
+      Sources: 42 kept, 6 moved, 0 dropped
+      Stakes: 5 held, 5 pulled
+      Pairs within 400 m: 1,317
+      Pairs with no obstacles: 1,392
+      Cells: 32 by 24, each 25 m by 25 m
+      Cells that lost over half their pairs: 8
+      Cells that lost all their pairs: 4
+      Dropped R2-6: Pozo
+      Dropped R2-7: Pozo
+      Pull R1-1: outside the survey
+      Pull R1-10: too far
+      Pull R1-15: R1-14
+      Pull S1-2: R1-4; R1-5
+      Pull S2-5: Pozo; Ruta
+
+      """
+    expect run_command("plan.json --staked crew.csv --out out") == CommandResult { stdout }
+  })
+}
+
+const cerro = `
+  {
+    "name": "Cerro",
+    "bounds": {"west": 0, "south": 0, "east": 200, "north": 200},
+    "sensors": {"line_spacing": 200, "station_spacing": 50, "max_move": 0},
+    "sources": {"line_spacing": 200, "station_spacing": 50, "max_move": 150},
+    "range": 400
+  }
+  `
+
+fn run_with_stakes(rows: Str) -> CommandResult {
+  write_file("crew.csv", "id,easting,northing\n{rows}")
+  run_command("plan.json --staked crew.csv --out out")
+}
+
+test "a sensor gives way to a held source" with scenarios {
+  with_plan(cerro, () => {
+    stdout = """
+      Cerro
+      Sensors: 3 kept, 0 moved, 1 dropped
+      Sources: 3 kept, 1 moved, 0 dropped
+      Stakes: 1 held, 0 pulled
+      Pairs within 400 m: 12
+      Pairs with no obstacles: 16
+      Cells: 8 by 8, each 25 m by 25 m
+      Cells that lost over half their pairs: 4
+      Cells that lost all their pairs: 4
+      Dropped R1-2: S1-2
+
+      """
+    expect run_with_stakes("S1-2,80,95\n") == CommandResult { stdout }
+  })
+}
+
+test "a list with no stakes still gets its line in the summary" with scenarios {
+  with_plan(cerro, () => {
+    expect run_with_stakes("").stdout.lines()[3] == "Stakes: 0 held, 0 pulled"
+  })
+}
+
+test "a wrong list exits with 1, and a missing one with 2, and the saved files stay"
+    with scenarios {
+  with_plan(cerro, () => {
+    expect run_command("plan.json --out out").exit_code == 0
+    before = saved_files("out")
+    expect run_with_stakes("R1-1,25,100\nR1-5,200,100\n") == CommandResult {
+      exit_code: 1,
+      stderr: "seismap: invalid stakes: the plan has no station \"R1-5\"\n",
+    }
+
+    expect run_with_stakes("R1-1,25,100\nS1-3,100,\n") == CommandResult {
+      exit_code: 1,
+      stderr: "seismap: invalid stakes: S1-3 has one coordinate, but no northing\n",
+    }
+
+    expect run_command("plan.json --staked x --out out")
+      == CommandResult { exit_code: 2, stderr: "seismap: \"x\": no such file or folder\n" }
+    expect saved_files("out") == before
+  })
+}
+
+test "the list is never overwritten, under any of the three names" with scenarios {
+  with_plan(llano(pozo), () => {
+    write_file("later.json", llano("{pozo}, {tumba}"))
+    expect run_command("plan.json --out first").exit_code == 0
+    name = each("stations.csv", "map.svg", "coverage.csv")
+    write_file("first/{name}", read_file("first/stations.csv") else panic("it was saved"))
+    before = saved_files("first")
+    expect run_command("later.json --staked first/{name} --out {each("first", "./first/")}")
+      == CommandResult {
+        exit_code: 3,
+        stderr: "seismap: saving {name} would overwrite the list of stakes\n",
+      }
+
+    expect saved_files("first") == before
+  })
+}

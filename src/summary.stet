@@ -8,10 +8,20 @@ import ./survey { Survey }
 pub fn text(survey: Survey) -> Text {
   var lines: List<Text> = [survey.plan.name]
   for kind in Kind.all { lines.push("{kind.heading}: {station_totals(survey, kind)}") }
+  pulls = survey.pulls()
+  if survey.has_list {
+    held = survey.stakes.verdicts.count(verdict => verdict is :held(_))
+    lines.push("Stakes: {held.with_commas()} held, {pulls.size.with_commas()} pulled")
+  }
+
   lines.append(coverage_lines(survey))
   for i, placement in survey.placements {
     if placement.outcome() != :dropped { continue }
     lines.push("Dropped {placement.station.number.text()}: {survey.blocked_by(i)}")
+  }
+
+  for pull in pulls {
+    lines.push("Pull {pull.number.text()}: {pull.reason.text()}")
   }
 
   // The names come from the plan, and are going to a terminal.

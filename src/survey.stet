@@ -10,7 +10,7 @@ import ./placement {
 import ./plan { Kind, Plan }
 import ./rays { Ray }
 import ./relocation
-import ./stakes { Stakes, are_judged, clash, judge }
+import ./stakes { Reason, Stakes, are_judged, clash, judge }
 import ./station_index { StationIndex }
 
 pub type Survey {
@@ -19,6 +19,7 @@ pub type Survey {
   pub readonly counts: List<Int>,
   pub readonly unobstructed_counts: List<Int>,  // The counts if nothing were in the way.
   pub readonly stakes: Stakes,
+  pub readonly has_list: Bool,  // Whether a list of stakes was given, even an empty one.
   index: StationIndex,
 }
   claim @counts.size == @plan.grid().size() and @unobstructed_counts.size == @counts.size
@@ -115,7 +116,7 @@ spec fn planned(placements: [Placement], kind: Kind) -> [Point] {
 }
 
 // `list` has the stakes that are already in the ground.
-pub fn design(plan: Plan, list: Map<Number, Point> = Map()) -> Survey {
+pub fn design(plan: Plan, list: Map<Number, Point>? = none) -> Survey {
   // A plan is only refused if it has no room for a sensor, or for a source.
   claim succeeds == (has_room(plan, :sensor) and has_room(plan, :source))
 
@@ -128,7 +129,8 @@ pub fn design(plan: Plan, list: Map<Number, Point> = Map()) -> Survey {
   // Each station has the stake that the list gives it.
   claim if succeeds {
     every i, placement in result.placements {
-      result.stakes.verdicts[i].stake() == list.get(placement.station.number)
+      result.stakes.verdicts[i].stake()
+        == if list is some(given) { given.get(placement.station.number) } else { none }
     }
   }
 
@@ -148,7 +150,7 @@ pub fn design(plan: Plan, list: Map<Number, Point> = Map()) -> Survey {
     planned_points(stations, :source),
     planned_points(stations, :sensor),
   )
-  stakes = judge(plan, stations, list)
+  stakes = judge(plan, stations, list else Map())
   placements = relocation.place(plan, index, stakes, unobstructed_counts)
   counts = count_midpoints(grid, plan.range, spots(placements, :source), spots(placements, :sensor))
 
@@ -164,7 +166,15 @@ pub fn design(plan: Plan, list: Map<Number, Point> = Map()) -> Survey {
     }
   }
 
-  Survey { plan, placements, counts, unobstructed_counts, stakes, index }
+  Survey {
+    plan,
+    placements,
+    counts,
+    unobstructed_counts,
+    stakes,
+    has_list: list is not none,
+    index,
+  }
 }
 
 // What blocks the planned place of the station at this position, as the staking list and the
@@ -177,4 +187,18 @@ pub fn Survey.blocked_by(self, i: Size) -> Text {
 
 pub fn Survey.total(self, kind: Kind, outcome: Outcome) -> Int {
   @placements.count(placement => placement.kind() == kind and placement.outcome() == outcome)
+}
+
+// A pulled stake: whose it is, where it stood and why it has to go.
+pub data Pull { number: Number, stake: Point, reason: Reason }
+
+// They're in the order that they were judged.
+pub fn Survey.pulls(self) -> List<Pull> {
+  var pulls = List<Pull>()
+  for i, verdict in @stakes.verdicts {
+    :pulled(stake, reason) = verdict else continue
+    pulls.push(Pull { number: @placements[i].station.number, stake, reason })
+  }
+
+  pulls
 }
