@@ -544,6 +544,26 @@ test "a sensor gives way to a held source" with scenarios {
   })
 }
 
+// No sensor may move, so those that the held sources stand beside are dropped.
+test "with a list, the last column tells the crew what to do about each station" with scenarios {
+  with_plan(cerro, () => {
+    list = "R1-1,25,100\nR1-3,125,101\nR1-4,0,0\nS1-2,80,95\nS1-3,120,105\nS1-4,100,201\n"
+    expect run_with_stakes(list).exit_code == 0
+    expect read_file("out/stations.csv") == """
+      id,kind,line,station,status,easting,northing,moved_by,planned_easting,planned_northing,blocked_by,action
+      R1-1,sensor,1,1,kept,25.00,100.00,0.00,25.00,100.00,,leave
+      R1-2,sensor,1,2,dropped,,,,75.00,100.00,S1-2,
+      R1-3,sensor,1,3,dropped,,,,125.00,100.00,S1-3,remove
+      R1-4,sensor,1,4,kept,175.00,100.00,0.00,175.00,100.00,,restake
+      S1-1,source,1,1,kept,100.00,25.00,0.00,100.00,25.00,,stake
+      S1-2,source,1,2,moved,80.00,95.00,28.28,100.00,75.00,,leave
+      S1-3,source,1,3,moved,120.00,105.00,28.28,100.00,125.00,,leave
+      S1-4,source,1,4,kept,100.00,175.00,0.00,100.00,175.00,,restake
+
+      """
+  })
+}
+
 test "a list with no stakes still gets its line in the summary" with scenarios {
   with_plan(cerro, () => {
     expect run_with_stakes("").stdout.lines()[3] == "Stakes: 0 held, 0 pulled"

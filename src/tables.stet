@@ -1,15 +1,19 @@
 // The CSV files. Coordinates and distances are in metres.
 import csv
 import ./geometry { metres }
+import ./placement { Outcome }
+import ./stakes { Verdict }
 import ./survey { Survey }
 
 // The staking crew's list, with a row for each station, even if it was dropped.
 pub fn staking_list(survey: Survey) -> Text {
   var writer = csv.Writer.for_people(',', line_ending: :lf)
-  writer.write_row([
+  var header: List<Text> = [
     "id", "kind", "line", "station", "status", "easting", "northing", "moved_by", "planned_easting",
     "planned_northing", "blocked_by",
-  ])
+  ]
+  if survey.has_list { header.push("action") }
+  writer.write_row(header)
   for i in 0..survey.placements.size { writer.write_row(staking_row(survey, i)) }
   writer.take_text()
 }
@@ -18,7 +22,7 @@ fn staking_row(survey: Survey, i: Size) -> List<Text> {
   placement = survey.placements[i]
   number = placement.station.number
   planned = placement.station.planned
-  [
+  var row: List<Text> = [
     number.text(),
     number.kind.name,
     "{number.line}",
@@ -31,6 +35,20 @@ fn staking_row(survey: Survey, i: Size) -> List<Text> {
     "{metres(planned.y)}",
     survey.blocked_by(i),
   ]
+  if survey.has_list {
+    row.push(action(survey.stakes.verdicts[i], placement.outcome()))
+  }
+
+  row
+}
+
+// What the crew has to do about a station.
+table action(verdict: Verdict, outcome: Outcome) -> Str {
+  :held(_)      | _        => "leave"
+  :pulled(_, _) | :dropped => "remove"
+  :pulled(_, _) | _        => "restake"
+  :unstaked     | :dropped => ""
+  :unstaked     | _        => "stake"
 }
 
 fn metres_or_blank(centimetres: Int?) -> Text {
