@@ -35,6 +35,10 @@ pub fn draw(survey: Survey, sheet: Sheet) -> Html {
     add_block(edit blocks, edit top, kind.heading, station_rows(survey, kind))
   }
 
+  if survey.has_list {
+    add_block(edit blocks, edit top, "Stakes", [pulled_row(survey)])
+  }
+
   add_block(edit blocks, edit top, "Obstacles", [forbidden_row])
   add_block(edit blocks, edit top, "Coverage", figures)
   "<g font-size='3.2' transform='translate({left} {panel_top})'>\n{blocks}</g>\n"
@@ -50,6 +54,11 @@ fn station_rows(survey: Survey, kind: Kind) -> List<Html> {
   }
 
   rows
+}
+
+fn pulled_row(survey: Survey) -> Html {
+  total = survey.pulls().size.with_commas()
+  "{stations.pulled_sample()}<text x='12'>{total} pulled, marked if within the bounds</text>"
 }
 
 fn text_row(text: Str) -> Html { "<text>{text}</text>" }

@@ -1,7 +1,8 @@
 import /src/areas
+import /src/geometry { Point }
 import /src/placement { Outcome }
 import /src/plan { Kind, Lines, Plan }
-import /src/samples { SmallPlan, at, open_field }
+import /src/samples { SmallPlan, at, open_field, stakes_of }
 import /src/survey { design }
 
 // 8 m by 6 m fits at 1:30, where 1 m takes 33.333 mm.
@@ -27,6 +28,20 @@ test "a moved station is drawn where it stands, and a dropped one where it was p
   expect svg.lines()
     .any(line => line.contains("d='M131 155m") and line.contains("<title>S2-8, dropped"))
   expect svg.contains(">R3</text>") and svg.contains(">S4</text>")
+}
+
+test "a pulled stake is marked where it stood, unless that's out of bounds" {
+  list: List<(Str, Point)> = [("R1-1", at(-1, 80)), ("R1-2", at(60, 80)), ("S1-1", at(300, 600))]
+  svg = draw(design(open_field(), stakes_of(open_field(), list)))
+  marks = between(svg, "class='stake pulled'", "</g>")
+  expect marks.count("<path") == 1
+  expect marks.contains("d='M137.667 55m") and marks.contains("<title>S1-1, pulled</title>")
+  key = between(svg, ">Stakes</text>", "font-weight")
+  expect key.contains("class='stake pulled'") and key.contains(">2 pulled,")
+}
+
+test "without a list, the map says nothing of stakes" {
+  expect not draw(design(open_field())).lower_ascii().contains("stake")
 }
 
 // The sensors are a third of a millimetre apart on the sheet, and the sources 13 mm.

@@ -1,4 +1,4 @@
-// Draws the lines and their stations.
+// Draws the lines, their stations and the pulled stakes.
 import markup
 import /src/geometry { Point, metres_text }
 import /src/layout { Station }
@@ -31,6 +31,9 @@ pub fn draw(sheet: Sheet, survey: Survey) -> Html {
       marks = own.map(placement => mark(sheet, placement, radius))
       layers.push(styled(kind, outcome, radius, marks))
     }
+
+    // A kept station has no title, so it mustn't take the pointer from a stake that has one.
+    if outcome == :kept and survey.has_list { layers.push(pulled_stakes(sheet, survey)) }
   }
 
   Html.join(layers)
@@ -92,6 +95,40 @@ fn symbol(kind: Kind, outcome: Outcome, radius: F64) -> Text {
     :sensor => "m-{half} 0a{half} {half} 0 0 0 {whole} 0a{half} {half} 0 0 0 -{whole} 0z"
     :source => "m-{half} -{half}h{whole}v{whole}h-{whole}z"
   }
+}
+
+fn pulled_stakes(sheet: Sheet, survey: Survey) -> Html {
+  plan = survey.plan
+  radius =
+    max(symbol_radius(sheet, plan.sensors, :moved), symbol_radius(sheet, plan.sources, :moved))
+  var marks = List<Html>()
+  for pull in survey.pulls() {
+    if not plan.bounds.has(pull.stake) { continue }
+    title: Html = "<title>{pull.number.text()}, pulled</title>"
+    marks.push("<path d='M{sheet.pair(pull.stake)}{diamond(radius)}'>{title}</path>\n")
+  }
+
+  styled_as_pulled(radius, marks)
+}
+
+// A pulled stake's symbol by itself, for the legend.
+pub fn pulled_sample() -> Html {
+  styled_as_pulled(full_radius, ["<path d='M4.5 -1.1{diamond(full_radius)}'/>"])
+}
+
+// Without `pointer-events`, only the outline of a hollow symbol would show its title.
+fn styled_as_pulled(radius: F64, marks: [Html]) -> Html {
+  """
+    <g class='stake pulled' fill='none' stroke='#ff6a00' stroke-width='{mm(0.7 * radius)}' pointer-events='all'>
+    {marks}</g>
+
+    """
+}
+
+// It goes around a station's symbol of this radius, as one often stands at the same place.
+fn diamond(radius: F64) -> Text {
+  half = mm(2.4 * radius)
+  "m-{half} 0l{half} -{half}l{half} {half}l-{half} {half}z"
 }
 
 // The planned lines, with their numbers beyond the east and north edges.
