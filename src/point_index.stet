@@ -2,36 +2,56 @@
 import ./geometry { Point }
 
 // The list may have gaps, which are never found.
-pub type PointIndex { pub readonly points: List<Point?>, northward: List<Entry> }
-  claim every entry in @northward {
-    entry.position < @points.size and @points[entry.position] == entry.point
-  }
-  claim every position, point in @points {
-    if point is not none { @northward.any(entry => entry.position == position) }
-  }
-  claim every i, a in @northward {
-    every j, b in @northward {
-      if i < j { a.point.y <= b.point.y }
-    }
-  }
+pub type PointIndex {
+  pub readonly points: List<Point?>,
+  eastward: List<Entry>,
+  northward: List<Entry>,
+}
+  claim has_just(@eastward, @points) and is_sorted_along(@eastward, :east)
+  claim has_just(@northward, @points) and is_sorted_along(@northward, :north)
 
 // An entry repeats its point, so that a search reads its memory in order.
 data Entry { point: Point, position: Size }
 
+type Axis = east | north
+
+fn Axis.of(self, point: Point) -> Int {
+  if self == :east { point.x } else { point.y }
+}
+
+spec fn has_just(entries: [Entry], points: [Point?]) -> Bool {
+  (every entry in entries {
+    entry.position < points.size and points[entry.position] == entry.point
+  })
+    and every position, point in points {
+      if point is not none { entries.any(entry => entry.position == position) }
+    }
+}
+
+spec fn is_sorted_along(entries: [Entry], axis: Axis) -> Bool {
+  every i, a in entries {
+    every j, b in entries {
+      if i < j { axis.of(a.point) <= axis.of(b.point) }
+    }
+  }
+}
+
 pub fn PointIndex.new(take points: List<Point?>) -> PointIndex {
   claim result.points == old points
 
-  var northward = List<Entry>()
+  var entries = List<Entry>()
   for position, slot in points {
-    if slot is some(point) { northward.push(Entry { point, position }) }
+    if slot is some(point) { entries.push(Entry { point, position }) }
   }
 
-  northward.sort_by(entry => entry.point.y)
-  PointIndex { points, northward }
+  PointIndex {
+    points,
+    eastward: entries.sorted_by(entry => entry.point.x),
+    northward: entries.sorted_by(entry => entry.point.y),
+  }
 }
 
-// The positions in `points` of those within `reach` of the centre on both axes. They come from
-// south to north, and otherwise in their own order.
+// The positions in `points` of those within `reach` of the centre on both axes, in no set order.
 pub fn PointIndex.near(self, centre: Point, reach: Int) -> List<Size> {
   require reach >= 0
   claim every position in result { position < @points.size }
@@ -39,26 +59,41 @@ pub fn PointIndex.near(self, centre: Point, reach: Int) -> List<Size> {
     if slot is some(point) and is_in_square(point, centre, reach) { result.has(position) }
   }
 
-  start = @northward.partition_point(entry => entry.point.y < centre.y - reach)
-  end = @northward.partition_point(entry => entry.point.y <= centre.y + reach)
-  band = @northward[start..end]
-  prove if start > 0 { @northward[start - 1].point.y < centre.y - reach }
-  prove if end < @northward.size { @northward[end].point.y > centre.y + reach }
-  prove every i, entry in @northward {
-    if (entry.point.y - centre.y).abs() <= reach { start <= i < end and band[i - start] == entry }
-  }
-
+  // One of the two bands may run along a whole line of stations, so only the shorter is searched.
+  column = band(@eastward, :east, centre, reach)
+  row = band(@northward, :north, centre, reach)
+  shorter = if column.size < row.size { column } else { row }
   var found = List<Size>()
-  for done, entry in band {
-    invariant every tried in band[..done] {
-      if (tried.point.x - centre.x).abs() <= reach { found.has(tried.position) }
+  for done, entry in shorter {
+    invariant every tried in shorter[..done] {
+      if is_in_square(tried.point, centre, reach) { found.has(tried.position) }
     }
 
-    if (entry.point.x - centre.x).abs() <= reach { found.push(entry.position) }
+    if (entry.point.x - centre.x).abs() <= reach and (entry.point.y - centre.y).abs() <= reach {
+      found.push(entry.position)
+    }
   }
 
-  prove every entry in @northward {
-    if is_in_square(entry.point, centre, reach) { found.has(entry.position) }
+  found
+}
+
+// The entries that are within `reach` of the centre on one axis.
+fn band(entries: [Entry], axis: Axis, centre: Point, reach: Int) -> [Entry] {
+  require reach >= 0
+  proved require is_sorted_along(entries, axis)
+  claim every entry in result { entries.has(entry) }
+  claim every entry in entries {
+    if is_in_square(entry.point, centre, reach) { result.has(entry) }
+  }
+
+  (low, high) = (axis.of(centre) - reach, axis.of(centre) + reach)
+  start = entries.partition_point(entry => axis.of(entry.point) < low)
+  end = entries.partition_point(entry => axis.of(entry.point) <= high)
+  found = entries[start..end]
+  prove if start > 0 { axis.of(entries[start - 1].point) < low }
+  prove if end < entries.size { axis.of(entries[end].point) > high }
+  prove every i, entry in entries {
+    if low <= axis.of(entry.point) <= high { start <= i < end and found[i - start] == entry }
   }
 
   found

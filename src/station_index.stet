@@ -14,8 +14,8 @@ pub fn StationIndex.new(take stations: List<Station>) -> StationIndex {
   StationIndex { stations, planned: PointIndex(planned) }
 }
 
-// The positions in `stations` of those planned within `reach` of the centre on both axes. They come
-// from south to north, and otherwise in their own order.
+// The positions in `stations` of those planned within `reach` of the centre on both axes, in no set
+// order.
 pub fn StationIndex.near(self, centre: Point, reach: Int) -> List<Size> {
   require reach >= 0
   claim every position in result { position < @stations.size }

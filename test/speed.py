@@ -1,5 +1,6 @@
 #!/usr/bin/env python3
-"""Checks that obstacles cost the built program, $PROGRAM, little beyond the moves that they cause.
+"""Checks that obstacles cost the built program, $PROGRAM, little beyond the moves that they cause,
+and that a full list of stakes takes about as long as a fresh design.
 
 Each check compares the processor time of two runs, so it doesn't depend on the machine's speed.
 """
@@ -39,7 +40,7 @@ def wells(count):
     return [{"shape": "circle", "name": "Pozo", "centre": centre, "radius": 1} for centre in centres]
 
 
-def run(plan):
+def run(plan, *options):
     """Returns the seconds that it took, and the staking list."""
 
     def seconds_so_far():
@@ -48,7 +49,8 @@ def run(plan):
 
     pathlib.Path("plan.json").write_text(json.dumps(plan))
     start = seconds_so_far()
-    subprocess.run([os.environ["PROGRAM"], "plan.json", "--out", "out"], check=True, capture_output=True)
+    command = [os.environ["PROGRAM"], "plan.json", "--out", "out", *options]
+    subprocess.run(command, check=True, capture_output=True)
     return seconds_so_far() - start, pathlib.Path("out/stations.csv").read_text()
 
 
@@ -73,6 +75,19 @@ def slowdown_by_sources_on_sensors():
     return run(plan | {"min_gap": 28})[0] / run(plan | {"min_gap": 27})[0]
 
 
+def slowdown_by_stakes(width, height, sensors, sources):
+    """The list is the design's own, and has all of its 160,000 or more stations."""
+    plan = survey(width, [])
+    plan["bounds"]["north"] = height
+    plan["sensors"] |= sensors
+    plan["sources"] |= sources
+    fresh, stations = run(plan)
+    pathlib.Path("stakes.csv").write_text(stations)
+    again, stations = run(plan, "--staked", "stakes.csv")
+    assert stations.count(",leave\n") >= 160_000
+    return again / fresh
+
+
 # Each has the slowdown that was measured, and the most that's allowed.
 slowdowns = {
     "a coast of 4,000 points": (slowdown_by_detail([sea(8000)], [sea(8000, 4000)]), 24),
@@ -81,6 +96,11 @@ slowdowns = {
     "5,000 areas elsewhere": (slowdown_by_detail([sea(8000)], wells(5000) + [sea(8000)]), 15),
     "20,000 sources moved off sensors": (slowdown_by_sources_on_sensors(), 10),
     "half of 120,000 stations dropped": (run(survey(20_000, [sea(20_000)]))[0] / run(survey(20_000, []))[0], 12),
+    "a full list": (slowdown_by_stakes(20_000, 20_000, {"max_move": 20_000}, {"station_spacing": 25}), 2.5),
+    "a full list of one long line": (
+        slowdown_by_stakes(1_000_000, 200, {"station_spacing": 6.25}, {"line_spacing": 5000}),
+        2.5,
+    ),
 }
 for case, (measured, limit) in slowdowns.items():
     print(f"{case}: {measured:.1f} times as long, against a limit of {limit}")
