@@ -11,6 +11,7 @@ import math
 import os
 import pathlib
 import random
+import shutil
 import subprocess
 from fractions import Fraction
 
@@ -120,38 +121,79 @@ def staked_place(row):
     return point(row["easting"], row["northing"])
 
 
-def sensors_too_close(rules, place, sensors):
-    """`sensors` has the place of each, by its id."""
+def station_id(kind, line, station):
+    return f"{'R' if kind == 'sensor' else 'S'}{line}-{station}"
+
+
+# Where a station stands, or would stand.
+Stand = collections.namedtuple("Stand", "id kind planned spot")
+
+
+def clashes(rules, stand, others):
+    """Returns the ids of the others that it clashes with."""
     return [
-        number
-        for number, other in sensors.items()
-        if abs(other[0] - place[0]) < rules.min_gap and squared_distance(place, other) < rules.min_gap**2
+        other.id
+        for other in others
+        if abs(other.spot[0] - stand.spot[0]) < rules.min_gap
+        and squared_distance(stand.spot, other.spot) < rules.min_gap**2
+        and other.id != stand.id
+        and (stand.kind, stand.spot, other.spot) != (other.kind, stand.planned, other.planned)
     ]
 
 
-def audit_stations(rules, rows):
+def judge(rules, stakes):
+    """Returns how each held station stands, and the reason for each pull, by id."""
+    held, pulled = {}, {}
+    for kind, line, station, planned in rules.layout():
+        number = station_id(kind, line, station)
+        if number not in stakes:
+            continue
+
+        stand = Stand(number, kind, planned, stakes[number])
+        if names := [area.name for area in rules.areas if area.covers(*stand.spot)]:
+            pulled[number] = "; ".join(names)
+        elif not rules.allows(*stand.spot):
+            pulled[number] = "outside the survey"
+        elif squared_distance(stand.spot, planned) > rules.max_move[kind] ** 2:
+            pulled[number] = "too far"
+        elif others := clashes(rules, stand, held.values()):
+            pulled[number] = "; ".join(others)
+        else:
+            held[number] = stand
+    return held, pulled
+
+
+def audit_stations(rules, rows, held):
     assert len({row["id"] for row in rows}) == len(rows)
-    kept = {row["id"]: staked_place(row) for row in rows if (row["kind"], row["status"]) == ("sensor", "kept")}
+    fixed = [
+        Stand(row["id"], row["kind"], planned_place(row), staked_place(row))
+        for row in rows
+        if row["id"] in held or (row["kind"], row["status"]) == ("sensor", "kept")
+    ]
     for row, (kind, line, station, planned) in zip(rows, rules.layout(), strict=True):
-        assert row["id"] == f"{'R' if kind == 'sensor' else 'S'}{line}-{station}", row
+        assert row["id"] == station_id(kind, line, station), row
         assert (row["kind"], row["line"], row["station"]) == (kind, str(line), str(station)), row
         assert planned_place(row) == planned, row
         blockers = [area.name for area in rules.areas if area.covers(*planned)]
-        if kind == "source" and not blockers:
-            blockers = sensors_too_close(rules, planned, kept)
+        if not blockers and (kind == "source" or held):
+            blockers = clashes(rules, Stand(row["id"], kind, planned, planned), fixed)
         assert row["blocked_by"] == "; ".join(blockers), row
-        assert row["status"] in (("moved", "dropped") if blockers else ("kept",)), row
+        if row["id"] in held:
+            assert staked_place(row) == held[row["id"]].spot, row
+        else:
+            assert row["status"] in (("moved", "dropped") if blockers else ("kept",)), row
         if row["status"] == "dropped":
             assert row["easting"] == row["northing"] == row["moved_by"] == "", row
             continue
 
         spot = staked_place(row)
-        assert rules.allows(*spot) if blockers else spot == planned, row
+        assert row["status"] == ("kept" if spot == planned else "moved"), row
+        assert spot == planned or rules.allows(*spot), row
         assert squared_distance(spot, planned) <= rules.max_move[kind] ** 2, row
         assert centimetres(row["moved_by"]) == math.isqrt(squared_distance(spot, planned)), row
 
 
-def audit_room(rules, rows):
+def audit_room(rules, rows, held):
     """A moved station is clear of the others, and a dropped one had nowhere to go."""
     standing = {row["id"]: staked_place(row) for row in rows if row["status"] != "dropped"}
     for row in rows:
@@ -177,9 +219,23 @@ def audit_room(rules, rows):
         if row["status"] == "moved":
             spot = staked_place(row)
             assert is_free(spot), row
-            assert spot in lattice or (spot in ends and not any(map(is_free, lattice))), row
+            is_searched = spot in lattice or (spot in ends and not any(map(is_free, lattice)))
+            assert is_searched or row["id"] in held, row
         else:
             assert not any(map(is_free, lattice + ends)), row
+
+
+def audit_actions(rows, stakes, held):
+    """There's a last column for the crew just if there's a list."""
+    assert list(rows[0])[-1] == ("blocked_by" if stakes is None else "action")
+    for row in rows if stakes is not None else []:
+        if row["id"] in held:
+            expected = "leave"
+        elif row["id"] in stakes:
+            expected = "restake" if row["easting"] else "remove"
+        else:
+            expected = "stake" if row["easting"] else ""
+        assert row["action"] == expected, row
 
 
 def audit_counts(rules, rows, place, cells, column):
@@ -213,7 +269,7 @@ def audit_grid(rules, cells):
         ), cell
 
 
-def audit_summary(rules, rows, cells, summary):
+def audit_summary(rules, rows, cells, stakes, pulled, summary):
     def length(centimetres):
         return f"{float(centimetres) / 100:,.3f}".rstrip("0").rstrip(".") + " m"
 
@@ -224,12 +280,14 @@ def audit_summary(rules, rows, cells, summary):
             f"{kind.title()}s: " + ", ".join(f"{totals[kind, status]:,} {status}" for status in STATUSES)
             for kind in KINDS
         ),
+        *([] if stakes is None else [f"Stakes: {len(stakes) - len(pulled):,} held, {len(pulled):,} pulled"]),
         f"Pairs within {length(rules.range)}: {sum(count for count, _ in counts):,}",
         f"Pairs with no obstacles: {sum(full for _, full in counts):,}",
         f"Cells: {rules.columns} by {rules.rows}, each {length(rules.cell_width)} by {length(rules.cell_height)}",
         f"Cells that lost over half their pairs: {sum(count < full / 2 for count, full in counts):,}",
         f"Cells that lost all their pairs: {sum(count == 0 < full for count, full in counts):,}",
         *(f"Dropped {row['id']}: {row['blocked_by']}" for row in rows if row["status"] == "dropped"),
+        *(f"Pull {number}: {reason}" for number, reason in pulled.items()),
     ]
 
 
@@ -248,24 +306,49 @@ def read_rows(path):
         return list(csv.DictReader(table))
 
 
-def audit(plan):
-    """Returns the statuses that the design has."""
+def write_list(stakes):
+    with open("stakes.csv", "w", encoding="utf-8-sig", newline="") as table:
+        rows = [(y / 100, 'a, "note"', number, x / 100) for number, (x, y) in stakes.items()]
+        csv.writer(table).writerows([("northing", "note", "id", "easting"), *rows])
+
+
+def read_list():
+    """Takes the last design's stations.csv as the list, and returns its rows and its stakes."""
+    rows = read_rows(shutil.copy("out/stations.csv", "stakes.csv"))
+    return rows, {row["id"]: staked_place(row) for row in rows if row["easting"]}
+
+
+def audit(plan, stakes=None):
+    """Returns the statuses that the design has. `stakes` has the places in stakes.csv, by id."""
     pathlib.Path("plan.json").write_text(json.dumps(plan))
     command = [os.environ["PROGRAM"], "plan.json", "--out", "out"]
+    command += [] if stakes is None else ["--staked", "stakes.csv"]
     run = subprocess.run(command, capture_output=True, encoding="utf-8")
     assert run.returncode == 0, run.stderr
     rules, stations, cells = Rules(plan), read_rows("out/stations.csv"), read_rows("out/coverage.csv")
     standing = [row for row in stations if row["status"] != "dropped"]
-    audit_stations(rules, stations)
-    audit_room(rules, stations)
+    held, pulled = judge(rules, stakes or {})
+    audit_stations(rules, stations, held)
+    audit_room(rules, stations, held)
+    audit_actions(stations, stakes, held)
     audit_grid(rules, cells)
     audit_counts(rules, standing, staked_place, cells, "count")
     audit_counts(rules, stations, planned_place, cells, "unobstructed_count")
-    audit_summary(rules, stations, cells, run.stdout)
+    audit_summary(rules, stations, cells, stakes, pulled, run.stdout)
     audit_warnings(rules, run.stderr)
     cell_size = rules.cell_width / 100, rules.cell_height / 100
-    audit_map("out/map.svg", plan, cell_size, stations, cells, run.stdout)
+    pulls = None if stakes is None else {number: [n / 100 for n in stakes[number]] for number in pulled}
+    audit_map("out/map.svg", plan, cell_size, stations, cells, pulls, run.stdout)
     return {row["status"] for row in stations}
+
+
+def audit_redo(plan):
+    """Given its own stations.csv, the last design pulls nothing and changes nothing."""
+    before, stakes = read_list()
+    audit(plan, stakes)
+    for old, new in zip(before, read_rows("out/stations.csv"), strict=True):
+        assert all(old[column] == new[column] for column in ("status", "easting", "northing")), (old, new)
+        assert new["action"] == ("leave" if old["easting"] else ""), new
 
 
 def large_plan():
@@ -324,16 +407,46 @@ def generated_plan(seed):
     } | some_of(cell_width=length(1, 70), cell_height=length(1, 20), min_gap=length(1, 8))
 
 
+def generated_stakes(plan, seed):
+    """They're at the planned place, at the end of its reach, a gap from it, or anywhere about."""
+    rng, rules, stakes = random.Random(seed), Rules(plan), {}
+    share = rng.choice([0.1, 0.5, 1])
+    for kind, line, station, (x, y) in rules.layout():
+        reach = rules.max_move[kind]
+        offsets = [0, 0, reach, reach + 1, rules.min_gap, rng.randint(0, reach)]
+        spot = tuple(n + rng.choice([-1, 0, 1]) * rng.choice(offsets) for n in (x, y))
+        if rng.random() < share and max(map(abs, spot)) <= 10**9:
+            stakes[station_id(kind, line, station)] = spot
+    return dict(rng.sample(list(stakes.items()), len(stakes)))
+
+
 example = pathlib.Path(__file__).parent.parent / "examples" / "quebrada.json"
-assert audit(json.loads(example.read_text(encoding="utf-8"))) == set(STATUSES)
+quebrada = json.loads(example.read_text(encoding="utf-8"))
+assert audit(quebrada) == set(STATUSES)
 (saved,) = (row for row in read_rows("out/stations.csv") if row["id"] == "R8-24")
 assert (saved["easting"], saved["northing"]) == ("513232.23", "7432482.00"), saved
+audit_redo(quebrada)
+
+# A new obstacle changes only the three stations that it covers.
+before, stakes = read_list()
+quebrada["forbidden"].append({"shape": "circle", "name": "Tumba", "centre": [512875, 7432056], "radius": 60})
+audit(quebrada, stakes)
+changed = [new["id"] for old, new in zip(before, read_rows("out/stations.csv")) if old != new]
+assert changed == ["R6-18", "S5-21", "S5-22"], changed
+
 assert audit(large_plan()) == set(STATUSES)
 
-seen = collections.Counter()
+seen, actions = collections.Counter(), collections.Counter()
 for seed in range(150):
+    plan = generated_plan(seed)
+    stakes = generated_stakes(plan, seed)
     try:
-        seen.update(audit(generated_plan(seed)))
+        seen.update(audit(plan))
+        write_list(stakes)
+        audit(plan, stakes)
+        actions.update({row["action"] for row in read_rows("out/stations.csv")})
+        audit_redo(plan)
     except Exception as error:
-        raise AssertionError(f"with this plan: {json.dumps(generated_plan(seed))}") from error
+        raise AssertionError(f"with this plan: {json.dumps(plan)}, and these stakes: {stakes}") from error
 assert all(seen[status] >= 30 for status in STATUSES), seen
+assert all(actions[action] >= 30 for action in ("leave", "restake", "remove", "stake", "")), actions

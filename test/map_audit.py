@@ -197,8 +197,31 @@ def audit_stations(sheet, plan, stations):
         assert_close(attributes(label, "y" if is_sensor else "x"), [y if is_sensor else x])
 
 
-def audit_map(path, plan, cell_size, stations, cells, summary):
-    """`cell_size` is in metres, and `stations` and `cells` are the rows of the two tables."""
+def audit_pulls(sheet, pulls):
+    """Each pulled stake within the bounds is marked where it stood, with a symbol that's its own."""
+    layers = sheet.svg.findall("g[@class='stake pulled']")
+    if pulls is None:
+        assert not layers and "Stakes" not in [element.text for element in sheet.legend]
+        return
+
+    (layer,), ((sample, label),) = layers, sheet.legend_rows("Stakes")
+    assert "pulled" in label.text and numbers(label.text) == [len(pulls)]
+    for other, _ in sheet.legend_rows("Sensors") + sheet.legend_rows("Sources"):
+        assert look(other, other[0])[2] != look(sample, sample[0])[2]
+
+    west, south, east, north = (sheet.bounds[edge] for edge in ("west", "south", "east", "north"))
+    inside = [number for number, (x, y) in pulls.items() if west <= x <= east and south <= y <= north]
+    for number, mark in zip(inside, layer, strict=True):
+        assert_close(numbers(mark.get("d"))[:2], sheet.place(*pulls[number]))
+        assert look(layer, mark) == look(sample, sample[0])
+        assert mark.findtext("title") == f"{number}, pulled"
+
+
+def audit_map(path, plan, cell_size, stations, cells, pulls, summary):
+    """`cell_size` is in metres, and `stations` and `cells` are the rows of the two tables.
+
+    `pulls` has each pulled stake's place in metres, by its id, and is None if there's no list.
+    """
     sheet = Map(path, plan)
     audit_paper(sheet)
     audit_scale(sheet)
@@ -206,4 +229,6 @@ def audit_map(path, plan, cell_size, stations, cells, summary):
     audit_shading(sheet, cell_size, cells)
     audit_areas(sheet, plan["forbidden"])
     audit_stations(sheet, plan, stations)
-    assert [row[0].text for row in sheet.legend_rows("Coverage")] == summary.splitlines()[3:8]
+    audit_pulls(sheet, pulls)
+    figures = summary.splitlines()[3 if pulls is None else 4 :][:5]
+    assert [row[0].text for row in sheet.legend_rows("Coverage")] == figures
