@@ -1,9 +1,9 @@
 // What became of a station.
-import ./blocking { may_stay }
+import ./blocking { gives_way, is_clear, may_stay }
 import ./geometry { Point, is_within, squared_distance }
 import ./layout { Station }
 import ./plan { Kind, Lines, Plan }
-import ./stakes { Verdict, are_judged }
+import ./stakes { Verdict, are_judged, clash, clashes_with_held }
 
 pub type Outcome = kept | moved | dropped
 
@@ -31,6 +31,19 @@ pub spec fn Placement.obeys(
   spot = @spot else return true
   spot != @station.planned
     and (is_open_to(plan, @station, :lattice, spot) or is_open_to(plan, @station, :ends, spot))
+}
+
+pub spec fn all_obey(
+  plan: Plan,
+  stations: [Station],
+  verdicts: [Verdict],
+  placements: [Placement],
+) -> Bool {
+  are_judged(plan, stations, verdicts)
+    and placements.size == stations.size
+    and every i, placement in placements {
+      placement.station == stations[i] and placement.obeys(plan, stations, verdicts, i)
+    }
 }
 
 // Whether a station is standing less than `gap` from the point.
@@ -71,12 +84,7 @@ pub proof fn kinds_are_apart(
   verdicts: [Verdict],
   placements: [Placement],
 ) {
-  require are_judged(plan, stations, verdicts)
-  require placements.size == stations.size, moves_keep_gap(placements, plan.min_gap)
-  require every i, placement in placements {
-    placement.station == stations[i] and placement.obeys(plan, stations, verdicts, i)
-  }
-
+  require all_obey(plan, stations, verdicts, placements), moves_keep_gap(placements, plan.min_gap)
   claim kinds_keep_gap(placements, plan.min_gap)
 
   prove every source in placements {
@@ -84,6 +92,63 @@ pub proof fn kinds_are_apart(
       if source.kind() == :source and sensor.kind() == :sensor and source.spot is some(spot) {
         not sensor.crowds(spot, plan.min_gap)
       }
+    }
+  }
+}
+
+// Every station stands on open ground and within its reach, whether it's held, kept or moved.
+pub proof fn spots_are_legal(
+  plan: Plan,
+  stations: [Station],
+  verdicts: [Verdict],
+  placements: [Placement],
+) {
+  require all_obey(plan, stations, verdicts, placements)
+  claim every placement in placements {
+    if placement.spot is some(spot) {
+      plan.allows(spot)
+        and is_within(placement.station.planned, spot, plan.lines(placement.kind()).max_move)
+    }
+  }
+}
+
+// A station that isn't held, and that no area blocks, leaves its planned place only if it would
+// clash there with a held station or a kept sensor.
+pub spec fn moves_have_cause(plan: Plan, verdicts: [Verdict], placements: [Placement]) -> Bool {
+  every i, placement in placements {
+    planned = placement.station.planned
+    if verdicts.get(i) is not some(:held(_))
+        and plan.allows(planned)
+        and placement.spot != planned {
+      any j, other in placements {
+        i != j
+          and other.spot is some(spot)
+          and clash(plan, placement.station, planned, other.station, spot)
+          and (verdicts.get(j) is some(:held(_))
+            or (other.kind() == :sensor and spot == other.station.planned))
+      }
+    }
+  }
+}
+
+pub proof fn only_the_blocked_move(
+  plan: Plan,
+  stations: [Station],
+  verdicts: [Verdict],
+  placements: [Placement],
+) {
+  require all_obey(plan, stations, verdicts, placements)
+  claim moves_have_cause(plan, verdicts, placements)
+}
+
+// A station that isn't held moves only to a spot that it tries.
+pub spec fn moves_are_searched(plan: Plan, verdicts: [Verdict], placements: [Placement]) -> Bool {
+  every i, placement in placements {
+    if verdicts.get(i) is not some(:held(_))
+        and placement.spot is some(spot)
+        and spot != placement.station.planned {
+      is_open_to(plan, placement.station, :lattice, spot)
+        or is_open_to(plan, placement.station, :ends, spot)
     }
   }
 }

@@ -53,9 +53,16 @@ pub spec fn clashes_with_held(
     and clash(plan, station, spot, other, stake)
 }
 
-// A stake is pulled for the first reason that applies, and is held if none does.
-pub spec fn is_fair(plan: Plan, stations: [Station], verdicts: [Verdict], i: Int) -> Bool {
-  (some(station), some(verdict)) = (stations.get(i), verdicts.get(i)) else return false
+// A stake is pulled for the first reason that applies, and is held if none does. Only the verdicts
+// before station `i`'s count.
+pub spec fn is_fair(
+  plan: Plan,
+  stations: [Station],
+  verdicts: [Verdict],
+  i: Int,
+  verdict: Verdict,
+) -> Bool {
+  station = stations.get(i) else return false
   stake = verdict.stake() else return true
   if plan.forbidden.any(area => area.covers(stake)) { return verdict is :pulled(_, :covered(_)) }
   if not plan.bounds.has(stake) { return verdict is :pulled(_, :outside) }
@@ -72,7 +79,7 @@ pub spec fn is_fair(plan: Plan, stations: [Station], verdicts: [Verdict], i: Int
 
 pub spec fn are_judged(plan: Plan, stations: [Station], verdicts: [Verdict]) -> Bool {
   verdicts.size == stations.size
-    and every i in 0..stations.size { is_fair(plan, stations, verdicts, i) }
+    and every i, verdict in verdicts { is_fair(plan, stations, verdicts, i, verdict) }
 }
 
 spec fn is_indexed(verdicts: [Verdict], index: PointIndex) -> Bool {
@@ -88,6 +95,9 @@ pub fn judge(plan: Plan, stations: [Station], list: Map<Number, Point>) -> Stake
   index = PointIndex(stations.map(station => list.get(station.number)))
   var verdicts = List<Verdict>()
   for i, slot in index.points {
+    invariant verdicts.size == i and is_indexed(verdicts, index)
+    invariant every j, verdict in verdicts { is_fair(plan, stations, verdicts, j, verdict) }
+
     verdicts.push(
       if slot is some(stake) {
         judge_one(plan, stations, verdicts, index, i, stake)
@@ -109,6 +119,9 @@ fn judge_one(
   i: Size,
   stake: Point,
 ) -> Verdict {
+  proved require earlier.size == i and is_indexed(earlier, index)
+  claim result.stake() == stake and is_fair(plan, stations, earlier, i, result)
+
   station = stations[i]
   areas = plan.blockers(stake)
   if not areas.is_empty() { return :pulled(stake, :covered(areas)) }
@@ -148,8 +161,19 @@ fn find_clashes(
   }
 
   station = stations[i]
+  positions = index.near(spot, plan.min_gap)
+  prove every j, verdict in verdicts {
+    if clashes_with_held(plan, stations, verdicts, i, spot, j) { positions.has(j) }
+  } by {
+    if verdict is :held(stake) { near_on_both_axes(spot, stake, plan.min_gap) }
+  }
+
   var found = List<Size>()
-  for j in index.near(spot, plan.min_gap) {
+  for done, j in positions {
+    invariant every tried in positions[..done] {
+      if clashes_with_held(plan, stations, verdicts, i, spot, tried) { found.has(tried) }
+    }
+
     some(:held(stake)) = verdicts.get(j) else continue
     other = stations[j]
     is_close = squared_distance(spot, stake) < plan.min_gap * plan.min_gap

@@ -1,16 +1,20 @@
 // A finished design. Every output is made from a Survey, so the rules on it hold for all of them.
+part proofs/survey
+
 import ./areas { Area, inside_is_covered }
 import ./blocking
 import ./coverage { count_midpoints, pairs_in_cell, pairs_in_range }
-import ./geometry { Point, is_within }
+import ./geometry { Point, is_within, squared_distance }
 import ./layout { Number, has_room, lay_out, planned_points }
 import ./placement {
-  Outcome, Placement, has_nowhere_to_go, kinds_are_apart, kinds_keep_gap, moves_keep_gap, spots,
+  Outcome, Placement, has_nowhere_to_go, is_crowded, is_open_to, kinds_are_apart, kinds_keep_gap,
+  moves_are_searched, moves_have_cause, moves_keep_gap, only_the_blocked_move, spots,
+  spots_are_legal,
 }
 import ./plan { Kind, Plan }
 import ./rays { Ray }
 import ./relocation
-import ./stakes { Reason, Stakes, are_judged, clash, judge }
+import ./stakes { Reason, Stakes, are_judged, clash, clashes_with_held, is_fair, judge }
 import ./station_index { StationIndex }
 
 pub type Survey {
@@ -73,24 +77,13 @@ pub type Survey {
   }
   // Any other station that no area blocks stays where it was planned, unless it would clash there
   // with a held station or a kept sensor.
-  claim every i, placement in @placements {
-    planned = placement.station.planned
-    if @stakes.verdicts.get(i) is not some(:held(_))
-        and @plan.allows(planned)
-        and placement.spot != planned {
-      any j, other in @placements {
-        other.spot is some(spot)
-          and clash(@plan, placement.station, planned, other.station, spot)
-          and i != j
-          and (@stakes.verdicts.get(j) is some(:held(_))
-            or (other.kind() == :sensor and spot == other.station.planned))
-      }
-    }
-  }
+  claim moves_have_cause(@plan, @stakes.verdicts, @placements)
   // A moved station keeps its distance from every other.
   claim moves_keep_gap(@placements, @plan.min_gap)
   // No source stands too close to a sensor, whether either has moved or not.
   claim kinds_keep_gap(@placements, @plan.min_gap)
+  // One that isn't held goes only to a spot on its lattice, or to the end of a row or column.
+  claim moves_are_searched(@plan, @stakes.verdicts, @placements)
   // A station is only dropped if no spot on its lattice, and no end of a row or column, is legal.
   claim every placement in @placements {
     if placement.spot is none { has_nowhere_to_go(@plan, placement.station, @placements) }
@@ -105,6 +98,33 @@ pub proof fn no_station_is_enclosed(survey: Survey, placement: Placement, shape:
   claim shape.turns(ray) == 0 and shape.edges_crossed(ray) % 2 == 0
 
   inside_is_covered(shape, ray)
+}
+
+// Given the same plan, and a design's own places as its stakes, a second design pulls none, and no
+// station's place changes. A station's status follows from its place.
+pub proof fn redoing_changes_nothing(first: Survey, second: Survey) {
+  require identical(first.plan, second.plan), first.placements.size == second.placements.size
+  require every i, placement in first.placements {
+    second.placements[i].station == placement.station
+      and second.stakes.verdicts[i].stake() == placement.spot
+  }
+
+  claim every verdict in second.stakes.verdicts { verdict is not :pulled(_, _) }
+  claim every i, placement in first.placements { second.placements[i] == placement }
+
+  prove every i, placement in first.placements {
+    if placement.spot is not none {
+      second.stakes.verdicts[i] is :held(_) and second.placements[i] == placement
+    }
+  } by {
+    standing_is_held(first, second, i)
+  }
+
+  prove every i, placement in first.placements {
+    if placement.spot is none { second.placements[i].spot is none }
+  } by {
+    if placement.spot is none { dropped_stays_dropped(first, second, i) }
+  }
 }
 
 // Where the stations of one kind were planned, even those that moved or were dropped.
@@ -155,6 +175,8 @@ pub fn design(plan: Plan, list: Map<Number, Point>? = none) -> Survey {
   counts = count_midpoints(grid, plan.range, spots(placements, :source), spots(placements, :sensor))
 
   proof kinds_are_apart(plan, stations, stakes.verdicts, placements)
+  proof spots_are_legal(plan, stations, stakes.verdicts, placements)
+  proof only_the_blocked_move(plan, stations, stakes.verdicts, placements)
 
   // Placing keeps the stations, so the first count was taken where these placements were planned.
   prove placements.map(placement => placement.station) == stations
