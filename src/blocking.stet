@@ -1,5 +1,5 @@
 // What keeps a station from standing where it was planned. A station is given by its position.
-import ./geometry { near_on_both_axes, squared_distance }
+import ./geometry { squared_distance }
 import ./layout { Station }
 import ./plan { Plan }
 import ./stakes { Stakes, Verdict, clashes_with_held }
@@ -72,8 +72,6 @@ fn sensors_in_the_way(plan: Plan, index: StationIndex, stakes: Stakes, i: Size) 
       (other.planned.x - station.planned.x).abs() <= plan.min_gap
         and (other.planned.y - station.planned.y).abs() <= plan.min_gap
     }
-  } by {
-    near_on_both_axes(station.planned, other.planned, plan.min_gap)
   }
 
   var found = List<Size>()

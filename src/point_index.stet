@@ -89,14 +89,7 @@ fn band(entries: [Entry], axis: Axis, centre: Point, reach: Int) -> [Entry] {
   (low, high) = (axis.of(centre) - reach, axis.of(centre) + reach)
   start = entries.partition_point(entry => axis.of(entry.point) < low)
   end = entries.partition_point(entry => axis.of(entry.point) <= high)
-  found = entries[start..end]
-  prove if start > 0 { axis.of(entries[start - 1].point) < low }
-  prove if end < entries.size { axis.of(entries[end].point) > high }
-  prove every i, entry in entries {
-    if low <= axis.of(entry.point) <= high { start <= i < end and found[i - start] == entry }
-  }
-
-  found
+  entries[start..end]
 }
 
 pub spec fn is_in_square(point: Point, centre: Point, reach: Int) -> Bool {

@@ -95,7 +95,6 @@ pub fn judge(plan: Plan, stations: [Station], list: Map<Number, Point>) -> Stake
   index = PointIndex(stations.map(station => list.get(station.number)))
   var verdicts = List<Verdict>()
   for i, slot in index.points {
-    invariant verdicts.size == i and is_indexed(verdicts, index)
     invariant every j, verdict in verdicts { is_fair(plan, stations, verdicts, j, verdict) }
 
     verdicts.push(

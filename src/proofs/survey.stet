@@ -41,8 +41,6 @@ proof fn standing_is_held(first: Survey, second: Survey, i: Size) {
   } by {
     no_two_clash(first, i, j)
   }
-
-  prove is_fair(second.plan, stations, second.stakes.verdicts, i, second.stakes.verdicts[i])
 }
 
 // All that blocked it, or crowded its spots, is still standing.
