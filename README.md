@@ -14,8 +14,9 @@ That prints a summary, which names every dropped station, and saves three files:
 | `map.svg` | The coverage, obstacles and stations, true to its stated scale when printed on A3 at 100%. In a browser, point at a moved or dropped station to see its number. |
 | `coverage.csv` | Each cell's centre and count of midpoints, and the count it would have with no obstacles. |
 
-It exits with 1 for an invalid plan, 2 for a wrong command or an unreadable plan, 3 if it couldn't
-save or print, and 102 if the plan needs more memory than there is.
+It exits with 1 for an invalid plan or list of stakes, 2 for a wrong command or a file that it can't
+read, 3 if it couldn't save or print, or would overwrite the plan or the list, and 102 if the plan needs
+more memory than there is.
 
 ## The plan
 
@@ -57,7 +58,7 @@ also misses corners in a wrong order that makes no edges cross. Check each area 
 
 A station is blocked if it's planned in a forbidden area. So is a source that's planned less than
 `min_gap` from a kept sensor. A sensor never gives way to a source, and one that's blocked itself blocks
-nothing.
+nothing. Stakes add to these rules, as the next section says.
 
 A blocked station tries a square lattice of spots within `max_move`. Each legal one is scored by the
 cells that it would sample, and a cell is worth more the further it has fallen below its count with no
@@ -75,21 +76,81 @@ On four cores, the example takes a fraction of a second. A survey of 20 km by 20
 stations, 1,000 obstacles and 380 million pairs, takes under a minute and 200 MB. Much of that goes on
 scoring moves, so a plan takes longer if its lines put thousands of sources on sensors.
 
+## Redoing a design once staking has begun
+
+A fresh run can reshuffle stations far from a new obstacle. To keep the finished work, give the stakes
+that are in the ground with `--staked`, and save in another folder. Say that the example is all staked,
+and `later.json` is its plan with a circle named Tumba, of radius 60 at `[512875, 7432056]`:
+
+    tmp/main later.json --staked tmp/quebrada/stations.csv --out tmp/later
+
+Only the three stations in the circle move, and the summary gains these lines:
+
+    Stakes: 1,313 held, 3 pulled
+    Pull R6-18: Tumba
+    Pull S5-21: Tumba
+    Pull S5-22: Tumba
+
+The list is a CSV table with the columns `id`, `easting` and `northing`, in any order. Others are
+ignored, even `action`, so every row with coordinates counts as a stake. If the crew is only partway
+through a `stations.csv`, delete the rows that it hasn't reached, or blank their coordinates. Where a
+pulled stake hasn't been moved yet, give its old place. To place a station by hand, give it a row:
+
+    id,easting,northing
+    S2-3,512310.5,7431120
+
+Coordinates are written as in the plan. The list is refused if one of the three columns is missing or
+repeated, an id is unknown or repeated, or a coordinate is malformed or lacks its partner.
+
+Two stations *clash* if they'd stand less than `min_gap` apart, unless they're of one kind and both at
+their planned places. Stakes are judged first, sensors before sources, in the order of their numbers. A
+stake is *pulled* for the first of these that applies:
+
+| If | The summary says |
+|-|-|
+| Areas cover it | Their names |
+| It's out of bounds | `outside the survey` |
+| It's more than `max_move` from the planned place | `too far` |
+| It clashes with stakes that are already held | Their numbers |
+
+Otherwise it's *held*, and its station stands exactly there, even if the planned place is free. The other
+stations are placed as usual around the held ones. One is also blocked if its planned place clashes with
+a held station, so a sensor does give way to a held source.
+
+The map marks each pulled stake within the bounds with an orange diamond, which shows its number when
+you point at it. `stations.csv` gains a last column for the crew:
+
+| `action` | Meaning |
+|-|-|
+| `leave` | The stake is held. |
+| `restake` | It's pulled, and the row has its new place. |
+| `remove` | It's pulled, and the station is dropped. |
+| `stake` | The station has no stake yet. |
+| blank | The station is dropped, and has no stake. |
+
+A full list takes about as long as a fresh design, or less if it saves many moves. For the survey of
+160,000 stations above, it takes about 12 s and 220 MB.
+
 ## What's proved, and what's tested
 
-The proofs begin at the plan as it was read, and end at the finished design in memory.
+The proofs begin at the plan and the stakes as they were read, and end at the finished design in memory.
 
-Proved for every design that the program finishes:
+Proved for every design that the program finishes, whatever the stakes:
 - The cell counts add up exactly to the number of source and sensor pairs within range, and each pair
   is counted in the cell that holds its midpoint. So do the counts with no obstacles, with every station
   where it was planned, and those are the counts that the search for spots is given.
 - No station stands outside the bounds, in a circle, on or within the margin of a corridor's path or a
   polygon's edge, or inside a polygon. A place is inside if a straight walk from it, in any direction
   that misses the corners, crosses the outline an odd number of times, or more often one way than the other.
-- An area blocks nothing else. A station that no area blocks stays where it was planned, unless it's a
-  source that's less than `min_gap` from a kept sensor.
+- An area blocks nothing else. A station that no area blocks stays where it was planned, unless it's
+  held elsewhere, or would clash there with a held station or a kept sensor.
+- A stake is pulled just if one of the four reasons applies, and for the first that does. Otherwise its
+  station stands exactly on it.
+- Given the same plan, and a design's own places as stakes, a design pulls nothing, and no station's place
+  or status changes. Getting those places back from `stations.csv` is only tested.
 - No source stands less than `min_gap` from a sensor, whether either has moved or not.
-- No station moves farther than allowed, and a moved one is at least `min_gap` from every other.
+- No station moves farther than allowed, and a moved one is at least `min_gap` from every other. So no
+  two stations clash.
 - A station is dropped only if every spot on its lattice within `max_move`, and every end of a row or
   column, is out of bounds, forbidden, or closer than `min_gap` to a standing station. That says nothing
   of the ground between those spots, or of whether moving the others differently would have made room.
@@ -103,18 +164,21 @@ each other, at a point that's an end of neither. Printing the warning for it is 
 
 Only tested:
 - Reading the plan, and its defaults.
-- Which of its legal spots a station picks, and so that moves favour thin coverage. That's compared
-  with a slow model on generated plans.
+- Reading the list of stakes, and that a refused list, or a run that would overwrite it, saves nothing.
+- Which of its legal spots a station picks, and so that moves favour thin coverage and count the held
+  stations in it. That's compared with a slow model on generated plans and stakes.
 - The warnings and their order, and that an area is said to be outside the survey just if it misses it.
 - That the default cells are covered evenly.
 - That long outlines, many areas and many blocked stations cost little beyond the moves that they cause,
-  by `test/speed.py`.
+  and that a full list costs little more than a fresh design, by `test/speed.py`.
 - That the tables and the summary say what the design does, so that a dropped station is listed, with
-  what blocked it and nowhere to stake it. `test/audit.py` checks the saved files with its own arithmetic,
-  for the example, a survey of 12,800 stations and 150 generated plans.
+  what blocked it and nowhere to stake it. That includes the names in a "Pull" line, and each `action`.
+  `test/audit.py` checks the saved files with its own arithmetic, for a survey of 12,800 stations, and for
+  the example and 150 generated plans both with stakes and without.
 - That the map is to scale, shades each cell as its legend says for that cell's count, and shows every
-  area and station in its place. The same audit reads that back from the saved SVG. `test/print.py`
-  prints the example from Chromium, if that's installed, and measures it. No test looks at its pixels.
+  area, station and pulled stake in its place. The same audit reads that back from the saved SVG.
+  `test/print.py` prints the example from Chromium, if that's installed, and measures it. No test looks
+  at its pixels.
 - That a kill, a power cut, a failing disk or a second run at the same time never leaves files from two
   designs side by side, on a simulated machine.
 
