@@ -5,6 +5,7 @@ The arithmetic is in whole centimetres and exact fractions, so that a station on
 """
 import collections
 import csv
+import functools
 import itertools
 import json
 import math
@@ -97,6 +98,7 @@ class Rules:
         self.min_gap = setting(plan, "min_gap", math.ceil(min(self.spacing.values()) / 4))
         self.areas = [Area(area) for area in plan["forbidden"]]
 
+    @functools.cache
     def allows(self, x, y):
         is_in_bounds = self.west <= x <= self.east and self.south <= y <= self.north
         return is_in_bounds and not any(area.covers(x, y) for area in self.areas)
@@ -111,6 +113,12 @@ class Rules:
             for line, across in enumerate(lines, 1):
                 for station, along in enumerate(alongs[self.spacing[kind] // 2 :: self.spacing[kind]], 1):
                     yield kind, line, station, (along, across) if kind == "sensor" else (across, along)
+
+
+@functools.cache
+def rules_of(plan_text):
+    """Runs of one plan share their rules, so that each spot is tested against the areas only once."""
+    return Rules(json.loads(plan_text))
 
 
 def planned_place(row):
@@ -325,7 +333,8 @@ def audit(plan, stakes=None):
     command += [] if stakes is None else ["--staked", "stakes.csv"]
     run = subprocess.run(command, capture_output=True, encoding="utf-8")
     assert run.returncode == 0, run.stderr
-    rules, stations, cells = Rules(plan), read_rows("out/stations.csv"), read_rows("out/coverage.csv")
+    rules = rules_of(json.dumps(plan))
+    stations, cells = read_rows("out/stations.csv"), read_rows("out/coverage.csv")
     standing = [row for row in stations if row["status"] != "dropped"]
     held, pulled = judge(rules, stakes or {})
     audit_stations(rules, stations, held)
