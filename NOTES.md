@@ -1,7 +1,11 @@
 # Notes
 
 ## Open questions about the spec
-None.
+- **What should a station be called that the design moves by no more than `tolerance`?** With no stake
+  it's `moved`. Once its row is given back as a stake, the tolerance would make it `kept`, but rule 12 says
+  that its status can't change. Rule 12 stands, so rule 14 has an exception, which the owner didn't ask
+  for. It could go if rule 12 spoke only of places, or if the tolerance also applied to stations with no
+  stake.
 
 ## Rules that must always hold
 1. The cell counts add up exactly to the number of source and sensor pairs within range.
@@ -22,6 +26,12 @@ None.
 12. Given the same plan and its own `stations.csv`, a design pulls nothing, and no station's place or
     status changes.
 13. Rules 1 to 10 hold whatever the list of stakes says, so no two stations clash.
+14. A held stake that's within `tolerance` of its planned place is reported as kept, and one that's beyond
+    it as moved, alike in the summary, the table and the map. The exception is a stake that looks just
+    like one of the design's own moves, which is moved. Its planned place is in an area or clashes with a
+    standing station, and it's exactly on another spot of its lattice, or the end of a row or column.
+15. The tolerance changes no station's coordinates, no pull and no cell's count. So in the other rules, a
+    station has "moved" if it's off its planned place at all, whatever it's reported as.
 
 ## Other rules
 - A survey is a north-aligned rectangle. Lines at another bearing aren't offered.
@@ -38,7 +48,11 @@ None.
   one doesn't give way to a later one, even if it takes the only spot that the later one could reach.
 - A station's `blocked_by`, and its "Dropped" line, name only areas if any covers its planned place.
   Otherwise they name the other held stations and the kept sensors that it would clash with there, sensors
-  first, in the order of their numbers. So a station that's held off a free planned place names nothing.
+  first, in the order of their numbers. So a station that's held off a free planned place names nothing,
+  and one that's kept by the tolerance still names whatever blocks its planned place.
+- A station with no held stake is moved if it's off its planned place, even by less than `tolerance`.
+- The tolerance is compared with the exact distance, and not with `moved_by`, which is rounded down.
+- A station that's kept by the tolerance is drawn on its stake, and not at its planned place.
 - Held stations count in the coverage from the start. The counts with no obstacles ignore stakes.
 - A stake gives way only to held stakes, and never to a station that has none, or whose own was pulled.
 - In the list of stakes, spaces around a cell are ignored, and the cells that a short row lacks are blank.
