@@ -404,7 +404,7 @@ const pozo = `{"shape": "circle", "name": "Pozo", "centre": [300, 300], "radius"
 const tumba = `{"shape": "circle", "name": "Tumba", "centre": [520, 300], "radius": 50}`
 const ruta = `{"shape": "corridor", "name": "Ruta", "path": [[300, 180], [300, 240]], "margin": 10}`
 
-fn llano(forbidden: Str) -> Text {
+fn llano(forbidden: Str, settings: Str = "") -> Text {
   """
     \{
       "name": "Llano",
@@ -412,6 +412,7 @@ fn llano(forbidden: Str) -> Text {
       "sensors": \{"line_spacing": 200, "station_spacing": 50, "max_move": 60},
       "sources": \{"line_spacing": 200, "station_spacing": 50, "max_move": 150},
       "range": 400,
+      {settings}
       "forbidden": [{forbidden}]
     }
     """
@@ -605,5 +606,14 @@ test "the list is never overwritten, under any of the three names" with scenario
       }
 
     expect saved_files("first") == before
+  })
+}
+
+test "a negative or malformed tolerance makes the plan invalid" with scenarios {
+  (value, problem) =
+    each(("-0.5", "must be 0 to 10000000"), ("0.125", "must have at most 2 digits after the point"))
+  with_plan(llano("", "\"tolerance\": {value},"), () => {
+    expect run_command("plan.json --out out")
+      == CommandResult { exit_code: 1, stderr: "seismap: invalid plan: \"tolerance\": {problem}\n" }
   })
 }

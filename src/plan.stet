@@ -24,7 +24,8 @@ pub data Plan {
   range: Length,  // A sensor hears every source that's no farther away than this.
   cell_width: CellSize,
   cell_height: CellSize,
-  min_gap: Spacing,  // A source keeps this far from every sensor, and a moved station from all.
+  min_gap: Spacing,   // A source keeps this far from every sensor, and a moved station from all.
+  tolerance: Length,  // A held stake this near its planned place is reported as kept.
   forbidden: List<Area>,
 }
 

@@ -18,6 +18,7 @@ data PlanFile {
   cell_width: PositiveDistance?,
   cell_height: PositiveDistance?,
   min_gap: PositiveDistance?,
+  tolerance: Distance = 0,
   forbidden: List<AreaFile> = [],
 }
 
@@ -57,6 +58,7 @@ pub fn read(contents: [u8]) -> Plan {
     cell_width: cell_size(file.cell_width, file.sensors),
     cell_height: cell_size(file.cell_height, file.sources),
     min_gap: file.min_gap?.units else closest_spacing.ceil_div(4),
+    tolerance: file.tolerance.units,
     forbidden: file.forbidden.map(area => area.area()),
   }
 }

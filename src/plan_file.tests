@@ -41,6 +41,17 @@ test "the search step and the gap have defaults that the plan can override" {
   expect read(example.replace(`"max_move": 8`, `"max_move": 0`)).sensors.search_step == 1
 }
 
+test "the tolerance is 0 unless the plan gives it, and may be beyond any move" {
+  expect read(example).tolerance == 0
+  expect read(example.replace(`"range"`, `"tolerance": 0.05, "range"`)).tolerance == 5
+  expect read(example.replace(`"range"`, `"tolerance": 100, "range"`)).tolerance == 10_000
+}
+
+test "a negative or malformed tolerance is refused by name" {
+  value = each("-0.01", "0.125", "10000000.01", `"5 cm"`, `""`, "true", "null", "[1]")
+  expect refusal(`"range"`, "\"tolerance\": {value}, \"range\"").starts_with(`"tolerance": `)
+}
+
 test "each shape of area is read" {
   expect read(example).forbidden == [
     areas.circle("Pozo", at(100, 200), 300),

@@ -18,6 +18,7 @@ pub fn open_field() -> Plan {
     cell_width: CellSize.centimetres(20),
     cell_height: CellSize.centimetres(20),
     min_gap: 10,
+    tolerance: 0,
     forbidden: [],
   }
 }
@@ -58,6 +59,7 @@ pub data SmallPlan {
   cell_width: CellHalves,
   cell_height: CellHalves,
   min_gap: Tiny,
+  tolerance: Margin,
   forbidden: SmallAreas,
 }
 
@@ -108,6 +110,7 @@ pub fn SmallPlan.plan(self) -> Plan {
     cell_width: CellSize { halves: @cell_width },
     cell_height: CellSize { halves: @cell_height },
     min_gap: @min_gap,
+    tolerance: @tolerance,
     forbidden: @forbidden.map(area => area.area(low)),
   }
 }
