@@ -5,17 +5,10 @@ import ./layout { Station }
 import ./plan { Kind, Lines, Plan }
 import ./stakes { Verdict, are_judged, clash, clashes_with_held }
 
-pub type Outcome = kept | moved | dropped
-
 // `spot` is where the station really stands, and is none if it was dropped.
 pub data Placement { station: Station, spot: Point? }
 
 pub fn Placement.kind(self) -> Kind { @station.number.kind }
-
-pub fn Placement.outcome(self) -> Outcome {
-  spot = @spot else return :dropped
-  if spot == @station.planned { :kept } else { :moved }
-}
 
 // A held station stands on its stake, and one that isn't blocked stays put. Any other is dropped,
 // or makes a legal move. `i` is its position.

@@ -93,7 +93,7 @@ fn thin_cells(counts: [Int], wanted: [Int]) -> Int {
 test "a moved station keeps its distance from every other" (small: SmallPlan) {
   placements = design(small.plan()).placements
   for i, moved in placements {
-    if moved.outcome() != :moved { continue }
+    if moved.spot == moved.station.planned { continue }
     for j, other in placements {
       (some(a), some(b)) = (moved.spot, other.spot) else continue
       expect i == j or (a.x - b.x).pow(2) + (a.y - b.y).pow(2) >= small.min_gap.pow(2)

@@ -1,7 +1,7 @@
 // The survey in a few lines.
 import printf
 import ./geometry { metres_text }
-import ./placement { Outcome }
+import ./outcomes { Outcome }
 import ./plan { Kind, Plan }
 import ./survey { Survey }
 
@@ -16,7 +16,7 @@ pub fn text(survey: Survey) -> Text {
 
   lines.append(coverage_lines(survey))
   for i, placement in survey.placements {
-    if placement.outcome() != :dropped { continue }
+    if survey.outcomes[i] != :dropped { continue }
     lines.push("Dropped {placement.station.number.text()}: {survey.blocked_by(i)}")
   }
 

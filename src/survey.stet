@@ -6,8 +6,9 @@ import ./blocking
 import ./coverage { count_midpoints, pairs_in_cell, pairs_in_range }
 import ./geometry { Point, is_within, squared_distance }
 import ./layout { Number, has_room, lay_out, planned_points }
+import ./outcomes { Outcome, classify }
 import ./placement {
-  Outcome, Placement, has_nowhere_to_go, is_crowded, is_open_to, kinds_are_apart, kinds_keep_gap,
+  Placement, has_nowhere_to_go, is_crowded, is_open_to, kinds_are_apart, kinds_keep_gap,
   moves_are_searched, moves_have_cause, moves_keep_gap, only_the_blocked_move, spots,
   spots_are_legal,
 }
@@ -20,6 +21,7 @@ import ./station_index { StationIndex }
 pub type Survey {
   pub readonly plan: Plan,
   pub readonly placements: List<Placement>,
+  pub readonly outcomes: List<Outcome>,  // What each placement is reported as.
   pub readonly counts: List<Int>,
   pub readonly unobstructed_counts: List<Int>,  // The counts if nothing were in the way.
   pub readonly stakes: Stakes,
@@ -173,6 +175,7 @@ pub fn design(plan: Plan, list: Map<Number, Point>? = none) -> Survey {
   stakes = judge(plan, stations, list else Map())
   placements = relocation.place(plan, index, stakes, unobstructed_counts)
   counts = count_midpoints(grid, plan.range, spots(placements, :source), spots(placements, :sensor))
+  outcomes = classify(placements)
 
   proof kinds_are_apart(plan, stations, stakes.verdicts, placements)
   proof spots_are_legal(plan, stations, stakes.verdicts, placements)
@@ -191,6 +194,7 @@ pub fn design(plan: Plan, list: Map<Number, Point>? = none) -> Survey {
   Survey {
     plan,
     placements,
+    outcomes,
     counts,
     unobstructed_counts,
     stakes,
@@ -202,14 +206,22 @@ pub fn design(plan: Plan, list: Map<Number, Point>? = none) -> Survey {
 // What blocks the planned place of the station at this position, as the staking list and the
 // summary give it.
 pub fn Survey.blocked_by(self, i: Size) -> Text {
-  // A kept station is on open ground and clashes with none, so most stations need no search.
-  if @placements[i].outcome() == :kept { return "" }
+  // A station at its planned place is on open ground and clashes with none, so most need no search.
+  if @placements[i].spot == @placements[i].station.planned { return "" }
   blocking.blockers(@plan, @index, @stakes, i).join("; ")
 }
 
-pub fn Survey.total(self, kind: Kind, outcome: Outcome) -> Int {
-  @placements.count(placement => placement.kind() == kind and placement.outcome() == outcome)
+// The stations of one kind that have this outcome, in order.
+pub fn Survey.reported_as(self, kind: Kind, outcome: Outcome) -> List<Placement> {
+  var found = List<Placement>()
+  for i, placement in @placements {
+    if placement.kind() == kind and @outcomes[i] == outcome { found.push(placement) }
+  }
+
+  found
 }
+
+pub fn Survey.total(self, kind: Kind, outcome: Outcome) -> Int { @reported_as(kind, outcome).size }
 
 // A pulled stake: whose it is, where it stood and why it has to go.
 pub data Pull { number: Number, stake: Point, reason: Reason }

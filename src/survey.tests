@@ -5,13 +5,13 @@ import ./samples { SmallPlan, SmallStakes, at, open_field, stakes_near, stakes_o
 
 test "with nothing in the way, every station is kept" {
   survey = design(open_field())
-  expect survey.placements.all(placement => placement.outcome() == :kept)
+  expect survey.outcomes == List.filled(120, Outcome.kept)
   expect survey.counts == survey.unobstructed_counts
 }
 
 test "if everything is forbidden, every station is listed as dropped" {
   survey = design(Plan { ..open_field(), forbidden: [areas.circle("All", at(0, 0), 5000)] })
-  expect survey.placements.count(placement => placement.outcome() == :dropped) == 120
+  expect survey.outcomes.count(outcome => outcome == :dropped) == 120
   expect survey.counts.sum() == 0
 }
 
@@ -50,7 +50,7 @@ test "given its own places as stakes, a design pulls nothing and changes nothing
   }
 
   second = design(plan, list)
-  expect second.placements == first.placements
+  expect second.placements == first.placements and second.outcomes == first.outcomes
   expect not second.stakes.verdicts.any(verdict => verdict is :pulled(_, _))
 }
 
@@ -60,7 +60,7 @@ fn fate(id: Str, list: [(Str, Point)], min_gap: Int = 10) -> (Outcome, Text) {
   survey = design(plan, stakes_of(plan, list))
   i = survey.placements.find_where(placement => placement.station.number.text() == id)
     else panic("no such station")
-  (survey.placements[i].outcome(), survey.blocked_by(i))
+  (survey.outcomes[i], survey.blocked_by(i))
 }
 
 // R1-1 is planned at (20, 80), R1-2 at (60, 80), R1-3 at (100, 80), S1-2 at (80, 60) and S1-3 at

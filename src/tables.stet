@@ -1,7 +1,7 @@
 // The CSV files. Coordinates and distances are in metres.
 import csv
 import ./geometry { metres }
-import ./placement { Outcome }
+import ./outcomes { Outcome }
 import ./stakes { Verdict }
 import ./survey { Survey }
 
@@ -27,7 +27,7 @@ fn staking_row(survey: Survey, i: Size) -> List<Text> {
     number.kind.name,
     "{number.line}",
     "{number.station}",
-    placement.outcome().name,
+    survey.outcomes[i].name,
     metres_or_blank(placement.spot?.x),
     metres_or_blank(placement.spot?.y),
     metres_or_blank(placement.distance_moved()),
@@ -36,7 +36,7 @@ fn staking_row(survey: Survey, i: Size) -> List<Text> {
     survey.blocked_by(i),
   ]
   if survey.has_list {
-    row.push(action(survey.stakes.verdicts[i], placement.outcome()))
+    row.push(action(survey.stakes.verdicts[i], survey.outcomes[i]))
   }
 
   row

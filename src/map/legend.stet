@@ -1,7 +1,7 @@
 // The column beside the map. Each block is drawn from its own origin.
 import markup
 import /src/geometry { metres_text }
-import /src/placement { Outcome }
+import /src/outcomes { Outcome }
 import /src/plan { Kind }
 import /src/summary
 import /src/survey { Survey }

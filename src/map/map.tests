@@ -1,6 +1,6 @@
 import /src/areas
 import /src/geometry { Point }
-import /src/placement { Outcome }
+import /src/outcomes { Outcome }
 import /src/plan { Kind, Lines, Plan }
 import /src/samples { SmallPlan, at, open_field, stakes_of }
 import /src/survey { design }

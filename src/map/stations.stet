@@ -2,7 +2,8 @@
 import markup
 import /src/geometry { Point, metres_text }
 import /src/layout { Station }
-import /src/placement { Outcome, Placement }
+import /src/outcomes { Outcome }
+import /src/placement { Placement }
 import /src/plan { Kind, Lines }
 import /src/survey { Survey }
 import ./sheet { Sheet, mm }
@@ -24,11 +25,9 @@ pub fn draw(sheet: Sheet, survey: Survey) -> Html {
   var layers = Kind.all.map(kind => lines(sheet, survey, kind))
   for outcome in Outcome.all {
     for kind in Kind.all {
-      own = survey.placements.filter(
-        placement => placement.kind() == kind and placement.outcome() == outcome
-      )
+      own = survey.reported_as(kind, outcome)
       radius = symbol_radius(sheet, survey.plan.lines(kind), outcome)
-      marks = own.map(placement => mark(sheet, placement, radius))
+      marks = own.map(placement => mark(sheet, placement, outcome, radius))
       layers.push(styled(kind, outcome, radius, marks))
     }
 
@@ -68,14 +67,14 @@ fn styled(kind: Kind, outcome: Outcome, radius: F64, marks: [Html]) -> Html {
 }
 
 // A station that changed has a title, which a browser shows when the pointer is on it.
-fn mark(sheet: Sheet, placement: Placement, radius: F64) -> Html {
+fn mark(sheet: Sheet, placement: Placement, outcome: Outcome, radius: F64) -> Html {
   number = placement.station.number.text()
   planned = sheet.pair(placement.station.planned)
-  shape = symbol(placement.kind(), placement.outcome(), radius)
+  shape = symbol(placement.kind(), outcome, radius)
   (some(spot), some(distance)) = (placement.spot, placement.distance_moved())
     else return "<path d='M{planned}{shape}'><title>{number}, dropped</title></path>\n"
 
-  if placement.outcome() == :kept { return "<path d='M{planned}{shape}'/>\n" }
+  if outcome == :kept { return "<path d='M{planned}{shape}'/>\n" }
   """
     <path d='M{planned}L{sheet.pair(spot)}' stroke-width='{mm(radius * 0.3)}'/>
     <path d='M{sheet.pair(spot)}{shape}'><title>{number}, moved {metres_text(distance)}</title></path>
