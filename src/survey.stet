@@ -175,7 +175,7 @@ pub fn design(plan: Plan, list: Map<Number, Point>? = none) -> Survey {
   stakes = judge(plan, stations, list else Map())
   placements = relocation.place(plan, index, stakes, unobstructed_counts)
   counts = count_midpoints(grid, plan.range, spots(placements, :source), spots(placements, :sensor))
-  outcomes = classify(placements)
+  outcomes = classify(plan, placements)
 
   proof kinds_are_apart(plan, stations, stakes.verdicts, placements)
   proof spots_are_legal(plan, stations, stakes.verdicts, placements)

@@ -30,6 +30,19 @@ test "a moved station is drawn where it stands, and a dropped one where it was p
   expect svg.contains(">R3</text>") and svg.contains(">S4</text>")
 }
 
+// R1-1 is planned at (20, 80), and R1-2 at (60, 80).
+test "a station that's kept by the tolerance has the plain symbol, on its stake, and no line" {
+  plan = Plan { ..open_field(), tolerance: 5 }
+  svg = draw(design(plan, stakes_of(plan, [("R1-1", at(23, 84)), ("R1-2", at(64, 84))])))
+  kept = between(svg, "class='sensor kept'", "</g>")
+  expect kept.contains("d='M45.333 227m") and not kept.contains("M44.333 228.333")
+  expect kept.count("<path") == 59 and not kept.contains("<title>")
+  moved = between(svg, "class='sensor moved'", "</g>")
+  expect moved.count("<path") == 2 and moved.contains("<title>R1-2, moved ")
+  key = between(svg, ">Sensors</text>", "font-weight")
+  expect key.contains(">59 kept<") and key.contains(">1 moved,")
+}
+
 test "a pulled stake is marked where it stood, unless that's out of bounds" {
   list: List<(Str, Point)> = [("R1-1", at(-1, 80)), ("R1-2", at(60, 80)), ("S1-1", at(300, 600))]
   svg = draw(design(open_field(), stakes_of(open_field(), list)))

@@ -74,7 +74,7 @@ fn mark(sheet: Sheet, placement: Placement, outcome: Outcome, radius: F64) -> Ht
   (some(spot), some(distance)) = (placement.spot, placement.distance_moved())
     else return "<path d='M{planned}{shape}'><title>{number}, dropped</title></path>\n"
 
-  if outcome == :kept { return "<path d='M{planned}{shape}'/>\n" }
+  if outcome == :kept { return "<path d='M{sheet.pair(spot)}{shape}'/>\n" }
   """
     <path d='M{planned}L{sheet.pair(spot)}' stroke-width='{mm(radius * 0.3)}'/>
     <path d='M{sheet.pair(spot)}{shape}'><title>{number}, moved {metres_text(distance)}</title></path>
