@@ -96,12 +96,21 @@ class Rules:
         self.columns = math.ceil((self.east - self.west) / self.cell_width)
         self.rows = math.ceil((self.north - self.south) / self.cell_height)
         self.min_gap = setting(plan, "min_gap", math.ceil(min(self.spacing.values()) / 4))
+        self.tolerance = setting(plan, "tolerance", 0)
         self.areas = [Area(area) for area in plan["forbidden"]]
 
     @functools.cache
     def allows(self, x, y):
         is_in_bounds = self.west <= x <= self.east and self.south <= y <= self.north
         return is_in_bounds and not any(area.covers(x, y) for area in self.areas)
+
+    def search(self, kind, planned):
+        """Returns the spots on a station's lattice, and the ends of its rows and columns."""
+        (x, y), limit, step = planned, self.max_move[kind], self.step[kind]
+        offsets = range(-(limit // step) * step, limit + 1, step)
+        lattice = [(x + u, y + v) for u in offsets for v in offsets if u * u + v * v <= limit**2]
+        chords = [(u, sign * math.isqrt(limit**2 - u * u)) for u in offsets for sign in (-1, 1)]
+        return lattice, [(x + u, y + v) for u, v in chords] + [(x + v, y + u) for u, v in chords]
 
     def layout(self):
         """Yields each station's kind, line, number along the line and planned place."""
@@ -171,13 +180,21 @@ def judge(rules, stakes):
     return held, pulled
 
 
+def is_kept_by_tolerance(rules, stand, standing):
+    """A held stake within the tolerance is kept, unless it looks just like one of the design's moves."""
+    if squared_distance(stand.spot, stand.planned) > rules.tolerance**2:
+        return False
+
+    is_blocked = not rules.allows(*stand.planned) or clashes(rules, stand._replace(spot=stand.planned), standing)
+    return not (is_blocked and any(stand.spot in spots for spots in rules.search(stand.kind, stand.planned)))
+
+
 def audit_stations(rules, rows, held):
     assert len({row["id"] for row in rows}) == len(rows)
-    fixed = [
-        Stand(row["id"], row["kind"], planned_place(row), staked_place(row))
-        for row in rows
-        if row["id"] in held or (row["kind"], row["status"]) == ("sensor", "kept")
+    standing = [
+        Stand(row["id"], row["kind"], planned_place(row), staked_place(row)) for row in rows if row["easting"]
     ]
+    fixed = [one for one in standing if one.id in held or (one.kind, one.spot) == ("sensor", one.planned)]
     for row, (kind, line, station, planned) in zip(rows, rules.layout(), strict=True):
         assert row["id"] == station_id(kind, line, station), row
         assert (row["kind"], row["line"], row["station"]) == (kind, str(line), str(station)), row
@@ -195,40 +212,37 @@ def audit_stations(rules, rows, held):
             continue
 
         spot = staked_place(row)
-        assert row["status"] == ("kept" if spot == planned else "moved"), row
+        is_kept = spot == planned or (row["id"] in held and is_kept_by_tolerance(rules, held[row["id"]], standing))
+        assert row["status"] == ("kept" if is_kept else "moved"), row
         assert spot == planned or rules.allows(*spot), row
         assert squared_distance(spot, planned) <= rules.max_move[kind] ** 2, row
         assert centimetres(row["moved_by"]) == math.isqrt(squared_distance(spot, planned)), row
 
 
 def audit_room(rules, rows, held):
-    """A moved station is clear of the others, and a dropped one had nowhere to go."""
+    """A station that's off its planned place is clear of the others, and a dropped one had nowhere to go."""
     standing = {row["id"]: staked_place(row) for row in rows if row["status"] != "dropped"}
     for row in rows:
-        if row["status"] == "kept":
+        planned, limit = planned_place(row), rules.max_move[row["kind"]]
+        if standing.get(row["id"]) == planned:
             continue
 
-        (x, y), limit, step = planned_place(row), rules.max_move[row["kind"]], rules.step[row["kind"]]
         others = [
             other
             for number, other in standing.items()
-            if abs(other[0] - x) <= limit + rules.min_gap and number != row["id"]
+            if abs(other[0] - planned[0]) <= limit + rules.min_gap and number != row["id"]
         ]
-        offsets = range(-(limit // step) * step, limit + 1, step)
-        lattice = [(x + u, y + v) for u in offsets for v in offsets if u * u + v * v <= limit**2]
-        chords = [(u, sign * math.isqrt(limit**2 - u * u)) for u in offsets for sign in (-1, 1)]
-        ends = [(x + u, y + v) for u, v in chords] + [(x + v, y + u) for u, v in chords]
+        lattice, ends = rules.search(row["kind"], planned)
 
         def is_free(spot):
             return rules.allows(*spot) and all(
                 squared_distance(spot, other) >= rules.min_gap**2 for other in others
             )
 
-        if row["status"] == "moved":
+        if row["status"] != "dropped":
             spot = staked_place(row)
             assert is_free(spot), row
-            is_searched = spot in lattice or (spot in ends and not any(map(is_free, lattice)))
-            assert is_searched or row["id"] in held, row
+            assert row["id"] in held or spot in lattice or (spot in ends and not any(map(is_free, lattice))), row
         else:
             assert not any(map(is_free, lattice + ends)), row
 
@@ -413,7 +427,9 @@ def generated_plan(seed):
         "sources": lines(),
         "range": length(1, 70),
         "forbidden": [area(number) for number in range(rng.randint(0, 4))],
-    } | some_of(cell_width=length(1, 70), cell_height=length(1, 20), min_gap=length(1, 8))
+    } | some_of(cell_width=length(1, 70), cell_height=length(1, 20), min_gap=length(1, 8)) | some_of(
+        tolerance=length(0, 9)
+    )
 
 
 def generated_stakes(plan, seed):
@@ -443,9 +459,17 @@ audit(quebrada, stakes)
 changed = [new["id"] for old, new in zip(before, read_rows("out/stations.csv")) if old != new]
 assert changed == ["R6-18", "S5-21", "S5-22"], changed
 
+# With every stake a few centimetres off, a tolerance leaves only the real moves.
+before, stakes = read_list()
+rng = random.Random(1)
+stakes = {number: (x + rng.randint(-4, 4), y + rng.randint(-4, 4)) for number, (x, y) in stakes.items()}
+write_list(stakes)
+audit(quebrada | {"tolerance": 0.1}, stakes)
+assert [row["status"] for row in read_rows("out/stations.csv")] == [row["status"] for row in before]
+
 assert audit(large_plan()) == set(STATUSES)
 
-seen, actions = collections.Counter(), collections.Counter()
+seen, actions, near = collections.Counter(), collections.Counter(), collections.Counter()
 for seed in range(150):
     plan = generated_plan(seed)
     stakes = generated_stakes(plan, seed)
@@ -453,9 +477,18 @@ for seed in range(150):
         seen.update(audit(plan))
         write_list(stakes)
         audit(plan, stakes)
-        actions.update({row["action"] for row in read_rows("out/stations.csv")})
+        rows = read_rows("out/stations.csv")
+        actions.update({row["action"] for row in rows})
         audit_redo(plan)
+        near.update({
+            (row["status"], row["action"] == "leave")
+            for row in rows + read_rows("out/stations.csv")
+            if row["moved_by"] and 0 < float(row["moved_by"]) < plan.get("tolerance", 0)
+        })
     except Exception as error:
         raise AssertionError(f"with this plan: {json.dumps(plan)}, and these stakes: {stakes}") from error
 assert all(seen[status] >= 30 for status in STATUSES), seen
 assert all(actions[action] >= 30 for action in ("leave", "restake", "remove", "stake", "")), actions
+
+# Within the tolerance, there were stakes that were kept, stakes that looked like moves, and real moves.
+assert all(near[case] >= 30 for case in (("kept", True), ("moved", True), ("moved", False))), near
