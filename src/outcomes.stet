@@ -1,34 +1,83 @@
 // What each station is reported as. This comes after the design, and changes nothing in it.
-import ./geometry { Point, is_within, squared_distance }
+import ./geometry { Point, is_within, near_on_both_axes, squared_distance }
 import ./layout { Station }
-import ./placement { Placement }
+import ./placement { Placement, Search, is_end }
 import ./plan { Lines, Plan }
 import ./point_index { PointIndex }
+import ./stakes { clash }
 
 pub type Outcome = kept | moved | dropped
+
+// Whether station `i`, at its planned place, would clash with another, `j`, that's standing.
+spec fn clashes_as_planned(plan: Plan, placements: [Placement], i: Int, j: Int) -> Bool {
+  i != j
+    and placements.get(i) is some(own)
+    and placements.get(j) is some(other)
+    and other.spot is some(spot)
+    and clash(plan, own.station, own.station.planned, other.station, spot)
+}
+
+spec fn is_searched(plan: Plan, station: Station, spot: Point) -> Bool {
+  lines = plan.lines(station.number.kind)
+  (east, north) = (spot.x - station.planned.x, spot.y - station.planned.y)
+  Search.lattice.has(lines, east, north) or Search.ends.has(lines, east, north)
+}
+
+// Its planned place is blocked, and it stands exactly on a spot that the search tries.
+pub spec fn looks_like_a_move(plan: Plan, placements: [Placement], i: Int) -> Bool {
+  placements.get(i) is some(own)
+    and own.spot is some(spot)
+    and is_searched(plan, own.station, spot)
+    and (not plan.allows(own.station.planned)
+      or any j in 0..placements.size { clashes_as_planned(plan, placements, i, j) })
+}
+
+pub spec fn outcome_of(plan: Plan, placements: [Placement], i: Int) -> Outcome {
+  own = placements.get(i) else return :dropped
+  spot = own.spot else return :dropped
+  is_near = is_within(own.station.planned, spot, plan.tolerance)
+  if spot == own.station.planned or (is_near and not looks_like_a_move(plan, placements, i)) {
+    :kept
+  } else {
+    :moved
+  }
+}
+
+spec fn is_indexed(placements: [Placement], standing: PointIndex) -> Bool {
+  standing.points.size == placements.size
+    and every i, placement in placements { standing.points[i] == placement.spot }
+}
 
 // Returns an outcome for each placement, in the same order.
 //
 // This mustn't ask which stations are held. A design's own moves are held when its list is given
 // back, and no status may change then. So the moves are told from the stakes by their places.
 pub fn classify(plan: Plan, placements: [Placement]) -> List<Outcome> {
+  claim result.size == placements.size
+  claim every i, outcome in result { outcome == outcome_of(plan, placements, i) }
+
   standing = PointIndex(placements.map(placement => placement.spot))
   List.filled_by(placements.size, i => classify_one(plan, placements, standing, i))
 }
 
 fn classify_one(plan: Plan, placements: [Placement], standing: PointIndex, i: Size) -> Outcome {
+  proved require is_indexed(placements, standing)
+  claim result == outcome_of(plan, placements, i)
+
   station = placements[i].station
   spot = placements[i].spot else return :dropped
   if spot == station.planned { return :kept }
   if not is_within(station.planned, spot, plan.tolerance) { return :moved }
 
-  looks_like_a_move = is_tried(plan, station, spot)
+  is_a_move = is_tried(plan, station, spot)
     and (not plan.allows(station.planned) or is_displaced(plan, placements, standing, i))
-  if looks_like_a_move { :moved } else { :kept }
+  if is_a_move { :moved } else { :kept }
 }
 
 // Whether the spot is on the station's lattice, or ends one of its rows or columns.
 fn is_tried(plan: Plan, station: Station, spot: Point) -> Bool {
+  claim result == is_searched(plan, station, spot)
+
   lines = plan.lines(station.number.kind)
   (east, north) = (spot.x - station.planned.x, spot.y - station.planned.y)
   (east % lines.search_step == 0 and north % lines.search_step == 0)
@@ -37,14 +86,26 @@ fn is_tried(plan: Plan, station: Station, spot: Point) -> Bool {
 }
 
 fn ends_row(lines: Lines, along: Int, across: Int) -> Bool {
+  claim result == is_end(lines, along, across)
+
   room = lines.max_move * lines.max_move - across * across
   across % lines.search_step == 0 and room >= 0 and along.abs() == room.isqrt()
 }
 
 // Whether station `i`, at its planned place, would clash with another that's standing.
 fn is_displaced(plan: Plan, placements: [Placement], standing: PointIndex, i: Size) -> Bool {
+  proved require is_indexed(placements, standing)
+  claim result == any j in 0..placements.size { clashes_as_planned(plan, placements, i, j) }
+
   station = placements[i].station
-  standing.near(station.planned, plan.min_gap).any(j => {
+  positions = standing.near(station.planned, plan.min_gap)
+  prove every j, other in placements {
+    if clashes_as_planned(plan, placements, i, j) { positions.has(j) }
+  } by {
+    if other.spot is some(spot) { near_on_both_axes(station.planned, spot, plan.min_gap) }
+  }
+
+  positions.any(j => {
     other = placements[j]
     spot = other.spot else return false
     is_close = squared_distance(station.planned, spot) < plan.min_gap * plan.min_gap

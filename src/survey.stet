@@ -6,7 +6,7 @@ import ./blocking
 import ./coverage { count_midpoints, pairs_in_cell, pairs_in_range }
 import ./geometry { Point, is_within, squared_distance }
 import ./layout { Number, has_room, lay_out, planned_points }
-import ./outcomes { Outcome, classify }
+import ./outcomes { Outcome, classify, outcome_of }
 import ./placement {
   Placement, has_nowhere_to_go, is_crowded, is_open_to, kinds_are_apart, kinds_keep_gap,
   moves_are_searched, moves_have_cause, moves_keep_gap, only_the_blocked_move, spots,
@@ -90,6 +90,26 @@ pub type Survey {
   claim every placement in @placements {
     if placement.spot is none { has_nowhere_to_go(@plan, placement.station, @placements) }
   }
+  // A station that's off its planned place is kept just if it's within the tolerance, and doesn't
+  // look like one of the design's own moves.
+  claim @outcomes.size == @placements.size
+  claim every i, outcome in @outcomes { outcome == outcome_of(@plan, @placements, i) }
+
+// The tolerance never hides a move that the design made, or a stake that's farther off, and never
+// makes a station moved that wasn't.
+pub proof fn no_move_is_hidden(survey: Survey, i: Size) {
+  require i < survey.placements.size
+
+  spec placement = survey.placements[i]
+  spec planned_place = placement.station.planned
+
+  claim (survey.outcomes[i] == :dropped) == (placement.spot is none)
+  claim if placement.spot == planned_place { survey.outcomes[i] == :kept }
+  claim if survey.outcomes[i] == :kept and placement.spot != planned_place {
+    survey.stakes.verdicts[i] is :held(stake)
+      and is_within(planned_place, stake, survey.plan.tolerance)
+  }
+}
 
 // No station stands inside a polygon: whoever walks straight away from one, in any direction that
 // misses the corners, steps out of the polygon only as often as into it.
@@ -103,7 +123,7 @@ pub proof fn no_station_is_enclosed(survey: Survey, placement: Placement, shape:
 }
 
 // Given the same plan, and a design's own places as its stakes, a second design pulls none, and no
-// station's place changes. A station's status follows from its place.
+// station's place or status changes.
 pub proof fn redoing_changes_nothing(first: Survey, second: Survey) {
   require identical(first.plan, second.plan), first.placements.size == second.placements.size
   require every i, placement in first.placements {
@@ -113,6 +133,7 @@ pub proof fn redoing_changes_nothing(first: Survey, second: Survey) {
 
   claim every verdict in second.stakes.verdicts { verdict is not :pulled(_, _) }
   claim every i, placement in first.placements { second.placements[i] == placement }
+  claim second.outcomes == first.outcomes
 
   prove every i, placement in first.placements {
     if placement.spot is not none {
