@@ -184,3 +184,27 @@ fn find_clashes(
 
   found
 }
+
+// Whatever the tolerance, the same stakes are held, and so the same ones are pulled.
+pub proof fn tolerance_saves_no_stake(
+  plan: Plan,
+  other: Plan,
+  stations: [Station],
+  first: [Verdict],
+  second: [Verdict],
+  count: Size,
+) {
+  require identical(other, Plan { ..plan, tolerance: other.tolerance }), count <= stations.size
+  require are_judged(plan, stations, first), are_judged(other, stations, second)
+  require every i, verdict in first { verdict.stake() == second[i].stake() }
+  claim every i in 0..count { (first[i] is :held(_)) == (second[i] is :held(_)) }
+
+  if count == 0 { return }
+  i = count - 1
+  tolerance_saves_no_stake(plan, other, stations, first, second, i)
+  stake = first[i].stake() else return
+  prove every j in 0..i {
+    clashes_with_held(plan, stations, first, i, stake, j)
+      == clashes_with_held(other, stations, second, i, stake, j)
+  }
+}
