@@ -47,6 +47,7 @@ and so may:
 | `cell_width`, `cell_height` | The size of a cell | Half the sensors' station spacing, by half the sources' |
 | `min_gap` | How close a source may be to a sensor, and a moved station to any other | A quarter of the smaller station spacing |
 | `search_step`, in `sensors` or `sources` | How far apart the spots are that a blocked station tries | A tenth of `max_move`, but at most half the station spacing |
+| `tolerance` | How far a held stake may be from its planned place, and still be reported as kept | 0 |
 
 List a polygon's corners in order around it. If two of its edges pass through each other, at a point
 that's an end of neither, it's still taken as drawn, but you get a warning on standard error. Edges that
@@ -131,6 +132,25 @@ you point at it. `stations.csv` gains a last column for the crew:
 A full list takes about as long as a fresh design, or less if it saves many moves. For the survey of
 160,000 stations above, it takes about 12 s and 220 MB.
 
+### Stakes that are a little off
+
+Set `tolerance` when the list has surveyed coordinates, which are never exactly the planned ones. With the
+example's stakes each a few centimetres off, about 1,300 stations are reported as moved. With
+`"tolerance": 0.1`, only the 93 that really moved are. Choose a little more than the crew's error.
+
+A station whose held stake is at most `tolerance` from its planned place, in a straight line, is `kept` in
+the summary, in `stations.csv` and on the map. Its row still has the stake's coordinates, the true
+`moved_by`, any `blocked_by` and the action `leave`. The map has the plain symbol on the stake, with no line.
+
+The tolerance only changes what a station is called. It saves no stake from being pulled, and may be larger
+than `max_move`. Wherever this page gives a rule for a "moved" station, that's one that's off its planned
+place at all.
+
+A blocked station that the design moves is `moved`, however short the move, and it stays so when its row is
+given back as a stake. So a stake within the tolerance is still `moved` if it looks just like such a move:
+its planned place is in an area or clashes with a standing station, and it's exactly on another spot of its
+lattice, or the end of a row or column.
+
 ## What's proved, and what's tested
 
 The proofs begin at the plan and the stakes as they were read, and end at the finished design in memory.
@@ -146,6 +166,10 @@ Proved for every design that the program finishes, whatever the stakes:
   held elsewhere, or would clash there with a held station or a kept sensor.
 - A stake is pulled just if one of the four reasons applies, and for the first that does. Otherwise its
   station stands exactly on it.
+- A held stake within `tolerance` of its planned place is kept, unless it looks just like one of the
+  design's moves, and one beyond it is moved. A station with no held stake is kept just if it's at its
+  planned place.
+- The same stakes are held, and the same ones pulled, whatever the tolerance.
 - Given the same plan, and a design's own places as stakes, a design pulls nothing, and no station's place
   or status changes. Getting those places back from `stations.csv` is only tested.
 - No source stands less than `min_gap` from a sensor, whether either has moved or not.
@@ -167,16 +191,19 @@ Only tested:
 - Reading the list of stakes, and that a refused list, or a run that would overwrite it, saves nothing.
 - Which of its legal spots a station picks, and so that moves favour thin coverage and count the held
   stations in it. That's compared with a slow model on generated plans and stakes.
+- That the tolerance changes no station's coordinates, no reason for a pull and no cell's count. That's
+  compared with a tolerance of 0 on generated plans and stakes.
 - The warnings and their order, and that an area is said to be outside the survey just if it misses it.
 - That the default cells are covered evenly.
 - That long outlines, many areas and many blocked stations cost little beyond the moves that they cause,
   and that a full list costs little more than a fresh design, by `test/speed.py`.
 - That the tables and the summary say what the design does, so that a dropped station is listed, with
-  what blocked it and nowhere to stake it. That includes the names in a "Pull" line, and each `action`.
-  `test/audit.py` checks the saved files with its own arithmetic, for a survey of 12,800 stations, and for
-  the example and 150 generated plans both with stakes and without.
+  what blocked it and nowhere to stake it. That includes each status, the names in a "Pull" line, and
+  each `action`. `test/audit.py` checks the saved files with its own arithmetic, for a survey of 12,800
+  stations, and for the example and 150 generated plans both with stakes and without.
 - That the map is to scale, shades each cell as its legend says for that cell's count, and shows every
-  area, station and pulled stake in its place. The same audit reads that back from the saved SVG.
+  area, station and pulled stake in its place, with the status that the table gives. The same audit reads
+  that back from the saved SVG.
   `test/print.py` prints the example from Chromium, if that's installed, and measures it. No test looks
   at its pixels.
 - That a kill, a power cut, a failing disk or a second run at the same time never leaves files from two
