@@ -153,38 +153,40 @@ lattice, or the end of a row or column.
 
 ## What's proved, and what's tested
 
-The proofs begin at the plan and the stakes as they were read, and end at the finished design in memory.
+The proofs cover the design itself. Reading your files, and writing the tables, the map, the summary and
+the warnings, are only tested.
 
 Proved for every design that the program finishes, whatever the stakes:
 - The cell counts add up exactly to the number of source and sensor pairs within range, and each pair
-  is counted in the cell that holds its midpoint. So do the counts with no obstacles, with every station
-  where it was planned, and those are the counts that the search for spots is given.
-- No station stands outside the bounds, in a circle, on or within the margin of a corridor's path or a
-  polygon's edge, or inside a polygon. A place is inside if a straight walk from it, in any direction
-  that misses the corners, crosses the outline an odd number of times, or more often one way than the other.
-- An area blocks nothing else. A station that no area blocks stays where it was planned, unless it's
-  held elsewhere, or would clash there with a held station or a kept sensor.
-- A stake is pulled just if one of the four reasons applies, and for the first that does. Otherwise its
-  station stands exactly on it.
-- A held stake within `tolerance` of its planned place is kept, unless it looks just like one of the
-  design's moves, and one beyond it is moved. A station with no held stake is kept just if it's at its
-  planned place.
+  is counted in the cell that holds its midpoint.
+- The same goes for the counts with no obstacles, which have every station at its planned place. The
+  search for spots is given those counts, but how it uses them is only tested.
+- No station stands outside the bounds, or in a forbidden area. That takes in the area's edge and its
+  margin. A polygon forbids the ground that its outline goes around, but not a hole that it circles once
+  each way, so corners in a wrong order can still leave ground open.
+- An area forbids no other ground. A station stays at its planned place unless an area covers that place,
+  it would clash there with a held station or a kept sensor, or its own stake is held elsewhere.
+- A stake is pulled if one of the four reasons applies, and for the first that does. Otherwise it's held,
+  and its station stands exactly on it.
+- A station whose held stake is beyond `tolerance` is moved. Within it, the station is kept, apart from the
+  exception at the end of "Stakes that are a little off". A station with no held stake is kept if it's at
+  its planned place, and never otherwise.
 - The same stakes are held, and the same ones pulled, whatever the tolerance.
-- Given the same plan, and a design's own places as stakes, a design pulls nothing, and no station's place
-  or status changes. Getting those places back from `stations.csv` is only tested.
+- If you give a design's own places back as stakes, exactly and with the same plan, nothing is pulled, and
+  no station's place or status changes.
 - No source stands less than `min_gap` from a sensor, whether either has moved or not.
-- No station moves farther than allowed, and a moved one is at least `min_gap` from every other. So no
-  two stations clash.
+- No station stands more than `max_move` from its planned place. One that's off that place at all, even
+  within the tolerance, is at least `min_gap` from every other. So no two stations clash.
 - A station is dropped only if every spot on its lattice within `max_move`, and every end of a row or
-  column, is out of bounds, forbidden, or closer than `min_gap` to a standing station. That says nothing
-  of the ground between those spots, or of whether moving the others differently would have made room.
-- The lines fill the bounds at their spacings, with each station planned where its number says. A plan
-  that was read is refused only if it has no room for a sensor or for a source.
+  column, is out of bounds, forbidden, or closer than `min_gap` to a standing station. There may still be
+  room between those spots, or if the others had moved differently.
+- The lines fill the bounds at their spacings, with each station planned where its number says. Once a plan
+  is read, the design refuses it only if it has no room for a sensor or for a source.
 - Every station is in the design under its own number, even if it moved or was dropped. No two share a
   number, and no two numbers are written alike.
 
-Proved for every area: it's found to cross itself just if it's a polygon with two edges that pass through
-each other, at a point that's an end of neither. Printing the warning for it is only tested.
+Proved for every area: it's found to cross itself if it's a polygon with two edges that pass through each
+other, at a point that's an end of neither, and never otherwise.
 
 Only tested:
 - Reading the plan, and its defaults.
@@ -195,8 +197,9 @@ Only tested:
   compared with a tolerance of 0 on generated plans and stakes.
 - The warnings and their order, and that an area is said to be outside the survey just if it misses it.
 - That the default cells are covered evenly.
-- That long outlines, many areas and many blocked stations cost little beyond the moves that they cause,
-  and that a full list costs little more than a fresh design, by `test/speed.py`.
+- Speed, by `test/speed.py`: that a full list costs little more than a fresh design, and that outlines of
+  4,000 points, 5,000 areas and many blocked stations each keep within a set limit. Long outlines and many
+  areas do slow a run, even where they block nothing, so clip a long coast to the survey first.
 - That the tables and the summary say what the design does, so that a dropped station is listed, with
   what blocked it and nowhere to stake it. That includes each status, the names in a "Pull" line, and
   each `action`. `test/audit.py` checks the saved files with its own arithmetic, for a survey of 12,800
