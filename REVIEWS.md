@@ -76,3 +76,72 @@ These follow the written rules, or could be meant, but could hurt. "The example"
 7. **Should a list take millimetres?** Surveyed coordinates often have them, and `512025.031` is refused.
 8. **Should every map have a northing and an easting?** A strip from 512000 to 532000 east, and 7431100 to
    7431900 north, has no northing on its border.
+
+## 2027-01-07, a second review, at 79ae9c0
+
+Two more bugs, one on the map and one of speed. No station or count was wrong. The code hasn't changed
+since the review above, so its bugs and questions still stand, and weren't tried again.
+
+### What was tried
+- 1,500 generated plans, over half with stakes, against a separate model written from the rules in
+  README.md and NOTES.md. It checked which spot each of 8,953 moved stations picks, every `blocked_by`, every
+  row of `coverage.csv` and the summary's lost cells. All matched.
+- Eight maps, by eye in Chromium: wide margins around tiny, flat and doubled-back outlines, areas that run
+  far off the sheet, scales from 1:250 to 1:100,000, and a file of 34 MB. Also the tooltips of two maps.
+- Names with control characters, markup and formulas, and 33 ways to write a tolerance or a coordinate.
+- Saving with a file size limit, a full or closed standard output, and a folder in a file's place.
+- Redoing the example after adding or removing an area, and after moving each of its edges.
+- The same survey turned both ways, and longer moves. README.md's large survey kept to its time and memory.
+
+### Bugs
+**1. The map can put a polygon's name far from it, and on another area.**
+
+```json
+{"bounds": {"west": 0, "south": 0, "east": 2800, "north": 2400}, "range": 600,
+ "sensors": {"line_spacing": 200, "station_spacing": 50, "max_move": 60},
+ "sources": {"line_spacing": 200, "station_spacing": 50, "max_move": 150},
+ "forbidden": [
+   {"shape": "polygon", "name": "Quebrada", "corners": [[100, 100], [200, 100], [2700, 2000], [2600, 2000]]},
+   {"shape": "circle", "name": "Pozo", "centre": [1400, 1950], "radius": 25}]}
+```
+
+- Right: "Quebrada" is on or beside the ravine that runs across the survey. README.md tells the user to check
+  each area on the map, and the crew reads the names in `blocked_by` and the "Pull" lines against it.
+- Seen: "Quebrada" is at `[1400, 2030]`, which is **750 m** from the ravine, or 75 mm on the sheet. It's just
+  above the well, which is too small for a name of its own. So the well reads as "Quebrada", and the ravine
+  has no name. A cliff on a gentler slant did the same in the example.
+
+**2. A long survey takes minutes if it runs east-west, and seconds if it runs north-south.**
+
+```json
+{"bounds": {"west": 0, "south": 0, "east": 200000, "north": 2000}, "range": 500,
+ "cell_width": 25, "cell_height": 25,
+ "sensors": {"line_spacing": 100, "station_spacing": 10, "max_move": 60},
+ "sources": {"line_spacing": 100, "station_spacing": 10, "max_move": 150}}
+```
+
+- Right: about the same time as with `east` and `north` swapped. Both have 800,000 stations, 280,874,600
+  pairs and no obstacles, and nothing moves.
+- Seen: **301 s**, against 10 s when swapped. At 100 km long it's 56 s against 4 s. It takes a long strip,
+  such as one from the coast to the Andes, to matter.
+
+### For the owner to decide
+These go on from the eight questions above.
+
+9. **Should a survey be able to grow west or south once it's staked?** Give the example its own
+   `stations.csv`, with `east` or `north` 200 m farther out, and all 1,316 stakes are held. With `west` at
+   511800, every number stands for another place, and 1,297 stakes are pulled, with no warning. Of those,
+   1,246 stand exactly where the crew is then told to stake another number: R1-1 is pulled from
+   `[512025, 7431100]`, and R1-5 goes there. With `south` at 7430800, 1,313 are pulled. README.md doesn't say
+   to leave those two edges alone.
+10. **Should every large area be named on the map?** In bug 1's plan, a circle of radius 1500 at `[-300, 1200]`
+    blocks over a third of the stations, and has no name. Nor has a pipeline right across the survey, from
+    `[-50000, 300]` to `[60000, 500]` with a margin of 30. Yet a circle of radius 100 at `[2000, -120]`, which
+    is wholly outside, has its name on open ground inside the border.
+11. **Should the default `search_step` be allowed to cost minutes?** Take 2 km by 2 km, with lines 100 m apart,
+    stations 5 m apart, a range of 1000, a circle of radius 150 in the middle, and a `max_move` of 10 for
+    sensors. Only 120 stations move. That takes 12 s if the sources' `max_move` is 150, and 251 s if it's 500.
+    With 500 and a `search_step` of 15, it takes 10 s, and drops the same number. README.md doesn't say that
+    a larger step is the way out.
+12. **Should an area's name have to be more than blank?** With `"name": ""`, the summary has lines such as
+    `Dropped R4-42: `, and `blocked_by` is empty, as if nothing blocked the station.
