@@ -1,12 +1,5 @@
 # Notes
 
-## Open questions about the spec
-- **What should a station be called that the design moves by no more than `tolerance`?** With no stake
-  it's `moved`. Once its row is given back as a stake, the tolerance would make it `kept`, but rule 12 says
-  that its status can't change. Rule 12 stands, so rule 14 has an exception, which the owner didn't ask
-  for. It could go if rule 12 spoke only of places, or if the tolerance also applied to stations with no
-  stake.
-
 ## Rules that must always hold
 1. The cell counts add up exactly to the number of source and sensor pairs within range.
 2. Each pair is counted in the cell that lies halfway between where its two stations really stand.
