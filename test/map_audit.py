@@ -1,6 +1,8 @@
 """Reads map.svg as a person with a ruler and the legend would, and compares it with the tables."""
+import math
 import re
 import xml.etree.ElementTree as xml
+from fractions import Fraction
 
 # Places on the sheet are written to a thousandth of a millimetre, and one may add up three of them.
 TOLERANCE = 0.002
@@ -150,6 +152,67 @@ def audit_areas(sheet, areas):
     audit_shapes(sheet, areas, inner, 0)
 
 
+def exact(metres):
+    return Fraction(round(metres * 100), 100)
+
+
+def outline_and_margin(area):
+    points = area.get("path") or area.get("corners") or [area["centre"]]
+    return [(exact(x), exact(y)) for x, y in points], exact(area.get("radius") or area.get("margin", 0))
+
+
+def has_ground_in(area, west, south, east, north):
+    """Whether any of the area, with its margin, is in the rectangle. It's exact, so a sliver counts."""
+    if west > east or south > north:
+        return False
+
+    points, margin = outline_and_margin(area)
+    is_closed, turns = area["shape"] == "polygon", 0
+    for (x, y), (x2, y2) in zip(points, points[1:] + [points[0 if is_closed else -1]]):
+        # An edge is nearest at an end, on the line of a side, or square across from a corner.
+        dx, dy = x2 - x, y2 - y
+        shares = [0, 1] + [(u - x) / dx for u in (west, east) if dx] + [(v - y) / dy for v in (south, north) if dy]
+        if length := dx * dx + dy * dy:
+            shares += [((u - x) * dx + (v - y) * dy) / length for u in (west, east) for v in (south, north)]
+        for u, v in ((x + t * dx, y + t * dy) for t in shares if 0 <= t <= 1):
+            if max(west - u, 0, u - east) ** 2 + max(south - v, 0, v - north) ** 2 <= margin**2:
+                return True
+        if (x > west) != (x2 > west) and south > y + (west - x) * dy / dx:
+            turns += 1 if dx > 0 else -1
+    return is_closed and turns != 0
+
+
+def audit_names(sheet, areas):
+    """An area is named just if it's 6 mm across and has ground within the bounds, and then the middle of
+    its name is within 5 mm of that ground. No two of the areas may have the same name."""
+    (layer,) = sheet.svg.findall("g[@font-style='italic']")
+    assert layer.get("text-anchor") == "middle"
+    west, south, east, north = (exact(sheet.bounds[edge]) for edge in ("west", "south", "east", "north"))
+    millimetre = Fraction(int(sheet.scale), 1000)
+
+    def needs_name(area):
+        points, margin = outline_and_margin(area)
+        across = max(max(axis) - min(axis) for axis in zip(*points)) + 2 * margin
+        return across >= 6 * millimetre and has_ground_in(area, west, south, east, north)
+
+    named = list(filter(needs_name, areas))
+    drawn, expected = [text.text for text in layer], [area["name"] for area in named]
+    assert drawn == expected, (drawn, expected)
+
+    # These rectangles have their corners on a circle of 5 mm, and nearly fill it.
+    halves = [[Fraction(5 * f(math.radians(angle))) * millimetre for f in (math.cos, math.sin)] for angle in range(85, 0, -10)]
+    left, top, _, _ = sheet.border
+    for area, text in zip(named, layer):
+        # A capital is about 0.7 of the font's size, and `y` is the baseline.
+        across, baseline = attributes(text, "x", "y")
+        middle = baseline - 0.35 * float(layer.get("font-size"))
+        x, y = west + Fraction(across - left) * millimetre, north - Fraction(middle - top) * millimetre
+        assert any(
+            has_ground_in(area, max(x - u, west), max(y - v, south), min(x + u, east), min(y + v, north))
+            for u, v in halves
+        ), f"the name is more than 5 mm from {area}"
+
+
 def look(layer, symbol):
     """A symbol's colours and shape, whatever its size and place."""
     return layer.get("fill"), layer.get("stroke"), re.sub(r"[^a-z]", "", symbol.get("d"))
@@ -228,6 +291,7 @@ def audit_map(path, plan, cell_size, stations, cells, pulls, summary):
     audit_layers(sheet)
     audit_shading(sheet, cell_size, cells)
     audit_areas(sheet, plan["forbidden"])
+    audit_names(sheet, plan["forbidden"])
     audit_stations(sheet, plan, stations)
     audit_pulls(sheet, pulls)
     figures = summary.splitlines()[3 if pulls is None else 4 :][:5]
