@@ -25,6 +25,8 @@
     standing station, and it's exactly on another spot of its lattice, or the end of a row or column.
 15. The tolerance changes no station's coordinates, no pull and no cell's count. So in the other rules, a
     station has "moved" if it's off its planned place at all, whatever it's reported as.
+16. Every name on the map is on or beside its own area. Its middle is within 5 mm, on the sheet, of the part
+    of that area, with its margin, that's within the bounds.
 
 ## Other rules
 - A survey is a north-aligned rectangle. Lines at another bearing aren't offered.
@@ -69,7 +71,10 @@
 - Each polygon that crosses itself gets one warning, in the plan's order, after those of areas beyond the
   survey. One polygon can get both.
 - A plan's name runs off the map's right edge after about 100 characters.
-- The map names only the areas that are at least 6 mm across on the sheet.
+- An area that's at least 6 mm wide or tall as a whole is named even if only a sliver of it is within the
+  bounds.
+- A circle's or a polygon's name goes above its northernmost ground. If that's off the map, or the area is
+  a corridor, the name goes on the area itself, toward the middle of what shows.
 - A kept station's symbol shrinks to half the spacing along its own line, so on a dense survey those run
   together into the line. A moved or dropped one is at least 0.7 mm wide, or an eighth of the way to
   the next line if that's less.

@@ -14,6 +14,10 @@ That prints a summary, which names every dropped station, and saves three files:
 | `map.svg` | The coverage, obstacles and stations, true to its stated scale when printed on A3 at 100%. In a browser, point at a moved or dropped station to see its number. |
 | `coverage.csv` | Each cell's centre and count of midpoints, and the count it would have with no obstacles. |
 
+The map names each area that has ground within the bounds, margin included, unless the whole area is under
+6 mm wide and tall on the sheet. A name's middle is within 5 mm of that ground. Where areas crowd, their
+names may overprint each other, or a neighbouring area.
+
 It exits with 1 for an invalid plan or list of stakes, 2 for a wrong command or a file that it can't
 read, 3 if it couldn't save or print, or would overwrite the plan or the list, and 102 if the plan needs
 more memory than there is.
@@ -209,6 +213,8 @@ Only tested:
   that back from the saved SVG.
   `test/print.py` prints the example from Chromium, if that's installed, and measures it. No test looks
   at its pixels.
+- Which areas are named on the map, and that each name is within 5 mm of its area. The audit checks that
+  too, and `test/names.py` does for 4,000 generated areas.
 - That a kill, a power cut, a failing disk or a second run at the same time never leaves files from two
   designs side by side, on a simulated machine.
 

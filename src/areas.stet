@@ -77,6 +77,13 @@ fn edge_start(outline: [Point], is_closed: Bool, index: Size) -> Point {
   if is_closed { outline[outline.size - 1] } else { outline[0] }
 }
 
+// Both ends of the edge that ends at this point of the outline.
+pub fn Area.edge(self, index: Size) -> (Point, Point) {
+  require index < @outline.size
+
+  (edge_start(@outline, @is_closed, index), @outline[index])
+}
+
 // Anywhere within the margin of any spot on the outline is covered.
 pub proof fn margin_is_covered(shape: Area, point: Point, edge: Size, share: Int, whole: Int) {
   require edge < shape.outline.size

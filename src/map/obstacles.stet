@@ -2,13 +2,17 @@
 // what a reader most wants to see.
 import markup
 import /src/areas { Area }
-import /src/geometry { Point }
+import /src/geometry { Coordinate, Point, Rectangle, is_within }
 import ./sheet { Sheet, mm }
 
 const edge_width = 0.35
 
 // A smaller area has no label, or a village's houses would be buried under their names.
 const least_labelled_size = 6.0
+
+// How far a name's baseline is above its area. The name's middle is 1.2 mm higher still, and has to
+// be within 5 mm of the area.
+const label_rise = 3.0
 
 pub const hatch: Html = """
   <pattern id='hatch' width='1.8' height='1.8' patternUnits='userSpaceOnUse' patternTransform='rotate(45)'>
@@ -59,32 +63,89 @@ pub fn labels(sheet: Sheet, areas: [Area]) -> Html {
 }
 
 // A name goes above its area, clear of the stations that crowd the edge. If that's off the map, or
-// the area is a corridor, the name goes halfway along the part of the outline that shows.
+// the area is a corridor, the name goes on the area itself. It's none if no part of the area shows.
 fn label_place(sheet: Sheet, area: Area) -> (F64, F64)? {
-  bounds = sheet.bounds
-  middle = (area.box.west + area.box.east) / 2
-  above = sheet.y(area.box.north + area.margin) - 3.0
+  highest = sheet.y(sheet.bounds.north) + label_rise
   is_corridor = not area.is_closed and area.outline.size > 1
-  is_on_map = bounds.west <= middle <= bounds.east
-    and sheet.y(bounds.north) + 3.0 <= above <= sheet.y(bounds.south)
-  if is_on_map and not is_corridor { return (sheet.x(middle), above) }
-
-  shown = points_along(area.outline).filter(point => bounds.has(point))
-  point = try shown.get(shown.size / 2)
-  (sheet.x(point.x), sheet.y(point.y))
-}
-
-fn points_along(outline: [Point]) -> List<Point> {
-  pieces = 16
-  var points: List<Point> = [outline[0]]
-  for i in 1..outline.size {
-    (from, to) = (outline[i - 1], outline[i])
-    for piece in 1..=pieces {
-      x = from.x + (to.x - from.x) * piece / pieces
-      y = from.y + (to.y - from.y) * piece / pieces
-      points.push(Point { x, y })
-    }
+  if not is_corridor and top_of(area, sheet.bounds) is some(top) {
+    above = sheet.y(top.y) - label_rise
+    if above >= highest { return (sheet.x(top.x), above) }
   }
 
-  points
+  (x, y) = try central_place(sheet, area)
+  (x, max(y, highest))
+}
+
+// The area's northernmost ground, as near its middle as may be, if that's within the bounds.
+fn top_of(area: Area, bounds: Rectangle) -> Point? {
+  box = area.box
+  middle = (box.west + box.east) / 2
+  var eastings = List<Int>()
+  for i in 0..area.outline.size {
+    (from, to) = area.edge(i)
+    if to.y < box.north { continue }
+    eastings.push(
+      if from.y == to.y { middle.clamp(min(from.x, to.x), max(from.x, to.x)) } else { to.x }
+    )
+  }
+
+  x = eastings.min_by(easting => (easting - middle).abs())
+    else panic("a corner is at the box's top")
+  top = Point { x, y: try Coordinate.of(box.north + area.margin) }
+  if bounds.has(top) { top } else { none }
+}
+
+// A place on the sheet that's both in the area and within the bounds, toward the middle of that
+// part.
+fn central_place(sheet: Sheet, area: Area) -> (F64, F64)? {
+  (bounds, box, margin) = (sheet.bounds, area.box, area.margin)
+  middle = Point {
+    x: middle_within(box.west - margin, box.east + margin, bounds.west, bounds.east),
+    y: middle_within(box.south - margin, box.north + margin, bounds.south, bounds.north),
+  }
+
+  centre = sheet.place(middle)
+  if area.covers(middle) { return centre }
+  places_shown(sheet, area).min_by(((x, y)) => (x - centre.0).hypot(y - centre.1))
+}
+
+fn middle_within(start: Int, end: Int, low: Coordinate, high: Coordinate) -> Coordinate {
+  (start.clamp(low, high) + end.clamp(low, high)) / 2
+}
+
+// There's a place for each way that `Area.reaches` can find the area within the bounds, so there's
+// at least one if any of it shows.
+fn places_shown(sheet: Sheet, area: Area) -> List<(F64, F64)> {
+  bounds = sheet.bounds
+  var places = List<(F64, F64)>()
+  for i in 0..area.outline.size {
+    (from, to) = area.edge(i)
+    if bounds.meets_segment(from, to) { places.push(middle_shown(sheet, from, to)) }
+    nearest = bounds.nearest_to(to)
+    if is_within(to, nearest, area.margin) { places.push(sheet.place(nearest)) }
+  }
+
+  for corner in bounds.corners() {
+    if area.covers(corner) { places.push(sheet.place(corner)) }
+  }
+
+  places
+}
+
+// Halfway along the part of an edge that's within the bounds. It isn't rounded to a Point, since a
+// centimetre of a tiny survey can take 10 mm of the sheet.
+fn middle_shown(sheet: Sheet, from: Point, to: Point) -> (F64, F64) {
+  bounds = sheet.bounds
+  across = shares_within(from.x, to.x, bounds.west, bounds.east)
+  up = shares_within(from.y, to.y, bounds.south, bounds.north)
+  share = (max(across.0, up.0) + min(across.1, up.1)) / 2.0
+  (start, end) = (sheet.place(from), sheet.place(to))
+  (start.0 + share * (end.0 - start.0), start.1 + share * (end.1 - start.1))
+}
+
+// Along one axis, the shares of its length at which an edge enters the bounds, and leaves them.
+fn shares_within(from: Int, to: Int, low: Int, high: Int) -> (F64, F64) {
+  if from == to { return (0.0, 1.0) }
+  length = F64(to - from)
+  (F64(from.clamp(low, high) - from) / length, F64(to.clamp(low, high) - from) / length)
 }

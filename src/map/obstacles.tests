@@ -26,6 +26,20 @@ test "only areas that show and are large enough are named" {
     areas.corridor("Road & rail", [at(-3000, 500), at(5000, 500)], 20),
   ]).into_text()
   expect names.contains("<text x='126' y='163'>Well</text>")
-  expect names.contains("<text x='176' y='226'>Road &amp; rail</text>")
+  expect names.contains("<text x='171' y='226'>Road &amp; rail</text>")
   expect not names.contains("Hut") and not names.contains("Far")
+}
+
+test "a polygon's name is above its highest corner, or the middle of a level top" {
+  names = labels(sample, [
+    areas.polygon("Slope", [at(0, 0), at(1000, 0), at(900, 1000), at(0, 200)], 50),
+    areas.polygon("Yard", [at(0, 0), at(1000, 0), at(1000, 500), at(0, 500)], 0),
+  ]).into_text()
+  expect names.contains("<text x='116' y='168'>Slope</text>")
+  expect names.contains("<text x='76' y='223'>Yard</text>")
+}
+
+test "a name stays below the top of the border, clear of the lines' numbers" {
+  names = labels(sample, [areas.circle("Lake", at(1000, 2900), 490)]).into_text()
+  expect names.contains("<text x='126' y='37'>Lake</text>")
 }

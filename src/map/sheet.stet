@@ -54,6 +54,8 @@ pub fn Sheet.y(self, northing: Int) -> F64 {
   F64(panel_top) + (F64(panel_height) - @length(2 * northing - @bounds.south - @bounds.north)) / 2.0
 }
 
+pub fn Sheet.place(self, point: Point) -> (F64, F64) { (@x(point.x), @y(point.y)) }
+
 // A point as a path gives it.
 pub fn Sheet.pair(self, point: Point) -> Text { "{mm(@x(point.x))} {mm(@y(point.y))}" }
 
