@@ -806,3 +806,26 @@ test "areas that run far off the map are named, and one that's outside isn't" wi
       and (y - 393.0).abs() <= 75.0
   })
 }
+
+test "a second list of stakes is a wrong command, even if it's the same list" with scenarios {
+  with_plan(llano(""), () => {
+    write_file("north.csv", "id,easting,northing\nR3-1,26,500\n")
+    write_file("south.csv", "id,easting,northing\nR1-1,26,100\n")
+    second = each("--staked south.csv", "--staked north.csv", "--staked=south.csv")
+    outcome = run_command("plan.json --staked north.csv {second} --out out")
+    expect outcome.exit_code == 2 and outcome.stdout == ""
+    expect outcome.stderr.starts_with("seismap: --staked was given twice\n")
+    expect saved_files("out").all(file => file is none)
+  })
+}
+
+test "a second output folder is a wrong command, however each is spelled" with scenarios {
+  with_plan(llano(""), () => {
+    first = each("-o first", "--out first")
+    second = each("-o second", "-osecond", "--out second", "--out=first")
+    outcome = run_command("plan.json {first} {second}")
+    expect outcome.exit_code == 2 and outcome.stdout == ""
+    expect outcome.stderr.starts_with("seismap: --out was given twice\n")
+    expect (saved_files("first") + saved_files("second")).all(file => file is none)
+  })
+}
