@@ -104,6 +104,9 @@ pulled stake hasn't been moved yet, give its old place. To place a station by ha
     id,easting,northing
     S2-3,512310.5,7431120
 
+Give one list, so join those of several crews under one header. A second `--staked` is a wrong command,
+as is a second `--out` or `-o`, and nothing is saved.
+
 Coordinates are written as in the plan. The list is refused if one of the three columns is missing or
 repeated, an id is unknown or repeated, or a coordinate is malformed or lacks its partner.
 

@@ -83,7 +83,7 @@ fn report_error(exit_code: u8, message: Str) -> u8 {
 }
 
 fn main() -> u8 {
-  options = cli.read<Options>("seismap") catch e { return cli.report(e) }
+  options = cli.read<Options>("seismap", reject_repeats: true) catch e { return cli.report(e) }
   run(options) catch failure {
     return match failure {
       :invalid_plan(message) => report_error(1, "invalid plan: {message}")

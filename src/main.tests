@@ -814,7 +814,7 @@ test "a second list of stakes is a wrong command, even if it's the same list" wi
     second = each("--staked south.csv", "--staked north.csv", "--staked=south.csv")
     outcome = run_command("plan.json --staked north.csv {second} --out out")
     expect outcome.exit_code == 2 and outcome.stdout == ""
-    expect outcome.stderr.starts_with("seismap: --staked was given twice\n")
+    expect outcome.stderr == "seismap: --staked was given twice (see --help)\n"
     expect saved_files("out").all(file => file is none)
   })
 }
@@ -825,7 +825,7 @@ test "a second output folder is a wrong command, however each is spelled" with s
     second = each("-o second", "-osecond", "--out second", "--out=first")
     outcome = run_command("plan.json {first} {second}")
     expect outcome.exit_code == 2 and outcome.stdout == ""
-    expect outcome.stderr.starts_with("seismap: --out was given twice\n")
+    expect outcome.stderr == "seismap: --out was given twice (see --help)\n"
     expect (saved_files("first") + saved_files("second")).all(file => file is none)
   })
 }
