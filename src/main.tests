@@ -829,3 +829,36 @@ test "a second output folder is a wrong command, however each is spelled" with s
     expect (saved_files("first") + saved_files("second")).all(file => file is none)
   })
 }
+
+test "a polygon that crosses itself far from the survey gets its warning" with scenarios {
+  sea = `
+    {"shape": "polygon", "name": "Mar", "margin": 10, "corners": [
+      [60.09, -90000], [100.82, -40000], [174.45, -5000], [64.6, -200], [86.71, -100], [120.0, 0],
+      [153.29, 100], [175.4, 200], [178.88, 300], [162.56, 400], [131.94, 500], [97.31, 600],
+      [70.3, 700], [60.0, 800], [65.55, 5000], [139.18, 40000], [-9000, 90000], [300, 90000],
+      [-9000, 40000], [-9000, -90000]
+    ]}
+    `
+  with_plan(llano(sea), () => {
+    stdout = """
+      Llano
+      Sensors: 38 kept, 3 moved, 7 dropped
+      Sources: 36 kept, 12 moved, 0 dropped
+      Pairs within 400 m: 1,286
+      Pairs with no obstacles: 1,392
+      Cells: 32 by 24, each 25 m by 25 m
+      Cells that lost over half their pairs: 92
+      Cells that lost all their pairs: 81
+      Dropped R1-1: Mar
+      Dropped R1-2: Mar
+      Dropped R2-1: Mar
+      Dropped R2-2: Mar
+      Dropped R2-3: Mar
+      Dropped R3-1: Mar
+      Dropped R3-2: Mar
+
+      """
+    stderr = "seismap: warning: \"Mar\" crosses itself, so check the order of its corners\n"
+    expect run_command("plan.json --out out") == CommandResult { stdout, stderr }
+  })
+}

@@ -4,11 +4,9 @@ and that a full list of stakes takes about as long as a fresh design.
 
 Each check compares the processor time of two runs, so it doesn't depend on the machine's speed.
 """
-import json
-import os
 import pathlib
-import resource
-import subprocess
+
+from timing import check, run
 
 
 def survey(side, forbidden):
@@ -38,20 +36,6 @@ def wells(count):
     """They're all in the sea, and none is on a line, so they change nothing."""
     centres = ([10 + i % 70, 10 + i // 70] for i in range(count))
     return [{"shape": "circle", "name": "Pozo", "centre": centre, "radius": 1} for centre in centres]
-
-
-def run(plan, *options):
-    """Returns the seconds that it took, and the staking list."""
-
-    def seconds_so_far():
-        usage = resource.getrusage(resource.RUSAGE_CHILDREN)
-        return usage.ru_utime + usage.ru_stime
-
-    pathlib.Path("plan.json").write_text(json.dumps(plan))
-    start = seconds_so_far()
-    command = [os.environ["PROGRAM"], "plan.json", "--out", "out", *options]
-    subprocess.run(command, check=True, capture_output=True)
-    return seconds_so_far() - start, pathlib.Path("out/stations.csv").read_text()
 
 
 def slowdown_by_detail(plain, detailed):
@@ -102,6 +86,4 @@ slowdowns = {
         2.5,
     ),
 }
-for case, (measured, limit) in slowdowns.items():
-    print(f"{case}: {measured:.1f} times as long, against a limit of {limit}")
-assert all(measured <= limit for measured, limit in slowdowns.values())
+check(slowdowns)
