@@ -1,6 +1,7 @@
 // The areas that the crew can't enter.
 part proofs/areas
 
+import ./box_index { BoxIndex }
 import ./geometry {
   Length, Point, Rectangle, cross_at, crossing_is_found, crossing_joins_boxes, crossing_spot,
   found_crossing_is_real, found_spot_is_near, is_near_segment, is_near_spot, is_within,
@@ -10,10 +11,6 @@ import ./rays { Ray }
 
 pub type Outline = List<Point> where it.size > 0
 
-// An outline is cut into stretches of this many edges, each with a box around it, so that testing a
-// point can pass over most of a long coast or river.
-const stretch_size = 64
-
 // Everything within `margin` of the outline, and if it's closed, all that it encloses too. So a
 // circle is one point with a margin, and a corridor is an open outline with one.
 pub type Area {
@@ -22,13 +19,12 @@ pub type Area {
   pub readonly is_closed: Bool,
   pub readonly margin: Length,
   pub readonly box: Rectangle,  // This is around the outline, and leaves out the margin.
-  stretch_boxes: List<Rectangle>,
+  edges: BoxIndex,  // With this, testing a point passes over most of a long coast or river.
 }
   claim every point in @outline { @box.has(point) }
-  claim @stretch_boxes.size == @outline.size.ceil_div(stretch_size)
+  claim @edges.boxes.size == @outline.size
   claim every edge, to in @outline {
-    box = @stretch_boxes[edge / stretch_size]
-    box.has(@edge_from(edge)) and box.has(to)
+    @edges.boxes[edge].has(@edge_from(edge)) and @edges.boxes[edge].has(to)
   }
 
 pub fn circle(name: Str, centre: Point, radius: Length) -> Area {
@@ -51,13 +47,13 @@ pub fn polygon(name: Str, take corners: Outline, margin: Length) -> Area {
 
 fn area(name: Str, take outline: Outline, is_closed: Bool, margin: Length) -> Area {
   box = box_around(outline[0], outline)
-  stretch_boxes = List.filled_by(outline.size.ceil_div(stretch_size), stretch => {
-    first = stretch * stretch_size
-    ends = outline[first..min(first + stretch_size, outline.size)]
-    box_around(edge_start(outline, is_closed, first), ends)
-  })
-
-  Area { name, outline, is_closed, margin, box, stretch_boxes }
+  edges = BoxIndex(
+    List.filled_by(
+      outline.size,
+      i => Rectangle.at(edge_start(outline, is_closed, i)).stretched_to(outline[i]),
+    )
+  )
+  Area { name, outline, is_closed, margin, box, edges }
 }
 
 fn box_around(first: Point, others: [Point]) -> Rectangle {
@@ -168,27 +164,22 @@ pub fn Area.covers(self, point: Point) -> Bool {
   proof box_hides_nothing(self, point)
   if not @box.is_near(Rectangle.at(point), @margin) { return false }
 
-  proof stretches_hide_nothing(self, point)
-  var winding = 0
-  for stretch, box in @stretch_boxes {
-    invariant @is_scanned(point, min(stretch * stretch_size, @outline.size), winding)
-    invariant -stretch * stretch_size <= winding <= stretch * stretch_size
+  var winding = 0, next: Size = 0
+  while next < @outline.size {
+    invariant next <= @outline.size and @is_scanned(point, next, winding)
+    invariant -next <= winding <= next
+    decreases @outline.size - next
 
-    is_due_east_or_west = @is_closed and box.south <= point.y < box.north
-    is_near = box.is_near(Rectangle.at(point), @margin)
-    first = stretch * stretch_size
-    end = min(first + stretch_size, @outline.size)
-    if not is_near and not is_due_east_or_west {
-      proof stretch_adds_no_turn(self, point, stretch, end)
-      continue
-    }
-
-    for i in first..end {
-      invariant @is_scanned(point, i, winding)
-
-      (from, to) = (edge_start(@outline, @is_closed, i), @outline[i])
-      if is_near and is_near_segment(point, from, to, @margin) { return true }
+    (from, to) = @edge(next)
+    if @edges.far_run(next, Rectangle.at(point), @margin) is some(run) {
+      proof far_run_is_known(self, point, run.box, next, run.end)
+      winding += height_from(point, run.box, @outline[run.end - 1])
+        - height_from(point, run.box, from)
+      next = run.end
+    } else {
+      if is_near_segment(point, from, to, @margin) { return true }
       winding += crossing(point, from, to)
+      next += 1
     }
   }
 
@@ -215,53 +206,16 @@ pub fn Area.crosses_itself(self) -> Bool {
     })
 
   if not @is_closed { return false }
-  proof stretches_hide_no_crossing(self)
-  for stretch, box in @stretch_boxes {
-    invariant every i in 0..@outline.size {
-      every j in i..@outline.size {
-        if i / stretch_size < stretch { not @edges_cross(i, j) }
-      }
+  proof boxes_hide_no_crossing(self)
+  for i, box in @edges.boxes {
+    invariant every done in 0..i {
+      every j in done..@outline.size { not @edges_cross(done, j) }
     }
 
-    for other in stretch..@stretch_boxes.size {
-      invariant every i in 0..@outline.size {
-        every j in i..@outline.size {
-          if i / stretch_size == stretch and j / stretch_size < other { not @edges_cross(i, j) }
-        }
-      }
-
-      if box.is_near(@stretch_boxes[other], 0) and @stretches_cross(stretch, other) { return true }
-    }
-  }
-
-  false
-}
-
-fn Area.stretches_cross(self, stretch: Size, other: Size) -> Bool {
-  require stretch < @stretch_boxes.size, other < @stretch_boxes.size
-  claim result == any i in 0..@outline.size {
-    any j in 0..@outline.size {
-      i / stretch_size == stretch and j / stretch_size == other and @edges_cross(i, j)
-    }
-  }
-
-  proof stretches_hide_no_crossing(self)
-  for i in stretch * stretch_size..min((stretch + 1) * stretch_size, @outline.size) {
-    invariant every done in stretch * stretch_size..i {
-      every j in 0..@outline.size {
-        if j / stretch_size == other { not @edges_cross(done, j) }
-      }
-    }
-
-    (from, to) = (edge_start(@outline, @is_closed, i), @outline[i])
-    if not @stretch_boxes[other].is_near(Rectangle.at(from).stretched_to(to), 0) { continue }
-    for j in other * stretch_size..min((other + 1) * stretch_size, @outline.size) {
-      invariant every done in other * stretch_size..j { not @edges_cross(i, done) }
-
-      if segments_cross(from, to, edge_start(@outline, @is_closed, j), @outline[j]) {
-        prove @edges_cross(i, j)
-        return true
-      }
+    (a, b) = @edge(i)
+    for j in @edges.near(box, 0, first: i) {
+      (c, d) = @edge(j)
+      if segments_cross(a, b, c, d) { return true }
     }
   }
 
@@ -352,4 +306,11 @@ fn crossing(point: Point, from: Point, to: Point) -> Int {
   if from.y <= point.y < to.y and side_of(point, from, to) > 0 { return 1 }
   if to.y <= point.y < from.y and side_of(point, from, to) < 0 { return -1 }
   0
+}
+
+// For a point outside a box, the crossings of a run of edges in that box add up to the change in
+// this between the run's ends. From the west, every edge that passes is crossed, and from elsewhere
+// none is.
+fn height_from(point: Point, box: Rectangle, corner: Point) -> Int {
+  if point.x < box.west and corner.y > point.y { 1 } else { 0 }
 }

@@ -1,6 +1,6 @@
 import math { pi }
 import ./geometry { max_centimetres }
-import ./samples { Corner, SmallArea, at }
+import ./samples { Corner, SmallArea, Step, at }
 
 test "a circle includes its edge" {
   well = circle("Well", at(10, 10), 5)
@@ -69,6 +69,27 @@ test "matches a model at every point in and around an area" (small: SmallArea, c
   for x in -16..=76 {
     for y in -16..=76 {
       expect shape.covers(at(offset + x, offset + y)) == model_covers(small, x, y)
+    }
+  }
+}
+
+// The same ground, with each edge cut into pieces, so that long runs of them are passed over.
+test "cutting its edges into pieces changes nothing that an area covers" (
+  small: SmallArea,
+  pieces: Step,
+) {
+  var cut: List<Point> = [at(small.outline[0].0 * pieces, small.outline[0].1 * pieces)]
+  for i in 1..small.outline.size {
+    ((x, y), (next_x, next_y)) = (small.outline[i - 1], small.outline[i])
+    for piece in 1..=pieces {
+      cut.push(at(x * pieces + (next_x - x) * piece, y * pieces + (next_y - y) * piece))
+    }
+  }
+
+  shape = area("Cut", cut, small.is_closed, small.margin * pieces)
+  for x in -16..=76 by 2 {
+    for y in -16..=76 by 2 {
+      expect shape.covers(at(x * pieces, y * pieces)) == model_covers(small, x, y)
     }
   }
 }

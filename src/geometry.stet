@@ -105,13 +105,19 @@ pub fn Rectangle.at(point: Point) -> Rectangle {
   Rectangle { west: point.x, south: point.y, east: point.x, north: point.y }
 }
 
-pub fn Rectangle.stretched_to(self, point: Point) -> Rectangle {
+pub fn Rectangle.stretched_to(self, point: Point) -> Rectangle { @joined_to(Rectangle.at(point)) }
+
+pub fn Rectangle.joined_to(self, other: Rectangle) -> Rectangle {
   Rectangle {
-    west: min(@west, point.x),
-    south: min(@south, point.y),
-    east: max(@east, point.x),
-    north: max(@north, point.y),
+    west: min(@west, other.west),
+    south: min(@south, other.south),
+    east: max(@east, other.east),
+    north: max(@north, other.north),
   }
+}
+
+pub spec fn Rectangle.holds(self, other: Rectangle) -> Bool {
+  @west <= other.west and other.east <= @east and @south <= other.south and other.north <= @north
 }
 
 // Whether the two would touch if one grew by `distance` on every side.

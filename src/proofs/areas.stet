@@ -107,33 +107,29 @@ proof fn box_hides_nothing(shape: Area, point: Point) {
   }
 }
 
-// An edge is only near if the box around its stretch is.
-proof fn stretches_hide_nothing(shape: Area, point: Point) {
-  claim every edge, to in shape.outline {
-    if is_near_segment(point, shape.edge_from(edge), to, shape.margin) {
-      shape.stretch_boxes[edge / stretch_size].is_near(Rectangle.at(point), shape.margin)
-    }
-  } by {
-    if is_near_segment(point, shape.edge_from(edge), to, shape.margin) {
-      box = shape.stretch_boxes[edge / stretch_size]
-      (share, whole) = nearest_spot(point, shape.edge_from(edge), to)
-      found_spot_is_near(point, shape.edge_from(edge), to, shape.margin)
-      near_spot_is_near_box(point, shape.edge_from(edge), to, shape.margin, share, whole, box)
-    }
+// No edge in a box that's far from the point is near it, and a run of them turns as its ends say.
+proof fn far_run_is_known(shape: Area, point: Point, box: Rectangle, first: Size, end: Size) {
+  require first < end <= shape.outline.size, not box.is_near(Rectangle.at(point), shape.margin)
+  require every edge in first..end {
+    box.has(shape.edge_from(edge)) and box.has(shape.edge_to(edge))
   }
-}
 
-// The walk to the east crosses no stretch that's wholly north or south of it.
-proof fn stretch_adds_no_turn(shape: Area, point: Point, stretch: Size, end: Int) {
-  spec first = stretch * stretch_size
+  claim every edge in first..end {
+    not is_near_segment(point, shape.edge_from(edge), shape.edge_to(edge), shape.margin)
+  }
 
-  require stretch < shape.stretch_boxes.size
-  require first <= end <= min(first + stretch_size, shape.outline.size)
+  claim shape.turns_before(point, end) - shape.turns_before(point, first)
+    == height_from(point, box, shape.edge_to(end - 1))
+      - height_from(point, box, shape.edge_from(first))
 
-  claim shape.stretch_boxes[stretch].south <= point.y < shape.stretch_boxes[stretch].north
-    or shape.turns_before(point, end) == shape.turns_before(point, first)
-
-  if end > first { stretch_adds_no_turn(shape, point, stretch, end - 1) }
+  if end - 1 > first { far_run_is_known(shape, point, box, first, end - 1) }
+  (from, to) = (shape.edge_from(end - 1), shape.edge_to(end - 1))
+  prove crossing(point, from, to) == height_from(point, box, to) - height_from(point, box, from)
+  if is_near_segment(point, from, to, shape.margin) {
+    (share, whole) = nearest_spot(point, from, to)
+    found_spot_is_near(point, from, to, shape.margin)
+    near_spot_is_near_box(point, from, to, shape.margin, share, whole, box)
+  }
 }
 
 proof fn no_turns_outside_box(shape: Area, point: Point) {
@@ -147,11 +143,6 @@ proof fn no_turns_outside_box(shape: Area, point: Point) {
   )
 }
 
-// From the west of the box, every edge that passes is crossed, and from anywhere else none is.
-spec fn height_from(point: Point, box: Rectangle, corner: Point) -> Int {
-  if point.x < box.west and corner.y > point.y { 1 } else { 0 }
-}
-
 proof fn odd_crossings_leave_a_turn(shape: Area, ray: Ray) {
   claim if shape.edges_crossed(ray) % 2 == 1 { shape.turns(ray) != 0 }
 
@@ -163,24 +154,16 @@ proof fn odd_crossings_leave_a_turn(shape: Area, ray: Ray) {
   }
 }
 
-// An edge only crosses another if its own box, and its stretch's, touch that of the other's
-// stretch.
-proof fn stretches_hide_no_crossing(shape: Area) {
+// Two edges only cross if their boxes touch.
+proof fn boxes_hide_no_crossing(shape: Area) {
   claim every i in 0..shape.outline.size {
     every j in 0..shape.outline.size {
       if shape.edges_cross(i, j) {
-        other = shape.stretch_boxes[j / stretch_size]
-        shape.edges_cross(j, i)
-          and shape.stretch_boxes[i / stretch_size].is_near(other, 0)
-          and other.is_near(Rectangle.at(shape.edge_from(i)).stretched_to(shape.edge_to(i)), 0)
+        shape.edges_cross(j, i) and shape.edges.boxes[j].is_near(shape.edges.boxes[i], 0)
       }
     }
   } by {
     (a, b, c, d) = (shape.edge_from(i), shape.edge_to(i), shape.edge_from(j), shape.edge_to(j))
-    (box, around) = (shape.stretch_boxes[i / stretch_size], shape.stretch_boxes[j / stretch_size])
-
-    // The stretch's box and the edge's own both hold the edge.
-    crossing_joins_boxes(a, b, c, d, box, around)
-    crossing_joins_boxes(a, b, c, d, Rectangle.at(a).stretched_to(b), around)
+    crossing_joins_boxes(a, b, c, d, shape.edges.boxes[i], shape.edges.boxes[j])
   }
 }
