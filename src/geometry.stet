@@ -116,6 +116,16 @@ pub fn Rectangle.joined_to(self, other: Rectangle) -> Rectangle {
   }
 }
 
+// It stops at the ends of the coordinates' range, since no point lies beyond them.
+pub fn Rectangle.grown_by(self, margin: Length) -> Rectangle {
+  Rectangle {
+    west: max(@west - margin, -max_centimetres),
+    south: max(@south - margin, -max_centimetres),
+    east: min(@east + margin, max_centimetres),
+    north: min(@north + margin, max_centimetres),
+  }
+}
+
 pub spec fn Rectangle.holds(self, other: Rectangle) -> Bool {
   @west <= other.west and other.east <= @east and @south <= other.south and other.north <= @north
 }

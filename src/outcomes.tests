@@ -1,3 +1,4 @@
+import ./area_index { AreaIndex }
 import ./areas
 import ./samples { SmallPlan, SmallStakes, at, open_field, stakes_near, stakes_of }
 import ./survey { design }
@@ -14,7 +15,7 @@ fn fate(plan: Plan, id: Str, list: [(Str, Point)]) -> (Outcome, Text) {
 fn field(tolerance: Int) -> Plan { Plan { ..open_field(), tolerance } }
 
 fn rocky_field(tolerance: Int) -> Plan {
-  Plan { ..field(tolerance), forbidden: [areas.circle("Rock", at(60, 80), 1)] }
+  Plan { ..field(tolerance), forbidden: AreaIndex([areas.circle("Rock", at(60, 80), 1)]) }
 }
 
 test "a held stake is kept up to the tolerance exactly, in a straight line" {

@@ -1,6 +1,6 @@
 // What the imaging group asks for.
-import ./areas { Area }
-import ./geometry { Length, Point, Rectangle, Spacing, is_within }
+import ./area_index { AreaIndex }
+import ./geometry { Length, Point, Rectangle, Spacing }
 import ./grid { CellSize, Grid }
 
 pub table Kind | heading: Str | letter: Str {
@@ -26,31 +26,19 @@ pub data Plan {
   cell_height: CellSize,
   min_gap: Spacing,   // A source keeps this far from every sensor, and a moved station from all.
   tolerance: Length,  // A held stake this near its planned place is reported as kept.
-  forbidden: List<Area>,
+  forbidden: AreaIndex,
 }
 
 // Whether a station may stand here.
 pub fn Plan.allows(self, point: Point) -> Bool {
-  claim result == (@bounds.has(point) and every area in @forbidden { not area.covers(point) })
+  claim result == (@bounds.has(point) and every area in @forbidden.areas { not area.covers(point) })
 
-  @bounds.has(point) and not @forbidden.any(area => area.covers(point))
-}
-
-// Leaves out only areas that cover nothing within `reach` of the centre.
-pub fn Plan.areas_near(self, centre: Point, reach: Length) -> List<Area> {
-  claim every area in result { @forbidden.has(area) }
-  claim every area in @forbidden {
-    every point: Point {
-      if is_within(centre, point, reach) and area.covers(point) { result.has(area) }
-    }
-  }
-
-  @forbidden.filter(area => area.box.is_near(Rectangle.at(centre), area.margin + reach))
+  @bounds.has(point) and not @forbidden.near(point, 0).any(area => area.covers(point))
 }
 
 // The names of the areas that cover a point.
 pub fn Plan.blockers(self, point: Point) -> List<Text> {
-  @forbidden.filter_map(area => if area.covers(point) { area.name } else { none })
+  @forbidden.near(point, 0).filter_map(area => if area.covers(point) { area.name } else { none })
 }
 
 // The survey's claims go through this and `lines`, so without claims of their own, a slip in either

@@ -1,5 +1,6 @@
 // Reads a plan from JSON. The file gives metres, and each number's range is checked here.
 import json { Json }
+import ./area_index { AreaIndex }
 import ./areas { Area }
 import ./geometry { Metres, Point, Rectangle }
 import ./grid { CellSize }
@@ -59,7 +60,7 @@ pub fn read(contents: [u8]) -> Plan {
     cell_height: cell_size(file.cell_height, file.sources),
     min_gap: file.min_gap?.units else closest_spacing.ceil_div(4),
     tolerance: file.tolerance.units,
-    forbidden: file.forbidden.map(area => area.area()),
+    forbidden: AreaIndex(file.forbidden.map(area => area.area())),
   }
 }
 

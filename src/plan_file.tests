@@ -53,7 +53,7 @@ test "a negative or malformed tolerance is refused by name" {
 }
 
 test "each shape of area is read" {
-  expect read(example).forbidden == [
+  expect read(example).forbidden.areas == [
     areas.circle("Pozo", at(100, 200), 300),
     areas.corridor("Ruta", [at(100, 200), at(300, 400)], 50),
     areas.polygon("Salar", [at(0, 0), at(900, 0), at(0, 900)], 0),

@@ -99,10 +99,10 @@ spec fn is_indexed(plan: Plan, placements: [Placement], index: StationIndex) -> 
 }
 
 // Whether these areas forbid just what the plan's do, as far as the station can reach.
-spec fn are_all_in_reach(plan: Plan, station: Station, nearby: [Area]) -> Bool {
+spec fn are_all_in_reach(plan: Plan, station: Station, nearby: [read Area]) -> Bool {
   every spot: Point {
     if is_within(station.planned, spot, plan.lines(station.number.kind).max_move) {
-      nearby.any(area => area.covers(spot)) == plan.forbidden.any(area => area.covers(spot))
+      nearby.any(area => area.covers(spot)) == plan.forbidden.areas.any(area => area.covers(spot))
     }
   }
 }
@@ -195,7 +195,7 @@ fn legal_spots(
 
   claim if result.is_empty() { has_nowhere_to_go(plan, station, placements) }
 
-  nearby = plan.areas_near(station.planned, plan.lines(station.number.kind).max_move)
+  nearby = plan.forbidden.near(station.planned, plan.lines(station.number.kind).max_move)
   on_lattice = uncrowded(plan, station, open_spots(plan, station, nearby), placements, index)
   if not on_lattice.is_empty() { return on_lattice }
   uncrowded(plan, station, open_ends(plan, station, nearby), placements, index)
@@ -243,7 +243,7 @@ fn uncrowded(
 }
 
 // Tries a square lattice around the planned place.
-fn open_spots(plan: Plan, station: Station, nearby: [Area]) -> List<Point> {
+fn open_spots(plan: Plan, station: Station, nearby: [read Area]) -> List<Point> {
   proved require are_all_in_reach(plan, station, nearby)
   claim every spot in result { is_open_to(plan, station, :lattice, spot) }
   claim every spot: Point {
@@ -291,7 +291,7 @@ fn open_spots(plan: Plan, station: Station, nearby: [Area]) -> List<Point> {
 }
 
 // Tries both ends of each of the lattice's rows and columns. A spot may be in the result twice.
-fn open_ends(plan: Plan, station: Station, nearby: [Area]) -> List<Point> {
+fn open_ends(plan: Plan, station: Station, nearby: [read Area]) -> List<Point> {
   proved require are_all_in_reach(plan, station, nearby)
   claim every spot in result { is_open_to(plan, station, :ends, spot) }
   claim every spot: Point {

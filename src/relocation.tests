@@ -1,3 +1,4 @@
+import ./area_index { AreaIndex }
 import ./areas { Area }
 import ./layout { Number }
 import ./samples { SmallPlan, SmallStakes, at, open_field, stakes_near }
@@ -9,7 +10,7 @@ fn spot_of(plan: Plan, number: Str) -> Point? {
   (found else panic("no such station")).spot
 }
 
-fn field_with(area: Area) -> Plan { Plan { ..open_field(), forbidden: [area] } }
+fn field_with(area: Area) -> Plan { Plan { ..open_field(), forbidden: AreaIndex([area]) } }
 
 // S2-8 is planned at (280, 300), and may move 50.
 test "a station may move exactly as far as allowed, and is dropped if that isn't enough" {
@@ -38,7 +39,8 @@ test "a station tries the ends if its lattice's open spots are crowded, and not 
   plan.sources.search_step = 40
   expect spot_of(plan, "S2-8") == at(240, 300) or spot_of(plan, "S2-8") == at(320, 300)
 
-  plan.forbidden.push(areas.corridor("Ditch", [at(240, 300), at(320, 300)], 1))
+  plan.forbidden =
+    AreaIndex(plan.forbidden.areas + [areas.corridor("Ditch", [at(240, 300), at(320, 300)], 1)])
   moved = spot_of(plan, "S2-8") else panic("dropped")
   expect squared_distance(moved, at(280, 300)) == 50 * 50
 }

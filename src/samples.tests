@@ -1,4 +1,5 @@
 // Plans and places for the tests of every module.
+import ./area_index { AreaIndex }
 import ./areas { Area }
 import ./geometry { Coordinate, Point, Rectangle }
 import ./grid { CellSize }
@@ -19,7 +20,7 @@ pub fn open_field() -> Plan {
     cell_height: CellSize.centimetres(20),
     min_gap: 10,
     tolerance: 0,
-    forbidden: [],
+    forbidden: AreaIndex([]),
   }
 }
 
@@ -111,7 +112,7 @@ pub fn SmallPlan.plan(self) -> Plan {
     cell_height: CellSize { halves: @cell_height },
     min_gap: @min_gap,
     tolerance: @tolerance,
-    forbidden: @forbidden.map(area => area.area(low)),
+    forbidden: AreaIndex(@forbidden.map(area => area.area(low))),
   }
 }
 

@@ -64,7 +64,10 @@ pub spec fn is_fair(
 ) -> Bool {
   station = stations.get(i) else return false
   stake = verdict.stake() else return true
-  if plan.forbidden.any(area => area.covers(stake)) { return verdict is :pulled(_, :covered(_)) }
+  if plan.forbidden.areas.any(area => area.covers(stake)) {
+    return verdict is :pulled(_, :covered(_))
+  }
+
   if not plan.bounds.has(stake) { return verdict is :pulled(_, :outside) }
   if not is_within(station.planned, stake, plan.lines(station.number.kind).max_move) {
     return verdict is :pulled(_, :too_far)

@@ -1,3 +1,4 @@
+import ./area_index { AreaIndex }
 import ./areas
 import ./layout { lay_out }
 import ./samples { at, open_field, stakes_of }
@@ -22,7 +23,7 @@ fn verdicts_of(plan: Plan, list: [(Str, Point)]) -> List<Text> {
 // move 50, and the gap is 10.
 test "a stake is pulled for the first reason that applies" {
   forbidden = [areas.circle("Pozo", at(-90, 80), 5), areas.circle("Noria", at(-95, 80), 5)]
-  plan = Plan { ..open_field(), forbidden }
+  plan = Plan { ..open_field(), forbidden: AreaIndex(forbidden) }
   expect verdicts_of(plan, [("R1-1", at(-90, 80))]) == ["R1-1 Pozo; Noria"]
   expect verdicts_of(plan, [("R1-1", at(-84, 80))]) == ["R1-1 outside the survey"]
   expect verdicts_of(plan, [("R1-1", at(20, 80)), ("R1-3", at(20, 80))])

@@ -56,10 +56,10 @@ pub fn coverage_lines(survey: Survey) -> List<Text> {
 // An area that misses the survey is most often a real one with its coordinates mistyped or swapped.
 // A polygon that crosses itself most often has its corners out of order, which leaves ground open.
 pub fn warnings(plan: Plan) -> List<Text> {
-  outside = plan.forbidden
+  outside = plan.forbidden.areas
     .filter(area => not area.reaches(plan.bounds))
     .map(area => "\"{area.name}\" is outside the survey, so check its coordinates")
-  crossed = plan.forbidden
+  crossed = plan.forbidden.areas
     .filter(area => area.crosses_itself())
     .map(area => "\"{area.name}\" crosses itself, so check the order of its corners")
   outside + crossed

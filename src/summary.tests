@@ -1,3 +1,4 @@
+import ./area_index { AreaIndex }
 import ./areas { Area }
 import ./geometry { Rectangle, max_centimetres }
 import ./samples { SmallArea, Step, Tiny, at, open_field }
@@ -30,7 +31,7 @@ test "an area is said to be outside the survey just if it misses it" (
   for west in -16..76 by 4 {
     for south in -16..76 by 4 {
       bounds = Rectangle { west, south, east: west + width, north: south + height }
-      given = warnings(Plan { ..open_field(), bounds, forbidden: [area] })
+      given = warnings(Plan { ..open_field(), bounds, forbidden: AreaIndex([area]) })
       if given.all(warning => warning.contains("crosses itself")) {
         expect covers_a_place(wider, bounds)
       } else {
@@ -43,7 +44,7 @@ test "an area is said to be outside the survey just if it misses it" (
 fn warnings_of(areas: [Area]) -> List<Text> {
   far = max_centimetres
   bounds = Rectangle { west: -far, south: -far, east: far, north: far }
-  warnings(Plan { ..open_field(), bounds, forbidden: copy areas })
+  warnings(Plan { ..open_field(), bounds, forbidden: AreaIndex(copy areas) })
 }
 
 // Solves for where the lines of each two edges meet, as a share of the way along each.
@@ -97,7 +98,7 @@ test "crossed polygons are named once each, in order, after the areas outside th
     areas.polygon("Far star", star.map(corner => at(corner.x - 500, corner.y)), 0),
     areas.circle("Well", at(-50, -50), 1),
   ]
-  expect warnings(Plan { ..open_field(), forbidden }) == [
+  expect warnings(Plan { ..open_field(), forbidden: AreaIndex(forbidden) }) == [
     `"Far star" is outside the survey, so check its coordinates`,
     `"Well" is outside the survey, so check its coordinates`,
     `"Star" crosses itself, so check the order of its corners`,

@@ -115,7 +115,7 @@ pub proof fn no_move_is_hidden(survey: Survey, i: Size) {
 // misses the corners, steps out of the polygon only as often as into it.
 pub proof fn no_station_is_enclosed(survey: Survey, placement: Placement, shape: Area, ray: Ray) {
   require survey.placements.has(placement), placement.spot == ray.start
-  require survey.plan.forbidden.has(shape), shape.is_closed, shape.misses_corners(ray)
+  require survey.plan.forbidden.areas.has(shape), shape.is_closed, shape.misses_corners(ray)
 
   claim shape.turns(ray) == 0 and shape.edges_crossed(ray) % 2 == 0
 

@@ -1,3 +1,4 @@
+import ./area_index { AreaIndex }
 import ./areas
 import ./geometry { metres }
 import ./plan_file
@@ -10,7 +11,8 @@ test "with nothing in the way, every station is kept" {
 }
 
 test "if everything is forbidden, every station is listed as dropped" {
-  survey = design(Plan { ..open_field(), forbidden: [areas.circle("All", at(0, 0), 5000)] })
+  survey =
+    design(Plan { ..open_field(), forbidden: AreaIndex([areas.circle("All", at(0, 0), 5000)]) })
   expect survey.outcomes.count(outcome => outcome == :dropped) == 120
   expect survey.counts.sum() == 0
 }

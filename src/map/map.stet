@@ -26,9 +26,9 @@ pub fn draw(survey: Survey) -> Text {
     <text x='{panel_left}' y='24.5' font-size='3.6' fill='#555'>Seismic survey coverage. Coordinates are in metres.</text>
     <g clip-path='url(#bounds)'>
     {shading.cells(sheet, plan.grid(), survey.counts)}
-    {obstacles.draw(sheet, plan.forbidden)}
+    {obstacles.draw(sheet, plan.forbidden.areas)}
     </g>
-    {obstacles.labels(sheet, plan.forbidden)}
+    {obstacles.labels(sheet, plan.forbidden.areas)}
     {stations.draw(sheet, survey)}
     {frame.border(sheet)}
     {legend.draw(survey, sheet)}

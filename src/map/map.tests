@@ -1,3 +1,4 @@
+import /src/area_index { AreaIndex }
 import /src/areas
 import /src/geometry { Point }
 import /src/outcomes { Outcome }
@@ -19,7 +20,7 @@ test "the border and the scale bar agree with the stated scale" {
 // R1-1 is planned at (20, 80), and S2-8 at (280, 300).
 test "a moved station is drawn where it stands, and a dropped one where it was planned" {
   forbidden = [areas.circle("Rock", at(20, 80), 3), areas.circle("Pond", at(280, 300), 50)]
-  survey = design(Plan { ..open_field(), forbidden })
+  survey = design(Plan { ..open_field(), forbidden: AreaIndex(forbidden) })
   svg = draw(survey)
   spot = fit(survey.plan.bounds).pair(survey.placements[0].spot else panic("it can move"))
   expect svg.contains("d='M44.333 228.333L{spot}'")
@@ -59,7 +60,7 @@ test "without a list, the map says nothing of stakes" {
 
 // The sensors are a third of a millimetre apart on the sheet, and the sources 13 mm.
 test "close sensors don't shrink the sources, or a dropped sensor, out of sight" {
-  var plan = Plan { ..open_field(), forbidden: [areas.circle("Pond", at(400, 280), 60)] }
+  var plan = Plan { ..open_field(), forbidden: AreaIndex([areas.circle("Pond", at(400, 280), 60)]) }
   plan.sensors.station_spacing = 1
   svg = draw(design(plan))
   expect between(svg, "class='source kept'", "</g>").contains("h1.3v1.3")
@@ -77,7 +78,12 @@ fn symbol_widths(svg: Str, kind: Kind, outcome: Outcome) -> List<F64> {
 
 // The lines are 2 mm apart on the sheet.
 test "rows of dropped stations leave the coverage between close lines in sight" {
-  var plan = Plan { ..open_field(), range: 10, forbidden: [areas.circle("Pond", at(300, 300), 20)] }
+  var plan = Plan {
+    ..open_field(),
+    range: 10,
+    forbidden: AreaIndex([areas.circle("Pond", at(300, 300), 20)]),
+  }
+
   plan.sensors = Lines { line_spacing: 6, station_spacing: 1, max_move: 0, search_step: 1 }
   expect symbol_widths(draw(design(plan)), :sensor, :dropped)[0] < 2.0 / 5.0
 }
@@ -89,7 +95,12 @@ test "every station can be seen, unless it's one of a row too close to tell apar
   sensor_spacing: CloseSpacing,
   source_spacing: CloseSpacing,
 ) {
-  var plan = Plan { ..open_field(), range: 10, forbidden: [areas.circle("Pond", at(300, 300), 70)] }
+  var plan = Plan {
+    ..open_field(),
+    range: 10,
+    forbidden: AreaIndex([areas.circle("Pond", at(300, 300), 70)]),
+  }
+
   plan.sensors.station_spacing = sensor_spacing
   plan.sources.station_spacing = source_spacing
   svg = draw(design(plan))
@@ -126,8 +137,8 @@ fn expect_shows_design(plan: Plan) {
   sheet = fit(plan.bounds)
   svg = draw(survey)
   expect svg.contains(shading.cells(sheet, plan.grid(), survey.counts).xml())
-  expect svg.contains(obstacles.draw(sheet, plan.forbidden).xml())
-  expect svg.contains(obstacles.labels(sheet, plan.forbidden).xml())
+  expect svg.contains(obstacles.draw(sheet, plan.forbidden.areas).xml())
+  expect svg.contains(obstacles.labels(sheet, plan.forbidden.areas).xml())
   expect legend_colours(svg)
     == shading.bands(survey.counts).reversed().map(band => (band.colour, band.label()))
 }
@@ -144,7 +155,12 @@ fn between(text: Str, start: Str, end: Str) -> Text {
 }
 
 test "the shading and the legend show the coverage that an obstacle leaves" {
-  plan = Plan { ..open_field(), range: 900, forbidden: [areas.circle("Lake", at(400, 300), 280)] }
+  plan = Plan {
+    ..open_field(),
+    range: 900,
+    forbidden: AreaIndex([areas.circle("Lake", at(400, 300), 280)]),
+  }
+
   survey = design(plan)
   expect shading.bands(survey.counts) != shading.bands(survey.unobstructed_counts)
   expect_shows_design(plan)
