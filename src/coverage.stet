@@ -1,7 +1,7 @@
 // Counts how often each cell is sampled, which geophysicists call its fold.
 part proofs/coverage
 
-import ./geometry { Length, Point, is_within }
+import ./geometry { Axis, Length, Point, is_within }
 import ./grid { Grid }
 
 pub spec fn pairs_in_range(range: Length, sources: [Point], sensors: [Point]) -> Int {
@@ -28,7 +28,9 @@ pub fn count_midpoints(grid: Grid, range: Length, sources: [Point], sensors: [Po
   claim result.sum() == pairs_in_range(range, sources, sensors)
   claim every cell, count in result { count == pairs_in_cell(grid, cell, range, sources, sensors) }
 
-  northward = sensors.sorted_by(sensor => sensor.y)
+  // A band across the survey has fewer sensors than one along it.
+  axis: Axis = if grid.bounds.width() > grid.bounds.height() { :east } else { :north }
+  sorted = sensors.sorted_by(sensor => axis.of(sensor))
   var counts = List.filled(grid.size(), 0)
   for done, source in sources {
     // So far, the counts hold exactly the pairs of the sources that are done.
@@ -37,19 +39,19 @@ pub fn count_midpoints(grid: Grid, range: Length, sources: [Point], sensors: [Po
       count == pairs_in_cell(grid, cell, range, sources[..done], sensors)
     }
 
-    band = band_around(source, range, northward)
-    proof band_has_every_partner(grid, range, source, sensors, northward)
+    band = band_around(source, range, axis, sorted)
+    proof band_has_every_partner(grid, range, source, sensors, axis, sorted)
     add_pairs(edit counts, grid, range, source, band)
   }
 
   counts
 }
 
-// Returns the points that are no farther north or south than `range`, since no other is in range.
-fn band_around(centre: Point, range: Length, northward: [Point]) -> [Point] {
-  start = northward.partition_point(point => point.y < centre.y - range)
-  end = northward.partition_point(point => point.y <= centre.y + range)
-  northward[start..end]
+// Returns the points that are no farther along the axis than `range`, since no other is in range.
+fn band_around(centre: Point, range: Length, axis: Axis, sorted: [Point]) -> [Point] {
+  start = sorted.partition_point(point => axis.of(point) < axis.of(centre) - range)
+  end = sorted.partition_point(point => axis.of(point) <= axis.of(centre) + range)
+  sorted[start..end]
 }
 
 // Counts the pairs that one station forms with those of the other kind.

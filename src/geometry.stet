@@ -14,6 +14,12 @@ pub type Spacing = Int where 1 <= it <= max_centimetres
 // x grows to the east, and y to the north.
 pub data Point { x: Coordinate, y: Coordinate }
 
+pub type Axis = east | north
+
+pub fn Axis.of(self, point: Point) -> Int {
+  if self == :east { point.x } else { point.y }
+}
+
 pub fn squared_distance(a: Point, b: Point) -> Int {
   claim result == Int(a.x - b.x).power(2) + Int(a.y - b.y).power(2)
 

@@ -1,5 +1,5 @@
 // Finds the points in a list that are near a place, without looking through them all.
-import ./geometry { Point }
+import ./geometry { Axis, Point }
 
 // The list may have gaps, which are never found.
 pub type PointIndex {
@@ -12,12 +12,6 @@ pub type PointIndex {
 
 // An entry repeats its point, so that a search reads its memory in order.
 data Entry { point: Point, position: Size }
-
-type Axis = east | north
-
-fn Axis.of(self, point: Point) -> Int {
-  if self == :east { point.x } else { point.y }
-}
 
 spec fn has_just(entries: [Entry], points: [Point?]) -> Bool {
   (every entry in entries {

@@ -6,16 +6,17 @@ proof fn band_has_every_partner(
   range: Length,
   source: Point,
   sensors: [Point],
-  northward: [Point],
+  axis: Axis,
+  sorted: [Point],
 ) {
-  require is_permutation(northward, sensors)
-  require every i, a in northward {
-    every j, b in northward {
-      if i < j { a.y <= b.y }
+  require is_permutation(sorted, sensors)
+  require every i, a in sorted {
+    every j, b in sorted {
+      if i < j { axis.of(a) <= axis.of(b) }
     }
   }
 
-  spec band = band_around(source, range, northward)
+  spec band = band_around(source, range, axis, sorted)
   claim band.count(sensor => is_within(source, sensor, range))
     == sensors.count(sensor => is_within(source, sensor, range))
   claim every cell in 0..grid.size() {
@@ -23,20 +24,20 @@ proof fn band_has_every_partner(
       == sensors.count(sensor => is_sample(grid, cell, range, source, sensor))
   }
 
-  start = northward.partition_point(point => point.y < source.y - range)
-  end = northward.partition_point(point => point.y <= source.y + range)
-  prove every i, sensor in northward {
+  start = sorted.partition_point(point => axis.of(point) < axis.of(source) - range)
+  end = sorted.partition_point(point => axis.of(point) <= axis.of(source) + range)
+  prove every i, sensor in sorted {
     if is_within(source, sensor, range) { start <= i < end }
   }
 
-  count_of_slice(sensors, northward, start, end, sensor => is_within(source, sensor, range))
+  count_of_slice(sensors, sorted, start, end, sensor => is_within(source, sensor, range))
   prove every cell in 0..grid.size() {
     band.count(sensor => is_sample(grid, cell, range, source, sensor))
       == sensors.count(sensor => is_sample(grid, cell, range, source, sensor))
   } by {
     count_of_slice(
       sensors,
-      northward,
+      sorted,
       start,
       end,
       sensor => is_sample(grid, cell, range, source, sensor),
