@@ -79,7 +79,8 @@ Stations move one at a time, which gives a good design but not always the best p
 
 On four cores, the example takes a fraction of a second. A survey of 20 km by 20 km, with 160,000
 stations, 1,000 obstacles and 380 million pairs, takes under a minute and 200 MB. Much of that goes on
-scoring moves, so a plan takes longer if its lines put thousands of sources on sensors.
+scoring moves, so a plan takes longer if its lines put thousands of sources on sensors. Small areas that
+block nothing cost little, and so does the far part of a long coast, so there's no need to clip one.
 
 ## Redoing a design once staking has begun
 
@@ -204,9 +205,9 @@ Only tested:
   compared with a tolerance of 0 on generated plans and stakes.
 - The warnings and their order, and that an area is said to be outside the survey just if it misses it.
 - That the default cells are covered evenly.
-- Speed, by `test/speed.py`: that a full list costs little more than a fresh design, and that outlines of
-  4,000 points, 5,000 areas and many blocked stations each keep within a set limit. Long outlines and many
-  areas do slow a run, even where they block nothing, so clip a long coast to the survey first.
+- Speed, by the scripts in `test/`. Up to 2,000 km of far-off coast or river, or 50,000 small areas that
+  block nothing, at most double a run's time. A long strip takes at most twice as long one way as the
+  other, with obstacles and stakes or without. A full list costs little more than a fresh design.
 - That the tables and the summary say what the design does, so that a dropped station is listed, with
   what blocked it and nowhere to stake it. That includes each status, the names in a "Pull" line, and
   each `action`. `test/audit.py` checks the saved files with its own arithmetic, for a survey of 12,800

@@ -4,7 +4,7 @@ import math
 import pathlib
 import random
 
-from timing import check, run
+from timing import check, least_times, run
 
 
 def survey(side):
@@ -63,10 +63,15 @@ def strewn(rng, count, low, high):
 
 def slowdown(plan, few, many, *options):
     """The two lists of areas give the same tables."""
-    quick, stations = run(plan | {"forbidden": few}, *options)
-    cells = pathlib.Path("out/coverage.csv").read_text()
-    slow, same_stations = run(plan | {"forbidden": many}, *options)
-    assert same_stations == stations and pathlib.Path("out/coverage.csv").read_text() == cells
+    tables = set()
+
+    def seconds(areas):
+        taken, stations = run(plan | {"forbidden": areas}, *options)
+        tables.add((stations, pathlib.Path("out/coverage.csv").read_text()))
+        return taken
+
+    quick, slow = least_times(lambda: seconds(few), lambda: seconds(many))
+    assert len(tables) == 1
     return slow / quick
 
 

@@ -74,10 +74,10 @@ def slowdown_by_stakes(width, height, sensors, sources):
 
 # Each has the slowdown that was measured, and the most that's allowed.
 slowdowns = {
-    "a coast of 4,000 points": (slowdown_by_detail([sea(8000)], [sea(8000, 4000)]), 24),
+    "a coast of 4,000 points": (slowdown_by_detail([sea(8000)], [sea(8000, 4000)]), 4),
     "a river of 4,000 points": (slowdown_by_detail([river(8000)], [river(8000, 4000)]), 9),
     "checking 200,000 edges for crossings": (slowdown_by_crossing_check(200_000), 4),
-    "5,000 areas elsewhere": (slowdown_by_detail([sea(8000)], wells(5000) + [sea(8000)]), 15),
+    "5,000 areas elsewhere": (slowdown_by_detail([sea(8000)], wells(5000) + [sea(8000)]), 4),
     "20,000 sources moved off sensors": (slowdown_by_sources_on_sensors(), 10),
     "half of 120,000 stations dropped": (run(survey(20_000, [sea(20_000)]))[0] / run(survey(20_000, []))[0], 12),
     "a full list": (slowdown_by_stakes(20_000, 20_000, {"max_move": 20_000}, {"station_spacing": 25}), 2.5),

@@ -7,7 +7,7 @@ import pathlib
 import random
 import subprocess
 
-from timing import check, run
+from timing import check, least_times, run
 
 
 def strip(length, breadth):
@@ -66,7 +66,7 @@ def slowdown(plan, with_stakes=False):
         pathlib.Path("stakes.csv").write_text(stations)
         return run(each, "--staked", "stakes.csv")[0] if with_stakes else fresh
 
-    both = seconds(plan), seconds(turned(plan))
+    both = least_times(lambda: seconds(plan), lambda: seconds(turned(plan)))
     return max(both) / min(both)
 
 
