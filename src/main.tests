@@ -862,3 +862,49 @@ test "a polygon that crosses itself far from the survey gets its warning" with s
     expect run_command("plan.json --out out") == CommandResult { stdout, stderr }
   })
 }
+
+fn wide_plan(east: Str, north: Str, sensors: Str, sources: Str, settings: Str = "") -> Text {
+  """
+    \{
+      "bounds": \{"west": 0, "south": 0, "east": {east}, "north": {north}},
+      "sensors": \{{sensors}, "max_move": 60},
+      "sources": \{{sources}, "max_move": 150},
+      {settings}
+      "range": 20
+    }
+    """
+}
+
+const usual_lines = `"line_spacing": 200, "station_spacing": 50`
+const close_lines = `"line_spacing": 100, "station_spacing": 10`
+const mistyped_lines = `"line_spacing": 0.01, "station_spacing": 0.01`
+
+// Reading a list lays the stations out too, so the plan has to be refused before that.
+fn expect_refused(plan: Str, reason: Str) {
+  with_plan(plan, () => {
+    write_file("crew.csv", "id,easting,northing\n")
+    expect run_command("plan.json --out out{each("", " --staked crew.csv")}")
+      == CommandResult { exit_code: 1, stderr: "seismap: invalid plan: {reason}\n" }
+    expect saved_files("out").all(file => file is none)
+  })
+}
+
+test "a plan with too many stations is refused, whatever its cells" with scenarios {
+  large_cells = `"cell_width": 1000, "cell_height": 1000,`
+  (plan, count) = each(
+    (wide_plan("100005", "50000", close_lines, close_lines, large_cells), "10,000,500"),
+    (wide_plan("20000", "20000", mistyped_lines, usual_lines), "4,000,004,040,001"),
+  )
+  expect_refused(plan, "it has {count} stations, and the limit is 10,000,000")
+}
+
+test "a plan with too many cells is refused, whether their size is given or not" with scenarios {
+  sparse_lines = `"line_spacing": 10000, "station_spacing": 1`
+  (side, lines, settings, count) = each(
+    (("10000.01", "10000"), usual_lines, `"cell_width": 1, "cell_height": 1,`, "100,010,000"),
+    (("20000", "20000"), usual_lines, `"cell_width": 0.5, "cell_height": 0.5,`, "1,600,000,000"),
+    (("20000", "20000"), sparse_lines, "", "1,600,000,000"),
+  )
+  plan = wide_plan(side.0, side.1, lines, lines, settings)
+  expect_refused(plan, "it has {count} cells, and the limit is 100,000,000")
+}
