@@ -1,5 +1,5 @@
 // Where the stations would stand if nothing were in the way.
-import ./geometry { Point }
+import ./geometry { Length, Point, Spacing, TwoLengths }
 import ./plan { Kind, Plan }
 
 // Lines, and the stations along each, count from 1 at the south-west corner.
@@ -77,18 +77,45 @@ pub fn lay_out(plan: Plan) -> List<Station> {
     }
   }
 
-  claim if succeeds { is_in_order(result) }
+  claim if succeeds { is_in_order(result) and result.size == station_count(plan) }
 
   lay_out_kind(plan, :sensor) + lay_out_kind(plan, :source)
+}
+
+// How many stations the plan has, of both kinds. It takes no time or memory, however many that is.
+pub fn station_count(plan: Plan) -> Int {
+  (sensor_alongs, sensor_acrosses) = steps_of(plan, :sensor)
+  (source_alongs, source_acrosses) = steps_of(plan, :source)
+  sensor_alongs.size() * sensor_acrosses.size() + source_alongs.size() * source_acrosses.size()
 }
 
 pub fn planned_points(stations: [Station], kind: Kind) -> List<Point> {
   stations.filter(station => station.number.kind == kind).map(station => station.planned)
 }
 
+// Distances from the west or south edge, which go no farther than `last`.
+data Steps { first: Length, spacing: Spacing, last: TwoLengths }
+
+// Returns where the stations are along each line, and where the lines are across the survey.
+//
 // Stations begin half a spacing from the edge, and lines begin a whole number of the other kind's
 // station spacings from it. If the lines are a whole number of those apart too, each crosses the
 // others halfway between two of their stations, and midpoints land in the middle of their cells.
+fn steps_of(plan: Plan, kind: Kind) -> (Steps, Steps) {
+  lines = plan.lines(kind)
+  crossing_spacing = plan.lines(kind.other()).station_spacing
+  first_line = lines.line_spacing / 2 / crossing_spacing * crossing_spacing
+  (line_length, breadth) = match kind {
+    :sensor => (plan.bounds.width(), plan.bounds.height())
+    :source => (plan.bounds.height(), plan.bounds.width())
+  }
+
+  (
+    Steps { first: lines.station_spacing / 2, spacing: lines.station_spacing, last: line_length },
+    Steps { first: first_line, spacing: lines.line_spacing, last: breadth },
+  )
+}
+
 fn lay_out_kind(plan: Plan, kind: Kind) -> List<Station> {
   claim succeeds == has_room(plan, kind)
   claim if succeeds {
@@ -104,18 +131,13 @@ fn lay_out_kind(plan: Plan, kind: Kind) -> List<Station> {
   }
 
   claim if succeeds { is_in_order(result) }
-
-  bounds = plan.bounds
-  lines = plan.lines(kind)
-  crossing_spacing = plan.lines(kind.other()).station_spacing
-  first_line = lines.line_spacing / 2 / crossing_spacing * crossing_spacing
-  (line_length, breadth) = match kind {
-    :sensor => (bounds.width(), bounds.height())
-    :source => (bounds.height(), bounds.width())
+  claim if succeeds {
+    result.size == steps_of(plan, kind).0.size() * steps_of(plan, kind).1.size()
   }
 
-  alongs = steps(lines.station_spacing / 2, lines.station_spacing, line_length)
-  acrosses = steps(first_line, lines.line_spacing, breadth)
+  bounds = plan.bounds
+  steps = steps_of(plan, kind)
+  (alongs, acrosses) = (steps.0.list(), steps.1.list())
 
   // The numbers that fit are those that the two loops reach.
   prove every number: Number {
@@ -127,6 +149,7 @@ fn lay_out_kind(plan: Plan, kind: Kind) -> List<Station> {
   var stations = List<Station>()
   for line, across in acrosses {
     invariant has_numbers(stations, kind, line, alongs.size)
+    invariant stations.size == line * alongs.size
 
     for station, along in alongs {
       planned = match kind {
@@ -152,12 +175,13 @@ spec fn has_numbers(stations: [Station], kind: Kind, lines: Int, per_line: Int) 
   }
 }
 
-fn steps(first: Int, spacing: Int, last: Int) -> List<Int> {
-  require spacing > 0
-  claim every i, step in result { step == first + i * spacing and first <= step <= last }
-  claim first + result.size * spacing > last
+fn Steps.size(self) -> Int {
+  if @first > @last { 0 } else { (@last - @first) / @spacing + 1 }
+}
 
-  var found = List<Int>()
-  for step in first..=last by spacing { found.push(step) }
-  found
+fn Steps.list(self) -> List<Int> {
+  claim every i, step in result { step == @first + i * @spacing and @first <= step <= @last }
+  claim @first + result.size * @spacing > @last and result.size == @size()
+
+  List.filled_by(@size(), i => @first + i * @spacing)
 }

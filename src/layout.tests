@@ -50,3 +50,7 @@ test "the lines are evenly spaced, and fill the survey" (small: SmallPlan) {
     }
   }
 }
+
+test "the stations are counted without being laid out" (small: SmallPlan) {
+  expect station_count(small.plan()) == lay_out(small.plan()).size
+}

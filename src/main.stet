@@ -6,7 +6,7 @@ import cli
 import io
 import system
 import ./geometry { Point }
-import ./layout { NoRoom, Number, lay_out }
+import ./layout { NoRoom, Number, lay_out, station_count }
 import ./map/map
 import ./plan { Plan }
 import ./plan_file
@@ -14,6 +14,12 @@ import ./stakes_file
 import ./summary
 import ./survey { design }
 import ./tables
+
+// Every list of stations or cells is made from a plan that has been laid out, so none is ever made
+// for one that's beyond the limits.
+claim before lay_out(plan) {
+  station_count(plan) <= 10_000_000 and plan.grid().columns() * plan.grid().rows() <= 100_000_000
+}
 
 // Lays out a seismic survey, and saves stations.csv, map.svg and coverage.csv.
 data Options {
