@@ -27,6 +27,7 @@
     station has "moved" if it's off its planned place at all, whatever it's reported as.
 16. Every name on the map is on or beside its own area. Its middle is within 5 mm, on the sheet, of the part
     of that area, with its margin, that's within the bounds.
+17. A plan with more than 10,000,000 stations or 100,000,000 cells is refused before any is laid out.
 
 ## Other rules
 - A survey is a north-aligned rectangle. Lines at another bearing aren't offered.
@@ -35,6 +36,8 @@
 - Stations begin half a station spacing from the west or south edge. The first line is half a line
   spacing from its edge, rounded down to a whole number of the other kind's station spacings.
 - A plan whose bounds hold no sensor or no source is refused.
+- A plan's stations are checked against their limit first, and then its cells. Both come before its room for
+  each kind, and before any list of stakes is read.
 - A midpoint on the line between two cells counts in the one to the east or north. One on the
   survey's own east or north edge counts in the last cell.
 - Ground that a polygon's outline circles twice in the same direction is still forbidden. Ground that it

@@ -19,8 +19,7 @@ The map names each area that has ground within the bounds, margin included, unle
 names may overprint each other, or a neighbouring area.
 
 It exits with 1 for an invalid plan or list of stakes, 2 for a wrong command or a file that it can't
-read, 3 if it couldn't save or print, or would overwrite the plan or the list, and 102 if the plan needs
-more memory than there is.
+read, and 3 if it couldn't save or print, or would overwrite the plan or the list.
 
 ## The plan
 
@@ -58,6 +57,14 @@ that's an end of neither, it's still taken as drawn, but you get a warning on st
 only touch or run along each other get none, so an island can be joined to its shore. So the warning
 misses an outline that crosses itself exactly at a corner, or along a piece that two edges share. It
 also misses corners in a wrong order that makes no edges cross. Check each area on the map.
+
+A plan is invalid if it has more than 10,000,000 stations, sensors and sources together, or more than
+100,000,000 cells, whether their size is given or the default. It's refused at once, with its count.
+
+A plan within those limits can still run out of memory. One at the limit for stations took 4.3 GB, one at
+the limit for cells 3.5 GB, and one at both 8 GB, with no obstacles or stakes. A very fine `search_step`
+can fill the memory on a survey of any size. A run that's refused memory exits with 102, but the system may
+well kill it first, with no message.
 
 ## How a station moves
 
@@ -189,15 +196,20 @@ Proved for every design that the program finishes, whatever the stakes:
   column, is out of bounds, forbidden, or closer than `min_gap` to a standing station. There may still be
   room between those spots, or if the others had moved differently.
 - The lines fill the bounds at their spacings, with each station planned where its number says. Once a plan
-  is read, the design refuses it only if it has no room for a sensor or for a source.
+  is read and found within the limits, the design refuses it only if it has no room for a sensor or a source.
 - Every station is in the design under its own number, even if it moved or was dropped. No two share a
   number, and no two numbers are written alike.
 
 Proved for every area: it's found to cross itself if it's a polygon with two edges that pass through each
 other, at a point that's an end of neither, and never otherwise.
 
+Proved for every run: no plan with more than 10,000,000 stations or 100,000,000 cells is laid out, and the
+check of those limits refuses no other. The count of stations that it goes by is the number that's laid out.
+
 Only tested:
 - Reading the plan, and its defaults.
+- The messages and exit codes for a plan beyond the limits and for a repeated option, and that neither saves
+  anything. `slow/largest.py`, which is run by hand, tries a plan at both limits.
 - Reading the list of stakes, and that a refused list, or a run that would overwrite it, saves nothing.
 - Which of its legal spots a station picks, and so that moves favour thin coverage and count the held
   stations in it. That's compared with a slow model on generated plans and stakes.

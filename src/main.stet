@@ -7,6 +7,7 @@ import io
 import system
 import ./geometry { Point }
 import ./layout { NoRoom, Number, lay_out, station_count }
+import ./limits
 import ./map/map
 import ./plan { Plan }
 import ./plan_file
@@ -38,6 +39,7 @@ type Failure = invalid_plan(Text) | invalid_stakes(Text) | read_failed(Text) | w
 fn run(options: Options) {
   contents = io.read(options.plan.path()) catch e { fail Failure.read_failed("{e}") }
   plan = plan_file.read(contents) catch e { fail Failure.invalid_plan("{e}") }
+  limits.check(plan) catch e { fail Failure.invalid_plan("{e}") }
   survey = design(plan, read_stakes(options, plan)) catch NoRoom(e) {
     fail Failure.invalid_plan("the bounds have no room for a {e.kind.name} at these spacings")
   }
