@@ -1,7 +1,7 @@
 // Finds the areas that are near a place, without looking through them all.
 import ./areas { Area }
 import ./box_index { BoxIndex }
-import ./geometry { Length, Point, Rectangle, is_within, max_centimetres }
+import ./geometry { Length, Point, Rectangle, is_within, max_centimetres, near_on_both_axes }
 
 pub type AreaIndex {
   pub readonly areas: List<Area>,  // They're in the plan's order.
@@ -34,8 +34,25 @@ pub fn AreaIndex.near(self, centre: Point, reach: Length) -> List<read Area> {
     }
   }
 
+  positions = @index.near(Rectangle.at(centre), reach).map(i => @positions[i]).sorted()
+  prove every position, area in @areas {
+    if extent(area).is_near(Rectangle.at(centre), reach) { positions.has(position) }
+  }
+
+  prove every area in @areas {
+    every point: Point {
+      if is_within(centre, point, reach) and area.covers(point) {
+        extent(area).is_near(Rectangle.at(centre), reach)
+      }
+    }
+  } by {
+    near_on_both_axes(centre, point, reach)
+  }
+
   var found = List<read Area>()
-  for position in @index.near(Rectangle.at(centre), reach).map(i => @positions[i]).sorted() {
+  for done, position in positions {
+    invariant found.size == done and every i in 0..done { found[i] == @areas[positions[i]] }
+
     found.push(@areas[position])
   }
 

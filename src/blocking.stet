@@ -8,7 +8,7 @@ import ./station_index { StationIndex }
 // Whether its planned place is on open ground, and clashes with no held station.
 pub spec fn is_clear(plan: Plan, stations: [Station], verdicts: [Verdict], i: Int) -> Bool {
   station = stations.get(i) else return false
-  plan.allows(station.planned) and every j in 0..verdicts.size {
+  plan.is_open_at(station.planned) and every j in 0..verdicts.size {
     not clashes_with_held(plan, stations, verdicts, i, station.planned, j)
   }
 }

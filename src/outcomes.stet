@@ -28,7 +28,7 @@ pub spec fn looks_like_a_move(plan: Plan, placements: [Placement], i: Int) -> Bo
   placements.get(i) is some(own)
     and own.spot is some(spot)
     and is_searched(plan, own.station, spot)
-    and (not plan.allows(own.station.planned)
+    and (not plan.is_open_at(own.station.planned)
       or any j in 0..placements.size { clashes_as_planned(plan, placements, i, j) })
 }
 

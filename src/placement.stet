@@ -99,7 +99,7 @@ pub proof fn spots_are_legal(
   require all_obey(plan, stations, verdicts, placements)
   claim every placement in placements {
     if placement.spot is some(spot) {
-      plan.allows(spot)
+      plan.is_open_at(spot)
         and is_within(placement.station.planned, spot, plan.lines(placement.kind()).max_move)
     }
   }
@@ -111,7 +111,7 @@ pub spec fn moves_have_cause(plan: Plan, verdicts: [Verdict], placements: [Place
   every i, placement in placements {
     planned = placement.station.planned
     if verdicts.get(i) is not some(:held(_))
-        and plan.allows(planned)
+        and plan.is_open_at(planned)
         and placement.spot != planned {
       any j, other in placements {
         i != j
@@ -175,7 +175,7 @@ pub spec fn is_open_to(plan: Plan, station: Station, search: Search, spot: Point
   lines = plan.lines(station.number.kind)
   search.has(lines, spot.x - station.planned.x, spot.y - station.planned.y)
     and is_within(station.planned, spot, lines.max_move)
-    and plan.allows(spot)
+    and plan.is_open_at(spot)
 }
 
 // Whether every spot that's open to the station is too near one of those that are standing.

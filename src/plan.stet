@@ -29,9 +29,13 @@ pub data Plan {
   forbidden: AreaIndex,
 }
 
-// Whether a station may stand here.
+// Whether a station may stand here. This looks at every area, so no claim rests on the index.
+pub spec fn Plan.is_open_at(self, point: Point) -> Bool {
+  @bounds.has(point) and every area in @forbidden.areas { not area.covers(point) }
+}
+
 pub fn Plan.allows(self, point: Point) -> Bool {
-  claim result == (@bounds.has(point) and every area in @forbidden.areas { not area.covers(point) })
+  claim result == @is_open_at(point)
 
   @bounds.has(point) and not @forbidden.near(point, 0).any(area => area.covers(point))
 }

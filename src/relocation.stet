@@ -281,7 +281,7 @@ fn open_spots(plan: Plan, station: Station, nearby: [read Area]) -> List<Point> 
       if is_within(planned, spot, lines.max_move) and not nearby.any(area => area.covers(spot)) {
         // The lattice keeps to the bounds, and no other area comes this close.
         prove bounds.has(spot)
-        prove plan.allows(spot)
+        prove plan.is_open_at(spot)
         found.push(spot)
       }
     }

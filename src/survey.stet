@@ -55,7 +55,7 @@ pub type Survey {
   }
   // No station stands in a forbidden area, or outside the survey.
   claim every placement in @placements {
-    if placement.spot is some(spot) { @plan.allows(spot) }
+    if placement.spot is some(spot) { @plan.is_open_at(spot) }
   }
   // No two stations share a number. `layout.text_is_unique` carries that over to how they're
   // written.
