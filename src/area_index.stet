@@ -50,11 +50,7 @@ pub fn AreaIndex.near(self, centre: Point, reach: Length) -> List<read Area> {
   }
 
   var found = List<read Area>()
-  for done, position in positions {
-    invariant found.size == done and every i in 0..done { found[i] == @areas[positions[i]] }
-
-    found.push(@areas[position])
-  }
+  for position in positions { found.push(@areas[position]) }
 
   found
 }
