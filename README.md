@@ -217,9 +217,11 @@ Only tested:
   compared with a tolerance of 0 on generated plans and stakes.
 - The warnings and their order, and that an area is said to be outside the survey just if it misses it.
 - That the default cells are covered evenly.
-- Speed, by the scripts in `test/`. Up to 2,000 km of far-off coast or river, or 50,000 small areas that
-  block nothing, at most double a run's time. A long strip takes at most twice as long one way as the
-  other, with obstacles and stakes or without. A full list costs little more than a fresh design.
+- Speed, by the scripts in `test/`, on surveys of 40,000 to 400,000 stations. A far-off coast or river, or
+  tens of thousands of small areas that block nothing, at most double a run's time. A long strip takes at
+  most twice as long one way as the other, with obstacles and stakes or without. A full list costs little
+  more than a fresh design. Thousands of long slanting areas, or of long edges that crowd together, aren't
+  timed, and can still slow a run.
 - That the tables and the summary say what the design does, so that a dropped station is listed, with
   what blocked it and nowhere to stake it. That includes each status, the names in a "Pull" line, and
   each `action`. `test/audit.py` checks the saved files with its own arithmetic, for a survey of 12,800
