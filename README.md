@@ -24,7 +24,8 @@ read, and 3 if it couldn't save or print, or would overwrite the plan or the lis
 ## The plan
 
 All numbers are in metres, with up to two decimals, on a grid such as UTM, and are at most 10,000 km.
-A point is `[easting, northing]`. Sensor lines run east-west, and source lines north-south.
+A point is `[easting, northing]`. The survey is a north-aligned rectangle, in which sensor lines run
+east-west and source lines north-south. Lines at another bearing aren't offered.
 
 ```json
 {
@@ -52,6 +53,12 @@ and so may:
 | `search_step`, in `sensors` or `sources` | How far apart the spots are that a blocked station tries | A tenth of `max_move`, but at most half the station spacing |
 | `tolerance` | How far a held stake may be from its planned place, and still be reported as kept | 0 |
 
+An area that lies wholly beyond the survey gets a warning, as its coordinates are probably mistyped. The
+run still succeeds.
+
+Ground that a polygon's outline circles twice in the same direction is still forbidden. Ground that it
+circles once each way is a hole, like an island in a lake, and isn't.
+
 List a polygon's corners in order around it. If two of its edges pass through each other, at a point
 that's an end of neither, it's still taken as drawn, but you get a warning on standard error. Edges that
 only touch or run along each other get none, so an island can be joined to its shore. So the warning
@@ -60,6 +67,7 @@ also misses corners in a wrong order that makes no edges cross. Check each area 
 
 A plan is invalid if it has more than 10,000,000 stations, sensors and sources together, or more than
 100,000,000 cells, whether their size is given or the default. It's refused at once, with its count.
+A plan whose bounds hold no sensor or no source is invalid too.
 
 A plan within those limits can still run out of memory. One at the limit for stations took 4.3 GB, one at
 the limit for cells 3.5 GB, and one at both 8 GB, with no obstacles or stakes. A very fine `search_step`
@@ -116,7 +124,9 @@ Give one list, so join those of several crews under one header. A second `--stak
 as is a second `--out` or `-o`, and nothing is saved.
 
 Coordinates are written as in the plan. The list is refused if one of the three columns is missing or
-repeated, an id is unknown or repeated, or a coordinate is malformed or lacks its partner.
+repeated, an id is unknown or repeated, or a coordinate is malformed or lacks its partner. It's also
+refused if it isn't CSV, or if a row has something beyond the header's last column, since a decimal comma
+would otherwise be read as two coordinates.
 
 Two stations *clash* if they'd stand less than `min_gap` apart, unless they're of one kind and both at
 their planned places. Stakes are judged first, sensors before sources, in the order of their numbers. A
