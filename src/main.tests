@@ -1,24 +1,27 @@
 // These tests run the real main on a simulated machine.
 import csv
 import server/scenarios { CommandResult, check_concurrent, read_file, run_command, write_file }
+import ./command/plans { Draft, circle, lines, llano, pozo, small_plan, small_plan_with, tumba }
 import ./geometry { Metres, metres }
 
-const small_plan = `
-  {
-    "bounds": {"west": 1000, "south": 5000, "east": 1200, "north": 5100},
-    "sensors": {"line_spacing": 100, "station_spacing": 50, "max_move": 5},
-    "sources": {"line_spacing": 200, "station_spacing": 50, "max_move": 5},
-    "range": 50,
-    "forbidden": [{"shape": "circle", "name": "Pozo, Ñ", "centre": [1125, 5050], "radius": 8}]
-  }
-  `
+fn with_plan(plan: Draft, scene: fn()) {
+  scenarios.run(main, autostart: false, files: [("plan.json", plan.json())], scene)
+}
 
-fn with_plan(plan: Str, scene: fn()) {
-  scenarios.run(main, autostart: false, files: [("plan.json", plan)], scene)
+fn run_with_stakes(rows: Str) -> CommandResult {
+  write_file("crew.csv", "id,easting,northing\n{rows}")
+  run_command("plan.json --staked crew.csv --out out")
+}
+
+fn saved(path: Str) -> Text { read_file(path) else panic("it was saved") }
+
+// Each of the three is none if it isn't there.
+fn saved_files(folder: Str) -> List<Text?> {
+  ["stations.csv", "map.svg", "coverage.csv"].map(name => read_file("{folder}/{name}"))
 }
 
 test "the staking list has every station, and no place for a dropped one" with scenarios {
-  with_plan(small_plan, () => {
+  with_plan(small_plan(), () => {
     expect run_command("plan.json --out new/folder").exit_code == 0
     expect read_file("new/folder/stations.csv") == """
       id,kind,line,station,status,easting,northing,moved_by,planned_easting,planned_northing,blocked_by
@@ -34,7 +37,7 @@ test "the staking list has every station, and no place for a dropped one" with s
 }
 
 test "the summary has the totals, and names each dropped station" with scenarios {
-  with_plan(small_plan, () => {
+  with_plan(small_plan(), () => {
     stdout = """
       Seismic survey
       Sensors: 3 kept, 0 moved, 1 dropped
@@ -52,7 +55,7 @@ test "the summary has the totals, and names each dropped station" with scenarios
 }
 
 test "an area with its coordinates swapped gets a warning" with scenarios {
-  with_plan(small_plan.replace("[1125, 5050]", "[5050, 1125]"), () => {
+  with_plan(small_plan_with(circle("Pozo, Ñ", 5050, 1125, 8)), () => {
     outcome = run_command("plan.json -o out")
     expect outcome.exit_code == 0
     expect outcome.stderr
@@ -62,28 +65,17 @@ test "an area with its coordinates swapped gets a warning" with scenarios {
 
 // The road should have crossed the survey, but lost the thousands of one easting.
 test "a mistyped road that passes the survey on a slant gets a warning" with scenarios {
-  circle = `"circle", "name": "Pozo, Ñ", "centre": [1125, 5050], "radius": 8`
-  road = `"corridor", "name": "Ruta", "path": [[100, 4900], [1150, 5300]], "margin": 8`
-  with_plan(small_plan.replace(circle, road), () => {
+  road = `{"shape": "corridor", "name": "Ruta", "path": [[100, 4900], [1150, 5300]], "margin": 8}`
+  with_plan(small_plan_with(road), () => {
     expect run_command("plan.json -o out").stderr
       == "seismap: warning: \"Ruta\" is outside the survey, so check its coordinates\n"
   })
 }
 
-const muddled_mine = `
-  {
-    "bounds": {"west": 0, "south": 0, "east": 400, "north": 400},
-    "sensors": {"line_spacing": 200, "station_spacing": 50, "max_move": 60},
-    "sources": {"line_spacing": 200, "station_spacing": 50, "max_move": 150},
-    "range": 300,
-    "forbidden": [
-      {"shape": "polygon", "name": "Mina", "corners": [[60, 340], [340, 340], [60, 60], [340, 60]]}
-    ]
-  }
-  `
-
 test "a polygon with its corners in a Z gets a warning, and is taken as drawn" with scenarios {
-  with_plan(muddled_mine, () => {
+  mine =
+    `{"shape": "polygon", "name": "Mina", "corners": [[60, 340], [340, 340], [60, 60], [340, 60]]}`
+  with_plan(Draft { east: 400, north: 400, range: 300, forbidden: [mine] }, () => {
     stdout = """
       Seismic survey
       Sensors: 8 kept, 8 moved, 0 dropped
@@ -101,32 +93,30 @@ test "a polygon with its corners in a Z gets a warning, and is taken as drawn" w
 }
 
 test "a name can't send control characters to the terminal" with scenarios {
-  with_plan(small_plan.replace("Pozo, Ñ", `a\u001b\nb`), () => {
+  with_plan(small_plan_with(circle(`a\u001b\nb`, 1125, 5050, 8)), () => {
     expect run_command("plan.json -o out").stdout.ends_with("Dropped R1-3: a\u{fffd}\u{fffd}b\n")
   })
 }
 
 // All four spots refill the same two cells, so the tie goes to the south.
 test "a moved station is listed under its own number" with scenarios {
-  with_plan(small_plan.replace(`"max_move": 5`, `"max_move": 10, "search_step": 10`), () => {
+  var plan = small_plan()
+  plan.sensors.max_move = 10
+  plan.sensors.search_step = 10
+  plan.sources.max_move = 10
+  plan.sources.search_step = 10
+  with_plan(plan, () => {
     expect run_command("plan.json -o out").exit_code == 0
-    list = read_file("out/stations.csv") else panic("it was saved")
+    list = saved("out/stations.csv")
     expect list.lines()[3]
       == `R1-3,sensor,1,3,moved,1125.00,5040.00,10.00,1125.00,5050.00,"Pozo, Ñ"`
   })
 }
 
 // R2-11 and S2-11 are both planned at (210, 210). Three more sources are 10 m from a sensor.
-fn clashing_lines(sensor_move: Int, source_move: Int, settings: Str = "") -> Text {
-  """
-    \{
-      "bounds": \{"west": 0, "south": 0, "east": 300, "north": 300},
-      "sensors": \{"line_spacing": 150, "station_spacing": 20, "max_move": {sensor_move}},
-      "sources": \{"line_spacing": 150, "station_spacing": 20, "max_move": {source_move}},
-      {settings}
-      "range": 200
-    }
-    """
+fn clashing_lines(sensor_move: Metres, source_move: Metres, settings: Str = "") -> Draft {
+  (sensors, sources) = (lines(150, 20, sensor_move), lines(150, 20, source_move))
+  Draft { east: 300, north: 300, sensors, sources, range: 200, settings }
 }
 
 test "a source that's planned on a sensor moves off it" with scenarios {
@@ -143,16 +133,16 @@ test "a source that's planned on a sensor moves off it" with scenarios {
 
       """
     expect run_command("plan.json --out out") == CommandResult { stdout }
-    list = read_file("out/stations.csv") else panic("it was saved")
+    list = saved("out/stations.csv")
     expect list.lines()[56].starts_with("S2-11,source,2,11,moved,")
     expect list.lines()[56].ends_with(",210.00,210.00,R2-11")
-    expect (read_file("out/map.svg") else panic("it was saved")).contains("<title>S2-11, moved ")
+    expect saved("out/map.svg").contains("<title>S2-11, moved ")
   })
 }
 
 test "a source that can't move off a sensor is dropped, and one at exactly the gap is kept"
     with scenarios {
-  with_plan(clashing_lines(30, 0, each("", `"min_gap": 10,`)), () => {
+  with_plan(clashing_lines(30, 0, each("", `"min_gap": 10`)), () => {
     stdout = """
       Seismic survey
       Sensors: 30 kept, 0 moved, 0 dropped
@@ -170,7 +160,7 @@ test "a source that can't move off a sensor is dropped, and one at exactly the g
 }
 
 test "a dropped source names each sensor that's too close" with scenarios {
-  with_plan(clashing_lines(30, 0, `"min_gap": 10.01,`), () => {
+  with_plan(clashing_lines(30, 0, `"min_gap": 10.01`), () => {
     stdout = """
       Seismic survey
       Sensors: 30 kept, 0 moved, 0 dropped
@@ -192,7 +182,7 @@ test "a dropped source names each sensor that's too close" with scenarios {
 
 // S2-7 is planned at (210, 130), between the sensor lines at 60 and 210.
 test "the sensors are named by line and then by station, and not as text sorts" with scenarios {
-  with_plan(clashing_lines(0, 0, `"min_gap": 90,`), () => {
+  with_plan(clashing_lines(0, 0, `"min_gap": 90`), () => {
     expect run_command("plan.json --out out").stdout
       .lines()
       .has("Dropped S2-7: R1-9; R1-10; R1-11; R1-12; R1-13; R2-9; R2-10; R2-11; R2-12; R2-13")
@@ -200,14 +190,9 @@ test "the sensors are named by line and then by station, and not as text sorts" 
 }
 
 test "a blocked sensor blocks nothing, and a source in an area names only areas" with scenarios {
-  settings = `
-    "min_gap": 10.01,
-    "forbidden": [
-      {"shape": "circle", "name": "Pozo", "centre": [210, 210], "radius": 1},
-      {"shape": "circle", "name": "Noria", "centre": [50, 210], "radius": 1}
-    ],
-    `
-  with_plan(clashing_lines(0, 0, settings), () => {
+  var plan = clashing_lines(0, 0, `"min_gap": 10.01`)
+  plan.forbidden = [circle("Pozo", 210, 210, 1), circle("Noria", 50, 210, 1)]
+  with_plan(plan, () => {
     stdout = """
       Seismic survey
       Sensors: 28 kept, 0 moved, 2 dropped
@@ -230,18 +215,16 @@ test "a blocked sensor blocks nothing, and a source in an area names only areas"
 }
 
 // The pipeline runs along the only line of sensors, whose lattice reaches 150 m to each side.
-fn pipeline(margin: Int) -> Text {
-  """
-    \{
-      "bounds": \{"west": 0, "south": 0, "east": 100, "north": 400},
-      "sensors": \{"line_spacing": 400, "station_spacing": 25, "max_move": 160},
-      "sources": \{"line_spacing": 100, "station_spacing": 50, "max_move": 200},
-      "range": 300,
-      "forbidden": [
-        \{"shape": "corridor", "name": "Ducto", "path": [[0, 200], [100, 200]], "margin": {margin}}
-      ]
-    }
-    """
+fn pipeline(margin: Int) -> Draft {
+  path = `"shape": "corridor", "name": "Ducto", "path": [[0, 200], [100, 200]]`
+  Draft {
+    east: 100,
+    north: 400,
+    sensors: lines(400, 25, 160),
+    sources: lines(100, 50, 200),
+    range: 300,
+    forbidden: ["\{{path}, \"margin\": {margin}}"],
+  }
 }
 
 test "a line isn't dropped when the only free ground is at the edge of its reach" with scenarios {
@@ -283,14 +266,17 @@ test "a line is dropped when the edge of its reach is forbidden too" with scenar
 }
 
 test "allowing a very long move doesn't get a station dropped" with scenarios {
-  with_plan(small_plan.replace(`"max_move": 5`, `"max_move": 10000000`), () => {
+  var plan = small_plan()
+  plan.sensors.max_move = 10_000_000
+  plan.sources.max_move = 10_000_000
+  with_plan(plan, () => {
     expect run_command("plan.json -o out").stdout.contains("Sensors: 3 kept, 1 moved, 0 dropped")
   })
 }
 
 // Each source reaches the two sensors beside it, and not the two that are 79 m away.
 test "the coverage table has the count of every cell" with scenarios {
-  with_plan(small_plan.replace(`"range"`, `"cell_width": 50, "cell_height": 50, "range"`), () => {
+  with_plan(Draft { ..small_plan(), settings: `"cell_width": 50, "cell_height": 50` }, () => {
     expect run_command("plan.json -o out").exit_code == 0
     expect read_file("out/coverage.csv") == """
       column,row,easting,northing,count,unobstructed_count
@@ -309,17 +295,18 @@ test "the coverage table has the count of every cell" with scenarios {
 
 test "a spreadsheet gets negative coordinates as numbers, and an area's name as text"
     with scenarios {
-  plan = small_plan.replace("1000", "-1000").replace("Pozo, Ñ", "=1+1")
+  plan = Draft { ..small_plan_with(circle("=1+1", 1125, 5050, 8)), west: -1000 }
   with_plan(plan, () => {
     expect run_command("plan.json -o out").exit_code == 0
-    rows = csv.rows(read_file("out/stations.csv") else panic("it was saved"), ',')
+    rows = csv.rows(saved("out/stations.csv"), ',')
     expect rows[1][5] == "-975.00"
     expect rows[43][10] == "'=1+1"
   })
 }
 
 test "a wrong plan exits with 1, and a missing one with 2" with scenarios {
-  with_plan("\{}", () => {
+  with_plan(small_plan(), () => {
+    write_file("plan.json", "\{}")
     expect run_command("plan.json -o out")
       == CommandResult { exit_code: 1, stderr: "seismap: invalid plan: \"bounds\": is needed\n" }
     expect run_command("x -o out")
@@ -328,7 +315,7 @@ test "a wrong plan exits with 1, and a missing one with 2" with scenarios {
 }
 
 test "a survey that's too small for its spacings is refused" with scenarios {
-  with_plan(small_plan.replace("1200", "1099"), () => {
+  with_plan(Draft { ..small_plan(), east: 1099 }, () => {
     expect run_command("plan.json -o out") == CommandResult {
       exit_code: 1,
       stderr: "seismap: invalid plan: the bounds have no room for a source at these spacings\n",
@@ -337,7 +324,7 @@ test "a survey that's too small for its spacings is refused" with scenarios {
 }
 
 test "a failed save exits with 3, and never leaves a new list beside an old map" with scenarios {
-  with_plan(small_plan, () => {
+  with_plan(small_plan(), () => {
     write_file("out/stations.csv", "old")
     write_file("out/map.svg/in-the-way", "")
     outcome = run_command("plan.json -o out")
@@ -347,18 +334,14 @@ test "a failed save exits with 3, and never leaves a new list beside an old map"
 }
 
 // Each of its three files differs from the small plan's.
-fn other_plan() -> Text { small_plan.replace("[1125, 5050]", "[1075, 5050]") }
+fn other_plan() -> Text { small_plan_with(circle("Pozo, Ñ", 1075, 5050, 8)).json() }
 
-fn saved_files(folder: Str) -> List<Text?> {
-  ["stations.csv", "map.svg", "coverage.csv"].map(name => read_file("{folder}/{name}"))
-}
-
-fn is_part_of(saved: [Text?], design: [Text?]) -> Bool {
-  every i, file in saved { file is none or file == design[i] }
+fn is_part_of(files: [Text?], design: [Text?]) -> Bool {
+  every i, file in files { file is none or file == design[i] }
 }
 
 test "a kill, a power cut or a failing disk leaves only whole files of one design" with scenarios {
-  with_plan(small_plan, () => {
+  with_plan(small_plan(), () => {
     write_file("other.json", other_plan())
     expect run_command("plan.json -o out").exit_code == 0
     expect run_command("other.json -o expected").exit_code == 0
@@ -366,61 +349,43 @@ test "a kill, a power cut or a failing disk leaves only whole files of one desig
     for i, file in earlier { expect file != later[i] }
 
     outcome = simulate(() => run_command("other.json -o out"))
-    saved = saved_files("out")
-    expect is_part_of(saved, earlier) or is_part_of(saved, later)
-    if outcome.exit_code == 0 { expect saved == later }
+    files = saved_files("out")
+    expect is_part_of(files, earlier) or is_part_of(files, later)
+    if outcome.exit_code == 0 { expect files == later }
   })
 }
 
 test "two runs that save in one folder at once leave one design's files" with scenarios {
-  with_plan(small_plan, () => {
+  with_plan(small_plan(), () => {
     write_file("other.json", other_plan())
     check_concurrent("plan.json -o out", "other.json -o out")
   })
 }
 
 test "a second run replaces the files with the same ones" with scenarios {
-  with_plan(small_plan, () => {
+  with_plan(small_plan(), () => {
     names = ["out/stations.csv", "out/map.svg", "out/coverage.csv"]
     expect run_command("plan.json -o out").exit_code == 0
-    first = names.map(name => read_file(name) else panic("it was saved"))
+    first = names.map(name => saved(name))
     expect run_command("plan.json -o out").exit_code == 0
-    expect names.map(name => read_file(name) else panic("it was saved")) == first
+    expect names.map(name => saved(name)) == first
   })
 }
 
 test "the plan is never overwritten" with scenarios {
-  with_plan(small_plan, () => {
-    write_file("stations.csv", small_plan)
+  with_plan(small_plan(), () => {
+    write_file("stations.csv", small_plan().json())
     expect run_command("stations.csv -o .") == CommandResult {
       exit_code: 3,
       stderr: "seismap: saving stations.csv would overwrite the plan\n",
     }
 
-    expect read_file("stations.csv") == small_plan
+    expect read_file("stations.csv") == small_plan().json()
   })
 }
 
-const pozo = `{"shape": "circle", "name": "Pozo", "centre": [300, 300], "radius": 100}`
-const tumba = `{"shape": "circle", "name": "Tumba", "centre": [520, 300], "radius": 50}`
-const ruta = `{"shape": "corridor", "name": "Ruta", "path": [[300, 180], [300, 240]], "margin": 10}`
-
-fn llano(forbidden: Str, settings: Str = "") -> Text {
-  """
-    \{
-      "name": "Llano",
-      "bounds": \{"west": 0, "south": 0, "east": 800, "north": 600},
-      "sensors": \{"line_spacing": 200, "station_spacing": 50, "max_move": 60},
-      "sources": \{"line_spacing": 200, "station_spacing": 50, "max_move": 150},
-      "range": 400,
-      {settings}
-      "forbidden": [{forbidden}]
-    }
-    """
-}
-
 test "given its own list, a design holds every stake and changes nothing" with scenarios {
-  with_plan(llano(pozo), () => {
+  with_plan(llano([pozo]), () => {
     stdout = """
       Llano
       Sensors: 44 kept, 2 moved, 2 dropped
@@ -444,8 +409,8 @@ test "given its own list, a design holds every stake and changes nothing" with s
 }
 
 test "a new obstacle pulls only the stakes that it covers" with scenarios {
-  with_plan(llano(pozo), () => {
-    write_file("later.json", llano("{pozo}, {tumba}"))
+  with_plan(llano([pozo]), () => {
+    write_file("later.json", llano([pozo, tumba]).json())
     expect run_command("plan.json --out first").exit_code == 0
     stdout = """
       Llano
@@ -471,7 +436,8 @@ test "a new obstacle pulls only the stakes that it covers" with scenarios {
 }
 
 test "a crew's spreadsheet is judged in order, and each pull has its reason" with scenarios {
-  with_plan(llano("{pozo}, {ruta}"), () => {
+  ruta = `{"shape": "corridor", "name": "Ruta", "path": [[300, 180], [300, 240]], "margin": 10}`
+  with_plan(llano([pozo, ruta]), () => {
     list = """
       \u{feff}northing,note,id,easting
       100,"beside R1-4, and R1-5",S1-2,180
@@ -512,23 +478,13 @@ test "a crew's spreadsheet is judged in order, and each pull has its reason" wit
   })
 }
 
-const cerro = `
-  {
-    "name": "Cerro",
-    "bounds": {"west": 0, "south": 0, "east": 200, "north": 200},
-    "sensors": {"line_spacing": 200, "station_spacing": 50, "max_move": 0},
-    "sources": {"line_spacing": 200, "station_spacing": 50, "max_move": 150},
-    "range": 400
-  }
-  `
-
-fn run_with_stakes(rows: Str) -> CommandResult {
-  write_file("crew.csv", "id,easting,northing\n{rows}")
-  run_command("plan.json --staked crew.csv --out out")
+// It has one line of each kind, and its sensors can't move.
+fn cerro() -> Draft {
+  Draft { name: "Cerro", east: 200, north: 200, sensors: lines(200, 50, 0), range: 400 }
 }
 
 test "a sensor gives way to a held source" with scenarios {
-  with_plan(cerro, () => {
+  with_plan(cerro(), () => {
     stdout = """
       Cerro
       Sensors: 3 kept, 0 moved, 1 dropped
@@ -548,7 +504,7 @@ test "a sensor gives way to a held source" with scenarios {
 
 // No sensor may move, so those that the held sources stand beside are dropped.
 test "with a list, the last column tells the crew what to do about each station" with scenarios {
-  with_plan(cerro, () => {
+  with_plan(cerro(), () => {
     list = "R1-1,25,100\nR1-3,125,101\nR1-4,0,0\nS1-2,80,95\nS1-3,120,105\nS1-4,100,201\n"
     expect run_with_stakes(list).exit_code == 0
     expect read_file("out/stations.csv") == """
@@ -567,14 +523,14 @@ test "with a list, the last column tells the crew what to do about each station"
 }
 
 test "a list with no stakes still gets its line in the summary" with scenarios {
-  with_plan(cerro, () => {
+  with_plan(cerro(), () => {
     expect run_with_stakes("").stdout.lines()[3] == "Stakes: 0 held, 0 pulled"
   })
 }
 
 test "a wrong list exits with 1, and a missing one with 2, and the saved files stay"
     with scenarios {
-  with_plan(cerro, () => {
+  with_plan(cerro(), () => {
     expect run_command("plan.json --out out").exit_code == 0
     before = saved_files("out")
     expect run_with_stakes("R1-1,25,100\nR1-5,200,100\n") == CommandResult {
@@ -594,11 +550,11 @@ test "a wrong list exits with 1, and a missing one with 2, and the saved files s
 }
 
 test "the list is never overwritten, under any of the three names" with scenarios {
-  with_plan(llano(pozo), () => {
-    write_file("later.json", llano("{pozo}, {tumba}"))
+  with_plan(llano([pozo]), () => {
+    write_file("later.json", llano([pozo, tumba]).json())
     expect run_command("plan.json --out first").exit_code == 0
     name = each("stations.csv", "map.svg", "coverage.csv")
-    write_file("first/{name}", read_file("first/stations.csv") else panic("it was saved"))
+    write_file("first/{name}", saved("first/stations.csv"))
     before = saved_files("first")
     expect run_command("later.json --staked first/{name} --out {each("first", "./first/")}")
       == CommandResult {
@@ -613,7 +569,7 @@ test "the list is never overwritten, under any of the three names" with scenario
 test "a negative or malformed tolerance makes the plan invalid" with scenarios {
   (value, problem) =
     each(("-0.5", "must be 0 to 10000000"), ("0.125", "must have at most 2 digits after the point"))
-  with_plan(llano("", "\"tolerance\": {value},"), () => {
+  with_plan(llano([], "\"tolerance\": {value}"), () => {
     expect run_command("plan.json --out out")
       == CommandResult { exit_code: 1, stderr: "seismap: invalid plan: \"tolerance\": {problem}\n" }
   })
@@ -645,10 +601,10 @@ const surveyed = """
   """
 
 test "a stake within the tolerance is kept, and its row has its true place" with scenarios {
-  with_plan(llano("", `"tolerance": 0.5,`), () => {
+  with_plan(llano([], `"tolerance": 0.5`), () => {
     stdout = llano_summary("47 kept, 1 moved", "47 kept, 1 moved", "6 held, 0 pulled")
     expect run_with_stakes(surveyed) == CommandResult { stdout }
-    list = read_file("out/stations.csv") else panic("it was saved")
+    list = saved("out/stations.csv")
     expect list.lines()[1..4].join("\n") == """
       R1-1,sensor,1,1,kept,25.03,99.98,0.03,25.00,100.00,,leave
       R1-2,sensor,1,2,kept,75.30,100.40,0.50,75.00,100.00,,leave
@@ -658,7 +614,7 @@ test "a stake within the tolerance is kept, and its row has its true place" with
 }
 
 test "with no tolerance, a stake that's off its planned place at all is moved" with scenarios {
-  with_plan(llano("", each("", `"tolerance": 0,`)), () => {
+  with_plan(llano([], each("", `"tolerance": 0`)), () => {
     stdout = llano_summary("45 kept, 3 moved", "46 kept, 2 moved", "6 held, 0 pulled")
     expect run_with_stakes(surveyed) == CommandResult { stdout }
   })
@@ -677,9 +633,9 @@ fn a_little_off(list: Str) -> Text {
 }
 
 test "with every stake a little off, only the stations that really moved are moved" with scenarios {
-  with_plan(llano(pozo, `"tolerance": 0.1,`), () => {
+  with_plan(llano([pozo], `"tolerance": 0.1`), () => {
     expect run_command("plan.json --out first").exit_code == 0
-    stakes = a_little_off(read_file("first/stations.csv") else panic("it was saved"))
+    stakes = a_little_off(saved("first/stations.csv"))
     expect stakes.starts_with("R1-1,25.03,99.99\n") and stakes.ends_with("S4-12,700.01,574.97\n")
     stdout = """
       Llano
@@ -700,8 +656,7 @@ test "with every stake a little off, only the stations that really moved are mov
 }
 
 test "the tolerance doesn't save a stake that an area covers" with scenarios {
-  poste = `{"shape": "circle", "name": "Poste", "centre": [127, 100], "radius": 1.5}`
-  with_plan(llano(poste, `"tolerance": 2,`), () => {
+  with_plan(llano([circle("Poste", 127, 100, 1.5)], `"tolerance": 2`), () => {
     totals = llano_summary("48 kept, 0 moved", "48 kept, 0 moved", "1 held, 1 pulled")
     expect run_with_stakes("R1-3,126,100\nR1-4,176,100\n")
       == CommandResult { stdout: totals + "Pull R1-3: Poste\n" }
@@ -709,7 +664,9 @@ test "the tolerance doesn't save a stake that an area covers" with scenarios {
 }
 
 test "a tolerance beyond max_move doesn't save a stake that's too far" with scenarios {
-  with_plan(llano("", `"tolerance": 5,`).replace(`"max_move": 60`, `"max_move": 3`), () => {
+  var plan = llano([], `"tolerance": 5`)
+  plan.sensors.max_move = 3
+  with_plan(plan, () => {
     totals = llano_summary("48 kept, 0 moved", "47 kept, 1 moved", "3 held, 1 pulled")
     expect run_with_stakes("R1-1,29,100\nR1-2,78,100\nS1-1,104,28\nS1-2,104,78.01\n")
       == CommandResult { stdout: totals + "Pull R1-1: too far\n" }
@@ -717,29 +674,21 @@ test "a tolerance beyond max_move doesn't save a stake that's too far" with scen
 }
 
 test "the tolerance doesn't save a stake that's out of bounds or clashes" with scenarios {
-  with_plan(llano("", `"tolerance": 30,`), () => {
+  with_plan(llano([], `"tolerance": 30`), () => {
     totals = llano_summary("48 kept, 0 moved", "48 kept, 0 moved", "2 held, 2 pulled", "1,390")
     expect run_with_stakes("R1-2,95,100\nS1-2,100,95\nR1-1,-1,100\nS2-1,300,0\n")
       == CommandResult { stdout: totals + "Pull R1-1: outside the survey\nPull S1-2: R1-2\n" }
   })
 }
 
-fn pampa(forbidden: Str) -> Text {
-  """
-    \{
-      "bounds": \{"west": 0, "south": 0, "east": 2800, "north": 2400},
-      "sensors": \{"line_spacing": 200, "station_spacing": 50, "max_move": 60},
-      "sources": \{"line_spacing": 200, "station_spacing": 50, "max_move": 150},
-      "range": 600,
-      "forbidden": [{forbidden}]
-    }
-    """
+fn pampa(take forbidden: List<Text>) -> Draft {
+  Draft { east: 2800, north: 2400, range: 600, forbidden }
 }
 
 // Where the middle of a name on the pampa's map is, in metres. The map is at 1:10,000, with its
 // south-west corner at (31, 275), and a name's middle is 1.2 mm above its baseline.
 fn place_of_name(name: Str) -> (F64, F64)? {
-  svg = read_file("out/map.svg") else panic("it was saved")
+  svg = saved("out/map.svg")
   line = try svg.lines().first_where(each_line => each_line.ends_with(">{name}</text>"))
   parts = line.cut_last('<').0.cut_last('<').1?.split('\'').list() else panic("it has a tag")
   (some(x), some(y)) = (parts[1].to_float(), parts[3].to_float()) else panic("they're numbers")
@@ -747,11 +696,10 @@ fn place_of_name(name: Str) -> (F64, F64)? {
 }
 
 test "a diagonal ravine's name is beside it, and not over a well" with scenarios {
-  forbidden = `
-    {"shape": "polygon", "name": "Quebrada", "corners": [[100, 100], [200, 100], [2700, 2000], [2600, 2000]]},
-    {"shape": "circle", "name": "Pozo", "centre": [1400, 1950], "radius": 25}
+  ravine = `
+    {"shape": "polygon", "name": "Quebrada", "corners": [[100, 100], [200, 100], [2700, 2000], [2600, 2000]]}
     `
-  with_plan(pampa(forbidden), () => {
+  with_plan(pampa([ravine, circle("Pozo", 1400, 1950, 25)]), () => {
     stdout = """
       Seismic survey
       Sensors: 652 kept, 20 moved, 0 dropped
@@ -775,40 +723,41 @@ test "a diagonal ravine's name is beside it, and not over a well" with scenarios
 }
 
 test "areas that run far off the map are named, and one that's outside isn't" with scenarios {
-  forbidden = `
-    {"shape": "circle", "name": "Reserva", "centre": [-300, 1200], "radius": 1500},
-    {"shape": "corridor", "name": "Gasoducto", "path": [[-50000, 300], [60000, 500]], "margin": 30},
-    {"shape": "circle", "name": "Fuera", "centre": [2000, -120], "radius": 100}
+  gas_line = `
+    {"shape": "corridor", "name": "Gasoducto", "path": [[-50000, 300], [60000, 500]], "margin": 30}
     `
-  with_plan(pampa(forbidden), () => {
-    outcome = run_command("plan.json --out out")
-    expect outcome.exit_code == 0 and outcome.stdout.count("\nDropped ") == 429
-    expect outcome.stdout.starts_with("""
-      Seismic survey
-      Sensors: 428 kept, 16 moved, 228 dropped
-      Sources: 414 kept, 57 moved, 201 dropped
-      Pairs within 600 m: 38,979
-      Pairs with no obstacles: 61,304
-      Cells: 112 by 96, each 25 m by 25 m
-      Cells that lost over half their pairs: 3,619
-      Cells that lost all their pairs: 3,515
-      Dropped R1-1: Reserva
-      """)
-    expect outcome.stderr
-      == "seismap: warning: \"Fuera\" is outside the survey, so check its coordinates\n"
+  with_plan(
+    pampa([circle("Reserva", -300, 1200, 1500), gas_line, circle("Fuera", 2000, -120, 100)]),
+    () => {
+      outcome = run_command("plan.json --out out")
+      expect outcome.exit_code == 0 and outcome.stdout.count("\nDropped ") == 429
+      expect outcome.stdout.starts_with("""
+        Seismic survey
+        Sensors: 428 kept, 16 moved, 228 dropped
+        Sources: 414 kept, 57 moved, 201 dropped
+        Pairs within 600 m: 38,979
+        Pairs with no obstacles: 61,304
+        Cells: 112 by 96, each 25 m by 25 m
+        Cells that lost over half their pairs: 3,619
+        Cells that lost all their pairs: 3,515
+        Dropped R1-1: Reserva
+        """)
+      expect outcome.stderr
+        == "seismap: warning: \"Fuera\" is outside the survey, so check its coordinates\n"
 
-    expect place_of_name("Fuera") is none
-    expect place_of_name("Reserva") is some((x, y))
-      and x >= 0.0
-      and (x + 300.0).hypot(y - 1200.0) <= 1500.0
-    expect place_of_name("Gasoducto") is some((x, y))
-      and 0.0 <= x <= 2800.0
-      and (y - 393.0).abs() <= 75.0
-  })
+      expect place_of_name("Fuera") is none
+      expect place_of_name("Reserva") is some((x, y))
+        and x >= 0.0
+        and (x + 300.0).hypot(y - 1200.0) <= 1500.0
+      expect place_of_name("Gasoducto") is some((x, y))
+        and 0.0 <= x <= 2800.0
+        and (y - 393.0).abs() <= 75.0
+    },
+  )
 }
 
 test "a second list of stakes is a wrong command, even if it's the same list" with scenarios {
-  with_plan(llano(""), () => {
+  with_plan(llano(), () => {
     write_file("north.csv", "id,easting,northing\nR3-1,26,500\n")
     write_file("south.csv", "id,easting,northing\nR1-1,26,100\n")
     second = each("--staked south.csv", "--staked north.csv", "--staked=south.csv")
@@ -820,7 +769,7 @@ test "a second list of stakes is a wrong command, even if it's the same list" wi
 }
 
 test "a second output folder is a wrong command, however each is spelled" with scenarios {
-  with_plan(llano(""), () => {
+  with_plan(llano(), () => {
     first = each("-o first", "--out first")
     second = each("-o second", "-osecond", "--out second", "--out=first")
     outcome = run_command("plan.json {first} {second}")
@@ -839,7 +788,7 @@ test "a polygon that crosses itself far from the survey gets its warning" with s
       [-9000, 40000], [-9000, -90000]
     ]}
     `
-  with_plan(llano(sea), () => {
+  with_plan(llano([sea]), () => {
     stdout = """
       Llano
       Sensors: 38 kept, 3 moved, 7 dropped
@@ -863,24 +812,12 @@ test "a polygon that crosses itself far from the survey gets its warning" with s
   })
 }
 
-fn wide_plan(east: Str, north: Str, sensors: Str, sources: Str, settings: Str = "") -> Text {
-  """
-    \{
-      "bounds": \{"west": 0, "south": 0, "east": {east}, "north": {north}},
-      "sensors": \{{sensors}, "max_move": 60},
-      "sources": \{{sources}, "max_move": 150},
-      {settings}
-      "range": 20
-    }
-    """
+fn wide_plan(east: Metres, north: Metres, settings: Str = "") -> Draft {
+  Draft { east, north, range: 20, settings }
 }
 
-const usual_lines = `"line_spacing": 200, "station_spacing": 50`
-const close_lines = `"line_spacing": 100, "station_spacing": 10`
-const mistyped_lines = `"line_spacing": 0.01, "station_spacing": 0.01`
-
 // Reading a list lays the stations out too, so the plan has to be refused before that.
-fn expect_refused(plan: Str, reason: Str) {
+fn expect_refused(plan: Draft, reason: Str) {
   with_plan(plan, () => {
     write_file("crew.csv", "id,easting,northing\n")
     expect run_command("plan.json --out out{each("", " --staked crew.csv")}")
@@ -890,21 +827,23 @@ fn expect_refused(plan: Str, reason: Str) {
 }
 
 test "a plan with too many stations is refused, whatever its cells" with scenarios {
-  large_cells = `"cell_width": 1000, "cell_height": 1000,`
+  large_cells = wide_plan(100_005, 50_000, `"cell_width": 1000, "cell_height": 1000`)
   (plan, count) = each(
-    (wide_plan("100005", "50000", close_lines, close_lines, large_cells), "10,000,500"),
-    (wide_plan("20000", "20000", mistyped_lines, usual_lines), "4,000,004,040,001"),
+    (
+      Draft { ..large_cells, sensors: lines(100, 10, 60), sources: lines(100, 10, 150) },
+      "10,000,500",
+    ),
+    (Draft { ..wide_plan(20_000, 20_000), sensors: lines(0.01, 0.01, 60) }, "4,000,004,040,001"),
   )
   expect_refused(plan, "it has {count} stations, and the limit is 10,000,000")
 }
 
 test "a plan with too many cells is refused, whether their size is given or not" with scenarios {
-  sparse_lines = `"line_spacing": 10000, "station_spacing": 1`
-  (side, lines, settings, count) = each(
-    (("10000.01", "10000"), usual_lines, `"cell_width": 1, "cell_height": 1,`, "100,010,000"),
-    (("20000", "20000"), usual_lines, `"cell_width": 0.5, "cell_height": 0.5,`, "1,600,000,000"),
-    (("20000", "20000"), sparse_lines, "", "1,600,000,000"),
+  (sensors, sources) = (lines(10_000, 1, 60), lines(10_000, 1, 150))
+  (plan, count) = each(
+    (wide_plan(10_000.01, 10_000, `"cell_width": 1, "cell_height": 1`), "100,010,000"),
+    (wide_plan(20_000, 20_000, `"cell_width": 0.5, "cell_height": 0.5`), "1,600,000,000"),
+    (Draft { ..wide_plan(20_000, 20_000), sensors, sources }, "1,600,000,000"),
   )
-  plan = wide_plan(side.0, side.1, lines, lines, settings)
   expect_refused(plan, "it has {count} cells, and the limit is 100,000,000")
 }
