@@ -61,7 +61,7 @@ test "a negative or malformed tolerance makes the plan invalid" with scenarios {
 }
 
 test "a survey that's too small for its spacings is refused" with scenarios {
-  with_plan(Draft { ..small_plan(), east: 1099 }, () => {
+  with_plan(each(Draft { ..small_plan(), east: 1099 }, Draft { ..llano(), east: 99.99 }), () => {
     expect run_command("plan.json -o out") == CommandResult {
       exit_code: 1,
       stderr: "seismap: invalid plan: the bounds have no room for a source at these spacings\n",

@@ -2,7 +2,7 @@
 import csv
 import server/scenarios { CommandResult, read_file, run_command }
 import /src/main { saved, with_plan }
-import ./plans { Draft, circle, small_plan, small_plan_with }
+import ./plans { Draft, circle, lines, small_plan, small_plan_with }
 
 test "the staking list has every station, and no place for a dropped one" with scenarios {
   with_plan(small_plan(), () => {
@@ -80,6 +80,35 @@ test "the summary has the totals, and names each dropped station" with scenarios
 
       """
     expect run_command("plan.json -o out") == CommandResult { stdout }
+  })
+}
+
+test "the summary gives a default cell's size to the millimetre" with scenarios {
+  plan = Draft {
+    name: "Fino",
+    west: 512_000,
+    south: 7_431_000,
+    east: 512_200,
+    north: 7_431_100,
+    sensors: lines(50, 6.25, 8),
+    sources: lines(50, 12.5, 20),
+    range: 75,
+    forbidden: [circle("Noria", 512_100, 7_431_050, 26)],
+  }
+
+  with_plan(plan, () => {
+    stdout = """
+      Fino
+      Sensors: 60 kept, 4 moved, 0 dropped
+      Sources: 28 kept, 4 moved, 0 dropped
+      Pairs within 75 m: 1,108
+      Pairs with no obstacles: 1,112
+      Cells: 64 by 16, each 3.125 m by 6.25 m
+      Cells that lost over half their pairs: 0
+      Cells that lost all their pairs: 0
+
+      """
+    expect run_command("plan.json --out out") == CommandResult { stdout }
   })
 }
 

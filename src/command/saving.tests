@@ -64,6 +64,18 @@ test "the plan is never overwritten" with scenarios {
   })
 }
 
+test "a plan that's in the output folder under a table's name isn't overwritten" with scenarios {
+  with_plan(llano(), () => {
+    write_file("out/coverage.csv", llano().json())
+    expect run_command("out/coverage.csv --out out") == CommandResult {
+      exit_code: 3,
+      stderr: "seismap: saving coverage.csv would overwrite the plan\n",
+    }
+
+    expect saved_files("out") == [none, none, llano().json()]
+  })
+}
+
 test "the list is never overwritten, under any of the three names" with scenarios {
   with_plan(llano([pozo]), () => {
     write_file("later.json", llano([pozo, tumba]).json())

@@ -167,3 +167,12 @@ test "a wrong list exits with 1, and a missing one with 2, and the saved files s
     expect saved_files("out") == before
   })
 }
+
+test "a list with a decimal comma is refused" with scenarios {
+  with_plan(llano(), () => {
+    expect run_with_stakes("R1-1,25,100\nR1-2,75,50,100,25\n") == CommandResult {
+      exit_code: 1,
+      stderr: "seismap: invalid stakes: R1-2 has more cells than the header\n",
+    }
+  })
+}

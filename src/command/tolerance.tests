@@ -3,7 +3,7 @@ import csv
 import server/scenarios { CommandResult, run_command }
 import /src/geometry { Metres, metres }
 import /src/main { run_with_stakes, saved, with_plan }
-import ./plans { circle, llano, pozo }
+import ./plans { Draft, circle, lines, llano, pozo }
 
 // The summary of a design for the Llano whose cells keep their coverage.
 fn llano_summary(sensors: Str, sources: Str, stakes: Str, pairs: Str = "1,392") -> Text {
@@ -85,6 +85,15 @@ test "with every stake a little off, only the stations that really moved are mov
   })
 }
 
+// The search's step is 6 m. R1-9's stake is a centimetre off its lattice, and R1-5 isn't blocked.
+test "a stake within the tolerance is moved only if it looks just like a move" with scenarios {
+  plan = llano([circle("Poste", 125, 100, 2), circle("Hito", 425, 100, 2)], `"tolerance": 10`)
+  with_plan(plan, () => {
+    stdout = llano_summary("47 kept, 1 moved", "48 kept, 0 moved", "3 held, 0 pulled", "1,390")
+    expect run_with_stakes("R1-3,125,94\nR1-9,425,93.99\nR1-5,225,94\n") == CommandResult { stdout }
+  })
+}
+
 test "the tolerance doesn't save a stake that an area covers" with scenarios {
   with_plan(llano([circle("Poste", 127, 100, 1.5)], `"tolerance": 2`), () => {
     totals = llano_summary("48 kept, 0 moved", "48 kept, 0 moved", "1 held, 1 pulled")
@@ -108,5 +117,38 @@ test "the tolerance doesn't save a stake that's out of bounds or clashes" with s
     totals = llano_summary("48 kept, 0 moved", "48 kept, 0 moved", "2 held, 2 pulled", "1,390")
     expect run_with_stakes("R1-2,95,100\nS1-2,100,95\nR1-1,-1,100\nS2-1,300,0\n")
       == CommandResult { stdout: totals + "Pull R1-1: outside the survey\nPull S1-2: R1-2\n" }
+  })
+}
+
+test "on a line that's closer than the gap, only stakes that are exactly as planned don't clash"
+    with scenarios {
+  plan = Draft {
+    name: "Denso",
+    east: 100,
+    north: 100,
+    sensors: lines(100, 10, 5),
+    sources: lines(100, 50, 40),
+    range: 100,
+    settings: `"min_gap": 15, "tolerance": 0.1`,
+  }
+
+  with_plan(plan, () => {
+    stdout = """
+      Denso
+      Sensors: 8 kept, 0 moved, 2 dropped
+      Sources: 2 kept, 0 moved, 0 dropped
+      Stakes: 3 held, 1 pulled
+      Pairs within 100 m: 16
+      Pairs with no obstacles: 20
+      Cells: 20 by 4, each 5 m by 25 m
+      Cells that lost over half their pairs: 4
+      Cells that lost all their pairs: 4
+      Dropped R1-7: R1-8
+      Dropped R1-9: R1-8
+      Pull R1-9: R1-8
+
+      """
+    expect run_with_stakes("R1-1,5,50\nR1-2,15,50\nR1-8,75.02,50\nR1-9,85,49.97\n")
+      == CommandResult { stdout }
   })
 }
