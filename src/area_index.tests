@@ -1,11 +1,11 @@
-import ./samples { Corner, Margin, Small, SmallArea, at }
+import ./samples { Corner, Reach, Small, SmallArea, at }
 
 test "it finds each area whose margin's box is in reach once, in the plan's order" (
   small: List<SmallArea>,
   corner: Corner,
   x: Small,
   y: Small,
-  reach: Margin,
+  reach: Reach,
 ) {
   list = small.map(each_one => each_one.area(corner.offset))
   centre = at(corner.offset + x, corner.offset + y)

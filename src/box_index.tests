@@ -1,14 +1,17 @@
-import ./samples { Margin, Small, at }
+import ./samples { Reach, Small, at }
+
+type Side = Int where 0 <= it <= 15
+type Position = Int where 0 <= it <= 15
 
 fn box_of(x: Int, y: Int, width: Int, height: Int) -> Rectangle {
   Rectangle.at(at(x, y)).stretched_to(at(x + width, y + height))
 }
 
 test "it finds just the boxes that are near, in order" (
-  shapes: List<(Small, Small, Margin, Margin)>,
-  place: (Small, Small, Margin, Margin),
-  distance: Margin,
-  first: Margin,
+  shapes: List<(Small, Small, Side, Side)>,
+  place: (Small, Small, Side, Side),
+  distance: Reach,
+  first: Position,
 ) {
   boxes = shapes.map(((x, y, width, height)) => box_of(x, y, width, height))
   around = box_of(place.0, place.1, place.2, place.3)

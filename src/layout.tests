@@ -1,9 +1,7 @@
 import ./geometry { Rectangle }
-import ./samples { SmallPlan, at, open_field }
+import ./samples { SmallPlan, at, open_field, position_of }
 
-fn place_of(stations: [Station], number: Str) -> Point? {
-  stations.first_where(station => station.number.text() == number)?.planned
-}
+fn place_of(stations: [Station], id: Str) -> Point { stations[position_of(stations, id)].planned }
 
 test "sensor lines run east and source lines north, each between the other's stations" {
   stations = lay_out(open_field())

@@ -1,21 +1,12 @@
-import ./area_index { AreaIndex }
 import ./areas
-import ./samples { SmallPlan, SmallStakes, at, open_field, stakes_near, stakes_of }
-import ./survey { design }
-
-// What a station is reported as, and what blocks its planned place.
-fn fate(plan: Plan, id: Str, list: [(Str, Point)]) -> (Outcome, Text) {
-  survey = design(plan, stakes_of(plan, list))
-  i = survey.placements.find_where(placement => placement.station.number.text() == id)
-    else panic("no such station")
-  (survey.outcomes[i], survey.blocked_by(i))
-}
+import ./samples { SmallPlan, SmallStakes, at, field_with, open_field, stakes_near }
+import ./survey { design, fate }
 
 // R1-2 is planned at (60, 80), and S1-2 at (80, 60). The search's step is 5, and the gap is 10.
 fn field(tolerance: Int) -> Plan { Plan { ..open_field(), tolerance } }
 
 fn rocky_field(tolerance: Int) -> Plan {
-  Plan { ..field(tolerance), forbidden: AreaIndex([areas.circle("Rock", at(60, 80), 1)]) }
+  Plan { ..field_with([areas.circle("Rock", at(60, 80), 1)]), tolerance }
 }
 
 test "a held stake is kept up to the tolerance exactly, in a straight line" {

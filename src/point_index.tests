@@ -1,10 +1,10 @@
-import ./samples { Margin, Small, at }
+import ./samples { Reach, Small, at }
 
 test "it finds just the points in reach, and passes over the gaps" (
   places: List<(Small, Small)?>,
   x: Small,
   y: Small,
-  reach: Margin,
+  reach: Reach,
 ) {
   var expected = List<Size>()
   for position, place in places {

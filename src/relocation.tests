@@ -1,28 +1,26 @@
 import ./area_index { AreaIndex }
-import ./areas { Area }
+import ./areas
 import ./layout { Number }
-import ./samples { SmallPlan, SmallStakes, at, open_field, stakes_near }
+import ./samples { SmallPlan, SmallStakes, at, field_with, position_of, stakes_near }
 import ./stakes { judge }
 import ./survey { design }
 
-fn spot_of(plan: Plan, number: Str) -> Point? {
-  found = design(plan).placements.first_where(each_one => each_one.station.number.text() == number)
-  (found else panic("no such station")).spot
+fn spot_of(plan: Plan, id: Str) -> Point? {
+  design(plan).placements[position_of(layout.lay_out(plan), id)].spot
 }
-
-fn field_with(area: Area) -> Plan { Plan { ..open_field(), forbidden: AreaIndex([area]) } }
 
 // S2-8 is planned at (280, 300), and may move 50.
 test "a station may move exactly as far as allowed, and is dropped if that isn't enough" {
-  moved = spot_of(field_with(areas.circle("Pond", at(280, 300), 49)), "S2-8") else panic("dropped")
+  moved =
+    spot_of(field_with([areas.circle("Pond", at(280, 300), 49)]), "S2-8") else panic("dropped")
   expect 49 * 49 < squared_distance(moved, at(280, 300)) <= 50 * 50
-  expect spot_of(field_with(areas.circle("Pond", at(280, 300), 50)), "S2-8") is none
+  expect spot_of(field_with([areas.circle("Pond", at(280, 300), 50)]), "S2-8") is none
 }
 
 // S2-1 is planned at (280, 20), and the only free ground in reach is south of the survey.
 test "a station never leaves the survey" {
   yard = areas.polygon("Yard", [at(200, 0), at(400, 0), at(400, 75), at(200, 75)], 0)
-  expect spot_of(field_with(yard), "S2-1") is none
+  expect spot_of(field_with([yard]), "S2-1") is none
 }
 
 test "a row's ends are its farthest centimetres in reach, and aren't pulled into the bounds" {
@@ -35,7 +33,7 @@ test "a row's ends are its farthest centimetres in reach, and aren't pulled into
 // S2-8 is planned at (280, 300). With a step of 40, its lattice has four other spots, and the
 // sources beside it stand on those to the north and south.
 test "a station tries the ends if its lattice's open spots are crowded, and not if one is legal" {
-  var plan = field_with(areas.circle("Rock", at(280, 300), 1))
+  var plan = field_with([areas.circle("Rock", at(280, 300), 1)])
   plan.sources.search_step = 40
   expect spot_of(plan, "S2-8") == at(240, 300) or spot_of(plan, "S2-8") == at(320, 300)
 
@@ -46,7 +44,7 @@ test "a station tries the ends if its lattice's open spots are crowded, and not 
 }
 
 test "a station goes farther to fill a hole, and to the nearest spot if nothing is thin" {
-  plan = field_with(areas.circle("Rock", at(100, 100), 3))
+  plan = field_with([areas.circle("Rock", at(100, 100), 3)])
   stations = StationIndex([
     Station { number: Number { kind: :sensor, line: 1, station: 1 }, planned: at(100, 300) },
     Station { number: Number { kind: :source, line: 1, station: 1 }, planned: at(100, 100) },
@@ -76,7 +74,7 @@ test "a hole matters more than two cells that are half full, however large the c
 }
 
 test "favouring thin coverage leaves fewer thin cells than the nearest spots would" {
-  plan = field_with(areas.circle("Pond", at(290, 290), 70))
+  plan = field_with([areas.circle("Pond", at(290, 290), 70)])
   survey = design(plan)
   wanted = survey.unobstructed_counts
   nearest =

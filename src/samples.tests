@@ -3,7 +3,7 @@ import ./area_index { AreaIndex }
 import ./areas { Area }
 import ./geometry { Coordinate, Point, Rectangle }
 import ./grid { CellSize }
-import ./layout { Number, lay_out }
+import ./layout { Number, Station, lay_out }
 import ./plan { Lines, Plan }
 
 pub fn at(x: Int, y: Int) -> Point { Point { x, y } }
@@ -24,16 +24,20 @@ pub fn open_field() -> Plan {
   }
 }
 
+pub fn field_with(take forbidden: List<Area>) -> Plan {
+  Plan { ..open_field(), forbidden: AreaIndex(forbidden) }
+}
+
+// Where the station with this number, as it's written, is in the list.
+pub fn position_of(stations: [Station], id: Str) -> Size {
+  stations.find_where(station => station.number.text() == id) else panic("no such station")
+}
+
 // A list of stakes, from the stations' numbers as they're written.
 pub fn stakes_of(plan: Plan, list: [(Str, Point)]) -> Map<Number, Point> {
   stations = lay_out(plan)
   var stakes = Map<Number, Point>()
-  for (id, stake) in list {
-    station =
-      stations.first_where(each_one => each_one.number.text() == id) else panic("no such station")
-    stakes[station.number] = stake
-  }
-
+  for (id, stake) in list { stakes[stations[position_of(stations, id)].number] = stake }
   stakes
 }
 
@@ -42,13 +46,12 @@ pub type Small = Int where 0 <= it <= 60
 pub type Tiny = Int where 1 <= it <= 6
 pub type Step = Int where 6 <= it <= 30
 pub type CellHalves = Int where 12 <= it <= 60
+pub type Margin = Int where 0 <= it <= 15
+pub type Move = Int where 0 <= it <= 15
+pub type Tolerance = Int where 0 <= it <= 15
+pub type Reach = Int where 0 <= it <= 15  // How far around a place an index is searched.
 
-pub data SmallLines {
-  line_spacing: Step,
-  station_spacing: Step,
-  max_move: Margin,
-  search_step: Tiny,
-}
+pub data SmallLines { line_spacing: Step, station_spacing: Step, max_move: Move, search_step: Tiny }
 
 pub data SmallPlan {
   corner: Corner,
@@ -60,11 +63,10 @@ pub data SmallPlan {
   cell_width: CellHalves,
   cell_height: CellHalves,
   min_gap: Tiny,
-  tolerance: Margin,
+  tolerance: Tolerance,
   forbidden: SmallAreas,
 }
 
-pub type Margin = Int where 0 <= it <= 15
 pub type SmallOutline = List<(Small, Small)> where 1 <= it.size <= 6
 pub type SmallAreas = List<SmallArea> where it.size <= 3
 

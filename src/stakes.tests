@@ -1,7 +1,6 @@
-import ./area_index { AreaIndex }
 import ./areas
 import ./layout { lay_out }
-import ./samples { at, open_field, stakes_of }
+import ./samples { at, field_with, open_field, stakes_of }
 
 // Such as "R1-1 held" or "R1-1 too far", for each stake in the order judged.
 fn verdicts_of(plan: Plan, list: [(Str, Point)]) -> List<Text> {
@@ -22,8 +21,7 @@ fn verdicts_of(plan: Plan, list: [(Str, Point)]) -> List<Text> {
 // R1-1 is planned at (20, 80), R1-2 at (60, 80), R1-3 at (100, 80) and S1-2 at (80, 60). Each may
 // move 50, and the gap is 10.
 test "a stake is pulled for the first reason that applies" {
-  forbidden = [areas.circle("Pozo", at(-90, 80), 5), areas.circle("Noria", at(-95, 80), 5)]
-  plan = Plan { ..open_field(), forbidden: AreaIndex(forbidden) }
+  plan = field_with([areas.circle("Pozo", at(-90, 80), 5), areas.circle("Noria", at(-95, 80), 5)])
   expect verdicts_of(plan, [("R1-1", at(-90, 80))]) == ["R1-1 Pozo; Noria"]
   expect verdicts_of(plan, [("R1-1", at(-84, 80))]) == ["R1-1 outside the survey"]
   expect verdicts_of(plan, [("R1-1", at(20, 80)), ("R1-3", at(20, 80))])

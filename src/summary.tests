@@ -1,7 +1,6 @@
-import ./area_index { AreaIndex }
 import ./areas { Area }
 import ./geometry { Rectangle, max_centimetres }
-import ./samples { SmallArea, Step, Tiny, at, open_field }
+import ./samples { SmallArea, Step, Tiny, at, field_with }
 
 fn covers_a_place(area: Area, bounds: Rectangle) -> Bool {
   for x in bounds.west..=bounds.east {
@@ -31,7 +30,7 @@ test "an area is said to be outside the survey just if it misses it" (
   for west in -16..76 by 4 {
     for south in -16..76 by 4 {
       bounds = Rectangle { west, south, east: west + width, north: south + height }
-      given = warnings(Plan { ..open_field(), bounds, forbidden: AreaIndex([area]) })
+      given = warnings(Plan { ..field_with([area]), bounds })
       if given.all(warning => warning.contains("crosses itself")) {
         expect covers_a_place(wider, bounds)
       } else {
@@ -44,7 +43,7 @@ test "an area is said to be outside the survey just if it misses it" (
 fn warnings_of(areas: [Area]) -> List<Text> {
   far = max_centimetres
   bounds = Rectangle { west: -far, south: -far, east: far, north: far }
-  warnings(Plan { ..open_field(), bounds, forbidden: AreaIndex(copy areas) })
+  warnings(Plan { ..field_with(copy areas), bounds })
 }
 
 // Solves for where the lines of each two edges meet, as a share of the way along each.
@@ -93,12 +92,12 @@ test "an island that's joined to its shore gets no warning" {
 
 test "crossed polygons are named once each, in order, after the areas outside the survey" {
   star = [at(0, 100), at(59, -81), at(-95, 31), at(95, 31), at(-59, -81)]
-  forbidden = [
+  plan = field_with([
     areas.polygon("Star", copy star[..], 0),
     areas.polygon("Far star", star.map(corner => at(corner.x - 500, corner.y)), 0),
     areas.circle("Well", at(-50, -50), 1),
-  ]
-  expect warnings(Plan { ..open_field(), forbidden: AreaIndex(forbidden) }) == [
+  ])
+  expect warnings(plan) == [
     `"Far star" is outside the survey, so check its coordinates`,
     `"Well" is outside the survey, so check its coordinates`,
     `"Star" crosses itself, so check the order of its corners`,

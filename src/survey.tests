@@ -1,8 +1,17 @@
-import ./area_index { AreaIndex }
 import ./areas
+import ./command/plans { Draft, lines }
 import ./geometry { metres }
 import ./plan_file
-import ./samples { SmallPlan, SmallStakes, at, open_field, stakes_near, stakes_of }
+import ./samples {
+  SmallPlan, SmallStakes, at, field_with, open_field, position_of, stakes_near, stakes_of,
+}
+
+// What a station is reported as, and what blocks its planned place.
+pub fn fate(plan: Plan, id: Str, list: [(Str, Point)]) -> (Outcome, Text) {
+  survey = design(plan, stakes_of(plan, list))
+  i = position_of(lay_out(plan), id)
+  (survey.outcomes[i], survey.blocked_by(i))
+}
 
 test "with nothing in the way, every station is kept" {
   survey = design(open_field())
@@ -11,8 +20,7 @@ test "with nothing in the way, every station is kept" {
 }
 
 test "if everything is forbidden, every station is listed as dropped" {
-  survey =
-    design(Plan { ..open_field(), forbidden: AreaIndex([areas.circle("All", at(0, 0), 5000)]) })
+  survey = design(field_with([areas.circle("All", at(0, 0), 5000)]))
   expect survey.outcomes.count(outcome => outcome == :dropped) == 120
   expect survey.counts.sum() == 0
 }
@@ -56,47 +64,41 @@ test "given its own places as stakes, a design pulls nothing and changes nothing
   expect not second.stakes.verdicts.any(verdict => verdict is :pulled(_, _))
 }
 
-// What became of a station in the open field, and what blocks its planned place.
-fn fate(id: Str, list: [(Str, Point)], min_gap: Int = 10) -> (Outcome, Text) {
-  plan = Plan { ..open_field(), min_gap }
-  survey = design(plan, stakes_of(plan, list))
-  i = survey.placements.find_where(placement => placement.station.number.text() == id)
-    else panic("no such station")
-  (survey.outcomes[i], survey.blocked_by(i))
-}
-
 // R1-1 is planned at (20, 80), R1-2 at (60, 80), R1-3 at (100, 80), S1-2 at (80, 60) and S1-3 at
 // (80, 100).
 test "a station is held off its free planned place, and isn't in its own way" {
-  expect fate("R1-2", [("R1-2", at(61, 80))]) == (:moved, "")
-  expect fate("R1-2", [("R1-2", at(60, 80))]) == (:kept, "")
+  expect fate(open_field(), "R1-2", [("R1-2", at(61, 80))]) == (:moved, "")
+  expect fate(open_field(), "R1-2", [("R1-2", at(60, 80))]) == (:kept, "")
 }
 
 test "a station gives way to a held one of either kind, and not to a pulled stake" {
-  expect fate("R1-2", [("S1-2", at(60, 71)), ("R1-3", at(60, 89))]) == (:moved, "R1-3; S1-2")
-  expect fate("R1-2", [("S1-2", at(60, 70))]) == (:kept, "")
-  expect fate("R1-2", [("S1-9", at(60, 80))]) == (:kept, "")
+  expect fate(open_field(), "R1-2", [("S1-2", at(60, 71)), ("R1-3", at(60, 89))])
+    == (:moved, "R1-3; S1-2")
+  expect fate(open_field(), "R1-2", [("S1-2", at(60, 70))]) == (:kept, "")
+  expect fate(open_field(), "R1-2", [("S1-9", at(60, 80))]) == (:kept, "")
 }
 
 test "a source gives way to the sensors that stay, held or not, and to no others" {
-  expect fate("S1-2", [("R1-3", at(100, 80))], min_gap: 29).1 == "R1-2; R1-3"
-  expect fate("S1-2", [("R1-3", at(100, 120))], min_gap: 29).1 == "R1-2"
-  expect fate("S1-2", [("S1-3", at(80, 100))], min_gap: 29) == (:kept, "")
-  expect fate("S1-2", [("S1-2", at(30, 60))], min_gap: 29) == (:moved, "R1-2; R1-3")
+  plan = Plan { ..open_field(), min_gap: 29 }
+  expect fate(plan, "S1-2", [("R1-3", at(100, 80))]).1 == "R1-2; R1-3"
+  expect fate(plan, "S1-2", [("R1-3", at(100, 120))]).1 == "R1-2"
+  expect fate(plan, "S1-2", [("S1-3", at(80, 100))]) == (:kept, "")
+  expect fate(plan, "S1-2", [("S1-2", at(30, 60))]) == (:moved, "R1-2; R1-3")
 }
 
 // One line of each kind, crossing in the middle of a square, with the default cells. Every pair is
 // in range, and no two have the same midpoint.
 fn crossed_lines(side: Int, sensor_spacing: Int, source_spacing: Int) -> Survey {
   length = metres(side)
-  design(plan_file.read("""
-    \{
-      "bounds": \{"west": 0, "south": 0, "east": {length}, "north": {length}},
-      "sensors": \{"line_spacing": {length}, "station_spacing": {metres(sensor_spacing)}, "max_move": 0},
-      "sources": \{"line_spacing": {length}, "station_spacing": {metres(source_spacing)}, "max_move": 0},
-      "range": {length}
-    }
-    """))
+  draft = Draft {
+    east: length,
+    north: length,
+    sensors: lines(length, metres(sensor_spacing), 0),
+    sources: lines(length, metres(source_spacing), 0),
+    range: length,
+  }
+
+  design(plan_file.read(draft.json()))
 }
 
 test "sensors 6.25 m apart leave no stripe of doubled coverage" {

@@ -1,9 +1,8 @@
-import /src/area_index { AreaIndex }
 import /src/areas
 import /src/geometry { Point }
 import /src/outcomes { Outcome }
 import /src/plan { Kind, Lines, Plan }
-import /src/samples { SmallPlan, at, open_field, stakes_of }
+import /src/samples { SmallPlan, at, field_with, open_field, stakes_of }
 import /src/survey { design }
 
 // 8 m by 6 m fits at 1:30, where 1 m takes 33.333 mm.
@@ -19,8 +18,8 @@ test "the border and the scale bar agree with the stated scale" {
 
 // R1-1 is planned at (20, 80), and S2-8 at (280, 300).
 test "a moved station is drawn where it stands, and a dropped one where it was planned" {
-  forbidden = [areas.circle("Rock", at(20, 80), 3), areas.circle("Pond", at(280, 300), 50)]
-  survey = design(Plan { ..open_field(), forbidden: AreaIndex(forbidden) })
+  plan = field_with([areas.circle("Rock", at(20, 80), 3), areas.circle("Pond", at(280, 300), 50)])
+  survey = design(plan)
   svg = draw(survey)
   spot = fit(survey.plan.bounds).pair(survey.placements[0].spot else panic("it can move"))
   expect svg.contains("d='M44.333 228.333L{spot}'")
@@ -60,7 +59,7 @@ test "without a list, the map says nothing of stakes" {
 
 // The sensors are a third of a millimetre apart on the sheet, and the sources 13 mm.
 test "close sensors don't shrink the sources, or a dropped sensor, out of sight" {
-  var plan = Plan { ..open_field(), forbidden: AreaIndex([areas.circle("Pond", at(400, 280), 60)]) }
+  var plan = field_with([areas.circle("Pond", at(400, 280), 60)])
   plan.sensors.station_spacing = 1
   svg = draw(design(plan))
   expect between(svg, "class='source kept'", "</g>").contains("h1.3v1.3")
@@ -78,12 +77,7 @@ fn symbol_widths(svg: Str, kind: Kind, outcome: Outcome) -> List<F64> {
 
 // The lines are 2 mm apart on the sheet.
 test "rows of dropped stations leave the coverage between close lines in sight" {
-  var plan = Plan {
-    ..open_field(),
-    range: 10,
-    forbidden: AreaIndex([areas.circle("Pond", at(300, 300), 20)]),
-  }
-
+  var plan = Plan { ..field_with([areas.circle("Pond", at(300, 300), 20)]), range: 10 }
   plan.sensors = Lines { line_spacing: 6, station_spacing: 1, max_move: 0, search_step: 1 }
   expect symbol_widths(draw(design(plan)), :sensor, :dropped)[0] < 2.0 / 5.0
 }
@@ -95,12 +89,7 @@ test "every station can be seen, unless it's one of a row too close to tell apar
   sensor_spacing: CloseSpacing,
   source_spacing: CloseSpacing,
 ) {
-  var plan = Plan {
-    ..open_field(),
-    range: 10,
-    forbidden: AreaIndex([areas.circle("Pond", at(300, 300), 70)]),
-  }
-
+  var plan = Plan { ..field_with([areas.circle("Pond", at(300, 300), 70)]), range: 10 }
   plan.sensors.station_spacing = sensor_spacing
   plan.sources.station_spacing = source_spacing
   svg = draw(design(plan))
@@ -155,12 +144,7 @@ fn between(text: Str, start: Str, end: Str) -> Text {
 }
 
 test "the shading and the legend show the coverage that an obstacle leaves" {
-  plan = Plan {
-    ..open_field(),
-    range: 900,
-    forbidden: AreaIndex([areas.circle("Lake", at(400, 300), 280)]),
-  }
-
+  plan = Plan { ..field_with([areas.circle("Lake", at(400, 300), 280)]), range: 900 }
   survey = design(plan)
   expect shading.bands(survey.counts) != shading.bands(survey.unobstructed_counts)
   expect_shows_design(plan)
