@@ -1,9 +1,9 @@
 // What each station is reported as. This comes after the design, and changes nothing in it.
 import ./geometry { Point, is_within, near_on_both_axes, squared_distance }
-import ./layout { Station }
-import ./placement { Placement, Search, is_end }
-import ./plan { Lines, Plan }
+import ./placement { Placement }
+import ./plan { Plan }
 import ./point_index { PointIndex }
+import ./search { is_searched, is_tried }
 import ./stakes { clash }
 
 pub type Outcome = kept | moved | dropped
@@ -15,12 +15,6 @@ spec fn clashes_as_planned(plan: Plan, placements: [Placement], i: Int, j: Int) 
     and placements.get(j) is some(other)
     and other.spot is some(spot)
     and clash(plan, own.station, own.station.planned, other.station, spot)
-}
-
-spec fn is_searched(plan: Plan, station: Station, spot: Point) -> Bool {
-  lines = plan.lines(station.number.kind)
-  (east, north) = (spot.x - station.planned.x, spot.y - station.planned.y)
-  Search.lattice.has(lines, east, north) or Search.ends.has(lines, east, north)
 }
 
 // Its planned place is blocked, and it stands exactly on a spot that the search tries.
@@ -72,24 +66,6 @@ fn classify_one(plan: Plan, placements: [Placement], standing: PointIndex, i: Si
   is_a_move = is_tried(plan, station, spot)
     and (not plan.allows(station.planned) or is_displaced(plan, placements, standing, i))
   if is_a_move { :moved } else { :kept }
-}
-
-// Whether the spot is on the station's lattice, or ends one of its rows or columns.
-fn is_tried(plan: Plan, station: Station, spot: Point) -> Bool {
-  claim result == is_searched(plan, station, spot)
-
-  lines = plan.lines(station.number.kind)
-  (east, north) = (spot.x - station.planned.x, spot.y - station.planned.y)
-  (east % lines.search_step == 0 and north % lines.search_step == 0)
-    or ends_row(lines, east, north)
-    or ends_row(lines, north, east)
-}
-
-fn ends_row(lines: Lines, along: Int, across: Int) -> Bool {
-  claim result == is_end(lines, along, across)
-
-  room = lines.max_move * lines.max_move - across * across
-  across % lines.search_step == 0 and room >= 0 and along.abs() == room.isqrt()
 }
 
 // Whether station `i`, at its planned place, would clash with another that's standing.

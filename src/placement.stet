@@ -2,7 +2,8 @@
 import ./blocking { gives_way, is_clear, may_stay }
 import ./geometry { Point, is_within, squared_distance }
 import ./layout { Station }
-import ./plan { Kind, Lines, Plan }
+import ./plan { Kind, Plan }
+import ./search { is_open_to }
 import ./stakes { Verdict, are_judged, clash, clashes_with_held }
 
 // `spot` is where the station really stands, and is none if it was dropped.
@@ -144,38 +145,6 @@ pub spec fn moves_are_searched(plan: Plan, verdicts: [Verdict], placements: [Pla
         or is_open_to(plan, placement.station, :ends, spot)
     }
   }
-}
-
-// The spots that a station tries: its lattice, and failing that, the ends of its rows and columns.
-pub type Search = lattice | ends
-
-// Whether the search takes in the spot that's this far from the planned place.
-pub spec fn Search.has(self, lines: Lines, east: Int, north: Int) -> Bool {
-  match self {
-    :lattice => east % lines.search_step == 0 and north % lines.search_step == 0
-    :ends => is_end(lines, east, north) or is_end(lines, north, east)
-  }
-}
-
-// Whether a spot ends the row or column that's `across` from the planned place.
-pub spec fn is_end(lines: Lines, along: Int, across: Int) -> Bool {
-  across % lines.search_step == 0
-    and across.abs() <= lines.max_move
-    and is_farthest(lines, along, across)
-}
-
-// It's within reach, and one more centimetre along wouldn't be.
-pub spec fn is_farthest(lines: Lines, along: Int, across: Int) -> Bool {
-  room = lines.max_move * lines.max_move - across * across
-  along * along <= room < (along.abs() + 1) * (along.abs() + 1)
-}
-
-// Whether the search could move the station to this spot, if no other station were in the way.
-pub spec fn is_open_to(plan: Plan, station: Station, search: Search, spot: Point) -> Bool {
-  lines = plan.lines(station.number.kind)
-  search.has(lines, spot.x - station.planned.x, spot.y - station.planned.y)
-    and is_within(station.planned, spot, lines.max_move)
-    and plan.is_open_at(spot)
 }
 
 // Whether every spot that's open to the station is too near one of those that are standing.

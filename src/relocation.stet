@@ -1,20 +1,15 @@
 // Moves each blocked station to the nearby legal spot that best fills thin coverage.
 import parallel
-import ./areas { Area }
 import ./blocking { is_blocked }
 import ./coverage { add_pairs, count_midpoints }
-import ./geometry {
-  Coordinate, Point, Rectangle, TwoLengths, began_nearby, is_within, near_on_both_axes,
-  reaches_add_up, squared_distance,
-}
+import ./geometry { Point, TwoLengths, began_nearby, is_within, reaches_add_up, squared_distance }
 import ./layout { Station }
-import ./placement {
-  Placement, has_nowhere_to_go, is_crowded, is_end, is_farthest, is_open_to, moves_keep_gap, spots,
-}
-import ./plan { Lines, Plan }
+import ./placement { Placement, has_nowhere_to_go, is_crowded, moves_keep_gap, spots }
+import ./plan { Plan }
+import ./scoring { choose, gain }
+import ./search { is_open_to, open_ends, open_spots }
 import ./stakes { Stakes, are_judged }
 import ./station_index { StationIndex }
-import ./scoring { choose, gain }
 
 // Returns a placement for each station, in the same order. `wanted` has the count that each cell
 // would get with no obstacles.
@@ -89,15 +84,6 @@ spec fn is_indexed(plan: Plan, placements: [Placement], index: StationIndex) -> 
       and if placement.spot is some(spot) {
         is_within(placement.station.planned, spot, plan.lines(placement.kind()).max_move)
       }
-  }
-}
-
-// Whether these areas forbid just what the plan's do, as far as the station can reach.
-spec fn are_all_in_reach(plan: Plan, station: Station, nearby: [read Area]) -> Bool {
-  every spot: Point {
-    if is_within(station.planned, spot, plan.lines(station.number.kind).max_move) {
-      nearby.any(area => area.covers(spot)) == plan.forbidden.areas.any(area => area.covers(spot))
-    }
   }
 }
 
@@ -233,162 +219,5 @@ fn uncrowded(
     found.push(spot)
   }
 
-  found
-}
-
-// Tries a square lattice around the planned place.
-fn open_spots(plan: Plan, station: Station, nearby: [read Area]) -> List<Point> {
-  proved require are_all_in_reach(plan, station, nearby)
-  claim every spot in result { is_open_to(plan, station, :lattice, spot) }
-  claim every spot: Point {
-    if is_open_to(plan, station, :lattice, spot) { result.has(spot) }
-  }
-
-  planned = station.planned
-  lines = plan.lines(station.number.kind)
-  bounds = plan.bounds
-  eastings = lattice(planned.x, lines, bounds.west, bounds.east)
-  northings = lattice(planned.y, lines, bounds.south, bounds.north)
-  prove every spot: Point {
-    if is_open_to(plan, station, :lattice, spot) { eastings.has(spot.x) and northings.has(spot.y) }
-  } by {
-    near_on_both_axes(planned, spot, lines.max_move)
-  }
-
-  var found = List<Point>()
-  for row, y in northings {
-    // Each open spot that has been tried was found.
-    invariant every spot: Point {
-      if is_open_to(plan, station, :lattice, spot) and northings[..row].has(spot.y) {
-        found.has(spot)
-      }
-    }
-
-    for column, x in eastings {
-      invariant every spot in found { is_open_to(plan, station, :lattice, spot) }
-      invariant every spot: Point {
-        is_tried = northings[..row].has(spot.y) or (spot.y == y and eastings[..column].has(spot.x))
-        if is_open_to(plan, station, :lattice, spot) and is_tried { found.has(spot) }
-      }
-
-      spot = Point { x, y }
-      if is_within(planned, spot, lines.max_move) and not nearby.any(area => area.covers(spot)) {
-        // The lattice keeps to the bounds, and no other area comes this close.
-        prove bounds.has(spot)
-        prove plan.is_open_at(spot)
-        found.push(spot)
-      }
-    }
-  }
-
-  found
-}
-
-// Tries both ends of each of the lattice's rows and columns. A spot may be in the result twice.
-fn open_ends(plan: Plan, station: Station, nearby: [read Area]) -> List<Point> {
-  proved require are_all_in_reach(plan, station, nearby)
-  claim every spot in result { is_open_to(plan, station, :ends, spot) }
-  claim every spot: Point {
-    if is_open_to(plan, station, :ends, spot) { result.has(spot) }
-  }
-
-  planned = station.planned
-  lines = plan.lines(station.number.kind)
-  found = row_ends(planned, lines, plan.bounds) + column_ends(planned, lines, plan.bounds)
-  found.filter(spot => not nearby.any(area => area.covers(spot)))
-}
-
-fn row_ends(planned: Point, lines: Lines, bounds: Rectangle) -> List<Point> {
-  claim every spot: Point {
-    result.has(spot) == (bounds.has(spot) and is_end(lines, spot.x - planned.x, spot.y - planned.y))
-  }
-
-  northings = lattice(planned.y, lines, bounds.south, bounds.north)
-  var found = List<Point>()
-  for row, y in northings {
-    invariant every spot: Point {
-      found.has(spot)
-        == (northings[..row].has(spot.y)
-          and bounds.has(spot)
-          and is_farthest(lines, spot.x - planned.x, spot.y - planned.y))
-    }
-
-    eastings = ends(planned.x, y - planned.y, lines, bounds.west, bounds.east)
-    found.append(eastings.map(x => Point { x, y }))
-  }
-
-  found
-}
-
-fn column_ends(planned: Point, lines: Lines, bounds: Rectangle) -> List<Point> {
-  claim every spot: Point {
-    result.has(spot) == (bounds.has(spot) and is_end(lines, spot.y - planned.y, spot.x - planned.x))
-  }
-
-  eastings = lattice(planned.x, lines, bounds.west, bounds.east)
-  var found = List<Point>()
-  for column, x in eastings {
-    invariant every spot: Point {
-      found.has(spot)
-        == (eastings[..column].has(spot.x)
-          and bounds.has(spot)
-          and is_farthest(lines, spot.y - planned.y, spot.x - planned.x))
-    }
-
-    northings = ends(planned.y, x - planned.x, lines, bounds.south, bounds.north)
-    found.append(northings.map(y => Point { x, y }))
-  }
-
-  found
-}
-
-// The farthest coordinates in reach along a row or column that's `across` from the planned place.
-// One that's beyond `low` or `high` is left out.
-fn ends(
-  planned: Coordinate,
-  across: Int,
-  lines: Lines,
-  low: Coordinate,
-  high: Coordinate,
-) -> List<Coordinate> {
-  require low <= planned <= high, across.abs() <= lines.max_move
-  claim every end in result {
-    low <= end <= high and is_farthest(lines, end - planned, across)
-  }
-
-  claim every end in low..=high {
-    if is_farthest(lines, end - planned, across) { result.has(end) }
-  }
-
-  along = (lines.max_move * lines.max_move - across * across).isqrt()
-  var found = List<Coordinate>()
-  if planned - along >= low { found.push(planned - along) }
-  if planned + along <= high { found.push(planned + along) }
-  found
-}
-
-// Along one axis, the coordinates from `low` to `high` that are whole steps away and within reach.
-fn lattice(
-  planned: Coordinate,
-  lines: Lines,
-  low: Coordinate,
-  high: Coordinate,
-) -> List<Coordinate> {
-  require low <= planned <= high
-  claim every step in result {
-    (step - planned) % lines.search_step == 0
-      and low <= step <= high
-      and (step - planned).abs() <= lines.max_move
-  }
-
-  claim every step in low..=high {
-    if (step - planned) % lines.search_step == 0 and (step - planned).abs() <= lines.max_move {
-      result.has(step)
-    }
-  }
-
-  first = planned - min(lines.max_move, planned - low) / lines.search_step * lines.search_step
-  var found = List<Coordinate>()
-  for step in first..=min(planned + lines.max_move, high) by lines.search_step { found.push(step) }
   found
 }

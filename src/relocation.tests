@@ -23,13 +23,6 @@ test "a station never leaves the survey" {
   expect spot_of(field_with([yard]), "S2-1") is none
 }
 
-test "a row's ends are its farthest centimetres in reach, and aren't pulled into the bounds" {
-  lines = Lines { line_spacing: 1, station_spacing: 1, max_move: 16_000, search_step: 1250 }
-  expect ends(0, 5000, lines, -15_198, 15_198) == [-15_198, 15_198]
-  expect ends(0, 5000, lines, -15_197, 20_000) == [15_198]
-  expect ends(0, -16_000, lines, 0, 0).has(0)
-}
-
 // S2-8 is planned at (280, 300). With a step of 40, its lattice has four other spots, and the
 // sources beside it stand on those to the north and south.
 test "a station tries the ends if its lattice's open spots are crowded, and not if one is legal" {

@@ -8,13 +8,13 @@ import ./geometry { Point, is_within, squared_distance }
 import ./layout { Number, has_room, lay_out, planned_points }
 import ./outcomes { Outcome, classify, outcome_of }
 import ./placement {
-  Placement, has_nowhere_to_go, is_crowded, is_open_to, kinds_are_apart, kinds_keep_gap,
-  moves_are_searched, moves_have_cause, moves_keep_gap, only_the_blocked_move, spots,
-  spots_are_legal,
+  Placement, has_nowhere_to_go, is_crowded, kinds_are_apart, kinds_keep_gap, moves_are_searched,
+  moves_have_cause, moves_keep_gap, only_the_blocked_move, spots, spots_are_legal,
 }
 import ./plan { Kind, Plan }
 import ./rays { Ray }
 import ./relocation
+import ./search { is_open_to }
 import ./stakes { Reason, Stakes, are_judged, clash, clashes_with_held, is_fair, judge }
 import ./station_index { StationIndex }
 
