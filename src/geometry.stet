@@ -16,8 +16,17 @@ pub data Point { x: Coordinate, y: Coordinate }
 
 pub type Axis = east | north
 
-pub fn Axis.of(self, point: Point) -> Int {
+pub fn Axis.of(self, point: Point) -> Coordinate {
   if self == :east { point.x } else { point.y }
+}
+
+pub fn Axis.other(self) -> Axis {
+  if self == :east { :north } else { :east }
+}
+
+// The point with one coordinate on this axis, and one on the other.
+pub fn Axis.point(self, along: Coordinate, across: Coordinate) -> Point {
+  if self == :east { Point { x: along, y: across } } else { Point { x: across, y: along } }
 }
 
 pub fn squared_distance(a: Point, b: Point) -> Int {
@@ -102,6 +111,11 @@ pub data Rectangle { west: Coordinate, south: Coordinate, east: Coordinate, nort
 
 pub fn Rectangle.width(self) -> Int { @east - @west }
 pub fn Rectangle.height(self) -> Int { @north - @south }
+
+// Its least and greatest coordinates on an axis.
+pub fn Rectangle.span(self, axis: Axis) -> (Coordinate, Coordinate) {
+  if axis == :east { (@west, @east) } else { (@south, @north) }
+}
 
 pub fn Rectangle.has(self, point: Point) -> Bool {
   @west <= point.x <= @east and @south <= point.y <= @north

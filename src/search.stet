@@ -1,7 +1,7 @@
 // The spots that a blocked station tries: a square lattice around its planned place, and failing
 // that, the ends of the lattice's rows and columns.
 import ./areas { Area }
-import ./geometry { Coordinate, Point, Rectangle, is_within, near_on_both_axes }
+import ./geometry { Axis, Coordinate, Point, Rectangle, is_within, near_on_both_axes }
 import ./layout { Station }
 import ./plan { Lines, Plan }
 
@@ -110,52 +110,44 @@ pub fn open_ends(plan: Plan, station: Station, nearby: [read Area]) -> List<Poin
 
   planned = station.planned
   lines = plan.lines(station.number.kind)
-  found = row_ends(planned, lines, plan.bounds) + column_ends(planned, lines, plan.bounds)
+  found =
+    ends_along(:east, planned, lines, plan.bounds) + ends_along(:north, planned, lines, plan.bounds)
   found.filter(spot => not nearby.any(area => area.covers(spot)))
 }
 
-fn row_ends(planned: Point, lines: Lines, bounds: Rectangle) -> List<Point> {
+// The ends that are within the bounds, of the rows if the axis is east, and of the columns if it's
+// north.
+fn ends_along(axis: Axis, planned: Point, lines: Lines, bounds: Rectangle) -> List<Point> {
   claim every spot: Point {
-    result.has(spot) == (bounds.has(spot) and is_end(lines, spot.x - planned.x, spot.y - planned.y))
+    (along, across) = offsets(axis, planned, spot)
+    result.has(spot) == (bounds.has(spot) and is_end(lines, along, across))
   }
 
-  northings = lattice(planned.y, lines, bounds.south, bounds.north)
+  other = axis.other()
+  (low, high) = bounds.span(axis)
+  (first, last) = bounds.span(other)
+  levels = lattice(other.of(planned), lines, first, last)
   var found = List<Point>()
-  for row, y in northings {
+  for done, level in levels {
     invariant every spot: Point {
+      (along, across) = offsets(axis, planned, spot)
       found.has(spot)
-        == (northings[..row].has(spot.y)
+        == (levels[..done].has(other.of(spot))
           and bounds.has(spot)
-          and is_farthest(lines, spot.x - planned.x, spot.y - planned.y))
+          and is_farthest(lines, along, across))
     }
 
-    eastings = ends(planned.x, y - planned.y, lines, bounds.west, bounds.east)
-    found.append(eastings.map(x => Point { x, y }))
+    both = ends(axis.of(planned), level - other.of(planned), lines, low, high)
+    found.append(both.map(end => axis.point(end, level)))
   }
 
   found
 }
 
-fn column_ends(planned: Point, lines: Lines, bounds: Rectangle) -> List<Point> {
-  claim every spot: Point {
-    result.has(spot) == (bounds.has(spot) and is_end(lines, spot.y - planned.y, spot.x - planned.x))
-  }
-
-  eastings = lattice(planned.x, lines, bounds.west, bounds.east)
-  var found = List<Point>()
-  for column, x in eastings {
-    invariant every spot: Point {
-      found.has(spot)
-        == (eastings[..column].has(spot.x)
-          and bounds.has(spot)
-          and is_farthest(lines, spot.y - planned.y, spot.x - planned.x))
-    }
-
-    northings = ends(planned.y, x - planned.x, lines, bounds.south, bounds.north)
-    found.append(northings.map(y => Point { x, y }))
-  }
-
-  found
+// How far a spot is from the planned place, along the axis and across it.
+spec fn offsets(axis: Axis, planned: Point, spot: Point) -> (Int, Int) {
+  (east, north) = (spot.x - planned.x, spot.y - planned.y)
+  if axis == :east { (east, north) } else { (north, east) }
 }
 
 // Whether the spot is on the station's lattice, or ends one of its rows or columns.
@@ -165,15 +157,23 @@ pub fn is_tried(plan: Plan, station: Station, spot: Point) -> Bool {
   lines = plan.lines(station.number.kind)
   (east, north) = (spot.x - station.planned.x, spot.y - station.planned.y)
   (east % lines.search_step == 0 and north % lines.search_step == 0)
-    or ends_row(lines, east, north)
-    or ends_row(lines, north, east)
+    or ends_row_or_column(lines, east, north)
+    or ends_row_or_column(lines, north, east)
 }
 
-fn ends_row(lines: Lines, along: Int, across: Int) -> Bool {
+fn ends_row_or_column(lines: Lines, along: Int, across: Int) -> Bool {
   claim result == is_end(lines, along, across)
 
-  room = lines.max_move * lines.max_move - across * across
-  across % lines.search_step == 0 and room >= 0 and along.abs() == room.isqrt()
+  across % lines.search_step == 0
+    and across.abs() <= lines.max_move
+    and along.abs() == half_length(lines, across)
+}
+
+// How far a row or column that's `across` from the planned place reaches to each side.
+fn half_length(lines: Lines, across: Int) -> Int {
+  require across.abs() <= lines.max_move
+
+  (lines.max_move * lines.max_move - across * across).isqrt()
 }
 
 // The farthest coordinates in reach along a row or column that's `across` from the planned place.
@@ -194,7 +194,7 @@ fn ends(
     if is_farthest(lines, end - planned, across) { result.has(end) }
   }
 
-  along = (lines.max_move * lines.max_move - across * across).isqrt()
+  along = half_length(lines, across)
   var found = List<Coordinate>()
   if planned - along >= low { found.push(planned - along) }
   if planned + along <= high { found.push(planned + along) }
