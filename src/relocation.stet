@@ -4,7 +4,8 @@ import ./blocking { is_blocked }
 import ./coverage { add_pairs, count_midpoints }
 import ./geometry { Point, TwoLengths, began_nearby, is_within, reaches_add_up, squared_distance }
 import ./layout { Station }
-import ./placement { Placement, has_nowhere_to_go, is_crowded, moves_keep_gap, spots }
+import ./placement { Placement, spots }
+import ./placement_rules { has_nowhere_to_go, is_crowded, moves_keep_gap, obeys }
 import ./plan { Plan }
 import ./scoring { choose, gain }
 import ./search { is_open_to, open_ends, open_spots }
@@ -18,7 +19,7 @@ pub fn place(plan: Plan, index: StationIndex, stakes: Stakes, wanted: [Int]) -> 
   claim result.size == index.stations.size
   claim every i, placement in result {
     placement.station == index.stations[i]
-      and placement.obeys(plan, index.stations, stakes.verdicts, i)
+      and obeys(placement, plan, index.stations, stakes.verdicts, i)
   }
 
   claim moves_keep_gap(result, plan.min_gap)

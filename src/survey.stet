@@ -7,9 +7,10 @@ import ./coverage { count_midpoints, pairs_in_cell, pairs_in_range }
 import ./geometry { Point, is_within, squared_distance }
 import ./layout { Number, has_room, lay_out, planned_points }
 import ./outcomes { Outcome, classify, outcome_of }
-import ./placement {
-  Placement, has_nowhere_to_go, is_crowded, kinds_are_apart, kinds_keep_gap, moves_are_searched,
-  moves_have_cause, moves_keep_gap, only_the_blocked_move, spots, spots_are_legal,
+import ./placement { Placement, spots }
+import ./placement_rules {
+  has_nowhere_to_go, is_crowded, kinds_are_apart, kinds_keep_gap, moves_are_searched,
+  moves_have_cause, moves_keep_gap, only_the_blocked_move, spots_are_legal,
 }
 import ./plan { Kind, Plan }
 import ./rays { Ray }
