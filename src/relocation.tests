@@ -1,5 +1,6 @@
 import ./area_index { AreaIndex }
 import ./areas
+import ./geometry { is_within }
 import ./layout { Number }
 import ./samples { SmallPlan, SmallStakes, at, field_with, position_of, stakes_near }
 import ./stakes { judge }
