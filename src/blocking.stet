@@ -1,4 +1,5 @@
 // What keeps a station from standing where it was planned. A station is given by its position.
+import ./gap { would_clash }
 import ./geometry { squared_distance }
 import ./layout { Station }
 import ./plan { Plan }
@@ -78,8 +79,8 @@ fn sensors_in_the_way(plan: Plan, index: StationIndex, stakes: Stakes, i: Size) 
   for j in index.near(station.planned, plan.min_gap) {
     other = index.stations[j]
     if other.number.kind != :sensor or stakes.verdicts[j] is :held(_) { continue }
-    is_close = squared_distance(station.planned, other.planned) < plan.min_gap * plan.min_gap
-    if is_close and not is_obstructed(plan, index, stakes, j) { found.push(j) }
+    if not would_clash(plan, station, station.planned, other, other.planned) { continue }
+    if not is_obstructed(plan, index, stakes, j) { found.push(j) }
   }
 
   found

@@ -1,4 +1,5 @@
 // Finds the stations that stand near a blocked one, while the stations are being moved.
+import ./gap { is_too_close }
 import ./geometry { Point, TwoLengths, began_nearby, is_within, reaches_add_up, squared_distance }
 import ./layout { Station }
 import ./placement { Placement }
@@ -61,9 +62,7 @@ pub fn uncrowded(
     standing_near(plan, station.planned, max_move + plan.min_gap, placements, index, _ => true)
   var found = List<Point>()
   for spot in open {
-    if neighbours.any(other => squared_distance(spot, other) < plan.min_gap * plan.min_gap) {
-      continue
-    }
+    if neighbours.any(other => is_too_close(plan, spot, other)) { continue }
 
     // A station that's too far to be a neighbour is too far to be in the way.
     prove every other in placements { not other.crowds(spot, plan.min_gap) } by {

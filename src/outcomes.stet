@@ -1,10 +1,10 @@
 // What each station is reported as. This comes after the design, and changes nothing in it.
-import ./geometry { Point, is_within, near_on_both_axes, squared_distance }
+import ./gap { clash, would_clash }
+import ./geometry { Point, is_within, near_on_both_axes }
 import ./placement { Placement }
 import ./plan { Plan }
 import ./point_index { PointIndex }
 import ./search { is_searched, is_tried }
-import ./stakes { clash }
 
 pub type Outcome = kept | moved | dropped
 
@@ -84,7 +84,6 @@ fn is_displaced(plan: Plan, placements: [Placement], standing: PointIndex, i: Si
   positions.any(j => {
     other = placements[j]
     spot = other.spot else return false
-    is_close = squared_distance(station.planned, spot) < plan.min_gap * plan.min_gap
-    j != i and is_close and (spot != other.station.planned or other.kind() != station.number.kind)
+    j != i and would_clash(plan, station, station.planned, other.station, spot)
   })
 }

@@ -1,12 +1,13 @@
 // The rules that a design's placements follow, and the proofs of what comes of them. None of this
 // is built.
 import ./blocking { may_stay }
+import ./gap { clash }
 import ./geometry { Point, is_within }
 import ./layout { Station }
 import ./placement { Placement }
 import ./plan { Plan }
 import ./search { is_open_to }
-import ./stakes { Verdict, are_judged, clash }
+import ./stakes { Verdict, are_judged }
 
 // A held station stands on its stake, and one that isn't blocked stays put. Any other is dropped,
 // or makes a legal move. `i` is its position.

@@ -1,5 +1,6 @@
 // Judges the stakes that are already in the ground. Each is either held or pulled.
-import ./geometry { Point, is_within, near_on_both_axes, squared_distance }
+import ./gap { clash, would_clash }
+import ./geometry { Point, is_within, near_on_both_axes }
 import ./layout { Number, Station }
 import ./plan { Plan }
 import ./point_index { PointIndex }
@@ -28,13 +29,6 @@ pub fn Reason.text(self) -> Text {
     :too_far => "too far"
     :clashing(numbers) => numbers.map(number => number.text()).join("; ")
   }
-}
-
-// Two stations clash if they'd stand less than `min_gap` apart, unless they're of one kind and both
-// at their planned places.
-pub spec fn clash(plan: Plan, a: Station, at_a: Point, b: Station, at_b: Point) -> Bool {
-  squared_distance(at_a, at_b) < plan.min_gap * plan.min_gap
-    and not (a.number.kind == b.number.kind and at_a == a.planned and at_b == b.planned)
 }
 
 // Whether station `i`, if it stood at the spot, would clash with another one, `j`, that's held.
@@ -177,12 +171,7 @@ fn find_clashes(
     }
 
     some(:held(stake)) = verdicts.get(j) else continue
-    other = stations[j]
-    is_close = squared_distance(spot, stake) < plan.min_gap * plan.min_gap
-    are_as_planned = spot == station.planned and stake == other.planned
-    if j != i and is_close and not (are_as_planned and other.number.kind == station.number.kind) {
-      found.push(j)
-    }
+    if j != i and would_clash(plan, station, spot, stations[j], stake) { found.push(j) }
   }
 
   found

@@ -4,6 +4,7 @@ part proofs/survey
 import ./areas { Area, inside_is_covered }
 import ./blocking
 import ./coverage { count_midpoints, pairs_in_cell, pairs_in_range }
+import ./gap { clash }
 import ./geometry { Point, is_within, squared_distance }
 import ./layout { Number, has_room, lay_out, planned_points }
 import ./outcomes { Outcome, classify, outcome_of }
@@ -16,7 +17,7 @@ import ./plan { Kind, Plan }
 import ./rays { Ray }
 import ./relocation
 import ./search { is_open_to }
-import ./stakes { Reason, Stakes, are_judged, clash, clashes_with_held, is_fair, judge }
+import ./stakes { Reason, Stakes, are_judged, clashes_with_held, is_fair, judge }
 import ./station_index { StationIndex }
 
 pub type Survey {
