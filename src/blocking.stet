@@ -45,7 +45,7 @@ pub fn is_blocked(plan: Plan, index: StationIndex, stakes: Stakes, i: Size) -> B
 // The names of the areas that block a station, or if there are none, the numbers of the stations.
 pub fn blockers(plan: Plan, index: StationIndex, stakes: Stakes, i: Size) -> List<Text> {
   planned = index.stations[i].planned
-  areas = plan.blockers(planned)
+  areas = plan.names_of_areas_at(planned)
   if not areas.is_empty() { return areas }
   others =
     stakes.clashes(plan, index.stations, i, planned) + sensors_in_the_way(plan, index, stakes, i)

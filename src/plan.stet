@@ -41,7 +41,7 @@ pub fn Plan.allows(self, point: Point) -> Bool {
 }
 
 // The names of the areas that cover a point.
-pub fn Plan.blockers(self, point: Point) -> List<Text> {
+pub fn Plan.names_of_areas_at(self, point: Point) -> List<Text> {
   @forbidden.near(point, 0).filter_map(area => if area.covers(point) { area.name } else { none })
 }
 

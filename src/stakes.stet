@@ -119,7 +119,7 @@ fn judge_one(
   claim result.stake() == stake and is_fair(plan, stations, earlier, i, result)
 
   station = stations[i]
-  areas = plan.blockers(stake)
+  areas = plan.names_of_areas_at(stake)
   if not areas.is_empty() { return :pulled(stake, :covered(areas)) }
   if not plan.bounds.has(stake) { return :pulled(stake, :outside) }
   if not is_within(station.planned, stake, plan.lines(station.number.kind).max_move) {
