@@ -6,12 +6,12 @@ import ./geometry { Length, Point, Rectangle, is_within, max_centimetres, near_o
 pub type AreaIndex {
   pub readonly areas: List<Area>,  // They're in the plan's order.
   positions: List<Size>,           // For each box, where its area is in `areas`.
-  index: BoxIndex,
+  extents: BoxIndex,
 }
-  claim @positions.size == @index.boxes.size
+  claim @positions.size == @extents.boxes.size
   claim every position in 0..@areas.size { @positions.has(position) }
   claim every i, position in @positions {
-    position < @areas.size and @index.boxes[i] == extent(@areas[position])
+    position < @areas.size and @extents.boxes[i] == extent(@areas[position])
   }
 
 pub fn AreaIndex.new(take areas: List<Area>) -> AreaIndex {
@@ -19,8 +19,8 @@ pub fn AreaIndex.new(take areas: List<Area>) -> AreaIndex {
 
   keys = areas.map(area => z_order(area.box))
   positions = List.filled_by(areas.size, i => Size(i)).sorted_by(position => keys[position])
-  index = BoxIndex(positions.map(position => extent(areas[position])))
-  AreaIndex { areas, positions, index }
+  extents = BoxIndex(positions.map(position => extent(areas[position])))
+  AreaIndex { areas, positions, extents }
 }
 
 // Leaves out only areas that cover nothing within `reach` of the centre, and keeps the plan's
@@ -34,7 +34,7 @@ pub fn AreaIndex.near(self, centre: Point, reach: Length) -> List<read Area> {
     }
   }
 
-  positions = @index.near(Rectangle.at(centre), reach).map(i => @positions[i]).sorted()
+  positions = @extents.near(Rectangle.at(centre), reach).map(i => @positions[i]).sorted()
   prove every position, area in @areas {
     if extent(area).is_near(Rectangle.at(centre), reach) { positions.has(position) }
   }

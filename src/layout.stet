@@ -1,6 +1,7 @@
 // Where the stations would stand if nothing were in the way.
 import ./geometry { Length, Point, Spacing, TwoLengths }
 import ./plan { Kind, Plan }
+import ./point_index { PointIndex }
 
 // Lines, and the stations along each, count from 1 at the south-west corner.
 pub data Number { kind: Kind, line: Int, station: Int }
@@ -14,6 +15,18 @@ pub proof fn text_is_unique(a: Number, b: Number) {
 }
 
 pub data Station { number: Number, planned: Point }
+
+// `places` has each station's planned place, at the same position as in `stations`.
+pub type Layout { pub readonly stations: List<Station>, pub readonly places: PointIndex }
+  claim @places.points.size == @stations.size
+  claim every position, station in @stations { @places.points[position] == station.planned }
+
+pub fn Layout.new(take stations: List<Station>) -> Layout {
+  claim result.stations == old stations
+
+  planned: List<Point?> = stations.map(station => station.planned)
+  Layout { stations, places: PointIndex(planned) }
+}
 
 // The survey is too small to hold one station of this kind.
 pub data NoRoom { kind: Kind }

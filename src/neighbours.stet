@@ -1,16 +1,15 @@
 // Finds the stations that stand near a blocked one, while the stations are being moved.
 import ./gap { is_too_close }
 import ./geometry { Point, TwoLengths, began_nearby, is_within, reaches_add_up, squared_distance }
-import ./layout { Station }
+import ./layout { Layout, Station }
 import ./placement { Placement }
 import ./placement_rules { is_crowded }
 import ./plan { Plan }
-import ./station_index { StationIndex }
 
-// Whether the index can find these placements, as each is within one move of its station there.
-pub spec fn is_indexed(plan: Plan, placements: [Placement], index: StationIndex) -> Bool {
-  placements.size == index.stations.size and every i, placement in placements {
-    placement.station == index.stations[i]
+// Whether each station is at most one move from its place in the layout, and so can be found there.
+pub spec fn are_within_a_move(plan: Plan, placements: [Placement], layout: Layout) -> Bool {
+  placements.size == layout.stations.size and every i, placement in placements {
+    placement.station == layout.stations[i]
       and if placement.spot is some(spot) {
         is_within(placement.station.planned, spot, plan.lines(placement.kind()).max_move)
       }
@@ -22,9 +21,9 @@ pub fn partners_in_reach(
   plan: Plan,
   station: Station,
   placements: [Placement],
-  index: StationIndex,
+  layout: Layout,
 ) -> List<Point> {
-  proved require is_indexed(plan, placements, index)
+  proved require are_within_a_move(plan, placements, layout)
 
   kind = station.number.kind
   reach = plan.range + plan.lines(kind).max_move
@@ -33,7 +32,7 @@ pub fn partners_in_reach(
     station.planned,
     reach,
     placements,
-    index,
+    layout,
     placement => placement.kind() != kind,
   )
 }
@@ -44,9 +43,9 @@ pub fn uncrowded(
   station: Station,
   open: [Point],
   placements: [Placement],
-  index: StationIndex,
+  layout: Layout,
 ) -> List<Point> {
-  proved require is_indexed(plan, placements, index)
+  proved require are_within_a_move(plan, placements, layout)
   proved require every spot in open {
     is_within(station.planned, spot, plan.lines(station.number.kind).max_move)
   }
@@ -59,7 +58,7 @@ pub fn uncrowded(
 
   max_move = plan.lines(station.number.kind).max_move
   neighbours =
-    standing_near(plan, station.planned, max_move + plan.min_gap, placements, index, _ => true)
+    standing_near(plan, station.planned, max_move + plan.min_gap, placements, layout, _ => true)
   var found = List<Point>()
   for spot in open {
     if neighbours.any(other => is_too_close(plan, spot, other)) { continue }
@@ -82,10 +81,10 @@ fn standing_near(
   centre: Point,
   reach: TwoLengths,
   placements: [Placement],
-  index: StationIndex,
+  layout: Layout,
   is_wanted: fn(Placement) -> Bool,
 ) -> List<Point> {
-  proved require is_indexed(plan, placements, index)
+  proved require are_within_a_move(plan, placements, layout)
   claim every spot in result { placements.any(placement => placement.spot == spot) }
   claim every placement in placements {
     if placement.spot is some(spot) and is_wanted(placement) {
@@ -93,9 +92,9 @@ fn standing_near(
     }
   }
 
-  // The index knows where each station was planned, and none has gone farther than this from there.
+  // The layout has where each station was planned, and none has gone farther than this from there.
   longest_move = max(plan.sensors.max_move, plan.sources.max_move)
-  positions = index.near(centre, reach + longest_move)
+  positions = layout.places.near(centre, reach + longest_move)
   prove every i, placement in placements {
     if placement.spot is some(spot) and squared_distance(centre, spot) <= reach * reach {
       positions.has(i)

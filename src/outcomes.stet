@@ -37,7 +37,7 @@ pub spec fn outcome_of(plan: Plan, placements: [Placement], i: Int) -> Outcome {
   }
 }
 
-spec fn is_indexed(placements: [Placement], standing: PointIndex) -> Bool {
+spec fn has_spots_of(standing: PointIndex, placements: [Placement]) -> Bool {
   standing.points.size == placements.size
     and every i, placement in placements { standing.points[i] == placement.spot }
 }
@@ -55,7 +55,7 @@ pub fn classify(plan: Plan, placements: [Placement]) -> List<Outcome> {
 }
 
 fn classify_one(plan: Plan, placements: [Placement], standing: PointIndex, i: Size) -> Outcome {
-  proved require is_indexed(placements, standing)
+  proved require has_spots_of(standing, placements)
   claim result == outcome_of(plan, placements, i)
 
   station = placements[i].station
@@ -70,7 +70,7 @@ fn classify_one(plan: Plan, placements: [Placement], standing: PointIndex, i: Si
 
 // Whether station `i`, at its planned place, would clash with another that's standing.
 fn is_displaced(plan: Plan, placements: [Placement], standing: PointIndex, i: Size) -> Bool {
-  proved require is_indexed(placements, standing)
+  proved require has_spots_of(standing, placements)
   claim result == any j in 0..placements.size { clashes_as_planned(plan, placements, i, j) }
 
   station = placements[i].station

@@ -3,24 +3,23 @@ import parallel
 import ./blocking { is_blocked }
 import ./coverage { add_pairs, count_midpoints }
 import ./geometry { Point, squared_distance }
-import ./layout { Station }
-import ./neighbours { is_indexed, partners_in_reach, uncrowded }
+import ./layout { Layout, Station }
+import ./neighbours { are_within_a_move, partners_in_reach, uncrowded }
 import ./placement { Placement, spots }
 import ./placement_rules { has_nowhere_to_go, is_crowded, moves_keep_gap, obeys }
 import ./plan { Plan }
 import ./scoring { choose, gain }
 import ./search { is_open_to, open_ends, open_spots }
 import ./stakes { Stakes, are_judged }
-import ./station_index { StationIndex }
 
 // Returns a placement for each station, in the same order. `wanted` has the count that each cell
 // would get with no obstacles.
-pub fn place(plan: Plan, index: StationIndex, stakes: Stakes, wanted: [Int]) -> List<Placement> {
-  proved require are_judged(plan, index.stations, stakes.verdicts)
-  claim result.size == index.stations.size
+pub fn place(plan: Plan, layout: Layout, stakes: Stakes, wanted: [Int]) -> List<Placement> {
+  proved require are_judged(plan, layout.stations, stakes.verdicts)
+  claim result.size == layout.stations.size
   claim every i, placement in result {
-    placement.station == index.stations[i]
-      and obeys(placement, plan, index.stations, stakes.verdicts, i)
+    placement.station == layout.stations[i]
+      and obeys(placement, plan, layout.stations, stakes.verdicts, i)
   }
 
   claim moves_keep_gap(result, plan.min_gap)
@@ -28,10 +27,10 @@ pub fn place(plan: Plan, index: StationIndex, stakes: Stakes, wanted: [Int]) -> 
     if placement.spot is none { has_nowhere_to_go(plan, placement.station, result) }
   }
 
-  stations = index.stations
+  stations = layout.stations
   var placements = List.filled_by(stations.size, i => Placement {
     station: stations[i],
-    spot: first_spot(plan, index, stakes, i),
+    spot: first_spot(plan, layout, stakes, i),
   })
 
   grid = plan.grid()
@@ -40,8 +39,8 @@ pub fn place(plan: Plan, index: StationIndex, stakes: Stakes, wanted: [Int]) -> 
 
   // Each move is counted at once, so that the next station goes to what's still thin.
   for i, station in stations {
-    // No move takes a station so far that the index would lose it.
-    invariant is_indexed(plan, placements, index)
+    // No move takes a station so far that the search for neighbours would lose it.
+    invariant are_within_a_move(plan, placements, layout)
 
     // A new spot is checked against all that are standing, including those that moved before it.
     invariant moves_keep_gap(placements, plan.min_gap)
@@ -52,9 +51,9 @@ pub fn place(plan: Plan, index: StationIndex, stakes: Stakes, wanted: [Int]) -> 
     }
 
     if placements[i].spot is not none { continue }
-    candidates = legal_spots(plan, station, placements, index)
+    candidates = legal_spots(plan, station, placements, layout)
     if candidates.is_empty() { continue }
-    partners = partners_in_reach(plan, station, placements, index)
+    partners = partners_in_reach(plan, station, placements, layout)
     gains = parallel.map(candidates, spot => gain(plan, spot, partners, counts, wanted))
     spot = choose(station.planned, candidates, gains)
     add_pairs(edit counts, grid, plan.range, spot, partners)
@@ -74,9 +73,9 @@ pub fn place(plan: Plan, index: StationIndex, stakes: Stakes, wanted: [Int]) -> 
 }
 
 // Where a station stands before any is moved. It's none if the station is blocked, and not held.
-fn first_spot(plan: Plan, index: StationIndex, stakes: Stakes, i: Size) -> Point? {
+fn first_spot(plan: Plan, layout: Layout, stakes: Stakes, i: Size) -> Point? {
   if stakes.verdicts[i] is :held(stake) { return stake }
-  if is_blocked(plan, index, stakes, i) { none } else { index.stations[i].planned }
+  if is_blocked(plan, layout, stakes, i) { none } else { layout.stations[i].planned }
 }
 
 // The legal spots on the station's lattice, or if there's none, at the ends of its rows and
@@ -85,9 +84,9 @@ fn legal_spots(
   plan: Plan,
   station: Station,
   placements: [Placement],
-  index: StationIndex,
+  layout: Layout,
 ) -> List<Point> {
-  proved require is_indexed(plan, placements, index)
+  proved require are_within_a_move(plan, placements, layout)
   claim every spot in result {
     (is_open_to(plan, station, :lattice, spot) or is_open_to(plan, station, :ends, spot))
       and not is_crowded(plan, spot, placements)
@@ -102,7 +101,7 @@ fn legal_spots(
   claim if result.is_empty() { has_nowhere_to_go(plan, station, placements) }
 
   nearby = plan.forbidden.near(station.planned, plan.lines(station.number.kind).max_move)
-  on_lattice = uncrowded(plan, station, open_spots(plan, station, nearby), placements, index)
+  on_lattice = uncrowded(plan, station, open_spots(plan, station, nearby), placements, layout)
   if not on_lattice.is_empty() { return on_lattice }
-  uncrowded(plan, station, open_ends(plan, station, nearby), placements, index)
+  uncrowded(plan, station, open_ends(plan, station, nearby), placements, layout)
 }

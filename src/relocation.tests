@@ -1,13 +1,13 @@
 import ./area_index { AreaIndex }
 import ./areas
 import ./geometry { is_within }
-import ./layout { Number }
+import ./layout { Number, lay_out }
 import ./samples { SmallPlan, SmallStakes, at, field_with, position_of, stakes_near }
 import ./stakes { judge }
 import ./survey { design }
 
 fn spot_of(plan: Plan, id: Str) -> Point? {
-  design(plan).placements[position_of(layout.lay_out(plan), id)].spot
+  design(plan).placements[position_of(lay_out(plan), id)].spot
 }
 
 // S2-8 is planned at (280, 300), and may move 50.
@@ -39,24 +39,23 @@ test "a station tries the ends if its lattice's open spots are crowded, and not 
 
 test "a station goes farther to fill a hole, and to the nearest spot if nothing is thin" {
   plan = field_with([areas.circle("Rock", at(100, 100), 3)])
-  stations = StationIndex([
+  layout = Layout([
     Station { number: Number { kind: :sensor, line: 1, station: 1 }, planned: at(100, 300) },
     Station { number: Number { kind: :source, line: 1, station: 1 }, planned: at(100, 100) },
   ])
-  no_stakes = judge(plan, stations.stations, Map())
+  no_stakes = judge(plan, layout.stations, Map())
   var wanted = List.filled(plan.grid().size(), 0)
-  expect place(plan, stations, no_stakes, wanted)[1].spot == at(100, 95)
+  expect place(plan, layout, no_stakes, wanted)[1].spot == at(100, 95)
 
   wanted[10 * 40 + 6] = 1  // This cell begins at (120, 200).
-  expect place(plan, stations, no_stakes, wanted)[1].spot == at(140, 100)
+  expect place(plan, layout, no_stakes, wanted)[1].spot == at(140, 100)
 }
 
 test "favouring thin coverage leaves fewer thin cells than the nearest spots would" {
   plan = field_with([areas.circle("Pond", at(290, 290), 70)])
   survey = design(plan)
   wanted = survey.unobstructed_counts
-  nearest =
-    place(plan, StationIndex(layout.lay_out(plan)), survey.stakes, List.filled(wanted.size, 0))
+  nearest = place(plan, Layout(lay_out(plan)), survey.stakes, List.filled(wanted.size, 0))
   counts =
     count_midpoints(plan.grid(), plan.range, spots(nearest, :source), spots(nearest, :sensor))
   expect thin_cells(survey.counts, wanted) < thin_cells(counts, wanted)
@@ -202,7 +201,7 @@ fn model_cells(
 }
 
 fn expect_matches_model(plan: Plan, list: Map<Number, Point>) {
-  stations = layout.lay_out(plan)
+  stations = lay_out(plan)
   expect design(plan, list).placements.map(placement => placement.spot)
     == model_spots(plan, stations, model_held(plan, stations, list))
 }

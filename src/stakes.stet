@@ -11,8 +11,8 @@ pub type Verdict = unstaked | held(Point) | pulled(Point, Reason)
 pub type Reason = covered(List<Text>) | outside | too_far | clashing(List<Number>)
 
 // There's a verdict for each station, in the stations' order.
-pub type Stakes { pub readonly verdicts: List<Verdict>, index: PointIndex }
-  claim is_indexed(@verdicts, @index)
+pub type Stakes { pub readonly verdicts: List<Verdict>, staked: PointIndex }
+  claim has_stakes_of(@staked, @verdicts)
 
 // Where the stake is, whether it's held or pulled.
 pub fn Verdict.stake(self) -> Point? {
@@ -79,9 +79,10 @@ pub spec fn are_judged(plan: Plan, stations: [Station], verdicts: [Verdict]) -> 
     and every i, verdict in verdicts { is_fair(plan, stations, verdicts, i, verdict) }
 }
 
-spec fn is_indexed(verdicts: [Verdict], index: PointIndex) -> Bool {
-  verdicts.size <= index.points.size
-    and every i, verdict in verdicts { index.points[i] == verdict.stake() }
+// The index may go on past the verdicts, with stakes that aren't judged yet.
+spec fn has_stakes_of(staked: PointIndex, verdicts: [Verdict]) -> Bool {
+  verdicts.size <= staked.points.size
+    and every i, verdict in verdicts { staked.points[i] == verdict.stake() }
 }
 
 // Judges the stakes in the stations' order.
@@ -89,21 +90,21 @@ pub fn judge(plan: Plan, stations: [Station], list: Map<Number, Point>) -> Stake
   claim are_judged(plan, stations, result.verdicts)
   claim every i, station in stations { result.verdicts[i].stake() == list.get(station.number) }
 
-  index = PointIndex(stations.map(station => list.get(station.number)))
+  staked = PointIndex(stations.map(station => list.get(station.number)))
   var verdicts = List<Verdict>()
-  for i, slot in index.points {
+  for i, slot in staked.points {
     invariant every j, verdict in verdicts { is_fair(plan, stations, verdicts, j, verdict) }
 
     verdicts.push(
       if slot is some(stake) {
-        judge_one(plan, stations, verdicts, index, i, stake)
+        judge_one(plan, stations, verdicts, staked, i, stake)
       } else {
         :unstaked
       }
     )
   }
 
-  Stakes { verdicts, index }
+  Stakes { verdicts, staked }
 }
 
 // `earlier` has the verdicts of the stations before this one.
@@ -111,11 +112,11 @@ fn judge_one(
   plan: Plan,
   stations: [Station],
   earlier: [Verdict],
-  index: PointIndex,
+  staked: PointIndex,
   i: Size,
   stake: Point,
 ) -> Verdict {
-  proved require earlier.size == i and is_indexed(earlier, index)
+  proved require earlier.size == i and has_stakes_of(staked, earlier)
   claim result.stake() == stake and is_fair(plan, stations, earlier, i, result)
 
   station = stations[i]
@@ -126,7 +127,7 @@ fn judge_one(
     return :pulled(stake, :too_far)
   }
 
-  others = find_clashes(plan, stations, earlier, index, i, stake)
+  others = find_clashes(plan, stations, earlier, staked, i, stake)
   if others.is_empty() { return :held(stake) }
   :pulled(stake, :clashing(others.sorted().map(j => stations[j].number)))
 }
@@ -138,7 +139,7 @@ pub fn Stakes.clashes(self, plan: Plan, stations: [Station], i: Size, spot: Poin
     if clashes_with_held(plan, stations, @verdicts, i, spot, j) { result.has(j) }
   }
 
-  find_clashes(plan, stations, @verdicts, @index, i, spot)
+  find_clashes(plan, stations, @verdicts, @staked, i, spot)
 }
 
 // The stakes beyond the end of `verdicts` haven't been judged yet.
@@ -146,18 +147,18 @@ fn find_clashes(
   plan: Plan,
   stations: [Station],
   verdicts: [Verdict],
-  index: PointIndex,
+  staked: PointIndex,
   i: Size,
   spot: Point,
 ) -> List<Size> {
-  proved require is_indexed(verdicts, index)
+  proved require has_stakes_of(staked, verdicts)
   claim every j in result { clashes_with_held(plan, stations, verdicts, i, spot, j) }
   claim every j in 0..verdicts.size {
     if clashes_with_held(plan, stations, verdicts, i, spot, j) { result.has(j) }
   }
 
   station = stations[i]
-  positions = index.near(spot, plan.min_gap)
+  positions = staked.near(spot, plan.min_gap)
   prove every j, verdict in verdicts {
     if clashes_with_held(plan, stations, verdicts, i, spot, j) { positions.has(j) }
   } by {

@@ -6,7 +6,7 @@ import ./blocking
 import ./coverage { count_midpoints, pairs_in_cell, pairs_in_range }
 import ./gap { clash }
 import ./geometry { Point, is_within, squared_distance }
-import ./layout { Number, has_room, lay_out, planned_points }
+import ./layout { Layout, Number, has_room, lay_out, planned_points }
 import ./outcomes { Outcome, classify, outcome_of }
 import ./placement { Placement, spots }
 import ./placement_rules {
@@ -18,7 +18,6 @@ import ./rays { Ray }
 import ./relocation
 import ./search { is_open_to }
 import ./stakes { Reason, Stakes, are_judged, clashes_with_held, is_fair, judge }
-import ./station_index { StationIndex }
 
 pub type Survey {
   pub readonly plan: Plan,
@@ -28,7 +27,7 @@ pub type Survey {
   pub readonly unobstructed_counts: List<Int>,  // The counts if nothing were in the way.
   pub readonly stakes: Stakes,
   pub readonly has_list: Bool,  // Whether a list of stakes was given, even an empty one.
-  index: StationIndex,
+  layout: Layout,
 }
   claim @counts.size == @plan.grid().size() and @unobstructed_counts.size == @counts.size
   // The cell counts add up to the pairs within range, and each pair is in its midpoint's cell.
@@ -186,8 +185,8 @@ pub fn design(plan: Plan, list: Map<Number, Point>? = none) -> Survey {
     }
   }
 
-  index = StationIndex(lay_out(plan))
-  stations = index.stations
+  layout = Layout(lay_out(plan))
+  stations = layout.stations
   grid = plan.grid()
   unobstructed_counts = count_midpoints(
     grid,
@@ -196,7 +195,7 @@ pub fn design(plan: Plan, list: Map<Number, Point>? = none) -> Survey {
     planned_points(stations, :sensor),
   )
   stakes = judge(plan, stations, list else Map())
-  placements = relocation.place(plan, index, stakes, unobstructed_counts)
+  placements = relocation.place(plan, layout, stakes, unobstructed_counts)
   counts = count_midpoints(grid, plan.range, spots(placements, :source), spots(placements, :sensor))
   outcomes = classify(plan, placements)
 
@@ -222,7 +221,7 @@ pub fn design(plan: Plan, list: Map<Number, Point>? = none) -> Survey {
     unobstructed_counts,
     stakes,
     has_list: list is not none,
-    index,
+    layout,
   }
 }
 
@@ -231,7 +230,7 @@ pub fn design(plan: Plan, list: Map<Number, Point>? = none) -> Survey {
 pub fn Survey.blocked_by(self, i: Size) -> Text {
   // A station at its planned place is on open ground and clashes with none, so most need no search.
   if @placements[i].spot == @placements[i].station.planned { return "" }
-  blocking.blockers(@plan, @index, @stakes, i).join("; ")
+  blocking.blockers(@plan, @layout, @stakes, i).join("; ")
 }
 
 // The stations of one kind that have this outcome, in order.

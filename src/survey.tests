@@ -114,7 +114,7 @@ test "evenly spaced stations cover the default cells evenly, with no stripes or 
   survey = crossed_lines(200, sensor_spacing, source_spacing)
   columns = survey.plan.grid().columns()
   (sensors, sources) =
-    (survey.total(:sensor, :kept), planned_points(survey.index.stations, :source).size)
+    (survey.total(:sensor, :kept), planned_points(survey.layout.stations, :source).size)
 
   // Where the lines cross, a source may be dropped for a sensor, so this goes by the planned
   // counts.
