@@ -1,6 +1,7 @@
 // Counts how often each cell is sampled, which geophysicists call its fold.
 part proofs/coverage
 
+import ./band { band_around }
 import ./geometry { Axis, Length, Point, is_within }
 import ./grid { Grid }
 
@@ -39,19 +40,20 @@ pub fn count_midpoints(grid: Grid, range: Length, sources: [Point], sensors: [Po
       count == pairs_in_cell(grid, cell, range, sources[..done], sensors)
     }
 
-    band = band_around(source, range, axis, sorted)
+    band = band_around(source, range, axis, sorted, sensor => sensor)
     proof band_has_every_partner(grid, range, source, sensors, axis, sorted)
+
+    // Without this, the proof takes a long search.
+    prove every cell in 0..grid.size() {
+      pairs_in_cell(grid, cell, range, sources[..done + 1], sensors)
+        == pairs_in_cell(grid, cell, range, sources[..done], sensors)
+          + band.count(sensor => is_sample(grid, cell, range, source, sensor))
+    }
+
     add_pairs(edit counts, grid, range, source, band)
   }
 
   counts
-}
-
-// Returns the points that are no farther along the axis than `range`, since no other is in range.
-fn band_around(centre: Point, range: Length, axis: Axis, sorted: [Point]) -> [Point] {
-  start = sorted.partition_point(point => axis.of(point) < axis.of(centre) - range)
-  end = sorted.partition_point(point => axis.of(point) <= axis.of(centre) + range)
-  sorted[start..end]
 }
 
 // Counts the pairs that one station forms with those of the other kind.

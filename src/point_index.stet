@@ -1,4 +1,5 @@
 // Finds the points in a list that are near a place, without looking through them all.
+import ./band { band_around }
 import ./geometry { Axis, Point }
 
 // The list may have gaps, which are never found.
@@ -54,8 +55,8 @@ pub fn PointIndex.near(self, centre: Point, reach: Int) -> List<Size> {
   }
 
   // One of the two bands may run along a whole line of stations, so only the shorter is searched.
-  column = band(@eastward, :east, centre, reach)
-  row = band(@northward, :north, centre, reach)
+  column = band_around(centre, reach, :east, @eastward, entry => entry.point)
+  row = band_around(centre, reach, :north, @northward, entry => entry.point)
   shorter = if column.size < row.size { column } else { row }
   var found = List<Size>()
   for done, entry in shorter {
@@ -69,21 +70,6 @@ pub fn PointIndex.near(self, centre: Point, reach: Int) -> List<Size> {
   }
 
   found
-}
-
-// The entries that are within `reach` of the centre on one axis.
-fn band(entries: [Entry], axis: Axis, centre: Point, reach: Int) -> [Entry] {
-  require reach >= 0
-  proved require is_sorted_along(entries, axis)
-  claim every entry in result { entries.has(entry) }
-  claim every entry in entries {
-    if is_in_square(entry.point, centre, reach) { result.has(entry) }
-  }
-
-  (low, high) = (axis.of(centre) - reach, axis.of(centre) + reach)
-  start = entries.partition_point(entry => axis.of(entry.point) < low)
-  end = entries.partition_point(entry => axis.of(entry.point) <= high)
-  entries[start..end]
 }
 
 pub spec fn is_in_square(point: Point, centre: Point, reach: Int) -> Bool {

@@ -16,7 +16,7 @@ proof fn band_has_every_partner(
     }
   }
 
-  spec band = band_around(source, range, axis, sorted)
+  spec band = band_around(source, range, axis, sorted, sensor => sensor)
   claim band.count(sensor => is_within(source, sensor, range))
     == sensors.count(sensor => is_within(source, sensor, range))
   claim every cell in 0..grid.size() {
