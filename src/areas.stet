@@ -187,15 +187,34 @@ pub fn Area.covers(self, point: Point) -> Bool {
   @is_closed and winding != 0
 }
 
-// Whether the area covers any part of the rectangle. Unless an edge crosses the rectangle, the two
-// are nearest at a corner of one or the other.
-pub fn Area.reaches(self, bounds: Rectangle) -> Bool {
-  for i, to in @outline {
-    if bounds.meets_segment(edge_start(@outline, @is_closed, i), to) { return true }
-    if is_within(to, bounds.nearest_to(to), @margin) { return true }
+// Where an area meets a rectangle: along an edge that enters it, or at a point that both have.
+pub type Contact = edge(Point, Point) | point(Point)
+
+// Whether the area covers any part of the rectangle.
+pub fn Area.reaches(self, bounds: Rectangle) -> Bool { @any_contact(bounds, _ => true) }
+
+// There's at least one just if the area reaches the rectangle.
+pub fn Area.contacts(self, bounds: Rectangle) -> List<Contact> {
+  var found = List<Contact>()
+  _ = @any_contact(bounds, contact => {
+    found.push(contact)
+    false
+  })
+
+  found
+}
+
+// Stops at the first contact that passes. Unless an edge enters the rectangle, the two are nearest
+// at a corner of one or the other.
+fn Area.any_contact(self, bounds: Rectangle, passes: fn(Contact) -> Bool) -> Bool {
+  for i in 0..@outline.size {
+    (from, to) = @edge(i)
+    if bounds.meets_segment(from, to) and passes(:edge(from, to)) { return true }
+    nearest = bounds.nearest_to(to)
+    if is_within(to, nearest, @margin) and passes(:point(nearest)) { return true }
   }
 
-  bounds.corners().any(corner => @covers(corner))
+  bounds.corners().any(corner => @covers(corner) and passes(:point(corner)))
 }
 
 // Whether it's a polygon with two edges that pass through each other. Touching doesn't count.

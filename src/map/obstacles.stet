@@ -1,8 +1,8 @@
 // Draws the forbidden areas. They're hatched and not filled, since the coverage beneath them is
 // what a reader most wants to see.
 import markup
-import /src/areas { Area }
-import /src/geometry { Coordinate, Point, Rectangle, is_within }
+import /src/areas { Area, Contact }
+import /src/geometry { Coordinate, Point, Rectangle }
 import ./sheet { Sheet, mm }
 
 const edge_width = 0.35
@@ -106,30 +106,19 @@ fn central_place(sheet: Sheet, area: Area) -> (F64, F64)? {
 
   centre = sheet.place(middle)
   if area.covers(middle) { return centre }
-  places_shown(sheet, area).min_by(((x, y)) => (x - centre.0).hypot(y - centre.1))
+  places = area.contacts(bounds).map(contact => place_of(sheet, contact))
+  places.min_by(((x, y)) => (x - centre.0).hypot(y - centre.1))
 }
 
 fn middle_within(start: Int, end: Int, low: Coordinate, high: Coordinate) -> Coordinate {
   (start.clamp(low, high) + end.clamp(low, high)) / 2
 }
 
-// There's a place for each way that `Area.reaches` can find the area within the bounds, so there's
-// at least one if any of it shows.
-fn places_shown(sheet: Sheet, area: Area) -> List<(F64, F64)> {
-  bounds = sheet.bounds
-  var places = List<(F64, F64)>()
-  for i in 0..area.outline.size {
-    (from, to) = area.edge(i)
-    if bounds.meets_segment(from, to) { places.push(middle_shown(sheet, from, to)) }
-    nearest = bounds.nearest_to(to)
-    if is_within(to, nearest, area.margin) { places.push(sheet.place(nearest)) }
+fn place_of(sheet: Sheet, contact: Contact) -> (F64, F64) {
+  match contact {
+    :edge(from, to) => middle_shown(sheet, from, to)
+    :point(point) => sheet.place(point)
   }
-
-  for corner in bounds.corners() {
-    if area.covers(corner) { places.push(sheet.place(corner)) }
-  }
-
-  places
 }
 
 // Halfway along the part of an edge that's within the bounds. It isn't rounded to a Point, since a
