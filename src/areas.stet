@@ -46,38 +46,37 @@ pub fn polygon(name: Str, take corners: Outline, margin: Length) -> Area {
 }
 
 fn area(name: Str, take outline: Outline, is_closed: Bool, margin: Length) -> Area {
-  box = box_around(outline[0], outline)
-  edges = BoxIndex(
-    List.filled_by(
-      outline.size,
-      i => Rectangle.at(edge_start(outline, is_closed, i)).stretched_to(outline[i]),
-    )
-  )
+  box = box_around(outline)
+  edges = BoxIndex(List.filled_by(outline.size, i => {
+    (from, to) = edge_of(outline, is_closed, i)
+    Rectangle.at(from).stretched_to(to)
+  }))
+
   Area { name, outline, is_closed, margin, box, edges }
 }
 
-fn box_around(first: Point, others: [Point]) -> Rectangle {
-  claim result.has(first) and every point in others { result.has(point) }
+fn box_around(outline: Outline) -> Rectangle {
+  claim every point in outline { result.has(point) }
 
-  var box = Rectangle.at(first)
-  for point in others { box = box.stretched_to(point) }
+  var box = Rectangle.at(outline[0])
+  for point in outline { box = box.stretched_to(point) }
   box
 }
 
-// Where the edge that ends at this point of the outline begins. An open outline's first edge is
+// Both ends of the edge that ends at this point of the outline. An open outline's first edge is
 // just its first point.
-fn edge_start(outline: [Point], is_closed: Bool, index: Size) -> Point {
-  require index < outline.size
+pub fn Area.edge(self, i: Size) -> (Point, Point) {
+  require i < @outline.size
 
-  if index > 0 { return outline[index - 1] }
-  if is_closed { outline[outline.size - 1] } else { outline[0] }
+  edge_of(@outline, @is_closed, i)
 }
 
-// Both ends of the edge that ends at this point of the outline.
-pub fn Area.edge(self, index: Size) -> (Point, Point) {
-  require index < @outline.size
+// The same, for an area that's still being made.
+fn edge_of(outline: [Point], is_closed: Bool, i: Size) -> (Point, Point) {
+  require i < outline.size
 
-  (edge_start(@outline, @is_closed, index), @outline[index])
+  before = if i > 0 { i - 1 } else if is_closed { outline.size - 1 } else { 0 }
+  (outline[before], outline[i])
 }
 
 // Anywhere within the margin of any spot on the outline is covered.
@@ -95,7 +94,7 @@ pub proof fn margin_is_covered(shape: Area, point: Point, edge: Size, share: Int
   near_spot_is_found(point, from, to, shape.margin, share, whole)
 }
 
-// An edge's two ends, for claims. They don't use `edge_start`, so that a slip there is noticed.
+// An edge's two ends, for claims. They don't use `edge_of`, so that a slip there is noticed.
 pub spec fn Area.edge_to(self, edge: Int) -> Point { @outline.get(edge) else @outline[0] }
 
 pub spec fn Area.edge_from(self, edge: Int) -> Point {
@@ -173,8 +172,7 @@ pub fn Area.covers(self, point: Point) -> Bool {
     (from, to) = @edge(next)
     if @edges.far_run(next, Rectangle.at(point), @margin) is some(run) {
       proof far_run_is_known(self, point, run.box, next, run.end)
-      winding += height_from(point, run.box, @outline[run.end - 1])
-        - height_from(point, run.box, from)
+      winding += crossings_of_run(point, run.box, from, @outline[run.end - 1])
       next = run.end
     } else {
       if is_near_segment(point, from, to, @margin) { return true }
@@ -327,9 +325,9 @@ fn crossing(point: Point, from: Point, to: Point) -> Int {
   0
 }
 
-// For a point outside a box, the crossings of a run of edges in that box add up to the change in
-// this between the run's ends. From the west, every edge that passes is crossed, and from elsewhere
-// none is.
-fn height_from(point: Point, box: Rectangle, corner: Point) -> Int {
-  if point.x < box.west and corner.y > point.y { 1 } else { 0 }
+// What `crossing` adds up to for a run of edges that keeps within a box, seen from outside it. From
+// the west, every edge that passes is crossed, so only the run's ends matter. From elsewhere, none
+// is.
+fn crossings_of_run(point: Point, box: Rectangle, from: Point, to: Point) -> Int {
+  if point.x < box.west { Int(to.y > point.y) - Int(from.y > point.y) } else { 0 }
 }

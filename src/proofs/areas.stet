@@ -119,12 +119,11 @@ proof fn far_run_is_known(shape: Area, point: Point, box: Rectangle, first: Size
   }
 
   claim shape.turns_before(point, end) - shape.turns_before(point, first)
-    == height_from(point, box, shape.edge_to(end - 1))
-      - height_from(point, box, shape.edge_from(first))
+    == crossings_of_run(point, box, shape.edge_from(first), shape.edge_to(end - 1))
 
   if end - 1 > first { far_run_is_known(shape, point, box, first, end - 1) }
   (from, to) = (shape.edge_from(end - 1), shape.edge_to(end - 1))
-  prove crossing(point, from, to) == height_from(point, box, to) - height_from(point, box, from)
+  prove crossing(point, from, to) == crossings_of_run(point, box, from, to)
   if is_near_segment(point, from, to, shape.margin) {
     (share, whole) = nearest_spot(point, from, to)
     found_spot_is_near(point, from, to, shape.margin)
@@ -139,7 +138,7 @@ proof fn no_turns_outside_box(shape: Area, point: Point) {
   changes_cancel(
     shape,
     edge => crossing(point, shape.edge_from(edge), shape.edge_to(edge)),
-    corner => height_from(point, shape.box, corner),
+    corner => crossings_of_run(point, shape.box, shape.outline[0], corner),
   )
 }
 
