@@ -3,11 +3,11 @@
 
 It takes about two minutes, 8 GB of memory and 5 GB of temporary files, so the gate doesn't run it.
 """
-import json
-import os
 import pathlib
-import subprocess
-import tempfile
+import sys
+
+sys.path.append(str(pathlib.Path(__file__).resolve().parent.parent / "test"))
+from program import Run
 
 lines = {"line_spacing": 100, "station_spacing": 10, "max_move": 60}
 plan = {
@@ -19,19 +19,16 @@ plan = {
     "cell_height": 5,
 }
 
-with tempfile.TemporaryDirectory() as name:
-    folder = pathlib.Path(name)
-    (folder / "plan.json").write_text(json.dumps(plan))
-    summary = subprocess.check_output([os.environ["PROGRAM"], folder / "plan.json", "--out", folder], text=True)
+run = Run(plan)
 
-    # Each of the 500,000 places where two lines cross has 12 pairs.
-    assert summary.splitlines()[1:6] == [
-        "Sensors: 5,000,000 kept, 0 moved, 0 dropped",
-        "Sources: 5,000,000 kept, 0 moved, 0 dropped",
-        "Pairs within 20 m: 6,000,000",
-        "Pairs with no obstacles: 6,000,000",
-        "Cells: 10000 by 10000, each 10 m by 5 m",
-    ], summary
-    for table, rows in (("stations.csv", 10_000_000), ("coverage.csv", 100_000_000)):
-        with open(folder / table, "rb") as saved:
-            assert sum(1 for _ in saved) == 1 + rows, table
+# Each of the 500,000 places where two lines cross has 12 pairs.
+assert run.summary.splitlines()[1:6] == [
+    "Sensors: 5,000,000 kept, 0 moved, 0 dropped",
+    "Sources: 5,000,000 kept, 0 moved, 0 dropped",
+    "Pairs within 20 m: 6,000,000",
+    "Pairs with no obstacles: 6,000,000",
+    "Cells: 10000 by 10000, each 10 m by 5 m",
+], run.summary
+for table, rows in (("stations.csv", 10_000_000), ("coverage.csv", 100_000_000)):
+    with open(run.out / table, "rb") as saved:
+        assert sum(1 for _ in saved) == 1 + rows, table

@@ -6,17 +6,15 @@ The arithmetic is in whole centimetres and exact fractions, so that a station on
 import collections
 import csv
 import functools
+import io
 import itertools
 import json
 import math
-import os
-import pathlib
 import random
-import shutil
-import subprocess
 from fractions import Fraction
 
 from map_audit import audit_map
+from program import EXAMPLES, Run
 
 KINDS = ("sensor", "source")
 STATUSES = ("kept", "moved", "dropped")
@@ -323,32 +321,28 @@ def audit_warnings(rules, stderr):
     ]
 
 
-def read_rows(path):
-    with open(path, encoding="utf-8") as table:
-        return list(csv.DictReader(table))
+def list_of(stakes):
+    """Returns a list as a spreadsheet would save it. `stakes` has the places, by id."""
+    table = io.StringIO()
+    rows = [(y / 100, 'a, "note"', number, x / 100) for number, (x, y) in stakes.items()]
+    csv.writer(table).writerows([("northing", "note", "id", "easting"), *rows])
+    return "\ufeff" + table.getvalue()
 
 
-def write_list(stakes):
-    with open("stakes.csv", "w", encoding="utf-8-sig", newline="") as table:
-        rows = [(y / 100, 'a, "note"', number, x / 100) for number, (x, y) in stakes.items()]
-        csv.writer(table).writerows([("northing", "note", "id", "easting"), *rows])
+# The rows of a run's stations.csv, and the text of that file.
+Design = collections.namedtuple("Design", "rows staking_list")
 
 
-def read_list():
-    """Takes the last design's stations.csv as the list, and returns its rows and its stakes."""
-    rows = read_rows(shutil.copy("out/stations.csv", "stakes.csv"))
-    return rows, {row["id"]: staked_place(row) for row in rows if row["easting"]}
+def places_in(design):
+    return {row["id"]: staked_place(row) for row in design.rows if row["easting"]}
 
 
-def audit(plan, stakes=None):
-    """Returns the statuses that the design has. `stakes` has the places in stakes.csv, by id."""
-    pathlib.Path("plan.json").write_text(json.dumps(plan))
-    command = [os.environ["PROGRAM"], "plan.json", "--out", "out"]
-    command += [] if stakes is None else ["--staked", "stakes.csv"]
-    run = subprocess.run(command, capture_output=True, encoding="utf-8")
-    assert run.returncode == 0, run.stderr
+def audit(plan, stakes=None, list_text=None):
+    """Runs the program, and returns its design. `stakes` has the places by id, and is written out as the
+    list unless `list_text` already has it."""
+    run = Run(plan, None if stakes is None else list_text or list_of(stakes))
     rules = rules_of(json.dumps(plan))
-    stations, cells = read_rows("out/stations.csv"), read_rows("out/coverage.csv")
+    stations, cells = run.rows("stations.csv"), run.rows("coverage.csv")
     standing = [row for row in stations if row["status"] != "dropped"]
     held, pulled = judge(rules, stakes or {})
     audit_stations(rules, stations, held)
@@ -357,21 +351,26 @@ def audit(plan, stakes=None):
     audit_grid(rules, cells)
     audit_counts(rules, standing, staked_place, cells, "count")
     audit_counts(rules, stations, planned_place, cells, "unobstructed_count")
-    audit_summary(rules, stations, cells, stakes, pulled, run.stdout)
-    audit_warnings(rules, run.stderr)
+    audit_summary(rules, stations, cells, stakes, pulled, run.summary)
+    audit_warnings(rules, run.warnings)
     cell_size = rules.cell_width / 100, rules.cell_height / 100
     pulls = None if stakes is None else {number: [n / 100 for n in stakes[number]] for number in pulled}
-    audit_map("out/map.svg", plan, cell_size, stations, cells, pulls, run.stdout)
-    return {row["status"] for row in stations}
+    audit_map(run.out / "map.svg", plan, cell_size, stations, cells, pulls, run.summary)
+    return Design(stations, run.text("stations.csv"))
 
 
-def audit_redo(plan):
-    """Given its own stations.csv, the last design pulls nothing and changes nothing."""
-    before, stakes = read_list()
-    audit(plan, stakes)
-    for old, new in zip(before, read_rows("out/stations.csv"), strict=True):
+def audit_after(earlier, plan):
+    """Takes an earlier design's stations.csv as the list."""
+    return audit(plan, places_in(earlier), earlier.staking_list)
+
+
+def audit_redo(earlier, plan):
+    """Given its own stations.csv, a design pulls nothing and changes nothing."""
+    again = audit_after(earlier, plan)
+    for old, new in zip(earlier.rows, again.rows, strict=True):
         assert all(old[column] == new[column] for column in ("status", "easting", "northing")), (old, new)
         assert new["action"] == ("leave" if old["easting"] else ""), new
+    return again
 
 
 def large_plan():
@@ -445,50 +444,71 @@ def generated_stakes(plan, seed):
     return dict(rng.sample(list(stakes.items()), len(stakes)))
 
 
-example = pathlib.Path(__file__).parent.parent / "examples" / "quebrada.json"
-quebrada = json.loads(example.read_text(encoding="utf-8"))
-assert audit(quebrada) == set(STATUSES)
-(saved,) = (row for row in read_rows("out/stations.csv") if row["id"] == "R8-24")
-assert (saved["easting"], saved["northing"]) == ("513232.23", "7432482.00"), saved
-audit_redo(quebrada)
+def example(name):
+    return json.loads((EXAMPLES / name).read_text(encoding="utf-8"))
 
-# A new obstacle changes only the three stations that it covers.
-before, stakes = read_list()
-quebrada["forbidden"].append({"shape": "circle", "name": "Tumba", "centre": [512875, 7432056], "radius": 60})
-audit(quebrada, stakes)
-changed = [new["id"] for old, new in zip(before, read_rows("out/stations.csv")) if old != new]
-assert changed == ["R6-18", "S5-21", "S5-22"], changed
 
-# With every stake a few centimetres off, a tolerance leaves only the real moves.
-before, stakes = read_list()
-rng = random.Random(1)
-stakes = {number: (x + rng.randint(-4, 4), y + rng.randint(-4, 4)) for number, (x, y) in stakes.items()}
-write_list(stakes)
-audit(quebrada | {"tolerance": 0.1}, stakes)
-assert [row["status"] for row in read_rows("out/stations.csv")] == [row["status"] for row in before]
+def statuses(design):
+    return [row["status"] for row in design.rows]
 
-assert audit(large_plan()) == set(STATUSES)
 
-seen, actions, near = collections.Counter(), collections.Counter(), collections.Counter()
-for seed in range(150):
-    plan = generated_plan(seed)
-    stakes = generated_stakes(plan, seed)
-    try:
-        seen.update(audit(plan))
-        write_list(stakes)
-        audit(plan, stakes)
-        rows = read_rows("out/stations.csv")
-        actions.update({row["action"] for row in rows})
-        audit_redo(plan)
+def check_the_example():
+    plan = example("quebrada.json")
+    design = audit(plan)
+    assert set(statuses(design)) == set(STATUSES)
+    (saved,) = (row for row in design.rows if row["id"] == "R8-24")
+    assert (saved["easting"], saved["northing"]) == ("513232.23", "7432482.00"), saved
+
+
+def check_a_new_obstacle_changes_only_the_stations_that_it_covers():
+    plan = example("quebrada.json")
+    staked = audit_redo(audit(plan), plan)
+    later = audit_after(staked, example("later.json"))
+    changed = [new["id"] for old, new in zip(staked.rows, later.rows, strict=True) if old != new]
+    assert changed == ["R6-18", "S5-21", "S5-22"], changed
+
+
+def check_a_tolerance_leaves_only_the_real_moves():
+    """Every stake is a few centimetres off."""
+    plan, rng = example("later.json"), random.Random(1)
+    exact = audit_after(audit(example("quebrada.json")), plan)
+    stakes = {number: (x + rng.randint(-4, 4), y + rng.randint(-4, 4)) for number, (x, y) in places_in(exact).items()}
+    assert statuses(audit(plan | {"tolerance": 0.1}, stakes)) == statuses(exact)
+
+
+def check_a_large_survey():
+    assert set(statuses(audit(large_plan()))) == set(STATUSES)
+
+
+def check_generated_plans():
+    """Each is designed afresh, around generated stakes, and then around its own list."""
+    seen, actions, near = collections.Counter(), collections.Counter(), collections.Counter()
+    for seed in range(150):
+        plan = generated_plan(seed)
+        stakes = generated_stakes(plan, seed)
+        try:
+            fresh, staked = audit(plan), audit(plan, stakes)
+            redone = audit_redo(staked, plan)
+        except Exception as error:
+            raise AssertionError(f"with this plan: {json.dumps(plan)}, and these stakes: {stakes}") from error
+
+        seen.update(set(statuses(fresh)))
+        actions.update({row["action"] for row in staked.rows})
         near.update({
             (row["status"], row["action"] == "leave")
-            for row in rows + read_rows("out/stations.csv")
+            for row in staked.rows + redone.rows
             if row["moved_by"] and 0 < float(row["moved_by"]) < plan.get("tolerance", 0)
         })
-    except Exception as error:
-        raise AssertionError(f"with this plan: {json.dumps(plan)}, and these stakes: {stakes}") from error
-assert all(seen[status] >= 30 for status in STATUSES), seen
-assert all(actions[action] >= 30 for action in ("leave", "restake", "remove", "stake", "")), actions
 
-# Within the tolerance, there were stakes that were kept, stakes that looked like moves, and real moves.
-assert all(near[case] >= 30 for case in (("kept", True), ("moved", True), ("moved", False))), near
+    assert all(seen[status] >= 30 for status in STATUSES), seen
+    assert all(actions[action] >= 30 for action in ("leave", "restake", "remove", "stake", "")), actions
+
+    # Within the tolerance, there were stakes that were kept, stakes that looked like moves, and real moves.
+    assert all(near[case] >= 30 for case in (("kept", True), ("moved", True), ("moved", False))), near
+
+
+check_the_example()
+check_a_new_obstacle_changes_only_the_stations_that_it_covers()
+check_a_tolerance_leaves_only_the_real_moves()
+check_a_large_survey()
+check_generated_plans()

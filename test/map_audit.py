@@ -5,7 +5,7 @@ import xml.etree.ElementTree as xml
 from fractions import Fraction
 
 # Places on the sheet are written to a thousandth of a millimetre, and one may add up three of them.
-TOLERANCE = 0.002
+ROUNDING_MM = 0.002
 
 
 def numbers(text):
@@ -18,7 +18,7 @@ def attributes(element, *names):
 
 def assert_close(drawn, expected):
     assert len(drawn) == len(expected), (drawn, expected)
-    assert all(abs(a - b) <= TOLERANCE for a, b in zip(drawn, expected)), (drawn, expected)
+    assert all(abs(a - b) <= ROUNDING_MM for a, b in zip(drawn, expected)), (drawn, expected)
 
 
 class Map:

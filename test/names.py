@@ -1,12 +1,9 @@
 #!/usr/bin/env python3
 """Audits the names that the built program, $PROGRAM, gives to areas of every shape, size and place."""
-import json
-import os
-import pathlib
 import random
-import subprocess
 
 from map_audit import Map, audit_names
+from program import Run
 
 
 def generated_plan(seed):
@@ -58,10 +55,9 @@ def generated_plan(seed):
 faults = []
 for seed in range(100):
     plan = generated_plan(seed)
-    pathlib.Path("plan.json").write_text(json.dumps(plan))
-    subprocess.run([os.environ["PROGRAM"], "plan.json", "--out", "out"], check=True, capture_output=True)
+    run = Run(plan)
     try:
-        audit_names(Map("out/map.svg", plan), plan["forbidden"])
+        audit_names(Map(run.out / "map.svg", plan), plan["forbidden"])
     except AssertionError as error:
         faults.append((seed, error))
 assert not faults, f"{len(faults)} of the maps are wrong, and the first by seed is {faults[0]}"

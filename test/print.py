@@ -9,13 +9,15 @@ import subprocess
 import sys
 import zlib
 
+from program import EXAMPLES, Run
+
 MM_PER_POINT = 25.4 / 72
 
 
 def print_to_pdf(browser, picture):
     here = pathlib.Path.cwd()
     options = ["--headless", "--no-sandbox", "--no-pdf-header-footer", f"--user-data-dir={here / 'profile'}"]
-    command = [browser, *options, "--print-to-pdf=map.pdf", (here / picture).as_uri()]
+    command = [browser, *options, "--print-to-pdf=map.pdf", picture.as_uri()]
     subprocess.run(command, check=True, capture_output=True, timeout=120)
     return pathlib.Path("map.pdf").read_bytes()
 
@@ -51,10 +53,9 @@ if not browser:
     pathlib.Path(os.environ["SKIP_FILE"]).write_text("chromium isn't installed")
     sys.exit()
 
-example = pathlib.Path(__file__).parent.parent / "examples" / "quebrada.json"
-subprocess.run([os.environ["PROGRAM"], example, "--out", "out"], check=True, capture_output=True)
-assert "Scale 1:10,000 on A3" in pathlib.Path("out/map.svg").read_text(encoding="utf-8")
-pdf = print_to_pdf(browser, "out/map.svg")
+run = Run(EXAMPLES / "quebrada.json")
+assert "Scale 1:10,000 on A3" in run.text("map.svg")
+pdf = print_to_pdf(browser, run.out / "map.svg")
 
 # The survey is 2,800 m by 2,400 m.
 (page,) = re.findall(rb"/Contents (\d+) 0 R", pdf)
