@@ -1,23 +1,4 @@
-"""Times the built program, $PROGRAM, by the processor time that it takes."""
-import json
-import os
-import pathlib
-import resource
-import subprocess
-
-
-def run(plan, *options):
-    """Returns the seconds that it took, and the staking list."""
-
-    def seconds_so_far():
-        usage = resource.getrusage(resource.RUSAGE_CHILDREN)
-        return usage.ru_utime + usage.ru_stime
-
-    pathlib.Path("plan.json").write_text(json.dumps(plan))
-    start = seconds_so_far()
-    command = [os.environ["PROGRAM"], "plan.json", "--out", "out", *options]
-    subprocess.run(command, check=True, capture_output=True)
-    return seconds_so_far() - start, pathlib.Path("out/stations.csv").read_text()
+"""A check of speed compares the processor time of two runs, so it doesn't depend on the machine's speed."""
 
 
 def least_times(first, second):
