@@ -42,7 +42,8 @@
 ### Moves
 - Sensors are moved before sources, in the order of their numbers. An earlier station doesn't give way to a
   later one, even if it takes the only spot that the later one could reach.
-- A sensor that has to move pays no heed to where a blocked source was planned.
+- A sensor that has to move keeps clear of the kept sources, and may be dropped for want of room. It pays no
+  heed to where a blocked source was planned.
 - Held stations count in the coverage from the start.
 - A pair is worth the square of the share of its cell's coverage that's still missing, with that share
   rounded up to a 1,024th. A spot's score is the worth of the pairs that it would form. Between spots that

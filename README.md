@@ -1,31 +1,52 @@
 # seismap
 
-Lays out the sensors and vibration points (sources) of a seismic survey, moves those that land on
-obstacles, and maps how often each patch of ground gets sampled.
+seismap designs a seismic survey around the places that a crew can't enter, and maps how well the design
+samples the ground.
+
+In such a survey, a crew shakes the ground at lines of *sources*, and records the echoes from buried rock
+at lines of *sensors*. Both are called *stations*. Each echo is treated as coming from the *midpoint*,
+halfway between its source and its sensor. The more midpoints a patch of ground has, the clearer the
+picture of the rock beneath it, so the program divides the survey into *cells* and counts the midpoints in
+each. That count is the cell's *coverage*.
+
+You give it a plan, with the spacing of the lines, the range that a sensor can hear and the forbidden
+areas. It moves each blocked station to a legal spot nearby, favouring spots that fill thin coverage, and
+drops a station that has nowhere to go. It then saves a map, and a list of coordinates for the crew that
+marks the stations with stakes.
+
+## Designing a survey
+
+Build the program, and run it on the example plan:
 
     stet build
     tmp/main examples/quebrada.json --out tmp/quebrada
 
-That prints a summary, which names every dropped station, and saves three files:
+It prints a summary, which ends with a line for each dropped station. It begins like this:
 
-| File | What it has |
-|-|-|
-| `stations.csv` | The staking list. Each station has its number, such as `R3-17` (sensor line 3, station 17) or `S2-41` (a source), whether it was `kept`, `moved` or `dropped`, where to stake it, where it was planned and what blocked it. A dropped station's `easting` and `northing` are blank. |
-| `map.svg` | The coverage, obstacles and stations, true to its stated scale when printed on A3 at 100%. In a browser, point at a moved or dropped station to see its number. |
-| `coverage.csv` | Each cell's centre and count of midpoints, and the count it would have with no obstacles. |
+    Quebrada del Cóndor
+    Sensors: 608 kept, 41 moved, 23 dropped
+    Sources: 615 kept, 52 moved, 5 dropped
+    Pairs within 900 m: 117,585
+    Pairs with no obstacles: 124,276
+    Cells: 112 by 96, each 25 m by 25 m
+    Cells that lost over half their pairs: 42
+    Cells that lost all their pairs: 0
+    Dropped R4-42: Caserío
 
-The map names each area that has ground within the bounds, margin included, unless the whole area is under
-6 mm wide and tall on the sheet. A name's middle is within 5 mm of that ground. Where areas crowd, their
-names may overprint each other, or a neighbouring area.
+A *pair* is a source and a sensor that's in range of it, so each pair has one midpoint. `R4-42` is station
+42 on sensor line 4, and a source's number begins with `S`. The run also saves three files in
+`tmp/quebrada`:
 
-It exits with 1 for an invalid plan or list of stakes, 2 for a wrong command or a file that it can't
-read, and 3 if it couldn't save or print, or would overwrite the plan or the list.
+- `map.svg` shows the coverage, the obstacles and the stations. Open it in a browser, and point at a moved
+  or dropped station to see its number. It's true to its stated scale when it's printed on A3 at 100%.
+- `stations.csv` is the crew's list. It says whether each station was `kept`, `moved` or `dropped`, where to
+  stake it, where it was planned and what blocked it. A dropped station's `easting` and `northing` are blank.
+- `coverage.csv` has each cell's centre, its count of midpoints, and the count it would have with no
+  obstacles.
 
-## The plan
+## Writing a plan
 
-All numbers are in metres, with up to two decimals, on a grid such as UTM, and are at most 10,000 km.
-A point is `[easting, northing]`. The survey is a north-aligned rectangle, in which sensor lines run
-east-west and source lines north-south. Lines at another bearing aren't offered.
+A plan is a JSON file like this one, which is `examples/llano.json`:
 
 ```json
 {
@@ -42,37 +63,22 @@ east-west and source lines north-south. Lines at another bearing aren't offered.
 }
 ```
 
-A sensor hears every source up to `range` away. A `margin` forbids that much more ground on every
-side of a path or a polygon. The plan's `name`, `forbidden` and a polygon's `margin` may be left out,
-and so may:
+All numbers are in metres, with up to two decimals, on a grid such as UTM. A point is `[easting, northing]`.
+The survey is a north-aligned rectangle, in which sensor lines run east-west and source lines north-south.
+Lines at another bearing aren't offered.
+
+A sensor hears every source up to `range` away, and `max_move` is the farthest that a station may be moved.
+A `margin` forbids that much more ground on every side of a path or a polygon. List a polygon's corners in
+order around it, and check each area on the map.
+
+You may leave out the plan's `name`, `forbidden` and a polygon's `margin`. These settings are optional too:
 
 | Setting | Meaning | Default |
 |-|-|-|
 | `cell_width`, `cell_height` | The size of a cell | Half the sensors' station spacing, by half the sources' |
 | `min_gap` | How close a source may be to a sensor, and a moved station to any other | A quarter of the smaller station spacing |
 | `search_step`, in `sensors` or `sources` | How far apart the spots are that a blocked station tries | A tenth of `max_move`, but at most half the station spacing |
-| `tolerance` | How far a held stake may be from its planned place, and still be reported as kept | 0 |
-
-An area that lies wholly beyond the survey gets a warning, as its coordinates are probably mistyped. The
-run still succeeds.
-
-Ground that a polygon's outline circles twice in the same direction is still forbidden. Ground that it
-circles once each way is a hole, like an island in a lake, and isn't.
-
-List a polygon's corners in order around it. If two of its edges pass through each other, at a point
-that's an end of neither, it's still taken as drawn, but you get a warning on standard error. Edges that
-only touch or run along each other get none, so an island can be joined to its shore. So the warning
-misses an outline that crosses itself exactly at a corner, or along a piece that two edges share. It
-also misses corners in a wrong order that makes no edges cross. Check each area on the map.
-
-A plan is invalid if it has more than 10,000,000 stations, sensors and sources together, or more than
-100,000,000 cells, whether their size is given or the default. It's refused at once, with its count.
-A plan whose bounds hold no sensor or no source is invalid too.
-
-A plan within those limits can still run out of memory. One at the limit for stations took 4.3 GB, one at
-the limit for cells 3.5 GB, and one at both 8 GB, with no obstacles or stakes. A very fine `search_step`
-can fill the memory on a survey of any size. A run that's refused memory exits with 102, but the system may
-well kill it first, with no message.
+| `tolerance` | How far a stake that's already in the ground may be from its planned place, and still be reported as kept | 0 |
 
 ## How a station moves
 
@@ -92,18 +98,13 @@ missed, so a smaller `search_step` may save it.
 
 Stations move one at a time, which gives a good design but not always the best possible one.
 
-On four cores, the example takes a fraction of a second. A survey of 20 km by 20 km, with 160,000
-stations, 1,000 obstacles and 380 million pairs, takes under a minute and 200 MB. Much of that goes on
-scoring moves, so a plan takes longer if its lines put thousands of sources on sensors. Small areas that
-block nothing cost little, and so does the far part of a long coast, so there's no need to clip one.
-
 ## Redoing a design once staking has begun
 
 A fresh run can reshuffle stations far from a new obstacle. To keep the finished work, give the stakes
-that are in the ground with `--staked`, and save in another folder. Say that the example is all staked,
-and `later.json` is its plan with a circle named Tumba, of radius 60 at `[512875, 7432056]`:
+that are in the ground with `--staked`, and save in another folder. Say that the example is all staked
+when the crew finds a tomb. `examples/later.json` is the same plan with one more circle, named Tumba:
 
-    tmp/main later.json --staked tmp/quebrada/stations.csv --out tmp/later
+    tmp/main examples/later.json --staked tmp/quebrada/stations.csv --out tmp/later
 
 Only the three stations in the circle move, and the summary gains these lines:
 
@@ -111,6 +112,13 @@ Only the three stations in the circle move, and the summary gains these lines:
     Pull R6-18: Tumba
     Pull S5-21: Tumba
     Pull S5-22: Tumba
+
+A stake that can stay is *held*, and one that has to go is *pulled*.
+
+Once a survey is staked, leave its west and south edges alone. Stations are numbered from that corner, so
+moving either edge changes the place that each number stands for, and can pull nearly every stake.
+
+### The list of stakes
 
 The list is a CSV table with the columns `id`, `easting` and `northing`, in any order. Others are
 ignored, even `action`, so every row with coordinates counts as a stake. If the crew is only partway
@@ -123,14 +131,21 @@ pulled stake hasn't been moved yet, give its old place. To place a station by ha
 Give one list, so join those of several crews under one header. A second `--staked` is a wrong command,
 as is a second `--out` or `-o`, and nothing is saved.
 
-Coordinates are written as in the plan. The list is refused if one of the three columns is missing or
-repeated, an id is unknown or repeated, or a coordinate is malformed or lacks its partner. It's also
-refused if it isn't CSV, or if a row has something beyond the header's last column, since a decimal comma
-would otherwise be read as two coordinates.
+Coordinates are written as in the plan. The list is refused if it isn't CSV, if one of the three columns is
+missing or repeated, if an id is unknown or repeated, or if a coordinate is malformed or lacks its partner.
+It's also refused if a row has something beyond the header's last column, which catches some decimal commas.
+Two mistakes can get past those checks:
+
+- A lone `"` opens a quoted cell, so ditto marks swallow rows. The stakes in those rows are lost, with no
+  warning.
+- A decimal comma isn't caught if the list has spare columns. The digits after it are read as the next
+  cell, so a good stake can be pulled.
+
+### Which stakes are pulled
 
 Two stations *clash* if they'd stand less than `min_gap` apart, unless they're of one kind and both at
 their planned places. Stakes are judged first, sensors before sources, in the order of their numbers. A
-stake is *pulled* for the first of these that applies:
+stake is pulled for the first of these that applies:
 
 | If | The summary says |
 |-|-|
@@ -139,7 +154,7 @@ stake is *pulled* for the first of these that applies:
 | It's more than `max_move` from the planned place | `too far` |
 | It clashes with stakes that are already held | Their numbers |
 
-Otherwise it's *held*, and its station stands exactly there, even if the planned place is free. The other
+Otherwise it's held, and its station stands exactly there, even if the planned place is free. The other
 stations are placed as usual around the held ones. One is also blocked if its planned place clashes with
 a held station, so a sensor does give way to a held source.
 
@@ -153,9 +168,6 @@ you point at it. `stations.csv` gains a last column for the crew:
 | `remove` | It's pulled, and the station is dropped. |
 | `stake` | The station has no stake yet. |
 | blank | The station is dropped, and has no stake. |
-
-A full list takes about as long as a fresh design, or less if it saves many moves. For the survey of
-160,000 stations above, it takes about 12 s and 220 MB.
 
 ### Stakes that are a little off
 
@@ -171,17 +183,72 @@ The tolerance only changes what a station is called. It saves no stake from bein
 than `max_move`. Wherever this page gives a rule for a "moved" station, that's one that's off its planned
 place at all.
 
+If `min_gap` is more than a line's station spacing, surveyed stakes on that line clash with their
+neighbours, whatever the tolerance. Give their planned coordinates instead.
+
 A blocked station that the design moves is `moved`, however short the move, and it stays so when its row is
 given back as a stake. So a stake within the tolerance is still `moved` if it looks just like such a move:
 its planned place is in an area or clashes with a standing station, and it's exactly on another spot of its
 lattice, or the end of a row or column.
 
+## Details and limits
+
+### Areas
+
+An area that lies wholly beyond the survey gets a warning, as its coordinates are probably mistyped. The
+run still succeeds.
+
+Ground that a polygon's outline circles twice in the same direction is still forbidden. Ground that it
+circles once each way is a hole, like an island in a lake, and isn't.
+
+If two of a polygon's edges pass through each other, at a point that's an end of neither, it's still taken
+as drawn, but you get a warning on standard error. Edges that only touch or run along each other get none,
+so an island can be joined to its shore. The warning therefore misses an outline that crosses itself exactly
+at a corner, or along a piece that two edges share. It also misses corners in a wrong order that makes no
+edges cross.
+
+The map names each area that has ground within the bounds, margin included, unless the whole area is under
+6 mm wide and tall on the sheet. A name's middle is within 5 mm of that ground. Where areas crowd, their
+names may overprint each other, or a neighbouring area.
+
+### Size and memory
+
+No number in a plan may be beyond 10,000 km. A plan is invalid if its bounds hold no sensor or no source. It's
+also invalid if it has more than 10,000,000 stations, sensors and sources together, or more than 100,000,000
+cells, whether their size is given or the default. A plan that large is refused at once, with its count.
+
+A plan within those limits can still run out of memory. One at the limit for stations took 4.3 GB, one at
+the limit for cells 3.5 GB, and one at both 8 GB, with no obstacles or stakes. A very fine `search_step`
+can fill the memory on a survey of any size. A run that's refused memory exits with 102, but the system may
+well kill it first, with no message.
+
+### Speed
+
+On four cores, the example takes a fraction of a second. A survey of 20 km by 20 km, with 160,000
+stations, 1,000 obstacles and 380 million pairs, takes under a minute and 200 MB. Much of that goes on
+scoring moves, so a plan takes longer if its lines put thousands of sources on sensors. Small areas that
+block nothing cost little, and so does the far part of a long coast, so there's no need to clip one.
+
+A long `max_move` on dense lines is slow, since each blocked station has many spots to score. A larger
+`search_step` is the way out.
+
+A full list of stakes takes about as long as a fresh design, or less if it saves many moves. For that survey
+of 160,000 stations, it takes about 12 s and 220 MB.
+
+### Exit codes
+
+The program exits with 1 for an invalid plan or list of stakes, and with 2 for a wrong command or a file that
+it can't read. It exits with 3 if it couldn't save or print, or would overwrite the plan or the list.
+
 ## What's proved, and what's tested
 
-The proofs cover the design itself. Reading your files, and writing the tables, the map, the summary and
-the warnings, are only tested.
+A rule that's proved has been checked by Stet's prover for every possible input. One that's only tested has
+been tried on examples, and often on generated inputs too. The proofs cover the design itself. Reading
+your files, and writing the tables, the map, the summary and the warnings, are only tested.
 
-Proved for every design that the program finishes, whatever the stakes:
+### Proved
+
+These hold for every design that the program finishes, whatever the stakes:
 - The cell counts add up exactly to the number of source and sensor pairs within range, and each pair
   is counted in the cell that holds its midpoint.
 - The same goes for the counts with no obstacles, which have every station at its planned place. The
@@ -210,42 +277,54 @@ Proved for every design that the program finishes, whatever the stakes:
 - Every station is in the design under its own number, even if it moved or was dropped. No two share a
   number, and no two numbers are written alike.
 
-Proved for every area: it's found to cross itself if it's a polygon with two edges that pass through each
-other, at a point that's an end of neither, and never otherwise.
+An area is found to cross itself if it's a polygon with two edges that pass through each other, at a
+point that's an end of neither, and never otherwise.
 
-Proved for every run: no plan with more than 10,000,000 stations or 100,000,000 cells is laid out, and the
-check of those limits refuses no other. The count of stations that it goes by is the number that's laid out.
+No run lays out a plan with more than 10,000,000 stations or 100,000,000 cells, and the check of those limits
+refuses no other. The count of stations that it goes by is the number that's laid out.
 
-Only tested:
-- Reading the plan, and its defaults.
-- The messages and exit codes for a plan beyond the limits and for a repeated option, and that neither saves
+### Only tested
+
+- The plan is read as this page says, with its defaults.
+- A plan beyond the limits and a repeated option each get their message and exit code, and neither saves
   anything. `slow/largest.py`, which is run by hand, tries a plan at both limits.
-- Reading the list of stakes, and that a refused list, or a run that would overwrite it, saves nothing.
-- Which of its legal spots a station picks, and so that moves favour thin coverage and count the held
+- The list of stakes is read as this page says. A refused list, or a run that would overwrite it, saves
+  nothing.
+- A station picks the right one of its legal spots, so moves favour thin coverage and count the held
   stations in it. That's compared with a slow model on generated plans and stakes.
-- That the tolerance changes no station's coordinates, no reason for a pull and no cell's count. That's
-  compared with a tolerance of 0 on generated plans and stakes.
-- The warnings and their order, and that an area is said to be outside the survey just if it misses it.
-- That the default cells are covered evenly.
-- Speed, by the scripts in `test/`, on surveys of 40,000 to 400,000 stations. A far-off coast or river, or
-  tens of thousands of small areas that block nothing, at most double a run's time. A long strip takes at
-  most twice as long one way as the other, with obstacles and stakes or without. A full list costs little
-  more than a fresh design. Thousands of long slanting areas, or of long edges that crowd together, aren't
+- The tolerance changes no station's coordinates, no reason for a pull and no cell's count. That's compared
+  with a tolerance of 0 on generated plans and stakes.
+- The warnings come in their order, and an area is said to be outside the survey just if it misses it.
+- The default cells are covered evenly.
+- The tables and the summary say what the design does, so a dropped station is listed, with what blocked it
+  and nowhere to stake it. That includes each status, the names in a "Pull" line, and each `action`.
+  `test/audit.py` checks the saved files with its own arithmetic, for a survey of 12,800 stations, and for
+  the example and 150 generated plans both with stakes and without.
+- The map is to scale, shades each cell as its legend says for that cell's count, and shows every area,
+  station and pulled stake in its place, with the status that the table gives. The same audit reads that
+  back from the saved SVG. `test/print.py` prints the example from Chromium, if that's installed, and
+  measures it. No test looks at its pixels.
+- The map names the right areas, and each name is within 5 mm of its area. The audit checks that too, and
+  `test/names.py` does for 4,000 generated areas.
+- A kill, a power cut, a failing disk or a second run at the same time never leaves files from two designs
+  side by side. That's tried on a simulated machine.
+- A far-off coast or river, or tens of thousands of small areas that block nothing, at most double a run's
+  time. A long strip takes at most twice as long one way as the other, with obstacles and stakes or without.
+  A full list costs little more than a fresh design. The `speed_` scripts in `test/` time those, on surveys
+  of up to 400,000 stations. Thousands of long slanting areas, or of long edges that crowd together, aren't
   timed, and can still slow a run.
-- That the tables and the summary say what the design does, so that a dropped station is listed, with
-  what blocked it and nowhere to stake it. That includes each status, the names in a "Pull" line, and
-  each `action`. `test/audit.py` checks the saved files with its own arithmetic, for a survey of 12,800
-  stations, and for the example and 150 generated plans both with stakes and without.
-- That the map is to scale, shades each cell as its legend says for that cell's count, and shows every
-  area, station and pulled stake in its place, with the status that the table gives. The same audit reads
-  that back from the saved SVG.
-  `test/print.py` prints the example from Chromium, if that's installed, and measures it. No test looks
-  at its pixels.
-- Which areas are named on the map, and that each name is within 5 mm of its area. The audit checks that
-  too, and `test/names.py` does for 4,000 generated areas.
-- That a kill, a power cut, a failing disk or a second run at the same time never leaves files from two
-  designs side by side, on a simulated machine.
 
-Checked as it runs: the range of each number in the plan, and any index or arithmetic that the compiler
+### Checked as it runs
+
+The program checks the range of each number in the plan, and any index or arithmetic that the compiler
 couldn't show to be safe. A failure of the second kind stops the run with exit code 101. It isn't proved
 that a run never stops that way, or that it finishes in the memory there is.
+
+## Working on the program
+
+Start reading at `design` in `src/survey.stet`, which calls each step in turn and states the proved rules.
+NOTES.md lists the rules that must always hold. A module's tests are beside it, those of the whole command
+are in `src/command/`, and the scripts in `test/` run the built program. These two commands check it all:
+
+    stet prove --thorough
+    stet test --thorough --scripts
