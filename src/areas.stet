@@ -166,7 +166,6 @@ pub fn Area.covers(self, point: Point) -> Bool {
   var winding = 0, next: Size = 0
   while next < @outline.size {
     invariant next <= @outline.size and @is_scanned(point, next, winding)
-    invariant -next <= winding <= next
     decreases @outline.size - next
 
     (from, to) = @edge(next)

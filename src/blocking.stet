@@ -1,6 +1,6 @@
 // What keeps a station from standing where it was planned. A station is given by its position.
 import ./gap { would_clash }
-import ./geometry { near_on_both_axes, squared_distance }
+import ./geometry { squared_distance }
 import ./layout { Layout, Station }
 import ./plan { Plan }
 import ./point_index { is_in_square }
@@ -73,8 +73,6 @@ fn sensors_in_the_way(plan: Plan, layout: Layout, stakes: Stakes, i: Size) -> Li
     if gives_way(plan, layout.stations, stakes.verdicts, i, j) {
       is_in_square(other.planned, station.planned, plan.min_gap)
     }
-  } by {
-    near_on_both_axes(station.planned, other.planned, plan.min_gap)
   }
 
   var found = List<Size>()

@@ -60,6 +60,8 @@ proof fn dropped_stays_dropped(first: Survey, second: Survey, i: Size) {
     if i != j { no_two_clash(second, i, j) }
   }
 
+  // So it moved to a spot that the first design tried, and found crowded by a station that still
+  // stands.
   prove spot != station.planned
   prove is_open_to(first.plan, station, :lattice, spot)
     or is_open_to(first.plan, station, :ends, spot)
